@@ -1,0 +1,81 @@
+// Drops digits from the second number of a range, and puts them back.
+
+pub type Number = Int where it >= 0
+
+// How many digits the second number of a range keeps. Every style keeps all that changed.
+pub type Style =
+  | full        // All of them: 321–328, 101–108.
+  | two_digits  // At least two, as in MLA style: 321–28, 101–08.
+  | chicago     // The Chicago Manual of Style: 71–72, 100–104, 101–8, 321–28.
+  | oxford      // New Hart's Rules, which keep 10 to 19 whole: 321–8, 114–18.
+  | minimal     // No more: 321–8, 114–8.
+
+// What the digits after a dash stand for.
+pub type Ending =
+  | number(Number)
+  // Shortened digits that don't come out above the start. In 1998–02 they may be a slip, or may
+  // stand for 2002.
+  | ambiguous
+  | too_large
+
+// Returns the digits that stand for `last` in a range that starts at `first`.
+pub fn shorten(first: Number, last: Number, style: Style) -> Text {
+  require first < last
+
+  claim expand(first, result) == :number(last)
+
+  start = "{first}"
+  end = "{last}"
+  proof number_reads_back(last, 0)
+  proof larger_is_no_shorter(first, last)
+  if start.size != end.size { return end }
+  fewest = fewest_digits(style, first % 100) else return end
+  dropped = min(shared_digits(start, end), max(end.size - fewest, 0))
+  prove start.bytes[..dropped] + end.bytes[dropped..] == end.bytes
+  end[dropped..]
+}
+
+// Reads the digits that end a range which starts at `first`. If there are fewer than `first` has,
+// they replace its last ones. Otherwise they're the whole number, which may be below `first`.
+pub fn expand(first: Number, digits: [u8]) -> Ending {
+  require not digits.is_empty() and digits.all(digit => digit.is_digit())
+
+  start = "{first}"
+  dropped = start.bytes[..max(start.size - digits.size, 0)]
+  last = (dropped + digits).parse_digits(10) else return :too_large
+  if not dropped.is_empty() and last <= first { :ambiguous } else { :number(last) }
+}
+
+// The fewest digits that a style keeps, by the last two of the start. None means that it keeps all.
+table fewest_digits(style: Style, start_in_hundred: Int) -> Int? {
+  :full       | _       => none
+  :two_digits | _       => 2
+  :chicago    | 0       => none
+  :chicago    | 1..=9   => 1
+  :chicago    | _       => 2
+  :oxford     | 10..=19 => 2
+  :oxford     | _       => 1
+  :minimal    | _       => 1
+}
+
+// Counts the digits that two numbers of one length begin with alike.
+fn shared_digits(start: [u8], end: [u8]) -> Int {
+  require start.size == end.size
+
+  claim 0 <= result <= end.size and start[..result] == end[..result]
+
+  for at, digit in end {
+    if digit != start[at] { return at }
+  }
+
+  end.size
+}
+
+proof fn larger_is_no_shorter(small: Int, large: Int) {
+  require 0 <= small <= large
+  decreases small
+
+  claim decimal(small).size <= decimal(large).size
+
+  if small >= 10 { larger_is_no_shorter(small / 10, large / 10) }
+}
