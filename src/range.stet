@@ -1,0 +1,123 @@
+// Runs of numbers, and how they merge.
+
+import ./ending { Number }
+import ./sequence { Sequence }
+
+// The numbers from `first` to `last` of one sequence, including both. They're equal for one number.
+pub data Range { sequence: Sequence = Sequence {}, first: Number, last: Number }
+  where first <= last and sequence.has(first) and sequence.has(last)
+
+// Whether a list includes this number of this sequence.
+pub spec fn covers(ranges: [Range], sequence: Sequence, number: Int) -> Bool {
+  any range in ranges {
+    range.sequence == sequence and range.first <= number <= range.last
+  }
+}
+
+// Whether each sequence's ranges ascend, with at least one number missing between any two.
+pub spec fn are_apart(ranges: [Range]) -> Bool {
+  every j in 0..ranges.size {
+    every i in 0..j {
+      if ranges[i].sequence == ranges[j].sequence { ranges[i].last + 1 < ranges[j].first }
+    }
+  }
+}
+
+// Whether two lists include just the same numbers of each sequence.
+pub spec fn cover_the_same(these: [Range], those: [Range]) -> Bool {
+  every sequence: Sequence {
+    every number: Int {
+      covers(these, sequence, number) == covers(those, sequence, number)
+    }
+  }
+}
+
+// Joins the ranges of each sequence that touch or overlap, and sorts them. The sequences keep the
+// order in which they first appear.
+pub fn merge(ranges: [Range]) -> List<Range> {
+  claim cover_the_same(result, ranges)
+  claim are_apart(result)
+
+  var merged = List<Range>()
+  groups = ranges.group_by(range => range.sequence)
+  for sequence, group in groups {
+    invariant every range in merged { not _rest.has(range.sequence) }
+    invariant are_apart(merged)
+    invariant every done: Sequence {
+      every number: Int {
+        if not _rest.has(done) { covers(merged, done, number) == covers(ranges, done, number) }
+      }
+    }
+
+    prove group == ranges.filter(range => range.sequence == sequence)
+    proof filter_covers(ranges, sequence)
+    joined = merge_group(sequence, group)
+    proof append_covers(merged, joined)
+    merged.append(joined)
+  }
+
+  merged
+}
+
+// Merges ranges that are all of one sequence.
+fn merge_group(sequence: Sequence, group: [Range]) -> List<Range> {
+  proved require every range in group { range.sequence == sequence }
+
+  claim every range in result { range.sequence == sequence }
+  claim cover_the_same(result, group)
+  claim are_apart(result)
+
+  var merged = List<Range>()
+  sorted = group.sorted_by(range => range.first)
+  prove cover_the_same(sorted, group)
+  for at, range in sorted {
+    invariant every done in merged { done.sequence == sequence }
+    invariant every done in merged { at > 0 and done.first <= sorted[at - 1].first }
+    invariant are_apart(merged)
+    invariant cover_the_same(merged, sorted[..at])
+
+    proof append_covers(merged, [range])
+    proof append_covers(sorted[..at], [range])
+    prove sorted[..at + 1] == sorted[..at] + [range]
+    add(edit merged, range)
+  }
+
+  merged
+}
+
+// Adds a sequence's next range, by stretching the one before it if they touch.
+fn add(edit merged: List<Range>, range: Range) {
+  proved require are_apart(merged)
+  proved require every done in merged {
+    done.sequence == range.sequence and done.first <= range.first
+  }
+
+  claim every done in merged {
+    done.sequence == range.sequence and done.first <= range.first
+  }
+
+  claim cover_the_same(merged, old merged + [range])
+  claim are_apart(merged)
+
+  if edit merged.last() is some(previous) and range.first - 1 <= previous.last {
+    previous.last = max(previous.last, range.last)
+  } else {
+    merged.push(range)
+  }
+}
+
+proof fn append_covers(front: [Range], back: [Range]) {
+  claim every sequence: Sequence {
+    every number: Int {
+      covers(front + back, sequence, number)
+        == (covers(front, sequence, number) or covers(back, sequence, number))
+    }
+  }
+}
+
+proof fn filter_covers(ranges: [Range], sequence: Sequence) {
+  spec group = ranges.filter(range => range.sequence == sequence)
+  claim every number: Int {
+    covers(group, sequence, number) == covers(ranges, sequence, number)
+  }
+}
