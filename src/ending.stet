@@ -38,13 +38,20 @@ pub fn shorten(first: Number, last: Number, style: Style) -> Text {
 // Reads the digits that end a range which starts at `first`. If there are fewer than `first` has,
 // they replace its last ones. Otherwise they're the whole number, which may be below `first`.
 pub fn expand(first: Number, digits: [u8]) -> Ending {
-  require not digits.is_empty() and digits.all(digit => digit.is_digit())
+  require is_digits(digits)
 
   start = "{first}"
   dropped = start.bytes[..max(start.size - digits.size, 0)]
   last = (dropped + digits).parse_digits(10) else return :too_large
   if not dropped.is_empty() and last <= first { :ambiguous } else { :number(last) }
 }
+
+// Whether the text is digits, and fewer of them than `first` has.
+pub fn is_shortened(first: Number, text: [u8]) -> Bool {
+  is_digits(text) and text.size < "{first}".size
+}
+
+pub fn is_digits(text: [u8]) -> Bool { not text.is_empty() and text.all(byte => byte.is_digit()) }
 
 // The fewest digits that a style keeps, by the last two of the start. None means that it keeps all.
 table fewest_digits(style: Style, start_in_hundred: Int) -> Int? {

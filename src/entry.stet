@@ -1,0 +1,62 @@
+// One entry of a list: a number, or two with a dash between them.
+
+import unicode
+import ./ending { Number, Style }
+import ./fault { Fault }
+import ./label { Label }
+import ./range { Range }
+
+// The mark that's written between a range's numbers.
+pub table Dash | mark: Str {
+  en_dash      | "–"
+  hyphen       | "-"
+}
+
+// Reads an entry that has no space around it.
+pub fn read(text: Str) -> Range fails Fault {
+  (before, after) = cut_at_dash(text)
+  start = label.read(before)
+  last = if after is some(end) { read_end(start, end) } else { start.number }
+  if last < start.number { fail :backward }
+  Range { sequence: start.sequence, first: start.number, last }
+}
+
+pub fn write(range: Range, style: Style, dash: Dash) -> Text {
+  start = label.write(range.sequence, range.first)
+  if range.first == range.last { start } else { "{start}{dash.mark}{write_end(range, style)}" }
+}
+
+fn read_end(start: Label, text: Str) -> Number fails Fault {
+  if start.sequence.numerals is :arabic and ending.is_shortened(start.number, text) {
+    return match ending.expand(start.number, text) {
+      :number(last) => last
+      :ambiguous => fail :ambiguous_ending
+      :too_large => fail :too_large
+    }
+  }
+
+  end = label.read(text)
+  if end.sequence != start.sequence { fail :mixed_sequences }
+  end.number
+}
+
+fn write_end(range: Range, style: Style) -> Text {
+  require range.first < range.last
+
+  // A Roman numeral has no places to drop, and xii–iv would be read as backward.
+  if range.sequence.numerals is not :arabic { return label.write(range.sequence, range.last) }
+  ending.shorten(range.first, range.last, style)
+}
+
+// Returns what's before the dash and what's after it, or the whole text if it has no dash.
+fn cut_at_dash(text: Str) -> (Str, Str?) {
+  (before, rest) = unicode.split_prefix_where(text, c => not is_dash(c))
+  if rest.is_empty() { return (text, none) }
+
+  // TeX spells its dashes with several hyphens.
+  (_, after) = unicode.split_prefix_where(rest, is_dash)
+  (unicode.trim(before), unicode.trim(after))
+}
+
+// U+2010 to U+2015 are Unicode's hyphens and dashes, and U+2212 is its minus sign.
+fn is_dash(c: Char) -> Bool { c is '-' | '\u{2010}'..='\u{2015}' | '\u{2212}' }

@@ -1,0 +1,53 @@
+import ./sequence { Sequence }
+
+fn restyled(text: Str, style: Style) -> Text { write(read(text), style, :en_dash) }
+
+test "an entry is one number or a range" {
+  expect read("0") == Range { first: 0, last: 0 }
+  expect read(each("321–8", "321–28", "321–328")) == Range { first: 321, last: 328 }
+  expect restyled("321–321", :full) == "321"
+  expect write(Range { first: 321, last: 328 }, :chicago, :hyphen) == "321-28"
+}
+
+test "any dash will do, with or without spaces" {
+  dash = each("-", "--", "‐", "‑", "‒", "–", "—", "−")
+  space = each("", " ", "\u{a0}")
+  expect read("3{space}{dash}{space}5") == Range { first: 3, last: 5 }
+}
+
+test "Roman numerals keep their case, and are never shortened" {
+  expect read("xii–xiv")
+    == Range { sequence: Sequence { numerals: :lower_roman }, first: 12, last: 14 }
+  text = each("xii–xiv", "CCCXXI–CCCXXVIII")
+  expect restyled(text, each(Style.all)) == text
+}
+
+test "a backward range is refused" {
+  expect read(each("328–321", "9–3", "xiv–xii", "xii–iv")) fails :backward
+}
+
+test "a short ending isn't carried into the next ten or hundred" {
+  expect read(each("1998–02", "98–2", "328–21", "1900–00")) fails :ambiguous_ending
+}
+
+test "a range can't cross from one sequence to another" {
+  expect read(each("xii–15", "xii–5", "3–x", "x–XII")) fails :mixed_sequences
+}
+
+test "only a shortened ending may start with a zero" {
+  expect read("101–08").last == 108
+  expect read(each("007", "00", "1–05", "01–5", "98–02")) fails :leading_zero
+}
+
+test "numbers go up to the largest Int" {
+  expect read("0–9223372036854775807").last == Int.max_value()
+  expect read(
+    each("9223372036854775808", "1–9223372036854775808", "9223372036854775807–8")
+  ) fails :too_large
+}
+
+test "anything else is unreadable" {
+  expect read(
+    each("", "-", "5–", "–5", "1–2–3", "12ff.", "1.5", "12 15", "Xii", "iiii", "٣")
+  ) fails :unreadable
+}
