@@ -6,6 +6,7 @@ import ./src/ending
 import ./src/entry
 import ./src/fault
 import ./src/list
+import ./src/prefix
 import ./src/range
 import ./src/sequence
 
@@ -14,6 +15,7 @@ pub type Dash = entry.Dash
 pub type Number = ending.Number
 pub type Range = range.Range
 pub type Sequence = sequence.Sequence
+pub type Prefix = prefix.Prefix
 pub type Numerals = sequence.Numerals
 pub type Fault = fault.Fault
 

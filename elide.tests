@@ -40,3 +40,12 @@ test "write turns loose pages into ranges" {
   pages: List<Number> = [103, 101, 7, 102, 101]
   expect write(pages.map(page => Range { first: page, last: page }), :chicago) == "7, 101–3"
 }
+
+test "each prefix is a sequence of its own, and applies to one entry" {
+  expect clean("A1, 2, B2, a2, A2, A 3", :chicago) == "A1–2, 2, B2, a2, A 3"
+}
+
+test "a prefix that wouldn't read back can't be made" {
+  expect Prefix.of(each("A", "A-", "Table A.", "§ ")) is not none
+  expect Prefix.of(each("A1", "A,", "A\n", " A", "-", "A -", "A-B", "x-", "x ")) is none
+}

@@ -4,7 +4,9 @@ import unicode
 import ./ending { Number, Style }
 import ./fault { Fault }
 import ./label { Label }
+import ./prefix
 import ./range { Range }
+import ./sequence { Sequence }
 
 // The mark that's written between a range's numbers.
 pub table Dash | mark: Str {
@@ -22,7 +24,7 @@ pub fn read(text: Str) -> Range fails Fault {
 }
 
 pub fn write(range: Range, style: Style, dash: Dash) -> Text {
-  start = label.write(range.sequence, range.first)
+  start = range.sequence.prefix + label.write_numeral(range.sequence, range.first)
   if range.first == range.last { start } else { "{start}{dash.mark}{write_end(range, style)}" }
 }
 
@@ -36,26 +38,43 @@ fn read_end(start: Label, text: Str) -> Number fails Fault {
   }
 
   end = label.read(text)
-  if end.sequence != start.sequence { fail :mixed_sequences }
+  if not continues(start.sequence, end.sequence) { fail :mixed_sequences }
   end.number
+}
+
+// The end of a range may repeat the start's prefix, just its attached part, or none of it.
+fn continues(start: Sequence, end: Sequence) -> Bool {
+  end.numerals == start.numerals
+    and (end.prefix.is_empty()
+      or end.prefix == start.prefix
+      or end.prefix == prefix.attached_part(start.prefix))
 }
 
 fn write_end(range: Range, style: Style) -> Text {
   require range.first < range.last
 
+  numeral = label.write_numeral(range.sequence, range.last)
+  if style is :full { return prefix.attached_part(range.sequence.prefix) + numeral }
+
   // A Roman numeral has no places to drop, and xii–iv would be read as backward.
-  if range.sequence.numerals is not :arabic { return label.write(range.sequence, range.last) }
+  if range.sequence.numerals is not :arabic { return numeral }
   ending.shorten(range.first, range.last, style)
 }
 
 // Returns what's before the dash and what's after it, or the whole text if it has no dash.
 fn cut_at_dash(text: Str) -> (Str, Str?) {
-  (before, rest) = unicode.split_prefix_where(text, c => not is_dash(c))
+  (_, rest) = unicode.split_prefix_where(after_prefix_hyphen(text), c => not is_dash(c))
   if rest.is_empty() { return (text, none) }
 
   // TeX spells its dashes with several hyphens.
   (_, after) = unicode.split_prefix_where(rest, is_dash)
-  (unicode.trim(before), unicode.trim(after))
+  (unicode.trim(text.trim_suffix(rest)), unicode.trim(after))
+}
+
+// Skips a prefix that ends in a hyphen, since "A-12" is one page and not a range.
+fn after_prefix_hyphen(text: Str) -> Str {
+  (before, after) = text.cut('-')
+  if after is some(rest) and prefix.is_valid("{before}-") { rest } else { text }
 }
 
 // U+2010 to U+2015 are Unicode's hyphens and dashes, and U+2212 is its minus sign.

@@ -1,5 +1,3 @@
-import ./sequence { Sequence }
-
 fn restyled(text: Str, style: Style) -> Text { write(read(text), style, :en_dash) }
 
 test "an entry is one number or a range" {
@@ -49,5 +47,48 @@ test "numbers go up to the largest Int" {
 test "anything else is unreadable" {
   expect read(
     each("", "-", "5–", "–5", "1–2–3", "12ff.", "1.5", "12 15", "Xii", "iiii", "٣")
+  ) fails :unreadable
+}
+
+test "a prefix carries over the dash, and may be repeated there" {
+  expect read(each("S121–8", "S121–28", "S121–128", "S121–S128"))
+    == Range { sequence: Sequence { prefix: "S" }, first: 121, last: 128 }
+  expect restyled(each("Fig. S3–5", "Fig. S3–S5", "Fig. S3 – Fig. S5"), :chicago) == "Fig. S3–5"
+}
+
+test "only the full style repeats a prefix, and only its attached part" {
+  (short, full) = each(
+    ("A121–28", "A121–A128"),
+    ("A8–12", "A8–A12"),
+    ("Fig. S3–5", "Fig. S3–S5"),
+    ("§§\u{a0}101–8", "§§\u{a0}101–108"),
+    ("pp. xii–xiv", "pp. xii–xiv"),
+    ("p.xii–xiv", "p.xii–p.xiv"),
+    ("図121–28", "図121–図128"),
+  )
+  expect restyled(short, :full) == full
+  expect restyled(full, :chicago) == short
+}
+
+test "a hyphen belongs to the prefix, unless it follows a Roman numeral" {
+  expect read("A-12") == Range { sequence: Sequence { prefix: "A-" }, first: 12, last: 12 }
+  expect restyled(each("A-12-15", "A-12-A-15", "A-12–5"), :full) == "A-12–A-15"
+  expect restyled("p.xii-xiv", :chicago) == "p.xii–xiv"
+  expect read(each("C-12", "pp. xii-15")) fails :mixed_sequences
+}
+
+test "a letter before digits is a prefix, even if it's a Roman numeral" {
+  expect read("C12").sequence == Sequence { prefix: "C" }
+}
+
+test "a range can't change its prefix" {
+  expect read(each("A1–B5", "1–A5", "A1–a5", "A1–v")) fails :mixed_sequences
+}
+
+test "an ending that repeats the prefix is a whole number" { expect read("A12–A5") fails :backward }
+
+test "a prefix can't hide a second number" {
+  expect read(
+    each("12 to 15", "xii 15", "xii xiv", "3.12", "12n3", ".5", "éxii", "A")
   ) fails :unreadable
 }
