@@ -49,3 +49,10 @@ test "a prefix that wouldn't read back can't be made" {
   expect Prefix.of(each("A", "A-", "Table A.", "§ ")) is not none
   expect Prefix.of(each("A1", "A,", "A\n", " A", "-", "A -", "A-B", "x-", "x ")) is none
 }
+
+test "a comma that may mark thousands is pointed out" {
+  expect restyle("1,496–500, 2", :full) == Restyled {
+    text: "2, 1,496–500",
+    problems: [Problem { entry: "1,496–500", offset: 0, fault: :ambiguous_comma }],
+  }
+}

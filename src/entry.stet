@@ -16,6 +16,7 @@ pub table Dash | mark: Str {
 
 // Reads an entry that has no space around it.
 pub fn read(text: Str) -> Range fails Fault {
+  if text.has(',') { fail :ambiguous_comma }
   (before, after) = cut_at_dash(text)
   start = label.read(before)
   last = if after is some(end) { read_end(start, end) } else { start.number }

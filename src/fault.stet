@@ -2,6 +2,7 @@
 pub type Fault =
   | backward          // 328–321
   | ambiguous_ending  // 1998–02, which may end at 1902 or 2002.
+  | ambiguous_comma   // 1,234, which may be one number or two.
   | leading_zero      // 007, which may be 7 or a label whose zeros matter.
   | mixed_sequences   // xii–15, which doesn't say where the Roman pages stop.
   | too_large         // A number that doesn't fit in an Int.
@@ -12,6 +13,7 @@ pub Fault is Shown {
     match self {
       :backward => "it ends before it starts"
       :ambiguous_ending => "its shortened ending doesn't come after its start, so it's ambiguous"
+      :ambiguous_comma => "its comma may mark thousands or separate two entries"
       :leading_zero => "it has a number that starts with a zero, which restyling would lose"
       :mixed_sequences => "it starts in one numbering sequence and ends in another"
       :too_large => "it has a number above {Int.max_value()}"

@@ -12,3 +12,18 @@ test "blank entries are left out" {
 test "an offset counts the bytes before the entry's first character" {
   expect split(" 1–2,\u{a0}x ").map(item => item.offset) == [1, 9]
 }
+
+test "a comma that may mark thousands doesn't split an entry" {
+  text = each("1,496–500", "998–1,002", "100,200,300", "A1,000")
+  expect entries(each(text, "{text},")) == text
+  expect entries("3,4, {text}") == "3|4|{text}"
+}
+
+test "a comma that can't mark thousands separates entries" {
+  text = each("1,23", "1,2345", "1234,567", "x,100")
+  expect entries("9, {text}") == "9|{text.replace(",", "|")}"
+}
+
+test "in a print dialog's list, every comma separates entries" {
+  expect entries("1,3,100-120,200") == "1|3|100-120|200"
+}
