@@ -1,0 +1,112 @@
+// Tests the rules in NOTES.md on whole lists, as a user of the package sees them.
+
+import elide { Dash, Number, Range, Style }
+
+// A small world, so that entries often touch. Position 0 of each kind is i, or else 96, which puts
+// the step from two digits to three in the middle.
+type Kind = plain | appendix | figure | front_matter | plate
+type Position = Int where 0 <= it <= 9
+data Entry { kind: Kind, from: Position, to: Position }
+
+const romans: List<Text> = ["i", "ii", "iii", "iv", "v", "vi", "vii", "viii", "ix", "x"]
+
+fn page(kind: Kind, position: Int) -> Text {
+  match kind {
+    :plain => "{96 + position}"
+    :appendix => "A-{96 + position}"
+    :figure => "C{96 + position}"
+    :front_matter => romans[position]
+    :plate => romans[position].upper_ascii()
+  }
+}
+
+fn Entry.text(self) -> Text { "{page(@kind, @from)}-{page(@kind, @to)}" }
+
+// An entry such as 100-96 looks backward, but it's the short way to write 100-196.
+fn Entry.end(self) -> Int {
+  if @kind is :plain and @to < 4 <= @from { @to + 100 } else { @to }
+}
+
+// Marks each page that's covered, and writes out the runs of marks.
+fn model_runs(entries: [Entry], kind: Kind) -> List<Text> {
+  marks = List.filled_by(
+    105,
+    at => entries.any(entry => entry.kind == kind and entry.from <= at <= entry.end()),
+  )
+  var runs = List<Text>(), length = 0
+  for at, is_marked in marks {
+    if not is_marked and length == 1 { runs.push(page(kind, at - 1)) }
+    if not is_marked and length > 1 { runs.push("{page(kind, at - length)}–{page(kind, at - 1)}") }
+    length = if is_marked { length + 1 } else { 0 }
+  }
+
+  runs
+}
+
+test "restyling agrees with a model that marks every page" (entries: List<Entry>, style: Style) {
+  var kinds = List<Kind>()
+  for entry in entries {
+    if entry.from <= entry.end() { kinds.push_unique(entry.kind) }
+  }
+
+  backward = entries.filter(entry => entry.from > entry.end()).map(entry => entry.text())
+  expected = kinds.flat_map(kind => model_runs(entries, kind)) + backward
+
+  restyled = elide.restyle(entries.map(entry => entry.text()).join(", "), style)
+  expect restyled.problems.map(problem => problem.entry) == backward
+  expect elide.restyle(restyled.text, :full).text == expected.join(", ")
+}
+
+test "any range reads back as it was written" (range: Range, style: Style, dash: Dash) {
+  expect elide.read(elide.write([range], style, dash)) == [range]
+}
+
+test "every short range reads back, in every style" {
+  style = each(Style.all)
+  for first in 0..1020 {
+    for last in first..first + 25 {
+      range = Range { first, last }
+      expect elide.read(elide.write([range], style)) == [range]
+    }
+  }
+}
+
+// Random text is seldom a list, so these are strung together instead.
+const scraps: List<Text> =
+  "0|1|9|12|100|x|I|C|A|p.|§|é|-|-|–| |\u{a0}|,|, |, |;|.|\n".split('|').map(scrap => "{scrap}")
+
+fn expect_nothing_changes(text: Str, style: Style, dash: Dash) {
+  before = elide.read_lossy(text)
+  restyled = elide.restyle(text, style, dash)
+  after = elide.read_lossy(restyled.text)
+
+  expect elide.write(after.ranges, :full) == elide.write(before.ranges, :full)
+  expect after.problems.map(problem => (problem.entry, problem.fault))
+    == before.problems.map(problem => (problem.entry, problem.fault))
+  expect restyled.problems.all(problem => text[problem.offset..].starts_with(problem.entry))
+}
+
+test "restyling keeps the numbers and the problems of a jumbled list" (
+  picks: List<u8>,
+  style: Style,
+  dash: Dash,
+) {
+  expect_nothing_changes(picks.map(pick => scraps[Int(pick) % scraps.size]).join(""), style, dash)
+}
+
+test "restyling keeps the numbers and the problems of any text" (
+  text: Text,
+  style: Style,
+  dash: Dash,
+) {
+  expect_nothing_changes(text, style, dash)
+}
+
+test "restyling keeps a range, whatever three scraps come before it" {
+  range = each("121–28", "x–xii")
+  for a in scraps {
+    for b in scraps {
+      for c in scraps { expect_nothing_changes("{a}{b}{c}{range}", :full, :hyphen) }
+    }
+  }
+}
