@@ -2,6 +2,9 @@
 
 pub module
 
+// Lists come from people, so no text may put an index or a sum out of range.
+must only panic explicitly
+
 import ./src/ending
 import ./src/entry
 import ./src/fault
@@ -46,6 +49,9 @@ pub fn read(text: Str) -> List<Range> fails Problem {
 
 // Reads as `read` does, but carries on past problems. The ranges leave those entries out.
 pub fn read_lossy(text: Str) -> Reading {
+  // No entry goes missing.
+  claim result.ranges.size + result.problems.size == list.split(text).size
+
   var ranges = List<Range>(), problems = List<Problem>()
   for item in list.split(text) {
     ranges.push(entry.read(item.text)) catch reason {

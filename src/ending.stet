@@ -38,7 +38,7 @@ pub fn shorten(first: Number, last: Number, style: Style) -> Text {
 // Reads the digits that end a range which starts at `first`. If there are fewer than `first` has,
 // they replace its last ones. Otherwise they're the whole number, which may be below `first`.
 pub fn expand(first: Number, digits: [u8]) -> Ending {
-  require is_digits(digits)
+  proved require is_digits(digits)
 
   start = "{first}"
   dropped = start.bytes[..max(start.size - digits.size, 0)]
