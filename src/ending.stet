@@ -10,7 +10,7 @@ pub type Style =
   | oxford      // New Hart's Rules, which keep 10 to 19 whole: 321–8, 114–18.
   | minimal     // No more: 321–8, 114–8.
 
-// What the digits after a dash stand for.
+// What a shortened ending stands for.
 pub type Ending =
   | number(Number)
   // Shortened digits that don't come out above the start. In 1998–02 they may be a slip, or may
@@ -22,7 +22,12 @@ pub type Ending =
 pub fn shorten(first: Number, last: Number, style: Style) -> Text {
   require first < last
 
-  claim expand(first, result) == :number(last)
+  // Digits are dropped only if they can be recovered.
+  claim if is_shortened(first, result) {
+    expand(first, result) == :number(last)
+  } else {
+    result == "{last}"
+  }
 
   start = "{first}"
   end = "{last}"
@@ -35,15 +40,14 @@ pub fn shorten(first: Number, last: Number, style: Style) -> Text {
   end[dropped..]
 }
 
-// Reads the digits that end a range which starts at `first`. If there are fewer than `first` has,
-// they replace its last ones. Otherwise they're the whole number, which may be below `first`.
+// Reads a shortened ending, whose digits replace the last ones of `first`.
 pub fn expand(first: Number, digits: [u8]) -> Ending {
-  proved require is_digits(digits)
+  proved require is_shortened(first, digits)
 
   start = "{first}"
-  dropped = start.bytes[..max(start.size - digits.size, 0)]
+  dropped = start.bytes[..start.size - digits.size]
   last = (dropped + digits).parse_digits(10) else return :too_large
-  if not dropped.is_empty() and last <= first { :ambiguous } else { :number(last) }
+  if last <= first { :ambiguous } else { :number(last) }
 }
 
 // Whether the text is digits, and fewer of them than `first` has.

@@ -3,6 +3,7 @@ fn restyled(text: Str, style: Style) -> Text { write(read(text), style, :en_dash
 test "an entry is one number or a range" {
   expect read("0") == Range { first: 0, last: 0 }
   expect read(each("321–8", "321–28", "321–328")) == Range { first: 321, last: 328 }
+  expect read("98–102") == Range { first: 98, last: 102 }
   expect read("100–96") == Range { first: 100, last: 196 }
   expect restyled("321–321", :full) == "321"
   expect write(Range { first: 321, last: 328 }, :chicago, :hyphen) == "321-28"
