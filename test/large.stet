@@ -1,0 +1,44 @@
+// Restyles lists and entries far longer than any index has, so that quadratic work would show.
+
+import elide
+
+const count = 200_000
+
+data WrongAnswer { name: Text }
+
+fn check(name: Str, list: Str, expected: Str, problem_count: Int) {
+  started = Clock.monotonic()
+  restyled = elide.restyle(list, :full)
+  Console.print("{name}: {list.size} bytes in {Clock.monotonic() - started}")
+  if restyled.text != expected or restyled.problems.size != problem_count {
+    fail WrongAnswer { name }
+  }
+}
+
+fn list_of(entry: fn(Int) -> Text) -> Text { List.filled_by(count, at => entry(at)).join(", ") }
+
+// Spells a number in letters, to make a prefix that no other number has.
+fn letters(number: Int) -> Text {
+  "{number}".bytes.map(digit => digit - '0' + 'a').utf8_lossy()
+}
+
+fn main() {
+  check("one run, in reverse", list_of(at => "{count - at}"), "1–{count}", 0)
+  check(
+    "ranges with gaps",
+    list_of(at => "{(count - at) * 10}-5"),
+    list_of(at => "{at * 10 + 10}–{at * 10 + 15}"),
+    0,
+  )
+
+  prefixed = list_of(at => "{letters(at)}1")
+  check("a sequence for each entry", prefixed, prefixed, 0)
+
+  backward = list_of(_ => "9-3")
+  check("a problem in each entry", backward, backward, count)
+
+  for piece in ["9", "m", "-", "A-", "p. x", "11,1"] {
+    entry = "{piece.repeat(count)}00?"
+    check("one long entry of {piece}", entry, entry, 1)
+  }
+}
