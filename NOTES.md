@@ -7,6 +7,9 @@
   the list. Dropping it or mending it would change what the list covers.
 - **Is "1998–02" backward, or does it reach 2002?** It's reported as ambiguous, like every shortened
   ending that doesn't come out above its start. Only an ending in full is called backward.
+- **Does a prefix carry on to later entries?** No, since "A12, 15" usually means plain page 15. So the
+  16 of "pp. 12–15, 16" isn't merged, and in "Fig. 3, 5, Table 2, 7" the 5 and the 7 are sorted together.
+- **Is "C–D" a run of letters?** No. Whatever spells a Roman numeral is one, so that's 100 to 500.
 
 ## Rules that must always hold
 1. Restyling never changes which numbers my list covers.
@@ -14,3 +17,16 @@
 3. Numbers from different sequences are never merged into one range.
 4. Ranges of one sequence that touch or overlap come back as one.
 5. An entry that's backward, ambiguous or unreadable is pointed out, and never guessed at or lost.
+
+## Other rules
+- Digits after a dash are a shortened ending whenever they're fewer than the start's, so "100–96" is
+  100 to 196. An ending that repeats the prefix is whole, so "A12–A5" is backward.
+- Two neighbors touch, so "4, 5" becomes "4–5". "4–4" becomes "4". Plain numbers start at 0.
+- Blank entries are dropped, and entries are always written with ", " between them.
+- Roman numerals run from i to mmmcmxcix, in their standard spelling and all in one case. Each case is
+  a sequence of its own. They take a prefix only if it ends in a space or a dot.
+- Prefixes are compared exactly, so "A1", "a1", "A 1" and "A-1" are in four sequences.
+- A prefix is words of letters, dots, §, ¶ and #. It holds no digits, so "3.12" and "45n2" are unreadable.
+- A hyphen after a Roman numeral is a range's dash. So "A-3" is a page, but "C-3" mixes sequences.
+- A comma between one to three digits and exactly three is ambiguous, unless the list is packed as in a
+  print dialog: no comma has a space after it, and one at least can't mark thousands, as in "1,3,100".
