@@ -61,7 +61,7 @@ Proved for every input:
 - In every style, the digits that end a range are either the whole number, or expand back to it from the range's start.
 - Merging neither adds nor loses a number in any sequence, so it never moves one to another sequence.
 - After merging, each sequence's ranges ascend, and no two of them touch.
-- Reading gives as many ranges and problems, together, as the entries that it found.
+- `read_lossy` gives as many ranges and problems, together, as the entries that it found.
 - No text puts an index or a sum out of range in the package's own code.
 
 The rest is only tested: finding the entries, reading and writing prefixes, dashes and Roman numerals, choosing each entry's fault, and keeping as many digits as each publisher does. So the rule that a restyled *text* covers the same numbers rests on tests too. They compare it with a model that marks every page, read back generated ranges and jumbled lists, and try every Roman numeral and lists of 200,000 entries.

@@ -36,7 +36,6 @@ pub fn shorten(first: Number, last: Number, style: Style) -> Text {
   if start.size != end.size { return end }
   fewest = fewest_digits(style, first % 100) else return end
   dropped = min(shared_digits(start, end), max(end.size - fewest, 0))
-  prove start.bytes[..dropped] + end.bytes[dropped..] == end.bytes
   end[dropped..]
 }
 

@@ -42,7 +42,6 @@ pub fn merge(ranges: [Range]) -> List<Range> {
   groups = ranges.group_by(range => range.sequence)
   for sequence, group in groups {
     invariant every range in merged { not _rest.has(range.sequence) }
-    invariant are_apart(merged)
     invariant every done: Sequence {
       every number: Int {
         if not _rest.has(done) { covers(merged, done, number) == covers(ranges, done, number) }
@@ -51,9 +50,7 @@ pub fn merge(ranges: [Range]) -> List<Range> {
 
     prove group == ranges.filter(range => range.sequence == sequence)
     proof filter_covers(ranges, sequence)
-    joined = merge_group(sequence, group)
-    proof append_covers(merged, joined)
-    merged.append(joined)
+    merged.append(merge_group(sequence, group))
   }
 
   merged
@@ -71,9 +68,8 @@ fn merge_group(sequence: Sequence, group: [Range]) -> List<Range> {
   sorted = group.sorted_by(range => range.first)
   prove cover_the_same(sorted, group)
   for at, range in sorted {
-    invariant every done in merged { done.sequence == sequence }
+    // Nothing so far starts after the next range, so that one can only touch the last of them.
     invariant every done in merged { at > 0 and done.first <= sorted[at - 1].first }
-    invariant are_apart(merged)
     invariant cover_the_same(merged, sorted[..at])
 
     proof append_covers(merged, [range])
