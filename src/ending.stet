@@ -10,13 +10,14 @@ pub type Style =
   | oxford      // New Hart's Rules, which keep 10 to 19 whole: 321–8, 114–18.
   | minimal     // No more: 321–8, 114–8.
 
-// What a shortened ending stands for.
+// What the text after a range's dash stands for, if it's a shortened ending.
 pub type Ending =
   | number(Number)
   // Shortened digits that don't come out above the start. In 1998–02 they may be a slip, or may
   // stand for 2002.
   | ambiguous
   | too_large
+  | not_shortened
 
 // Returns the digits that stand for `last` in a range that starts at `first`.
 pub fn shorten(first: Number, last: Number, style: Style) -> Text {
@@ -41,8 +42,7 @@ pub fn shorten(first: Number, last: Number, style: Style) -> Text {
 
 // Reads a shortened ending, whose digits replace the last ones of `first`.
 pub fn expand(first: Number, digits: [u8]) -> Ending {
-  proved require is_shortened(first, digits)
-
+  if not is_shortened(first, digits) { return :not_shortened }
   start = "{first}"
   dropped = start.bytes[..start.size - digits.size]
   last = (dropped + digits).parse_digits(10) else return :too_large
@@ -50,7 +50,7 @@ pub fn expand(first: Number, digits: [u8]) -> Ending {
 }
 
 // Whether the text is digits, and fewer of them than `first` has.
-pub fn is_shortened(first: Number, text: [u8]) -> Bool {
+fn is_shortened(first: Number, text: [u8]) -> Bool {
   is_digits(text) and text.size < "{first}".size
 }
 

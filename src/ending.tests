@@ -37,6 +37,10 @@ test "an ending as long as the start is the whole number" {
   expect not is_shortened(328, "321")
 }
 
+test "text that isn't a shortened ending isn't expanded" {
+  expect expand(321, each("", "x", "328", `"28"`, "99999999999999999999")) == :not_shortened
+}
+
 test "a short ending that doesn't pass the start is ambiguous" {
   expect expand(1998, each("2", "02", "8", "98")) == :ambiguous
 }

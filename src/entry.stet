@@ -30,11 +30,12 @@ pub fn write(range: Range, style: Style, dash: Dash) -> Text {
 }
 
 fn read_end(start: Label, text: Str) -> Number fails Fault {
-  if start.sequence.numerals is :arabic and ending.is_shortened(start.number, text) {
-    return match ending.expand(start.number, text) {
-      :number(last) => last
+  if start.sequence.numerals is :arabic {
+    match ending.expand(start.number, text) {
+      :number(last) => return last
       :ambiguous => fail :ambiguous_ending
       :too_large => fail :too_large
+      :not_shortened => {}
     }
   }
 
