@@ -1,6 +1,7 @@
 // Tests the rules in NOTES.md on whole lists, as a user of the package sees them.
 
 import elide { Dash, Number, Range, Style }
+import ./model
 
 // A small world, so that entries often touch. Position 0 of each kind is i, or else 96, which puts
 // the step from two digits to three in the middle.
@@ -84,6 +85,21 @@ fn expect_nothing_changes(text: Str, style: Style, dash: Dash) {
   expect after.problems.map(problem => (problem.entry, problem.fault))
     == before.problems.map(problem => (problem.entry, problem.fault))
   expect restyled.problems.all(problem => text[problem.offset..].starts_with(problem.entry))
+  expect_model_agrees(text, style, dash)
+}
+
+// A misreading that's the same before and after would pass a test that only uses the package's
+// reader, so here the model reads both.
+fn expect_model_agrees(text: Str, style: Style, dash: Dash) {
+  meant = model.read(text)
+  expect elide.read_lossy(text) == meant
+
+  runs = model.runs(meant.ranges)
+  entries = runs.map(run => model.write_entry(run, style, dash))
+  restyled = elide.restyle(text, style, dash)
+  expect restyled.text == (entries + meant.problems.map(problem => problem.entry)).join(", ")
+  expect restyled.problems == meant.problems
+  expect model.read(restyled.text).ranges == runs
 }
 
 test "restyling keeps the numbers and the problems of a jumbled list" (
