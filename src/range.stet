@@ -32,15 +32,37 @@ pub spec fn cover_the_same(these: [Range], those: [Range]) -> Bool {
   }
 }
 
+// Whether each sequence's ranges are side by side, and the sequences are in the order that they
+// first appear in `given`.
+pub spec fn keep_the_order(ranges: [Range], given: [Range]) -> Bool {
+  every j in 0..ranges.size {
+    every i in 0..j {
+      first_place(given, ranges[i].sequence) <= first_place(given, ranges[j].sequence)
+    }
+  }
+}
+
+spec fn first_place(ranges: [Range], sequence: Sequence) -> Int {
+  ranges.find_where(range => range.sequence == sequence) else ranges.size
+}
+
 // Joins the ranges of each sequence that touch or overlap, and sorts them. The sequences keep the
 // order in which they first appear.
 pub fn merge(ranges: [Range]) -> List<Range> {
   claim cover_the_same(result, ranges)
   claim are_apart(result)
+  claim keep_the_order(result, ranges)
 
   var merged = List<Range>()
-  groups = ranges.group_by(range => range.sequence)
+  groups = by_sequence(ranges)
   for sequence, group in groups {
+    invariant keep_the_order(merged, ranges)
+    invariant every range in merged {
+      every later, _ in _rest {
+        first_place(ranges, range.sequence) < first_place(ranges, later)
+      }
+    }
+
     invariant every range in merged { not _rest.has(range.sequence) }
     invariant every done: Sequence {
       every number: Int {
@@ -54,6 +76,40 @@ pub fn merge(ranges: [Range]) -> List<Range> {
   }
 
   merged
+}
+
+// This does what `group_by` does, but that has no claim about the order of its groups.
+fn by_sequence(ranges: [Range]) -> Map<Sequence, List<Range>> {
+  claim every range in ranges { result.has(range.sequence) }
+  claim every sequence, group in result {
+    group == ranges.filter(range => range.sequence == sequence)
+  }
+
+  claim are_in_order(result, ranges)
+
+  var groups = Map<Sequence, List<Range>>()
+  for at, range in ranges {
+    invariant every done in ranges[..at] { groups.has(done.sequence) }
+    invariant every sequence, group in groups {
+      group == ranges[..at].filter(done => done.sequence == sequence)
+        and first_place(ranges, sequence) < at
+    }
+
+    invariant are_in_order(groups, ranges)
+
+    groups.get_or_insert(range.sequence, []).push(range)
+  }
+
+  groups
+}
+
+spec fn are_in_order(groups: Map<Sequence, List<Range>>, ranges: [Range]) -> Bool {
+  entries = groups.entry_list()
+  every j in 0..entries.size {
+    every i in 0..j {
+      first_place(ranges, entries[i].key) < first_place(ranges, entries[j].key)
+    }
+  }
 }
 
 // Merges ranges that are all of one sequence.
