@@ -96,7 +96,7 @@ spec fn changed_digits(first: Int, last: Int) -> Int {
 }
 
 // The number whose last digits are these, and whose others are those of `first`.
-spec fn with_ending(first: Int, digits: [u8]) -> Int {
+pub spec fn with_ending(first: Int, digits: [u8]) -> Int {
   digit = digits.last() else return first
   with_ending(first / 10, digits[..digits.size - 1]) * 10 + (Int(digit) - '0')
 }

@@ -1,11 +1,14 @@
 // One entry of a list: a number, or two with a dash between them.
 
-import unicode
+part proofs/entry
+
 import ./ending { Number, Style }
 import ./fault { Fault }
 import ./label { Label }
 import ./prefix
 import ./range { Range }
+import ./roman
+import ./scan { chars_of }
 import ./sequence { Sequence }
 
 // The mark that's written between a range's numbers.
@@ -14,8 +17,73 @@ pub table Dash | mark: Str {
   hyphen       | "-"
 }
 
+// Whether the text is a way to write this range. It's the first number in full, and then either
+// nothing, or a dash and an end.
+pub spec fn means(text: [u8], range: Range) -> Bool {
+  opaque
+
+  start = label.spelling(range.sequence, range.first)
+  if text == start { return range.first == range.last }
+  text.starts_with(start) and past_dash(text, start.size) is some(at) and is_end(text[at..], range)
+}
+
+// Fewer digits than the start has replace its last ones, and have to come out above it. Any other
+// end is the last number in full, after the prefix, its attached part or neither.
+spec fn is_end(text: [u8], range: Range) -> Bool {
+  Range { sequence, first, last } = range
+  is_digits = every byte in text { byte.is_digit() }
+  if sequence.numerals is :arabic and is_digits and 0 < text.size < decimal(first).size {
+    return first < last and last == ending.with_ending(first, text)
+  }
+
+  numeral = label.numeral_of(sequence.numerals, last)
+  text == numeral
+    or text == sequence.prefix.bytes + numeral
+    or text == prefix.attached(sequence.prefix) + numeral
+}
+
+// Where the text goes on, if it has one or more dashes here, with any spaces around them.
+spec fn past_dash(text: [u8], from: Int) -> Int? {
+  require 0 <= from <= text.size
+
+  claim if result is some(at) { from < at <= text.size }
+
+  start = past_spaces(chars_of(text), from)
+  end = past_dashes(chars_of(text), start)
+  if start < end { past_spaces(chars_of(text), end) } else { none }
+}
+
+spec fn past_spaces(chars: [Char], from: Int) -> Int {
+  require 0 <= from <= chars.size
+  decreases chars.size - from
+
+  claim from <= result <= chars.size and every at in from..result { chars[at].is_space() }
+  claim result == chars.size or not chars[result].is_space()
+
+  if from < chars.size and chars[from].is_space() { past_spaces(chars, from + 1) } else { from }
+}
+
+spec fn past_dashes(chars: [Char], from: Int) -> Int {
+  require 0 <= from <= chars.size
+  decreases chars.size - from
+
+  claim from <= result <= chars.size and every at in from..result { is_dash(chars[at]) }
+  claim result == chars.size or not is_dash(chars[result])
+
+  if from < chars.size and is_dash(chars[from]) { past_dashes(chars, from + 1) } else { from }
+}
+
 // Reads an entry that has no space around it.
 pub fn read(text: Str) -> Range fails Fault {
+  // Nothing is guessed at, and nothing is refused that has a meaning. So no text has two.
+  claim if succeeds { means(text, result) }
+  claim every range: Range {
+    if means(text, range) { succeeds and result == range }
+  } by {
+    has_no_separator(text, range)
+    unfold means(text, range)
+  }
+
   if text.has(',') { fail :ambiguous_comma }
   (before, after) = cut_at_dash(text)
   start = label.read(before)
@@ -30,6 +98,15 @@ pub fn write(range: Range, style: Style, dash: Dash) -> Text {
 }
 
 fn read_end(start: Label, text: Str) -> Number fails Fault {
+  claim if succeeds { start.sequence.has(result) }
+  claim every range: Range {
+    if range.sequence == start.sequence and range.first == start.number {
+      is_end(text, range) == (succeeds and result == range.last)
+    }
+  } by {
+    end_is_a_label(range.sequence, range.last)
+  }
+
   if start.sequence.numerals is :arabic {
     match ending.expand(start.number, text) {
       :number(last) => return last
@@ -65,17 +142,54 @@ fn write_end(range: Range, style: Style) -> Text {
 
 // Returns what's before the dash and what's after it, or the whole text if it has no dash.
 fn cut_at_dash(text: Str) -> (Str, Str?) {
-  (_, rest) = unicode.split_prefix_where(after_prefix_hyphen(text), c => not is_dash(c))
+  claim match result.1 {
+    some(end) => text.starts_with(result.0)
+      and past_dash(text, result.0.size) is some(at)
+      and end == text.bytes[at..]
+    none => result.0 == text
+  }
+
+  claim every sequence: Sequence {
+    every number: Number {
+      if opens_with(text, sequence, number) { result.0 == label.spelling(sequence, number) }
+    }
+  } by {
+    opening_chars(text, sequence, number)
+  }
+
+  (_, rest) = scan.split_prefix_where(after_prefix_hyphen(text), c => not is_dash(c))
   if rest.is_empty() { return (text, none) }
+  proof scan.cut_keeps_chars(text, text.size - rest.size)
+  (before, _) = scan.split_suffix_where(text.trim_suffix(rest), c => c.is_space())
 
   // TeX spells its dashes with several hyphens.
-  (_, after) = unicode.split_prefix_where(rest, is_dash)
-  (unicode.trim(text.trim_suffix(rest)), unicode.trim(after))
+  (_, spaced) = scan.split_prefix_where(rest, is_dash)
+  (_, after) = scan.split_prefix_where(spaced, c => c.is_space())
+  prove past_spaces(chars_of(text), before.size) == text.size - rest.size
+  prove past_dashes(chars_of(text), text.size - rest.size) == text.size - spaced.size
+  prove past_spaces(chars_of(text), text.size - spaced.size) == text.size - after.size
+  (before, after)
 }
 
 // Skips a prefix that ends in a hyphen, since "A-12" is one page and not a range.
 fn after_prefix_hyphen(text: Str) -> Str {
+  claim result.size <= text.size
+    and scan.is_cut(text, text.bytes[..text.size - result.size], result)
+  claim every sequence: Sequence {
+    every number: Number {
+      if opens_with(text, sequence, number) {
+        text.size - result.size
+          == if sequence.prefix.ends_with("-") { sequence.prefix.size } else { 0 }
+      }
+    }
+  } by {
+    opening_chars(text, sequence, number)
+    opening_is_no_prefix(text, sequence, number, text.find_or_end('-') + 1)
+  }
+
   (before, after) = text.cut('-')
+  proof scan.cut_keeps_chars(text, 0)
+  proof if after is some(rest) { scan.cut_keeps_chars(text, text.size - rest.size) }
   if after is some(rest) and prefix.is_valid("{before}-") { rest } else { text }
 }
 
