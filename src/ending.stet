@@ -134,7 +134,7 @@ fn shared_digits(start: [u8], end: [u8]) -> Int {
   end.size
 }
 
-proof fn larger_is_no_shorter(small: Int, large: Int) {
+pub proof fn larger_is_no_shorter(small: Int, large: Int) {
   require 0 <= small <= large
   decreases small
 

@@ -73,6 +73,13 @@ spec fn past_dashes(chars: [Char], from: Int) -> Int {
   if from < chars.size and is_dash(chars[from]) { past_dashes(chars, from + 1) } else { from }
 }
 
+// Whether there's some text, with no space around it and nothing in it that can separate entries.
+pub spec fn is_bare(text: [u8]) -> Bool {
+  text.size > 0
+    and scan.is_trimmed(text)
+    and every byte in text { byte is not ',' | ';' | '\n' | '\r' }
+}
+
 // Reads an entry that has no space around it.
 pub fn read(text: Str) -> Range fails Fault {
   // Nothing is guessed at, and nothing is refused that has a meaning. So no text has two.
@@ -92,9 +99,36 @@ pub fn read(text: Str) -> Range fails Fault {
   Range { sequence: start.sequence, first: start.number, last }
 }
 
+// The way that a style writes a range.
+pub spec fn written(range: Range, style: Style, dash: Dash) -> [u8] {
+  opaque
+
+  start = label.spelling(range.sequence, range.first)
+  if range.first == range.last { start } else { start + dash.mark + written_end(range, style) }
+}
+
+spec fn written_end(range: Range, style: Style) -> [u8] {
+  Range { sequence, first, last } = range
+  numeral = label.numeral_of(sequence.numerals, last)
+  if style is :full { return prefix.attached(sequence.prefix) + numeral }
+  if sequence.numerals is not :arabic { return numeral }
+  numeral[numeral.size - ending.kept_digits(first, last, style)..]
+}
+
 pub fn write(range: Range, style: Style, dash: Dash) -> Text {
+  claim result == written(range, style, dash) by { unfold written(range, style, dash) }
+
+  // It reads back as the same range, whatever is around it in a list.
+  claim means(result, range)
+  claim is_bare(result)
+
   start = range.sequence.prefix + label.write_numeral(range.sequence, range.first)
-  if range.first == range.last { start } else { "{start}{dash.mark}{write_end(range, style)}" }
+  proof start_is_bare(range.sequence, range.first)
+  proof unfold means(start, range)
+  if range.first == range.last { return start }
+  end = write_end(range, style)
+  proof joined_by_dash(start, dash, end, range)
+  "{start}{dash.mark}{end}"
 }
 
 fn read_end(start: Label, text: Str) -> Number fails Fault {
@@ -132,6 +166,12 @@ fn continues(start: Sequence, end: Sequence) -> Bool {
 fn write_end(range: Range, style: Style) -> Text {
   require range.first < range.last
 
+  claim result == written_end(range, style)
+  claim is_end(result, range)
+  claim is_bare(result) and not is_dash(chars_of(result)[0])
+
+  proof ending.larger_is_no_shorter(range.first, range.last)
+  proof full_end_is_bare(range.sequence, range.last)
   numeral = label.write_numeral(range.sequence, range.last)
   if style is :full { return prefix.attached_part(range.sequence.prefix) + numeral }
 

@@ -81,3 +81,42 @@ pub proof fn has_no_separator(text: [u8], range: Range) {
   opening_chars(text, range.sequence, range.first)
   label.numeral_stands_out(range.sequence, range.last)
 }
+
+proof fn start_is_bare(sequence: Sequence, number: Number) {
+  spec start = label.spelling(sequence, number)
+  claim if sequence.has(number) { is_bare(start) and not is_dash(chars_of(start)[0]) }
+
+  opening_chars(start, sequence, number)
+}
+
+proof fn full_end_is_bare(sequence: Sequence, number: Number) {
+  spec numeral = label.numeral_of(sequence.numerals, number)
+  spec end = prefix.attached(sequence.prefix) + numeral
+  claim if sequence.has(number) { is_bare(numeral) and not is_dash(chars_of(numeral)[0]) }
+  claim if sequence.has(number) { is_bare(end) and not is_dash(chars_of(end)[0]) }
+
+  end_is_a_label(sequence, number)
+  start_is_bare(Sequence { numerals: sequence.numerals }, number)
+  start_is_bare(
+    Sequence { prefix: prefix.attached_part(sequence.prefix), numerals: sequence.numerals },
+    number,
+  )
+}
+
+proof fn joined_by_dash(start: Str, dash: Dash, end: Str, range: Range) {
+  require start == label.spelling(range.sequence, range.first), is_bare(start)
+  require is_end(end, range), is_bare(end), not is_dash(chars_of(end)[0])
+
+  spec text = start.bytes + dash.mark + end
+  claim means(text, range) and is_bare(text)
+
+  scan.join_keeps_chars(start, dash.mark.bytes + end)
+  scan.join_keeps_chars(dash.mark, end)
+  scan.first_char(dash.mark)
+  prove every c in chars_of(dash.mark) { is_dash(c) } by { cases dash }
+  prove chars_of(text) == chars_of(start) + chars_of(dash.mark) + chars_of(end)
+  prove past_spaces(chars_of(text), start.size) == start.size
+  prove past_dashes(chars_of(text), start.size) == start.size + dash.mark.size
+  prove past_dash(text, start.size) == start.size + dash.mark.size
+  unfold means(text, range)
+}

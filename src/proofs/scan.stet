@@ -26,7 +26,7 @@ pub proof fn cut_keeps_chars(text: [u8], at: Int) {
   join_keeps_chars(text[..at], text[at..])
 }
 
-proof fn first_char(text: [u8]) {
+pub proof fn first_char(text: [u8]) {
   claim if text.size > 0 and utf8_whole(text, 0) {
     every at in 0..utf8_width(text[0]) { Int(chars_of(text)[at]) == utf8_point(text, 0) }
   }
