@@ -8,7 +8,7 @@ import ./label { Label }
 import ./prefix
 import ./range { Range }
 import ./roman
-import ./scan { chars_of }
+import ./scan { chars_of, past_spaces }
 import ./sequence { Sequence }
 
 // The mark that's written between a range's numbers.
@@ -51,16 +51,6 @@ spec fn past_dash(text: [u8], from: Int) -> Int? {
   start = past_spaces(chars_of(text), from)
   end = past_dashes(chars_of(text), start)
   if start < end { past_spaces(chars_of(text), end) } else { none }
-}
-
-spec fn past_spaces(chars: [Char], from: Int) -> Int {
-  require 0 <= from <= chars.size
-  decreases chars.size - from
-
-  claim from <= result <= chars.size and every at in from..result { chars[at].is_space() }
-  claim result == chars.size or not chars[result].is_space()
-
-  if from < chars.size and chars[from].is_space() { past_spaces(chars, from + 1) } else { from }
 }
 
 spec fn past_dashes(chars: [Char], from: Int) -> Int {

@@ -1,37 +1,172 @@
 // Splits a written list into its entries.
 
-import unicode
+import ./scan { chars_of }
 
 // An entry without the space around it, and where it starts in the list, in bytes.
 pub data Item { text: Str, offset: Size }
 
 const separators = ascii_set(",;\n\r")
 
+// The pieces between a list's separators, without the space around them, and leaving out the
+// blanks.
+pub spec fn entries(list: [u8]) -> [[u8]] { entries_before(list, list.size) }
+
+spec fn entries_before(list: [u8], end: Int) -> [[u8]] {
+  opaque
+
+  require -1 <= end <= list.size
+  decreases end + 1
+
+  if end < 0 { return [] }
+  start = piece_start(list, end)
+  entries_before(list, start - 1) + inked(list, start, end)
+}
+
+// Where the piece starts that's going on at `end`.
+spec fn piece_start(list: [u8], end: Int) -> Int {
+  require 0 <= end <= list.size
+  decreases end
+
+  claim 0 <= result <= end and every at in result..end { not separates(list, at) }
+  claim result == 0 or separates(list, result - 1)
+
+  if end == 0 or separates(list, end - 1) { end } else { piece_start(list, end - 1) }
+}
+
+// A piece without the space around it, or nothing if it's blank.
+spec fn inked(list: [u8], start: Int, end: Int) -> [[u8]] {
+  require 0 <= start <= end <= list.size
+
+  first = scan.past_spaces(chars_of(list), start)
+  if first >= end {
+    []
+  } else {
+    [list[first..max(scan.before_spaces(chars_of(list), end), first)]]
+  }
+}
+
+pub spec fn separates(list: [u8], at: Int) -> Bool {
+  require 0 <= at < list.size
+
+  list[at] is ';' | '\n' | '\r'
+    or (list[at] == ',' and (is_packed_list(list) or not is_in_thousands(list, at)))
+}
+
+spec fn is_packed_list(list: [u8]) -> Bool {
+  opaque
+
+  (every at in 1..list.size {
+    if list[at - 1] == ',' { not chars_of(list)[at].is_space() }
+  }) and any at in 0..list.size - 1 { list[at] == ',' and not is_in_thousands(list, at) }
+}
+
+spec fn is_in_thousands(list: [u8], at: Int) -> Bool {
+  has_digit(list, at - 1)
+    and not (has_digit(list, at - 2) and has_digit(list, at - 3) and has_digit(list, at - 4))
+    and has_digit(list, at + 1)
+    and has_digit(list, at + 2)
+    and has_digit(list, at + 3)
+    and not has_digit(list, at + 4)
+}
+
+spec fn has_digit(list: [u8], at: Int) -> Bool { 0 <= at < list.size and list[at].is_digit() }
+
 // Blank entries are left out, since they cover nothing. A comma that may mark thousands stays
 // inside its entry, since splitting "1,496–500" there could turn it into other numbers.
 pub fn split(list: Str) -> List<Item> {
+  claim are_texts_of(entries(list), result)
+  claim every item in result { appears_at(list, item.text, item.offset) }
+  claim every j in 0..result.size {
+    every i in 0..j { result[i].offset + result[i].text.size < result[j].offset }
+  }
+
+  // Only spaces and separators are left out.
+  claim every at in 0..list.size { is_accounted_for(list, result, at) }
+
   is_packed = has_packed_entries(list)
   var items = List<Item>(), start = 0
-  for end in 0..=list.size {
-    if end < list.size and not separators.has(list[end]) { continue }
-    if not is_packed and may_mark_thousands(list, end) { continue }
-    (space, rest) = unicode.split_prefix_where(list[start..end], c => c.is_space())
-    if not rest.is_empty() {
-      items.push(Item { text: unicode.trim(rest), offset: start + space.size })
+  for end in 0..list.size + 1 {
+    invariant 0 <= start <= end and (start == 0 or start > list.size or separates(list, start - 1))
+    invariant if end > list.size {
+      start == end
+    } else {
+      every at in start..end { not separates(list, at) }
     }
 
+    invariant are_texts_of(entries_before(list, start - 1), items)
+    invariant every item in items {
+      appears_at(list, item.text, item.offset) and item.offset + item.text.size < start
+    }
+
+    invariant every j in 0..items.size {
+      every i in 0..j { items[i].offset + items[i].text.size < items[j].offset }
+    }
+
+    invariant every at in 0..min(start, list.size) { is_accounted_for(list, items, at) }
+
+    if end < list.size and not separators.has(list[end]) { continue }
+    if not is_packed and may_mark_thousands(list, end) { continue }
+    prove piece_start(list, end) == start
+    proof unfold entries_before(list, end)
+    if trimmed(list, start, end) is some(item) { items.push(item) }
     start = end + 1
   }
 
   items
 }
 
+spec fn are_texts_of(texts: [[u8]], items: [Item]) -> Bool {
+  texts.size == items.size and every at in 0..items.size { texts[at] == items[at].text }
+}
+
+spec fn is_accounted_for(list: [u8], items: [Item], at: Int) -> Bool {
+  require 0 <= at < list.size
+
+  separates(list, at)
+    or chars_of(list)[at].is_space()
+    or any item in items { item.offset <= at < item.offset + item.text.size }
+}
+
+// Returns a piece of the list without the space around it, or none if it's blank.
+fn trimmed(list: Str, start: Size, end: Size) -> Item? {
+  require start <= end <= list.size and list.is_boundary(start) and list.is_boundary(end)
+
+  claim inked(list, start, end) == if result is some(item) { [item.text.bytes] } else { [] }
+  claim if result is some(item) {
+    start <= item.offset <= end - item.text.size and appears_at(list, item.text, item.offset)
+  }
+
+  claim every at in start..end {
+    chars_of(list)[at].is_space()
+      or (result is some(item) and item.offset <= at < item.offset + item.text.size)
+  }
+
+  proof scan.slice_keeps_chars(list, start, end)
+  (space, rest) = scan.split_prefix_where(list[start..end], c => c.is_space())
+  if rest.is_empty() { return none }
+  (text, _) = scan.split_suffix_where(rest, c => c.is_space())
+  prove scan.past_spaces(chars_of(list), start) == start + space.size
+  prove scan.before_spaces(chars_of(list), end) == start + space.size + text.size
+  Item { text, offset: start + space.size }
+}
+
 // Whether the list is written as in a print dialog, like "1,3,100-120": no comma has a space after
 // it, and at least one can only be a separator.
 fn has_packed_entries(list: Str) -> Bool {
+  claim result == is_packed_list(list) by { unfold is_packed_list(list) }
+
   var has_separator = false
   for at, byte in list.bytes {
+    invariant every i in 1..min(at + 1, list.size) {
+      if list[i - 1] == ',' { not chars_of(list)[i].is_space() }
+    }
+
+    invariant has_separator
+      == any i in 0..min(at, list.size - 1) { list[i] == ',' and not is_in_thousands(list, i) }
+
     if byte != ',' { continue }
+    proof scan.cut_keeps_chars(list, at + 1)
+    proof scan.first_char(list.bytes[at + 1..])
     next = list[at + 1..].chars.first() else continue
     if next.is_space() { return false }
     if not may_mark_thousands(list, at) { has_separator = true }
@@ -42,6 +177,8 @@ fn has_packed_entries(list: Str) -> Bool {
 
 // Whether there's a comma here, with one to three digits before it and exactly three after.
 fn may_mark_thousands(list: [u8], at: Size) -> Bool {
+  claim result == (list.get(at) == ',' and is_in_thousands(list, at))
+
   list.get(at) == ',' and 1 <= digits_beside(list, at, -1) <= 3 and digits_beside(list, at, 1) == 3
 }
 

@@ -1,12 +1,12 @@
-fn entries(list: Str) -> Text { split(list).map(item => item.text).join("|") }
+fn pieces(list: Str) -> Text { split(list).map(item => item.text).join("|") }
 
 test "commas, semicolons and line breaks separate entries" {
-  expect entries("1, 2–3;4\r\n5\r6,7") == "1|2–3|4|5|6|7"
+  expect pieces("1, 2–3;4\r\n5\r6,7") == "1|2–3|4|5|6|7"
 }
 
 test "blank entries are left out" {
   expect split(each("", " ", ",;", "\u{a0}\n")).is_empty()
-  expect entries(",1,, 2 ,") == "1|2"
+  expect pieces(",1,, 2 ,") == "1|2"
 }
 
 test "an offset counts the bytes before the entry's first character" {
@@ -15,15 +15,15 @@ test "an offset counts the bytes before the entry's first character" {
 
 test "a comma that may mark thousands doesn't split an entry" {
   text = each("1,496–500", "998–1,002", "100,200,300", "A1,000")
-  expect entries(each(text, "{text},")) == text
-  expect entries("3,4, {text}") == "3|4|{text}"
+  expect pieces(each(text, "{text},")) == text
+  expect pieces("3,4, {text}") == "3|4|{text}"
 }
 
 test "a comma that can't mark thousands separates entries" {
   text = each("1,23", "1,2345", "1234,567", "x,100")
-  expect entries("9, {text}") == "9|{text.replace(",", "|")}"
+  expect pieces("9, {text}") == "9|{text.replace(",", "|")}"
 }
 
 test "in a print dialog's list, every comma separates entries" {
-  expect entries("1,3,100-120,200") == "1|3|100-120|200"
+  expect pieces("1,3,100-120,200") == "1|3|100-120|200"
 }

@@ -27,6 +27,28 @@ pub spec fn is_trimmed(text: [u8]) -> Bool {
   text.size == 0 or not (chars_of(text)[0].is_space() or chars_of(text)[text.size - 1].is_space())
 }
 
+// Where the spaces end that start here, if there are any.
+pub spec fn past_spaces(chars: [Char], from: Int) -> Int {
+  require 0 <= from <= chars.size
+  decreases chars.size - from
+
+  claim from <= result <= chars.size and every at in from..result { chars[at].is_space() }
+  claim result == chars.size or not chars[result].is_space()
+
+  if from < chars.size and chars[from].is_space() { past_spaces(chars, from + 1) } else { from }
+}
+
+// Where the spaces start that end here, if there are any.
+pub spec fn before_spaces(chars: [Char], to: Int) -> Int {
+  require 0 <= to <= chars.size
+  decreases to
+
+  claim 0 <= result <= to and every at in result..to { chars[at].is_space() }
+  claim result == 0 or not chars[result - 1].is_space()
+
+  if to > 0 and chars[to - 1].is_space() { before_spaces(chars, to - 1) } else { to }
+}
+
 // Splits a text after the characters that it starts with which all pass a test.
 pub inline fn split_prefix_where(text: Str, passes: fn(Char) -> Bool) -> (Str, Str) {
   claim is_cut(text, result.0, result.1)

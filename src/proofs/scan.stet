@@ -33,3 +33,12 @@ pub proof fn first_char(text: [u8]) {
 
   unfold chars_of(text)
 }
+
+pub proof fn slice_keeps_chars(text: [u8], from: Int, to: Int) {
+  require is_utf8(text), text.is_boundary(from), text.is_boundary(to), from <= to
+
+  claim is_utf8(text[from..to]) and chars_of(text[from..to]) == chars_of(text)[from..to]
+
+  cut_keeps_chars(text, to)
+  cut_keeps_chars(text[..to], from)
+}
