@@ -1,5 +1,7 @@
 // Splits a written list into its entries.
 
+part proofs/list
+
 import ./scan { chars_of }
 
 // An entry without the space around it, and where it starts in the list, in bytes.
@@ -71,6 +73,13 @@ spec fn is_in_thousands(list: [u8], at: Int) -> Bool {
 
 spec fn has_digit(list: [u8], at: Int) -> Bool { 0 <= at < list.size and list[at].is_digit() }
 
+// Whether the text stays one entry wherever it's put in a list that has ", " between its entries.
+pub spec fn stays_whole(text: [u8]) -> Bool {
+  is_utf8(text) and text.size > 0 and scan.is_trimmed(text) and every at, byte in text {
+    byte is not ';' | '\n' | '\r' and (byte != ',' or is_in_thousands(text, at))
+  }
+}
+
 // Blank entries are left out, since they cover nothing. A comma that may mark thousands stays
 // inside its entry, since splitting "1,496–500" there could turn it into other numbers.
 pub fn split(list: Str) -> List<Item> {
@@ -79,6 +88,8 @@ pub fn split(list: Str) -> List<Item> {
   claim every j in 0..result.size {
     every i in 0..j { result[i].offset + result[i].text.size < result[j].offset }
   }
+
+  claim every item in result { stays_whole(item.text) }
 
   // Only spaces and separators are left out.
   claim every at in 0..list.size { is_accounted_for(list, result, at) }
@@ -102,12 +113,14 @@ pub fn split(list: Str) -> List<Item> {
       every i in 0..j { items[i].offset + items[i].text.size < items[j].offset }
     }
 
+    invariant every item in items { stays_whole(item.text) }
     invariant every at in 0..min(start, list.size) { is_accounted_for(list, items, at) }
 
     if end < list.size and not separators.has(list[end]) { continue }
     if not is_packed and may_mark_thousands(list, end) { continue }
     prove piece_start(list, end) == start
     proof unfold entries_before(list, end)
+    proof piece_stays_whole(list, start, end)
     if trimmed(list, start, end) is some(item) { items.push(item) }
     start = end + 1
   }

@@ -1,0 +1,123 @@
+part of list
+
+// The digits around a comma are in its own piece, so it marks thousands there too.
+proof fn piece_stays_whole(list: [u8], start: Int, end: Int) {
+  require is_utf8(list), 0 <= start <= end <= list.size
+  require start == 0 or separates(list, start - 1), end == list.size or separates(list, end)
+  require every at in start..end { not separates(list, at) }
+
+  claim every text in inked(list, start, end) {
+    if is_utf8(text) { stays_whole(text) }
+  }
+
+  spec first = scan.past_spaces(chars_of(list), start)
+  spec last = scan.before_spaces(chars_of(list), end)
+  if first < end and is_utf8(list[first..max(last, first)]) {
+    prove first < last
+    utf8_match(list, list[first..last], first)
+    scan.slice_keeps_chars(list, first, last)
+    prove not has_digit(list, first - 1) and not has_digit(list, last)
+    prove every at in first..last {
+      if list[at] == ',' { is_in_thousands(list[first..last], at - first) }
+    }
+  }
+}
+
+pub proof fn joined_entries_split_back(texts: [[u8]]) {
+  require every text in texts { stays_whole(text) }
+
+  claim entries(texts.join(", ")) == texts
+
+  spec list = texts.join(", ")
+  if texts.size == 0 {
+    unfold entries_before(list, 0) 2
+  } else {
+    joined_is_not_packed(texts)
+    splits_back_before(list, texts)
+  }
+}
+
+proof fn joined_is_utf8(texts: [[u8]]) {
+  require every text in texts { stays_whole(text) }
+  decreases texts.size
+
+  claim is_utf8(texts.join(", "))
+
+  if texts.size > 1 {
+    spec front = texts[..texts.size - 1]
+    joined_is_utf8(front)
+    utf8_join(front.join(", "), ", ")
+    utf8_join(front.join(", ") + ", ", texts[texts.size - 1])
+  }
+}
+
+// With two entries or more there's a space after a comma, and one alone has no comma that
+// separates.
+proof fn joined_is_not_packed(texts: [[u8]]) {
+  require texts.size > 0, every text in texts { stays_whole(text) }
+
+  spec list = texts.join(", ")
+  claim not is_packed_list(list)
+
+  unfold is_packed_list(list)
+  if texts.size > 1 {
+    spec comma = texts[..texts.size - 1].join(", ").size
+    prove list[comma] == ',' and chars_of(list)[comma + 1].is_space()
+  }
+}
+
+proof fn splits_back_before(list: [u8], texts: [[u8]]) {
+  spec joined = texts.join(", ")
+
+  require texts.size > 0, every text in texts { stays_whole(text) }
+  require not is_packed_list(list), list.starts_with(joined)
+  require list.size == joined.size or appears_at(list, ", ", joined.size)
+  decreases texts.size
+
+  claim entries_before(list, joined.size) == texts
+
+  spec front = texts[..texts.size - 1]
+  spec text = texts[texts.size - 1]
+  spec first = joined.size - text.size
+  spec start = max(first - 1, 0)
+  prove joined == list[..first] + text
+  if texts.size > 1 {
+    prove list[..first] == front.join(", ") + ", "
+    joined_is_utf8(front)
+    utf8_join(front.join(", "), ", ")
+    splits_back_before(list, front)
+  } else {
+    unfold entries_before(list, -1)
+  }
+
+  is_a_piece(list, text, first)
+  unfold entries_before(list, joined.size)
+  prove entries_before(list, start - 1) == front
+}
+
+// An entry that has ", " or an end of the list on each side is all of its piece.
+proof fn is_a_piece(list: [u8], text: [u8], first: Int) {
+  spec end = first + text.size
+
+  require stays_whole(text), not is_packed_list(list), appears_at(list, text, first)
+  require is_utf8(list[..first]), first == 0 or appears_at(list, ", ", first - 2)
+  require end == list.size or list[end] == ','
+
+  spec start = max(first - 1, 0)
+  claim piece_start(list, end) == start and inked(list, start, end) == [text]
+
+  prove list == list[..first] + (text + list[end..])
+  scan.join_keeps_chars(list[..first], text + list[end..])
+  scan.join_keeps_chars(text, list[end..])
+  prove chars_of(list)[first..end] == chars_of(text)
+  prove every at in first..end {
+    if list[at] == ',' {
+      is_in_thousands(text, at - first) and is_in_thousands(list, at)
+    }
+  }
+
+  prove every at in start..end { not separates(list, at) }
+  prove start == 0 or separates(list, start - 1)
+  prove scan.past_spaces(chars_of(list), start) == first
+  prove scan.before_spaces(chars_of(list), end) == end
+}
