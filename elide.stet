@@ -42,7 +42,12 @@ pub fn restyle(text: Str, style: Style, dash: Dash = :en_dash) -> Restyled {
 
 // Returns a range for each entry, in the order written. Fails on the first entry with a problem.
 pub fn read(text: Str) -> List<Range> fails Problem {
+  claim succeeds == (doubtful_entries(text).size == 0)
+  claim if succeeds { are_meant(list.entries(text), result) }
+  claim if fails problem { problem.entry == doubtful_entries(text)[0] }
+
   Reading { ranges, problems } = read_lossy(text)
+  proof if problems.is_empty() { filter_all(list.entries(text), found => has_meaning(found)) }
   if problems.first() is some(problem) { fail problem }
   ranges
 }
@@ -50,10 +55,26 @@ pub fn read(text: Str) -> List<Range> fails Problem {
 // Reads as `read` does, but carries on past problems. The ranges leave those entries out.
 pub fn read_lossy(text: Str) -> Reading {
   // No entry goes missing.
-  claim result.ranges.size + result.problems.size == list.split(text).size
+  claim result.ranges.size + result.problems.size == list.entries(text).size
+
+  // Each one that has a meaning gives that range, and each other one is pointed out where it is.
+  claim are_meant(sound_entries(text), result.ranges)
+  claim entries_of(result.problems) == doubtful_entries(text)
+  claim every problem in result.problems {
+    appears_at(text, problem.entry, problem.offset) and list.stays_whole(problem.entry)
+  }
 
   var ranges = List<Range>(), problems = List<Problem>()
-  for item in list.split(text) {
+  for at, item in list.split(text) {
+    spec done = list.entries(text)[..at]
+
+    invariant are_meant(done.filter(found => has_meaning(found)), ranges)
+    invariant entries_of(problems) == done.filter(found => not has_meaning(found))
+    invariant every problem in problems {
+      appears_at(text, problem.entry, problem.offset) and list.stays_whole(problem.entry)
+    }
+
+    prove list.entries(text)[..at + 1] == list.entries(text)[..at] + [item.text.bytes]
     ranges.push(entry.read(item.text)) catch reason {
       problems.push(Problem { entry: item.text, offset: item.offset, fault: reason })
     }
@@ -71,3 +92,26 @@ pub fn write(ranges: [Range], style: Style, dash: Dash = :en_dash) -> Text {
 fn written_entries(ranges: [Range], style: Style, dash: Dash) -> List<Text> {
   range.merge(ranges).map(merged => entry.write(merged, style, dash))
 }
+
+spec fn has_meaning(text: [u8]) -> Bool {
+  any range: Range { entry.means(text, range) }
+}
+
+spec fn sound_entries(text: [u8]) -> [[u8]] {
+  list.entries(text).filter(found => has_meaning(found))
+}
+
+spec fn doubtful_entries(text: [u8]) -> [[u8]] {
+  list.entries(text).filter(found => not has_meaning(found))
+}
+
+// Whether each entry means the range in its place, and no other.
+spec fn are_meant(entries: [[u8]], ranges: [Range]) -> Bool {
+  entries.size == ranges.size and every at, meant in ranges {
+    entry.means(entries[at], meant) and every other: Range {
+      if entry.means(entries[at], other) { other == meant }
+    }
+  }
+}
+
+spec fn entries_of(problems: [Problem]) -> [[u8]] { problems.map(problem => problem.entry.bytes) }
