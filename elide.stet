@@ -5,6 +5,8 @@ pub module
 // Lists come from people, so no text may put an index or a sum out of range.
 must only panic explicitly
 
+part src/proofs/elide
+
 import ./src/ending
 import ./src/entry
 import ./src/fault
@@ -35,8 +37,25 @@ pub data Reading { ranges: List<Range>, problems: List<Problem> }
 // Rewrites a list in a style, merging its ranges as `write` does. An entry that has a problem is
 // reported, and kept as it was written at the end of the list.
 pub fn restyle(text: Str, style: Style, dash: Dash = :en_dash) -> Restyled {
+  // The new text covers just the same numbers of each sequence.
+  claim every sequence: Sequence {
+    every number: Int {
+      covers(result.text, sequence, number) == covers(text, sequence, number)
+    }
+  }
+
+  // It's the merged ranges in the style, and then each doubtful entry, which is still doubtful.
+  claim are_meant(sound_entries(result.text), range.merge(read_lossy(text).ranges))
+  claim list.entries(result.text)
+    == in_style(range.merge(read_lossy(text).ranges), style, dash) + doubtful_entries(text)
+  claim doubtful_entries(result.text) == doubtful_entries(text)
+  claim result.problems == read_lossy(text).problems
+
   Reading { ranges, problems } = read_lossy(text)
   entries = written_entries(ranges, style, dash) + problems.map(problem => problem.entry)
+  proof joined_reads_back(entries, range.merge(ranges), style, dash, entries_of(problems))
+  proof covers_as_its_ranges(text, ranges)
+  proof covers_as_its_ranges(entries.join(", "), range.merge(ranges))
   Restyled { text: entries.join(", "), problems }
 }
 
@@ -86,11 +105,42 @@ pub fn read_lossy(text: Str) -> Reading {
 // Writes ranges as a list. Those of each sequence are sorted, and merged where they touch or
 // overlap. The sequences keep the order in which they first appear.
 pub fn write(ranges: [Range], style: Style, dash: Dash = :en_dash) -> Text {
-  written_entries(ranges, style, dash).join(", ")
+  // The text can be read, and covers just the same numbers of each sequence.
+  claim range.cover_the_same(read(result), ranges)
+
+  // It's the merged ranges in the style.
+  claim read(result) == range.merge(ranges)
+  claim list.entries(result) == in_style(range.merge(ranges), style, dash)
+
+  entries = written_entries(ranges, style, dash)
+  proof joined_reads_back(entries, range.merge(ranges), style, dash, [])
+  entries.join(", ")
 }
 
 fn written_entries(ranges: [Range], style: Style, dash: Dash) -> List<Text> {
+  claim result == in_style(range.merge(ranges), style, dash)
+  claim every at, merged in range.merge(ranges) {
+    entry.means_only(result[at], merged) and list.stays_whole(result[at])
+  }
+
   range.merge(ranges).map(merged => entry.write(merged, style, dash))
+}
+
+spec fn in_style(ranges: [Range], style: Style, dash: Dash) -> [[u8]] {
+  ranges.map(each => entry.written(each, style, dash))
+}
+
+// Whether some entry of a written list stands for this number of this sequence, among others.
+spec fn covers(text: [u8], sequence: Sequence, number: Int) -> Bool {
+  opaque
+
+  any found in list.entries(text) {
+    any meant: Range {
+      entry.means(found, meant)
+        and meant.sequence == sequence
+        and meant.first <= number <= meant.last
+    }
+  }
 }
 
 spec fn has_meaning(text: [u8]) -> Bool {
@@ -105,13 +155,8 @@ spec fn doubtful_entries(text: [u8]) -> [[u8]] {
   list.entries(text).filter(found => not has_meaning(found))
 }
 
-// Whether each entry means the range in its place, and no other.
 spec fn are_meant(entries: [[u8]], ranges: [Range]) -> Bool {
-  entries.size == ranges.size and every at, meant in ranges {
-    entry.means(entries[at], meant) and every other: Range {
-      if entry.means(entries[at], other) { other == meant }
-    }
-  }
+  entries.size == ranges.size and every at, meant in ranges { entry.means_only(entries[at], meant) }
 }
 
 spec fn entries_of(problems: [Problem]) -> [[u8]] { problems.map(problem => problem.entry.bytes) }

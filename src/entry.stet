@@ -27,6 +27,12 @@ pub spec fn means(text: [u8], range: Range) -> Bool {
   text.starts_with(start) and past_dash(text, start.size) is some(at) and is_end(text[at..], range)
 }
 
+pub spec fn means_only(text: [u8], range: Range) -> Bool {
+  means(text, range) and every other: Range {
+    if means(text, other) { other == range }
+  }
+}
+
 // Fewer digits than the start has replace its last ones, and have to come out above it. Any other
 // end is the last number in full, after the prefix, its attached part or neither.
 spec fn is_end(text: [u8], range: Range) -> Bool {
@@ -109,7 +115,8 @@ pub fn write(range: Range, style: Style, dash: Dash) -> Text {
   claim result == written(range, style, dash) by { unfold written(range, style, dash) }
 
   // It reads back as the same range, whatever is around it in a list.
-  claim means(result, range)
+  claim means(result, range) and read(result) == range
+  claim means_only(result, range)
   claim is_bare(result)
 
   start = range.sequence.prefix + label.write_numeral(range.sequence, range.first)
