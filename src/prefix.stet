@@ -11,6 +11,11 @@ pub type Prefix = Text where is_valid(it)
 // and no Roman numeral that's set off, or "12 15" and "xii-15" would each pass for one number.
 pub fn is_valid(text: Str) -> Bool {
   claim if result { is_harmless(text) and not ends_in_roman_and_hyphen(text) }
+
+  // The claims about reading are about valid prefixes, so they'd say little if none were valid.
+  claim if text.bytes.all(byte => byte.is_letter()) { result }
+
+  // So a range's end can repeat just the attached part.
   claim if result { can_attach(attached_part(text)) }
   claim if attached(text) == text { result == can_attach(text) }
 

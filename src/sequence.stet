@@ -11,5 +11,7 @@ pub data Sequence { prefix: Prefix = "", numerals: Numerals = :arabic }
 
 // Whether the sequence has a way to write this number.
 pub fn Sequence.has(self, number: Number) -> Bool {
+  claim result == (@numerals is :arabic or (number != 0 and number < 4000))
+
   @numerals is :arabic or 1 <= number <= roman.largest
 }
