@@ -126,3 +126,12 @@ test "restyling keeps a range, whatever three scraps come before it" {
     }
   }
 }
+
+// These include every space and dash, and letters and marks of each kind.
+test "each character up to U+30FF has the part in a list that the model gives it" {
+  (before, after) = each(("", "1"), ("A", "1"), ("p", "x"), ("1", "2"))
+  for c in '\u{0}'..='\u{30ff}' {
+    text = "{before}{c}{after}"
+    expect elide.read_lossy(text) == model.read(text)
+  }
+}
