@@ -66,7 +66,6 @@ pub fn read(text: Str) -> List<Range> fails Problem {
   claim if fails problem { problem.entry == doubtful_entries(text)[0] }
 
   Reading { ranges, problems } = read_lossy(text)
-  proof if problems.is_empty() { filter_all(list.entries(text), found => has_meaning(found)) }
   if problems.first() is some(problem) { fail problem }
   ranges
 }
@@ -89,11 +88,7 @@ pub fn read_lossy(text: Str) -> Reading {
 
     invariant are_meant(done.filter(found => has_meaning(found)), ranges)
     invariant entries_of(problems) == done.filter(found => not has_meaning(found))
-    invariant every problem in problems {
-      appears_at(text, problem.entry, problem.offset) and list.stays_whole(problem.entry)
-    }
 
-    prove list.entries(text)[..at + 1] == list.entries(text)[..at] + [item.text.bytes]
     ranges.push(entry.read(item.text)) catch reason {
       problems.push(Problem { entry: item.text, offset: item.offset, fault: reason })
     }

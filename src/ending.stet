@@ -168,9 +168,7 @@ proof fn ending_replaces_digits(first: Int, digits: [u8]) {
   claim value_of_digits(start[..start.size - digits.size] + digits, 10)
     == with_ending(first, digits)
 
-  if digits.size == 0 {
-    decimal_back(first)
-  } else {
+  if digits.size > 0 {
     ending_replaces_digits(first / 10, digits[..digits.size - 1])
   }
 }

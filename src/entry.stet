@@ -84,7 +84,6 @@ pub fn read(text: Str) -> Range fails Fault {
     if means(text, range) { succeeds and result == range }
   } by {
     has_no_separator(text, range)
-    unfold means(text, range)
   }
 
   if text.has(',') { fail :ambiguous_comma }
@@ -112,7 +111,7 @@ spec fn written_end(range: Range, style: Style) -> [u8] {
 }
 
 pub fn write(range: Range, style: Style, dash: Dash) -> Text {
-  claim result == written(range, style, dash) by { unfold written(range, style, dash) }
+  claim result == written(range, style, dash)
 
   // It reads back as the same range, whatever is around it in a list.
   claim means(result, range) and read(result) == range
@@ -121,7 +120,6 @@ pub fn write(range: Range, style: Style, dash: Dash) -> Text {
 
   start = range.sequence.prefix + label.write_numeral(range.sequence, range.first)
   proof start_is_bare(range.sequence, range.first)
-  proof unfold means(start, range)
   if range.first == range.last { return start }
   end = write_end(range, style)
   proof joined_by_dash(start, dash, end, range)
@@ -225,7 +223,6 @@ fn after_prefix_hyphen(text: Str) -> Str {
   }
 
   (before, after) = text.cut('-')
-  proof scan.cut_keeps_chars(text, 0)
   proof if after is some(rest) { scan.cut_keeps_chars(text, text.size - rest.size) }
   if after is some(rest) and prefix.is_valid("{before}-") { rest } else { text }
 }

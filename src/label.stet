@@ -87,8 +87,6 @@ fn read_numeral(text: Str) -> (Numerals, Number) fails Fault {
         succeeds and result.0 == numerals and result.1 == number
       }
     }
-  } by {
-    number_reads_back(number, 0)
   }
 
   if ending.is_digits(text) {

@@ -109,17 +109,10 @@ pub fn split(list: Str) -> List<Item> {
       appears_at(list, item.text, item.offset) and item.offset + item.text.size < start
     }
 
-    invariant every j in 0..items.size {
-      every i in 0..j { items[i].offset + items[i].text.size < items[j].offset }
-    }
-
-    invariant every item in items { stays_whole(item.text) }
     invariant every at in 0..min(start, list.size) { is_accounted_for(list, items, at) }
 
     if end < list.size and not separators.has(list[end]) { continue }
     if not is_packed and may_mark_thousands(list, end) { continue }
-    prove piece_start(list, end) == start
-    proof unfold entries_before(list, end)
     proof piece_stays_whole(list, start, end)
     if trimmed(list, start, end) is some(item) { items.push(item) }
     start = end + 1
@@ -158,15 +151,13 @@ fn trimmed(list: Str, start: Size, end: Size) -> Item? {
   (space, rest) = scan.split_prefix_where(list[start..end], c => c.is_space())
   if rest.is_empty() { return none }
   (text, _) = scan.split_suffix_where(rest, c => c.is_space())
-  prove scan.past_spaces(chars_of(list), start) == start + space.size
-  prove scan.before_spaces(chars_of(list), end) == start + space.size + text.size
   Item { text, offset: start + space.size }
 }
 
 // Whether the list is written as in a print dialog, like "1,3,100-120": no comma has a space after
 // it, and at least one can only be a separator.
 fn has_packed_entries(list: Str) -> Bool {
-  claim result == is_packed_list(list) by { unfold is_packed_list(list) }
+  claim result == is_packed_list(list)
 
   var has_separator = false
   for at, byte in list.bytes {

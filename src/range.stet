@@ -56,21 +56,18 @@ pub fn merge(ranges: [Range]) -> List<Range> {
   var merged = List<Range>()
   groups = by_sequence(ranges)
   for sequence, group in groups {
-    invariant keep_the_order(merged, ranges)
     invariant every range in merged {
       every later, _ in _rest {
         first_place(ranges, range.sequence) < first_place(ranges, later)
       }
     }
 
-    invariant every range in merged { not _rest.has(range.sequence) }
     invariant every done: Sequence {
       every number: Int {
         if not _rest.has(done) { covers(merged, done, number) == covers(ranges, done, number) }
       }
     }
 
-    prove group == ranges.filter(range => range.sequence == sequence)
     proof filter_covers(ranges, sequence)
     merged.append(merge_group(sequence, group))
   }
@@ -129,7 +126,6 @@ fn merge_group(sequence: Sequence, group: [Range]) -> List<Range> {
     invariant cover_the_same(merged, sorted[..at])
 
     proof append_covers(merged, [range])
-    proof append_covers(sorted[..at], [range])
     prove sorted[..at + 1] == sorted[..at] + [range]
     add(edit merged, range)
   }

@@ -82,12 +82,6 @@ pub fn read(numeral: Str) -> Int? {
 
   var rest = numeral, total = 0
   for at, (symbol, value) in symbols {
-    invariant every number in 1..=largest {
-      if numeral == spelling(number) {
-        0 <= number - total < limit(at) and rest == spelling(number - total)
-      }
-    }
-
     // No symbol comes more than three times.
     for count in 0..3 {
       invariant every number in 1..=largest {

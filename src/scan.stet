@@ -58,7 +58,6 @@ pub inline fn split_prefix_where(text: Str, passes: fn(Char) -> Bool) -> (Str, S
   var rest = text
   loop {
     invariant rest.size <= text.size and rest == text.bytes[text.size - rest.size..]
-    invariant text.is_boundary(text.size - rest.size)
     invariant every at in 0..text.size - rest.size { passes(chars_of(text)[at]) }
 
     proof cut_keeps_chars(text, text.size - rest.size)
@@ -79,8 +78,6 @@ pub inline fn split_suffix_where(text: Str, passes: fn(Char) -> Bool) -> (Str, S
   var rest = text
   loop {
     invariant rest.size <= text.size and rest == text.bytes[..rest.size]
-    invariant text.is_boundary(rest.size)
-    invariant every at in rest.size..text.size { passes(chars_of(text)[at]) }
 
     proof cut_keeps_chars(text, rest.size)
     var before = rest

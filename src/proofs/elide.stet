@@ -18,12 +18,7 @@ proof fn joined_reads_back(
   claim sound_entries(joined) == written and doubtful_entries(joined) == doubtful
 
   list.joined_entries_split_back(texts)
-  prove every at in 0..ranges.size {
-    entry.means(written[at], ranges[at]) and has_meaning(written[at])
-  }
 
-  filter_join(written, doubtful, found => has_meaning(found))
-  filter_join(written, doubtful, found => not has_meaning(found))
   filter_all(written, found => has_meaning(found))
   filter_none(written, found => not has_meaning(found))
   filter_all(doubtful, found => not has_meaning(found))
@@ -37,13 +32,5 @@ proof fn covers_as_its_ranges(text: [u8], ranges: [Range]) {
     every number: Int {
       covers(text, sequence, number) == range.covers(ranges, sequence, number)
     }
-  } by {
-    unfold covers(text, sequence, number)
   }
-
-  prove every found in list.entries(text) {
-    if has_meaning(found) { sound_entries(text).has(found) }
-  }
-
-  prove every found in sound_entries(text) { list.entries(text).has(found) }
 }

@@ -43,20 +43,16 @@ proof fn opening_is_no_prefix(text: Str, sequence: Sequence, number: Number, end
 
   if opens_with(text, sequence, number) and size < end <= text.size and text[end - 1] == '-' {
     opening_chars(text, sequence, number)
-    label.numeral_stands_out(sequence, number)
     scan.cut_keeps_chars(text, end)
     spec front = text.bytes[..end]
     if sequence.numerals is :arabic {
       prove front[size - 1].is_digit()
-      prove not prefix.is_harmless(front)
     } else if end == size + 1 {
-      prove front[sequence.prefix.size..end - 1] == label.numeral_of(sequence.numerals, number)
       prove front[sequence.prefix.size..end - 1].lower_ascii() == roman.spelling(number)
       prove prefix.ends_in_roman_and_hyphen(front)
     } else {
       spec dash = past_spaces(chars_of(text), size)
       prove is_dash(chars_of(front)[dash])
-      prove not prefix.is_harmless(front)
     }
   }
 }
@@ -95,8 +91,6 @@ proof fn full_end_is_bare(sequence: Sequence, number: Number) {
   claim if sequence.has(number) { is_bare(numeral) and not is_dash(chars_of(numeral)[0]) }
   claim if sequence.has(number) { is_bare(end) and not is_dash(chars_of(end)[0]) }
 
-  end_is_a_label(sequence, number)
-  start_is_bare(Sequence { numerals: sequence.numerals }, number)
   start_is_bare(
     Sequence { prefix: prefix.attached_part(sequence.prefix), numerals: sequence.numerals },
     number,
@@ -113,10 +107,8 @@ proof fn joined_by_dash(start: Str, dash: Dash, end: Str, range: Range) {
   scan.join_keeps_chars(start, dash.mark.bytes + end)
   scan.join_keeps_chars(dash.mark, end)
   scan.first_char(dash.mark)
-  prove every c in chars_of(dash.mark) { is_dash(c) } by { cases dash }
+  prove every c in chars_of(dash.mark) { is_dash(c) }
   prove chars_of(text) == chars_of(start) + chars_of(dash.mark) + chars_of(end)
   prove past_spaces(chars_of(text), start.size) == start.size
-  prove past_dashes(chars_of(text), start.size) == start.size + dash.mark.size
   prove past_dash(text, start.size) == start.size + dash.mark.size
-  unfold means(text, range)
 }

@@ -29,40 +29,11 @@ pub proof fn joined_entries_split_back(texts: [[u8]]) {
   claim entries(texts.join(", ")) == texts
 
   spec list = texts.join(", ")
-  if texts.size == 0 {
-    unfold entries_before(list, 0) 2
-  } else {
-    joined_is_not_packed(texts)
+  if texts.size > 0 {
+    // Two entries or more have a space after a comma, and one alone has no comma that separates. So
+    // a comma inside an entry still marks thousands.
+    prove not is_packed_list(list)
     splits_back_before(list, texts)
-  }
-}
-
-proof fn joined_is_utf8(texts: [[u8]]) {
-  require every text in texts { stays_whole(text) }
-  decreases texts.size
-
-  claim is_utf8(texts.join(", "))
-
-  if texts.size > 1 {
-    spec front = texts[..texts.size - 1]
-    joined_is_utf8(front)
-    utf8_join(front.join(", "), ", ")
-    utf8_join(front.join(", ") + ", ", texts[texts.size - 1])
-  }
-}
-
-// With two entries or more there's a space after a comma, and one alone has no comma that
-// separates.
-proof fn joined_is_not_packed(texts: [[u8]]) {
-  require texts.size > 0, every text in texts { stays_whole(text) }
-
-  spec list = texts.join(", ")
-  claim not is_packed_list(list)
-
-  unfold is_packed_list(list)
-  if texts.size > 1 {
-    spec comma = texts[..texts.size - 1].join(", ").size
-    prove list[comma] == ',' and chars_of(list)[comma + 1].is_space()
   }
 }
 
@@ -79,20 +50,10 @@ proof fn splits_back_before(list: [u8], texts: [[u8]]) {
   spec front = texts[..texts.size - 1]
   spec text = texts[texts.size - 1]
   spec first = joined.size - text.size
-  spec start = max(first - 1, 0)
   prove joined == list[..first] + text
-  if texts.size > 1 {
-    prove list[..first] == front.join(", ") + ", "
-    joined_is_utf8(front)
-    utf8_join(front.join(", "), ", ")
-    splits_back_before(list, front)
-  } else {
-    unfold entries_before(list, -1)
-  }
+  if texts.size > 1 { splits_back_before(list, front) }
 
   is_a_piece(list, text, first)
-  unfold entries_before(list, joined.size)
-  prove entries_before(list, start - 1) == front
 }
 
 // An entry that has ", " or an end of the list on each side is all of its piece.
@@ -108,7 +69,6 @@ proof fn is_a_piece(list: [u8], text: [u8], first: Int) {
 
   prove list == list[..first] + (text + list[end..])
   scan.join_keeps_chars(list[..first], text + list[end..])
-  scan.join_keeps_chars(text, list[end..])
   prove chars_of(list)[first..end] == chars_of(text)
   prove every at in first..end {
     if list[at] == ',' {

@@ -7,13 +7,9 @@ pub proof fn join_keeps_chars(front: [u8], back: [u8]) {
   claim chars_of(front + back) == chars_of(front) + chars_of(back)
 
   if front.size > 0 {
-    utf8_rest(front)
     spec width = utf8_width(front[0])
     join_keeps_chars(front[width..], back)
-    prove (front + back)[width..] == front[width..] + back
     prove utf8_whole(front + back, 0) and utf8_point(front + back, 0) == utf8_point(front, 0)
-    unfold chars_of(front + back)
-    unfold chars_of(front)
   }
 }
 
@@ -22,7 +18,6 @@ pub proof fn cut_keeps_chars(text: [u8], at: Int) {
 
   claim is_utf8(text[..at]) and is_utf8(text[at..]) and is_cut(text, text[..at], text[at..])
 
-  utf8_chars_cut(text, at)
   join_keeps_chars(text[..at], text[at..])
 }
 
@@ -30,8 +25,6 @@ pub proof fn first_char(text: [u8]) {
   claim if text.size > 0 and utf8_whole(text, 0) {
     every at in 0..utf8_width(text[0]) { Int(chars_of(text)[at]) == utf8_point(text, 0) }
   }
-
-  unfold chars_of(text)
 }
 
 pub proof fn slice_keeps_chars(text: [u8], from: Int, to: Int) {
