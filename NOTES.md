@@ -23,10 +23,13 @@
   100 to 196. An ending that repeats the prefix is whole, so "A12–A5" is backward.
 - Two neighbors touch, so "4, 5" becomes "4–5". "4–4" becomes "4". Plain numbers start at 0.
 - Blank entries are dropped, and entries are always written with ", " between them.
+- Only a line feed or a carriage return is a line break. Other Unicode breaks count as space.
 - Roman numerals run from i to mmmcmxcix, in their standard spelling and all in one case. Each case is
   a sequence of its own. They take a prefix only if it ends in a space or a dot.
 - Prefixes are compared exactly, so "A1", "a1", "A 1" and "A-1" are in four sequences.
 - A prefix is words of letters, dots, §, ¶ and #. It holds no digits, so "3.12" and "45n2" are unreadable.
+  A word can't start with a dot, and a tab isn't a space there. A word before a space or a hyphen
+  can't be a Roman numeral, or end in one after a dot, so "xii 15" is unreadable.
 - A hyphen after a Roman numeral is a range's dash. So "A-3" is a page, but "C-3" mixes sequences.
 - A comma between one to three digits and exactly three is ambiguous, unless the list is packed as in a
   print dialog: no comma has a space after it, and one at least can't mark thousands, as in "1,3,100".

@@ -57,11 +57,28 @@ A `Problem` has the `entry`, its byte `offset` in the text that you passed, and 
 | `:unreadable` | 12ff. | It isn't a number or a range. |
 
 ## What's proved, and what's tested
+The proofs judge a text by a description of the format, which the reader and the writer don't call: `entries` in src/list.stet says what a list's entries are, and `means` in src/entry.stet says which range an entry stands for.
+
 Proved for every input:
-- In every style, the digits that end a range are either the whole number, or expand back to it from the range's start.
-- Merging neither adds nor loses a number in any sequence, so it never moves one to another sequence.
-- After merging, each sequence's ranges ascend, and no two of them touch.
-- `read_lossy` gives as many ranges and problems, together, as the entries that it found.
+- The text from `restyle` covers just the same numbers of each sequence as the text that you passed. The text from `write` reads back, and covers just the numbers of your ranges. So no number moves to another sequence.
+- In both texts, each sequence's ranges ascend, and no two of them touch. The sequences are in the order that they first appear.
+- Each range that's written reads back as the same range, with its prefix, dash and numerals, in every style. So digits are dropped only when they can be recovered.
+- An ending keeps the digits that changed, and only as many more as its style asks for. Roman numerals have their standard spelling.
+- Splitting a list leaves out nothing but spaces and separators.
+- An entry has at most one meaning. `read_lossy` gives that range for each entry that has one, and a problem for each that doesn't, in the order written. `read` fails just when there's a problem, and names the first such entry.
+- `restyle` reports those same problems. It keeps each one's entry as written at the end of its text, where it's still a problem.
 - No text puts an index or a sum out of range in the package's own code.
 
-The rest is only tested: finding the entries, reading and writing prefixes, dashes and Roman numerals, choosing each entry's fault, and keeping as many digits as each publisher does. So the rule that a restyled *text* covers the same numbers rests on tests too. They compare it with a model that marks every page, read back generated ranges and jumbled lists, and try every Roman numeral and lists of 200,000 entries.
+The proofs are about calls that return, and assume the claims of Stet's standard library. They don't cover time or memory.
+
+Only tested:
+- **Which texts are valid prefixes.** The proofs share that rule with the code. They show that any run of ASCII letters is valid, and that no prefix holds an ASCII digit, a separator, or a dash other than one last hyphen.
+- **Which fault a problem gets,** and its message.
+- **A problem's exact offset.** It's proved to point at the entry's text, but not at which copy if that occurs twice.
+- **The ", " between entries.** It's proved that they split apart again, but not with which separator.
+- **That the description is the format that this page gives.** The tests compare the package with a slow reader and writer that share no code with it (tests/model.tests), on jumbled lists and on each character up to U+30FF. They also build lists whose meaning is known, with every kind of dash, ending and separator, and with numbers up to the largest Int.
+- **Speed,** on lists of 200,000 entries.
+
+The styles' rules were written without the publishers' manuals at hand, and nothing checks them against those.
+
+Checked at run time: a `Range`, a `Sequence` or a `Prefix` that you build has to be valid, so one that couldn't be written never reaches `write`.
