@@ -67,9 +67,9 @@ Proved for every input:
 - Splitting a list leaves out nothing but spaces and separators.
 - An entry has at most one meaning. `read_lossy` gives that range for each entry that has one, and a problem for each that doesn't, in the order written. `read` fails just when there's a problem, and names the first such entry.
 - `restyle` reports those same problems. It keeps each one's entry as written at the end of its text, where it's still a problem.
-- No text puts an index or a sum out of range in the package's own code.
+- `restyle` never loops forever, and no text puts an index or a sum out of range in the package's own code.
 
-The proofs are about calls that return, and assume the claims of Stet's standard library. They don't cover time or memory.
+The other proofs are about calls that return. All assume the claims of Stet's standard library. They don't cover time or memory.
 
 Only tested:
 - **Which texts are valid prefixes.** The proofs share that rule with the code. They show that any run of ASCII letters is valid, and that no prefix holds an ASCII digit, a separator, or a dash other than one last hyphen.

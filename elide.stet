@@ -37,6 +37,8 @@ pub data Reading { ranges: List<Range>, problems: List<Problem> }
 // Rewrites a list in a style, merging its ranges as `write` does. An entry that has a problem is
 // reported, and kept as it was written at the end of the list.
 pub fn restyle(text: Str, style: Style, dash: Dash = :en_dash) -> Restyled {
+  claim terminates
+
   // The new text covers just the same numbers of each sequence.
   claim every sequence: Sequence {
     every number: Int {

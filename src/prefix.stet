@@ -92,13 +92,16 @@ fn are_words(text: Str) -> Bool {
 
   var rest = text
   while not rest.is_empty() {
+    decreases rest.size
     invariant rest.size <= text.size and chars_of(rest) == chars_of(text)[text.size - rest.size..]
     invariant every at in 0..text.size - rest.size {
       is_inert(chars_of(text)[at]) or (at > 0 and is_space(chars_of(text)[at]))
     }
 
     (word, after) = scan.split_prefix_where(rest, c => not is_space(c))
-    if not can_stand_alone(word) { return false }
+
+    // Refusing an empty word here shows importers that the loop ends, with no claim to prove.
+    if word.is_empty() or not can_stand_alone(word) { return false }
     rest = scan.split_prefix_where(after, is_space).1
   }
 

@@ -61,6 +61,7 @@ pub fn write(number: Int) -> Text {
     invariant 0 <= left < limit(at) and numeral + spelling(left) == spelling(number)
 
     while left >= value {
+      decreases left
       invariant 0 <= left < limit(at) and numeral + spelling(left) == spelling(number)
 
       proof starts_with_largest(left, at)
