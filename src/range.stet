@@ -125,8 +125,6 @@ fn merge_group(sequence: Sequence, group: [Range]) -> List<Range> {
     invariant every done in merged { at > 0 and done.first <= sorted[at - 1].first }
     invariant cover_the_same(merged, sorted[..at])
 
-    proof append_covers(merged, [range])
-    prove sorted[..at + 1] == sorted[..at] + [range]
     add(edit merged, range)
   }
 
@@ -151,15 +149,6 @@ fn add(edit merged: List<Range>, range: Range) {
     previous.last = max(previous.last, range.last)
   } else {
     merged.push(range)
-  }
-}
-
-proof fn append_covers(front: [Range], back: [Range]) {
-  claim every sequence: Sequence {
-    every number: Int {
-      covers(front + back, sequence, number)
-        == (covers(front, sequence, number) or covers(back, sequence, number))
-    }
   }
 }
 

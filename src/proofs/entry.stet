@@ -46,9 +46,12 @@ proof fn opening_is_no_prefix(text: Str, sequence: Sequence, number: Number, end
     scan.cut_keeps_chars(text, end)
     spec front = text.bytes[..end]
     if sequence.numerals is :arabic {
+      // A prefix has no digits.
       prove front[size - 1].is_digit()
     } else if end == size + 1 {
       prove front[sequence.prefix.size..end - 1].lower_ascii() == roman.spelling(number)
+
+      // A prefix doesn't end in a Roman numeral and a hyphen.
       prove prefix.ends_in_roman_and_hyphen(front)
     } else {
       spec dash = past_spaces(chars_of(text), size)
@@ -73,7 +76,6 @@ pub proof fn has_no_separator(text: [u8], range: Range) {
     every byte in text { byte is not ',' | ';' }
   }
 
-  unfold means(text, range)
   opening_chars(text, range.sequence, range.first)
   label.numeral_stands_out(range.sequence, range.last)
 }

@@ -13,7 +13,6 @@ proof fn piece_stays_whole(list: [u8], start: Int, end: Int) {
   spec first = scan.past_spaces(chars_of(list), start)
   spec last = scan.before_spaces(chars_of(list), end)
   if first < end and is_utf8(list[first..max(last, first)]) {
-    prove first < last
     utf8_match(list, list[first..last], first)
     scan.slice_keeps_chars(list, first, last)
     prove not has_digit(list, first - 1) and not has_digit(list, last)
