@@ -56,3 +56,16 @@ test "a comma that may mark thousands is pointed out" {
     problems: [Problem { entry: "1,496–500", offset: 0, fault: :ambiguous_comma }],
   }
 }
+
+test "a stray comma doesn't make a number's own comma a separator" {
+  expect read(each(",1,496–500", "1,496–500,,", "1,496–500,;")) fails Problem {
+    entry: "1,496–500",
+    fault: :ambiguous_comma,
+    ..,
+  }
+}
+
+test "a packed line doesn't make a separator of a comma on another line" {
+  expect restyle(each("1,496–500\n1,502\n3,4", "3,4; 1,496–500; 1,502"), :full).text
+    == "3–4, 1,496–500, 1,502"
+}
