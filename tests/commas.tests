@@ -1,0 +1,42 @@
+// Builds lists in which the job of each comma is known. The model and the claims share the
+// package's rule for commas, so these tests use neither.
+
+import elide
+
+type Thousands = Int where 1 <= it <= 999
+type Units = Int where 0 <= it <= 999
+type Place = alone | prefixed | start | end | both
+
+// An entry that has a number with a comma in it.
+data Grouped { thousands: Thousands, units: Units, place: Place }
+
+fn Grouped.text(self) -> Text {
+  number = (@thousands * 1000 + @units).with_commas()
+  match @place {
+    :alone => number
+    :prefixed => "A-{number}-9"
+    :start => "{number}–99"
+    :end => "998-{number}"
+    :both => "{number}–999,999"
+  }
+}
+
+fn joined(scraps: [Text], picks: [u8]) -> Text {
+  picks.map(pick => scraps[Int(pick) % scraps.size]).join("")
+}
+
+const blanks: List<Text> = [",", ",", ",", ";", " ", "\u{a0}"]
+const lines: List<Text> = ["3,4\n", "5;", "1,3,100-120\r\n", "x,xii;", "Smith,J.\n", "6, 7\n", ",;"]
+
+test "a number that has a line to itself is pointed out whole, whatever else is in the list" (
+  grouped: Grouped,
+  above: List<u8>,
+  before: List<u8>,
+  after: List<u8>,
+  below: List<u8>,
+) {
+  front = joined(lines, above) + joined(blanks, before)
+  back = "{joined(blanks, after)}{each(";", "\n", "\r")}{joined(lines, below)}"
+  problem = elide.Problem { entry: grouped.text(), offset: front.size, fault: :ambiguous_comma }
+  expect elide.read_lossy(front + grouped.text() + back).problems.has(problem)
+}
