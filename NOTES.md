@@ -31,5 +31,6 @@
   A word can't start with a dot, and a tab isn't a space there. A word before a space or a hyphen
   can't be a Roman numeral, or end in one after a dot, so "xii 15" is unreadable.
 - A hyphen after a Roman numeral is a range's dash. So "A-3" is a page, but "C-3" mixes sequences.
-- A comma between one to three digits and exactly three is ambiguous, unless the list is packed as in a
-  print dialog: no comma has a space after it, and one at least can't mark thousands, as in "1,3,100".
+- A comma between one to three digits and exactly three is ambiguous, unless its line is packed as in a
+  print dialog. For this, a semicolon ends a line too. No comma in the list may have a space after it,
+  and the line needs one that can't mark thousands, between a letter or digit and another entry, as in "1,3,100".

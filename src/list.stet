@@ -1,4 +1,4 @@
-// Splits a written list into its entries.
+// Splits a written list into its entries. Here a semicolon ends a line, as a line break does.
 
 part proofs/list
 
@@ -50,16 +50,53 @@ spec fn inked(list: [u8], start: Int, end: Int) -> [[u8]] {
 pub spec fn separates(list: [u8], at: Int) -> Bool {
   require 0 <= at < list.size
 
-  list[at] is ';' | '\n' | '\r'
-    or (list[at] == ',' and (is_packed_list(list) or not is_in_thousands(list, at)))
+  breaks_line(list[at])
+    or (list[at] == ',' and (is_packed_at(list, at) or not is_in_thousands(list, at)))
 }
 
-spec fn is_packed_list(list: [u8]) -> Bool {
+spec fn breaks_line(byte: u8) -> Bool { byte is ';' | '\n' | '\r' }
+
+spec fn line_start(list: [u8], at: Int) -> Int {
+  require 0 <= at <= list.size
+  decreases at
+
+  claim 0 <= result <= at
+
+  if at == 0 or breaks_line(list[at - 1]) { at } else { line_start(list, at - 1) }
+}
+
+// Whether the line here is written as in a print dialog, where no comma marks thousands.
+spec fn is_packed_at(list: [u8], at: Int) -> Bool {
+  require 0 <= at <= list.size
+
+  allows_packing(list) and has_bare_comma(list, line_start(list, at))
+}
+
+spec fn allows_packing(list: [u8]) -> Bool {
   opaque
 
-  (every at in 1..list.size {
+  every at in 1..list.size {
     if list[at - 1] == ',' { not chars_of(list)[at].is_space() }
-  }) and any at in 0..list.size - 1 { list[at] == ',' and not is_in_thousands(list, at) }
+  }
+}
+
+spec fn has_bare_comma(list: [u8], start: Int) -> Bool {
+  opaque
+
+  require 0 <= start <= list.size
+
+  any at in start..list.size {
+    is_bare_comma(list, at) and every before in start..at { not breaks_line(list[before]) }
+  }
+}
+
+// Whether there's a comma here that can't mark thousands, with an entry right against each side.
+spec fn is_bare_comma(list: [u8], at: Int) -> Bool {
+  0 < at < list.size - 1
+    and list[at] == ','
+    and not is_in_thousands(list, at)
+    and (list[at - 1].is_digit() or list[at - 1].is_letter())
+    and not (list[at + 1] == ',' or breaks_line(list[at + 1]))
 }
 
 spec fn is_in_thousands(list: [u8], at: Int) -> Bool {
@@ -76,7 +113,7 @@ spec fn has_digit(list: [u8], at: Int) -> Bool { 0 <= at < list.size and list[at
 // Whether the text stays one entry wherever it's put in a list that has ", " between its entries.
 pub spec fn stays_whole(text: [u8]) -> Bool {
   is_utf8(text) and text.size > 0 and scan.is_trimmed(text) and every at, byte in text {
-    byte is not ';' | '\n' | '\r' and (byte != ',' or is_in_thousands(text, at))
+    not breaks_line(byte) and (byte != ',' or is_in_thousands(text, at))
   }
 }
 
@@ -94,7 +131,8 @@ pub fn split(list: Str) -> List<Item> {
   // Only spaces and separators are left out.
   claim every at in 0..list.size { is_accounted_for(list, result, at) }
 
-  is_packed = has_packed_entries(list)
+  can_pack = may_have_packed_lines(list)
+  var is_packed = can_pack and is_packed_line(list, 0)
   var items = List<Item>(), start = 0
   for end in 0..list.size + 1 {
     invariant 0 <= start <= end and (start == 0 or start > list.size or separates(list, start - 1))
@@ -104,6 +142,7 @@ pub fn split(list: Str) -> List<Item> {
       every at in start..end { not separates(list, at) }
     }
 
+    invariant if end <= list.size { is_packed == is_packed_at(list, end) }
     invariant are_texts_of(entries_before(list, start - 1), items)
     invariant every item in items {
       appears_at(list, item.text, item.offset) and item.offset + item.text.size < start
@@ -116,6 +155,7 @@ pub fn split(list: Str) -> List<Item> {
     proof piece_stays_whole(list, start, end)
     if trimmed(list, start, end) is some(item) { items.push(item) }
     start = end + 1
+    if end < list.size and list[end] != ',' { is_packed = can_pack and is_packed_line(list, start) }
   }
 
   items
@@ -154,29 +194,44 @@ fn trimmed(list: Str, start: Size, end: Size) -> Item? {
   Item { text, offset: start + space.size }
 }
 
-// Whether the list is written as in a print dialog, like "1,3,100-120": no comma has a space after
-// it, and at least one can only be a separator.
-fn has_packed_entries(list: Str) -> Bool {
-  claim result == is_packed_list(list)
+// A writer who puts a space after some commas may mean something else by the others.
+fn may_have_packed_lines(list: Str) -> Bool {
+  claim result == allows_packing(list)
 
-  var has_separator = false
   for at, byte in list.bytes {
     invariant every i in 1..min(at + 1, list.size) {
       if list[i - 1] == ',' { not chars_of(list)[i].is_space() }
     }
 
-    invariant has_separator
-      == any i in 0..min(at, list.size - 1) { list[i] == ',' and not is_in_thousands(list, i) }
-
     if byte != ',' { continue }
     proof scan.cut_keeps_chars(list, at + 1)
     proof scan.first_char(list.bytes[at + 1..])
-    next = list[at + 1..].chars.first() else continue
-    if next.is_space() { return false }
-    if not may_mark_thousands(list, at) { has_separator = true }
+    if list[at + 1..].chars.first() is some(next) and next.is_space() { return false }
   }
 
-  has_separator
+  true
+}
+
+// Whether the line that starts here is like "1,3,100-120", whose first comma can only be there to
+// separate two entries. A stray comma shows nothing, and nor does one on another line.
+fn is_packed_line(list: Str, start: Size) -> Bool {
+  require start <= list.size
+
+  claim result == has_bare_comma(list, start)
+
+  for at in start..list.size {
+    invariant every before in start..at {
+      not breaks_line(list[before]) and not is_bare_comma(list, before)
+    }
+
+    if not separators.has(list[at]) { continue }
+    if list[at] != ',' { return false }
+    follows_entry = list.get(at - 1) is some(last) and (last.is_digit() or last.is_letter())
+    precedes_entry = list.get(at + 1) is some(next) and not separators.has(next)
+    if follows_entry and precedes_entry and not may_mark_thousands(list, at) { return true }
+  }
+
+  false
 }
 
 // Whether there's a comma here, with one to three digits before it and exactly three after.

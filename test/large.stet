@@ -37,6 +37,9 @@ fn main() {
   backward = list_of(_ => "9-3")
   check("a problem in each entry", backward, backward, count)
 
+  check("many packed lines", "1,3,100\n".repeat(count), "1, 3, 100", 0)
+  check("one line, packed only at its end", "{"100,".repeat(count)}5", "5, 100", 0)
+
   for piece in ["9", "m", "-", "A-", "p. x", "11,1"] {
     entry = "{piece.repeat(count)}00?"
     check("one long entry of {piece}", entry, entry, 1)

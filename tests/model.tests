@@ -22,17 +22,27 @@ fn text_of(chars: [Char]) -> Text { chars.map(c => "{c}").join("") }
 fn entry_spans(chars: [Char]) -> List<(Int, Int)> {
   places = List.filled_by(chars.size, at => at)
   commas = places.filter(at => chars[at] == ',' and at + 1 < chars.size)
-  is_packed = commas.all(at => not chars[at + 1].is_space())
-    and commas.any(at => not is_in_thousands(chars, at))
+  is_spaced = commas.any(at => chars[at + 1].is_space())
+  packed_lines =
+    commas.filter(at => not is_spaced and is_bare(chars, at)).map(at => line(chars, at))
   pieces = places.split_where(at => {
     chars[at] is ';' | '\n' | '\r'
-      or (chars[at] == ',' and (is_packed or not is_in_thousands(chars, at)))
+      or (chars[at] == ','
+        and (packed_lines.has(line(chars, at)) or not is_in_thousands(chars, at)))
   })
 
   pieces.filter_map(piece => {
     inked = piece.filter(at => not chars[at].is_space())
     (try inked.first(), try inked.last() + 1)
   })
+}
+
+fn line(chars: [Char], at: Int) -> Int { chars[..at].count(c => c is ';' | '\n' | '\r') }
+
+fn is_bare(chars: [Char], at: Int) -> Bool {
+  chars.get(at - 1) is some('0'..='9' | 'a'..='z' | 'A'..='Z')
+    and chars[at + 1] is not ',' | ';' | '\n' | '\r'
+    and not is_in_thousands(chars, at)
 }
 
 fn is_in_thousands(chars: [Char], at: Int) -> Bool {

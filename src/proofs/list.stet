@@ -1,5 +1,9 @@
 part of list
 
+spec fn is_never_packed(list: [u8]) -> Bool {
+  every at in 0..list.size { not is_packed_at(list, at) }
+}
+
 // The digits around a comma are in its own piece, so it marks thousands there too.
 proof fn piece_stays_whole(list: [u8], start: Int, end: Int) {
   require is_utf8(list), 0 <= start <= end <= list.size
@@ -31,7 +35,7 @@ pub proof fn joined_entries_split_back(texts: [[u8]]) {
   if texts.size > 0 {
     // Two entries or more have a space after a comma, and one alone has no comma that separates. So
     // a comma inside an entry still marks thousands.
-    prove not is_packed_list(list)
+    prove is_never_packed(list)
     splits_back_before(list, texts)
   }
 }
@@ -40,7 +44,7 @@ proof fn splits_back_before(list: [u8], texts: [[u8]]) {
   spec joined = texts.join(", ")
 
   require texts.size > 0, every text in texts { stays_whole(text) }
-  require not is_packed_list(list), list.starts_with(joined)
+  require is_never_packed(list), list.starts_with(joined)
   require list.size == joined.size or appears_at(list, ", ", joined.size)
   decreases texts.size
 
@@ -59,7 +63,7 @@ proof fn splits_back_before(list: [u8], texts: [[u8]]) {
 proof fn is_a_piece(list: [u8], text: [u8], first: Int) {
   spec end = first + text.size
 
-  require stays_whole(text), not is_packed_list(list), appears_at(list, text, first)
+  require stays_whole(text), is_never_packed(list), appears_at(list, text, first)
   require is_utf8(list[..first]), first == 0 or appears_at(list, ", ", first - 2)
   require end == list.size or list[end] == ','
 
