@@ -69,3 +69,12 @@ test "a packed line doesn't make a separator of a comma on another line" {
   expect restyle(each("1,496–500\n1,502\n3,4", "3,4; 1,496–500; 1,502"), :full).text
     == "3–4, 1,496–500, 1,502"
 }
+
+test "a packed line doesn't cut a number before a zero" {
+  expect restyle("7,9-1,005", :full) == Restyled {
+    text: "7, 9-1,005",
+    problems: [Problem { entry: "9-1,005", offset: 2, fault: :ambiguous_comma }],
+  }
+
+  expect restyle("7,1,005,1,200", :full).text == "7, 1,005, 1,200"
+}
