@@ -131,6 +131,13 @@ pub fn split(list: Str) -> List<Item> {
   // Only spaces and separators are left out.
   claim every at in 0..list.size { is_accounted_for(list, result, at) }
 
+  // No page starts with a zero, so a number such as 1,005 is never cut in two.
+  claim every at in 0..list.size {
+    if list[at] == ',' and is_in_thousands(list, at) and list[at + 1] == '0' {
+      any item in result { item.offset <= at < item.offset + item.text.size }
+    }
+  }
+
   can_pack = may_have_packed_lines(list)
   var is_packed = can_pack and is_packed_line(list, 0)
   var items = List<Item>(), start = 0
