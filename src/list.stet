@@ -75,9 +75,13 @@ spec fn is_packed_at(list: [u8], at: Int) -> Bool {
 spec fn allows_packing(list: [u8]) -> Bool {
   opaque
 
-  every at in 1..list.size {
-    if list[at - 1] == ',' { not chars_of(list)[at].is_space() }
-  }
+  every at in 0..list.size { not rules_out_packing(list, at) }
+}
+
+spec fn rules_out_packing(list: [u8], at: Int) -> Bool {
+  0 <= at < list.size - 1
+    and list[at] == ','
+    and (chars_of(list)[at + 1].is_space() or (is_in_thousands(list, at) and list[at + 1] == '0'))
 }
 
 spec fn has_bare_comma(list: [u8], start: Int) -> Bool {
@@ -201,16 +205,16 @@ fn trimmed(list: Str, start: Size, end: Size) -> Item? {
   Item { text, offset: start + space.size }
 }
 
-// A writer who puts a space after some commas may mean something else by the others.
+// A writer who puts a space after some commas may mean something else by the others, and one who
+// writes 1,005 is likely to mark thousands elsewhere too.
 fn may_have_packed_lines(list: Str) -> Bool {
   claim result == allows_packing(list)
 
   for at, byte in list.bytes {
-    invariant every i in 1..min(at + 1, list.size) {
-      if list[i - 1] == ',' { not chars_of(list)[i].is_space() }
-    }
+    invariant every before in 0..at { not rules_out_packing(list, before) }
 
     if byte != ',' { continue }
+    if may_mark_thousands(list, at) and list.get(at + 1) == '0' { return false }
     proof scan.cut_keeps_chars(list, at + 1)
     proof scan.first_char(list.bytes[at + 1..])
     if list[at + 1..].chars.first() is some(next) and next.is_space() { return false }

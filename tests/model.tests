@@ -22,9 +22,9 @@ fn text_of(chars: [Char]) -> Text { chars.map(c => "{c}").join("") }
 fn entry_spans(chars: [Char]) -> List<(Int, Int)> {
   places = List.filled_by(chars.size, at => at)
   commas = places.filter(at => chars[at] == ',' and at + 1 < chars.size)
-  is_spaced = commas.any(at => chars[at + 1].is_space())
-  packed_lines =
-    commas.filter(at => not is_spaced and is_bare(chars, at)).map(at => line(chars, at))
+  is_prose = commas.any(at => chars[at + 1].is_space())
+    or commas.any(at => chars[at + 1] == '0' and is_in_thousands(chars, at))
+  packed_lines = commas.filter(at => not is_prose and is_bare(chars, at)).map(at => line(chars, at))
   pieces = places.split_where(at => {
     chars[at] is ';' | '\n' | '\r'
       or (chars[at] == ','
