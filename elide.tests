@@ -78,3 +78,9 @@ test "a packed line doesn't cut a number before a zero" {
 
   expect restyle("7,1,005,1,200", :full).text == "7, 1,005, 1,200"
 }
+
+test "a comma between two ranges separates them" {
+  expect clean("1-5,100-120", :full) == "1–5, 100–120"
+  expect clean("101--105,107--109,200", :chicago) == "101–5, 107–9, 200"
+  expect clean("3, 321–28,329–35", :chicago) == "3, 321–35"
+}
