@@ -1,7 +1,7 @@
 // Builds lists in which the job of each comma is known. The model and the claims share the
 // package's rule for commas, so these tests use neither.
 
-import elide
+import elide { Range }
 
 type Thousands = Int where 1 <= it <= 999
 type Units = Int where 0 <= it <= 999
@@ -39,4 +39,21 @@ test "a number that has a line to itself is pointed out whole, whatever else is 
   back = "{joined(blanks, after)}{each(";", "\n", "\r")}{joined(lines, below)}"
   problem = elide.Problem { entry: grouped.text(), offset: front.size, fault: :ambiguous_comma }
   expect elide.read_lossy(front + grouped.text() + back).problems.has(problem)
+}
+
+type Page = Int where 1 <= it <= 1100
+type Length = Int where 1 <= it <= 50
+
+const dashes: List<Text> = ["-", "--", "---", "‐", "‑", "‒", "–", "—", "―", "−"]
+
+test "a list of ranges can be read, with or without spaces after its commas" (
+  entries: List<(Page, Length, u8, Bool)>,
+) {
+  var text = "", ranges = List<Range>()
+  for (first, length, dash, is_spaced) in entries {
+    ranges.push(Range { first, last: first + length })
+    text.add("{first}{joined(dashes, [dash])}{first + length}{if is_spaced { ", " } else { "," }}")
+  }
+
+  expect elide.read(text) == ranges
 }
