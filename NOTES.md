@@ -31,7 +31,9 @@
   A word can't start with a dot, and a tab isn't a space there. A word before a space or a hyphen
   can't be a Roman numeral, or end in one after a dot, so "xii 15" is unreadable.
 - A hyphen after a Roman numeral is a range's dash. So "A-3" is a page, but "C-3" mixes sequences.
-- A comma between one to three digits and exactly three is ambiguous, unless its line is packed as in a
-  print dialog. For this, a semicolon ends a line too. The line needs a comma that can't mark thousands,
-  between a letter or digit and another entry, as in "1,3,100". No line is packed if the list has a comma
-  with a space after it, or a number such as "1,005", whose second half couldn't be a page.
+- A comma between two ranges separates them, as in "1-5,100-120", if each dash has a digit right against
+  both of its sides and the second range doesn't start with a zero.
+- Any other comma between one to three digits and exactly three is ambiguous, unless its line is packed
+  as in a print dialog. For this, a semicolon ends a line too. The line needs a comma that can't mark
+  thousands, between a letter or digit and another entry, as in "1,3,100". No line is packed if the list
+  has a comma with a space after it, or a number such as "1,005", whose second half couldn't be a page.

@@ -228,7 +228,7 @@ fn after_prefix_hyphen(text: Str) -> Str {
 }
 
 // U+2010 to U+2015 are Unicode's hyphens and dashes, and U+2212 is its minus sign.
-fn is_dash(c: Char) -> Bool {
+pub fn is_dash(c: Char) -> Bool {
   // `means` calls this too, so the dashes are listed again here.
   claim result == (c is '-' | '‐' | '‑' | '‒' | '–' | '—' | '―' | '−')
 

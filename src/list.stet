@@ -2,6 +2,7 @@
 
 part proofs/list
 
+import ./entry { is_dash }
 import ./scan { chars_of }
 
 // An entry without the space around it, and where it starts in the list, in bytes.
@@ -51,7 +52,7 @@ pub spec fn separates(list: [u8], at: Int) -> Bool {
   require 0 <= at < list.size
 
   breaks_line(list[at])
-    or (list[at] == ',' and (is_packed_at(list, at) or not is_in_thousands(list, at)))
+    or (list[at] == ',' and (is_packed_at(list, at) or not is_doubtful(list, at)))
 }
 
 spec fn breaks_line(byte: u8) -> Bool { byte is ';' | '\n' | '\r' }
@@ -98,9 +99,42 @@ spec fn has_bare_comma(list: [u8], start: Int) -> Bool {
 spec fn is_bare_comma(list: [u8], at: Int) -> Bool {
   0 < at < list.size - 1
     and list[at] == ','
-    and not is_in_thousands(list, at)
+    and not is_doubtful(list, at)
     and (list[at - 1].is_digit() or list[at - 1].is_letter())
     and not (list[at + 1] == ',' or breaks_line(list[at + 1]))
+}
+
+// Whether a comma here may be part of a number.
+spec fn is_doubtful(list: [u8], at: Int) -> Bool {
+  is_in_thousands(list, at)
+    and (list[at + 1] == '0' or not (range_ends(list, at) and range_goes_on(list, at + 4)))
+}
+
+// Whether a digit, dashes and one to three digits come just before this position.
+spec fn range_ends(list: [u8], at: Int) -> Bool {
+  any from in 0..list.size { joins_digits(list, from, group_start(list, at)) }
+}
+
+spec fn group_start(list: [u8], at: Int) -> Int {
+  if not has_digit(list, at - 2) {
+    at - 1
+  } else if not has_digit(list, at - 3) {
+    at - 2
+  } else {
+    at - 3
+  }
+}
+
+spec fn range_goes_on(list: [u8], at: Int) -> Bool {
+  any to in 0..list.size { joins_digits(list, at, to) }
+}
+
+// Whether this stretch is dashes, with a digit on each side.
+spec fn joins_digits(list: [u8], from: Int, to: Int) -> Bool {
+  from < to
+    and has_digit(list, from - 1)
+    and has_digit(list, to)
+    and every at in from..to { is_dash(chars_of(list)[at]) }
 }
 
 spec fn is_in_thousands(list: [u8], at: Int) -> Bool {
@@ -117,7 +151,7 @@ spec fn has_digit(list: [u8], at: Int) -> Bool { 0 <= at < list.size and list[at
 // Whether the text stays one entry wherever it's put in a list that has ", " between its entries.
 pub spec fn stays_whole(text: [u8]) -> Bool {
   is_utf8(text) and text.size > 0 and scan.is_trimmed(text) and every at, byte in text {
-    not breaks_line(byte) and (byte != ',' or is_in_thousands(text, at))
+    not breaks_line(byte) and (byte != ',' or is_doubtful(text, at))
   }
 }
 
@@ -245,11 +279,41 @@ fn is_packed_line(list: Str, start: Size) -> Bool {
   false
 }
 
-// Whether there's a comma here, with one to three digits before it and exactly three after.
-fn may_mark_thousands(list: [u8], at: Size) -> Bool {
-  claim result == (list.get(at) == ',' and is_in_thousands(list, at))
+// Whether there's a comma here, with one to three digits before it and exactly three after. That of
+// "1-5,100-120" doesn't count, since no entry has three numbers. But no range starts with a zero.
+fn may_mark_thousands(list: Str, at: Size) -> Bool {
+  claim result == (list.get(at) == ',' and is_doubtful(list, at))
 
-  list.get(at) == ',' and 1 <= digits_beside(list, at, -1) <= 3 and digits_beside(list, at, 1) == 3
+  if list.get(at) != ',' or digits_beside(list, at, 1) != 3 { return false }
+  digits = digits_beside(list, at, -1)
+  if digits is not 1..=3 { return false }
+  list[at + 1] == '0' or not (is_range_end(list, at - digits) and is_range_start(list, at + 4))
+}
+
+// Whether the number that starts here comes after a digit and a dash.
+fn is_range_end(list: Str, start: Int) -> Bool {
+  proved require has_digit(list, start)
+
+  claim result == any from in 0..list.size { joins_digits(list, from, start) }
+
+  proof scan.cut_keeps_chars(list, start)
+  (before, dash) = scan.split_suffix_where(list[..start], is_dash)
+  prove joins_digits(list, before.size, start)
+    == (dash.size > 0 and has_digit(list, before.size - 1))
+  not dash.is_empty() and before.bytes.last() is some('0'..='9')
+}
+
+// Whether the number that ends here comes before a dash and a digit.
+fn is_range_start(list: Str, end: Int) -> Bool {
+  proved require has_digit(list, end - 1)
+
+  claim result == any to in 0..list.size { joins_digits(list, end, to) }
+
+  proof scan.cut_keeps_chars(list, end)
+  (dash, after) = scan.split_prefix_where(list[end..], is_dash)
+  prove joins_digits(list, end, end + dash.size)
+    == (dash.size > 0 and has_digit(list, end + dash.size))
+  not dash.is_empty() and after.get(0) is some('0'..='9')
 }
 
 // Counts the digits in a row to one side of a position, as far as four.

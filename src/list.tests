@@ -14,7 +14,8 @@ test "an offset counts the bytes before the entry's first character" {
 }
 
 test "a comma that may mark thousands doesn't split an entry" {
-  text = each("1,496–500", "998–1,002", "100,200,300", "A1,000")
+  text =
+    each("1,496–500", "998–1,002", "100,200,300", "A1,000", "A-1,100-200", "1-5,100-", "1-5,000-7")
   expect pieces(each(text, "{text},")) == text
   expect pieces("3,4, {text}") == "3|4|{text}"
 }

@@ -48,7 +48,17 @@ fn is_bare(chars: [Char], at: Int) -> Bool {
 fn is_in_thousands(chars: [Char], at: Int) -> Bool {
   before = chars[..at].last_items(4).split_where(c => not is_digit(c)).last() else []
   after = chars[at + 1..].first_items(4).split_where(c => not is_digit(c)).first() else []
-  1 <= before.size <= 3 and after.size == 3
+  1 <= before.size <= 3
+    and after.size == 3
+    and (after[0] == '0'
+      or not (opens_with_range(chars[..at].reversed()) and opens_with_range(chars[at + 1..])))
+}
+
+fn opens_with_range(chars: [Char]) -> Bool {
+  var shape: List<Char> =
+    chars.map(c => if is_digit(c) { '9' } else if is_dash(c) { '-' } else { c })
+  shape.dedup()
+  text_of(shape).starts_with("9-9")
 }
 
 fn is_digit(c: Char) -> Bool { "0123456789".chars.has(c) }

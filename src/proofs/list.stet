@@ -4,6 +4,46 @@ spec fn is_never_packed(list: [u8]) -> Bool {
   every at in 0..list.size { not is_packed_at(list, at) }
 }
 
+// A comma that's doubtful in a list is so in its entry alone, and the other way round.
+proof fn doubt_is_local(list: [u8], text: [u8], first: Int, at: Int) {
+  spec end = first + text.size
+
+  require appears_at(list, text, first), first <= at < end
+  require chars_of(list)[first..end] == chars_of(text)
+  require not has_digit(list, first - 1), not has_digit(list, end)
+
+  spec is_set_off =
+    (first == 0 or list[first - 1] == ' ') and (end == list.size or list[end] == ',')
+  claim if is_doubtful(list, at) { is_doubtful(text, at - first) }
+  claim if is_set_off and is_doubtful(text, at - first) { is_doubtful(list, at) }
+
+  prove every i in first - 1..=end { has_digit(list, i) == has_digit(text, i - first) }
+  prove is_in_thousands(list, at) == is_in_thousands(text, at - first)
+  if is_in_thousands(list, at) {
+    spec start = group_start(list, at)
+    prove group_start(text, at - first) == start - first
+    prove every from in 0..text.size {
+      if joins_digits(text, from, start - first) { joins_digits(list, from + first, start) }
+    }
+
+    prove every to in 0..text.size {
+      if joins_digits(text, at - first + 4, to) { joins_digits(list, at + 4, to + first) }
+    }
+
+    if is_set_off {
+      prove first == 0 or not is_dash(chars_of(list)[first - 1])
+      prove end == list.size or not is_dash(chars_of(list)[end])
+      prove every from in 0..list.size {
+        if joins_digits(list, from, start) { joins_digits(text, from - first, start - first) }
+      }
+
+      prove every to in 0..list.size {
+        if joins_digits(list, at + 4, to) { joins_digits(text, at - first + 4, to - first) }
+      }
+    }
+  }
+}
+
 // The digits around a comma are in its own piece, so it marks thousands there too.
 proof fn piece_stays_whole(list: [u8], start: Int, end: Int) {
   require is_utf8(list), 0 <= start <= end <= list.size
@@ -21,7 +61,9 @@ proof fn piece_stays_whole(list: [u8], start: Int, end: Int) {
     scan.slice_keeps_chars(list, first, last)
     prove not has_digit(list, first - 1) and not has_digit(list, last)
     prove every at in first..last {
-      if list[at] == ',' { is_in_thousands(list[first..last], at - first) }
+      if list[at] == ',' { is_doubtful(list[first..last], at - first) }
+    } by {
+      doubt_is_local(list, list[first..last], first, at)
     }
   }
 }
@@ -74,9 +116,9 @@ proof fn is_a_piece(list: [u8], text: [u8], first: Int) {
   scan.join_keeps_chars(list[..first], text + list[end..])
   prove chars_of(list)[first..end] == chars_of(text)
   prove every at in first..end {
-    if list[at] == ',' {
-      is_in_thousands(text, at - first) and is_in_thousands(list, at)
-    }
+    if list[at] == ',' { is_doubtful(text, at - first) and is_doubtful(list, at) }
+  } by {
+    doubt_is_local(list, text, first, at)
   }
 
   prove every at in start..end { not separates(list, at) }
