@@ -61,11 +61,11 @@ The proofs judge a text by a description of the format, which the reader and the
 
 Proved for every input:
 - The text from `restyle` covers just the same numbers of each sequence as the text that you passed. The text from `write` reads back, and covers just the numbers of your ranges. So no number moves to another sequence.
-- In both texts, each sequence's ranges ascend, and no two of them touch. The sequences are in the order that they first appear.
+- In both texts, each sequence's ranges ascend, and no two of them touch. The sequences are in the order that they first appear, and the entries have ", " between them.
 - Each range that's written reads back as the same range, with its prefix, dash and numerals, in every style. So digits are dropped only when they can be recovered.
 - An ending keeps the digits that changed, and only as many more as its style asks for. Roman numerals have their standard spelling.
 - Splitting a list leaves out nothing but spaces and separators.
-- An entry has at most one meaning. `read_lossy` gives that range for each entry that has one, and a problem for each that doesn't, in the order written. `read` fails just when there's a problem, and names the first such entry.
+- An entry has at most one meaning. `read_lossy` gives that range for each entry that has one, and a problem for each that doesn't, in the order written. A problem's offset is where its own entry starts. `read` fails just when there's a problem, and with the first one.
 - `restyle` reports those same problems. It keeps each one's entry as written at the end of its text, where it's still a problem.
 - `restyle` never loops forever, and no text puts an index or a sum out of range in the package's own code.
 
@@ -74,8 +74,6 @@ The other proofs are about calls that return. All assume the claims of Stet's st
 Only tested:
 - **Which texts are valid prefixes.** The proofs share that rule with the code. They show that any run of ASCII letters is valid, and that no prefix holds an ASCII digit, a separator, or a dash other than one last hyphen.
 - **Which fault a problem gets,** and its message.
-- **A problem's exact offset.** It's proved to point at the entry's text, but not at which copy if that occurs twice.
-- **The ", " between entries.** It's proved that they split apart again, but not with which separator.
 - **That the description is the format that this page gives.** The tests compare the package with a slow reader and writer that share no code with it (tests/model.tests), on jumbled lists and on each character up to U+30FF. They also build lists whose meaning is known, with every kind of dash, ending and separator, and with numbers up to the largest Int.
 - **Speed,** on lists of 200,000 entries.
 

@@ -52,6 +52,7 @@ pub fn restyle(text: Str, style: Style, dash: Dash = :en_dash) -> Restyled {
     == in_style(range.merge(read_lossy(text).ranges), style, dash) + doubtful_entries(text)
   claim doubtful_entries(result.text) == doubtful_entries(text)
   claim result.problems == read_lossy(text).problems
+  claim result.text == list.entries(result.text).join(", ")
 
   Reading { ranges, problems } = read_lossy(text)
   entries = written_entries(ranges, style, dash) + problems.map(problem => problem.entry)
@@ -66,6 +67,7 @@ pub fn read(text: Str) -> List<Range> fails Problem {
   claim succeeds == (doubtful_entries(text).size == 0)
   claim if succeeds { are_meant(list.entries(text), result) }
   claim if fails problem { problem.entry == doubtful_entries(text)[0] }
+  claim if fails problem { problem == read_lossy(text).problems[0] }
 
   Reading { ranges, problems } = read_lossy(text)
   if problems.first() is some(problem) { fail problem }
@@ -84,12 +86,15 @@ pub fn read_lossy(text: Str) -> Reading {
     appears_at(text, problem.entry, problem.offset) and list.stays_whole(problem.entry)
   }
 
+  claim offsets_of(result.problems) == doubtful_offsets(list.split(text))
+
   var ranges = List<Range>(), problems = List<Problem>()
   for at, item in list.split(text) {
     spec done = list.entries(text)[..at]
 
     invariant are_meant(done.filter(found => has_meaning(found)), ranges)
     invariant entries_of(problems) == done.filter(found => not has_meaning(found))
+    invariant offsets_of(problems) == doubtful_offsets(list.split(text)[..at])
 
     ranges.push(entry.read(item.text)) catch reason {
       problems.push(Problem { entry: item.text, offset: item.offset, fault: reason })
@@ -108,6 +113,7 @@ pub fn write(ranges: [Range], style: Style, dash: Dash = :en_dash) -> Text {
   // It's the merged ranges in the style.
   claim read(result) == range.merge(ranges)
   claim list.entries(result) == in_style(range.merge(ranges), style, dash)
+  claim result == list.entries(result).join(", ")
 
   entries = written_entries(ranges, style, dash)
   proof joined_reads_back(entries, range.merge(ranges), style, dash, [])
@@ -157,3 +163,9 @@ spec fn are_meant(entries: [[u8]], ranges: [Range]) -> Bool {
 }
 
 spec fn entries_of(problems: [Problem]) -> [[u8]] { problems.map(problem => problem.entry.bytes) }
+
+spec fn offsets_of(problems: [Problem]) -> [Size] { problems.map(problem => problem.offset) }
+
+spec fn doubtful_offsets(items: [list.Item]) -> [Size] {
+  items.filter(item => not has_meaning(item.text)).map(item => item.offset)
+}
