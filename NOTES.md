@@ -7,9 +7,16 @@
   the list. Dropping it or mending it would change what the list covers.
 - **Is "1998–02" backward, or does it reach 2002?** It's reported as ambiguous, like every shortened
   ending that doesn't come out above its start. Only an ending in full is called backward.
+- **Is "1000–999" backward?** It's read as 1000 to 1999, with no problem, since that's how three of the
+  styles write that range. To point it out, the caller would have to say which style the list is in.
+- **Do the commas of "1,496–500,1,502" mark thousands?** They're taken as separators, with no problem,
+  as those of a print dialog's "1,3,100" are. Yet "101,103,105" is reported as ambiguous. An option that
+  says whether the list marks thousands would settle both.
 - **Does a prefix carry on to later entries?** No, since "A12, 15" usually means plain page 15. So the
-  16 of "pp. 12–15, 16" isn't merged, and in "Fig. 3, 5, Table 2, 7" the 5 and the 7 are sorted together.
-- **Is "C–D" a run of letters?** No. Whatever spells a Roman numeral is one, so that's 100 to 500.
+  16 of "pp. 12–15, 16" isn't merged, and "Fig. 3, 5, Table 2, 6" becomes "Fig. 3, 5–6, Table 2".
+  The other choices are to carry it on, or to report each plain number that follows a prefixed one.
+- **Is "C–D" a run of letters?** No. Whatever spells a Roman numeral is one, so that's 100 to 500, and
+  "App. C, App. L–M" becomes "App. L–M". The other choice is to report a lone L, C, D or M as ambiguous.
 
 ## Rules that must always hold
 1. Restyling never changes which numbers my list covers.
@@ -27,9 +34,9 @@
 - Roman numerals run from i to mmmcmxcix, in their standard spelling and all in one case. Each case is
   a sequence of its own. They take a prefix only if it ends in a space or a dot.
 - Prefixes are compared exactly, so "A1", "a1", "A 1" and "A-1" are in four sequences.
-- A prefix is words of letters, dots, §, ¶ and #. It holds no digits, so "3.12" and "45n2" are unreadable.
-  A word can't start with a dot, and a tab isn't a space there. A word before a space or a hyphen
-  can't be a Roman numeral, or end in one after a dot, so "xii 15" is unreadable.
+- A prefix is words of letters, combining marks, dots, §, ¶ and #. It holds no digits, so "3.12" and
+  "45n2" are unreadable. A word can't start with a dot, and a tab isn't a space there. A word before a
+  space or a hyphen can't be a Roman numeral, or end in one after a dot, so "xii 15" is unreadable.
 - A hyphen after a Roman numeral is a range's dash. So "A-3" is a page, but "C-3" mixes sequences.
 - A comma between two ranges separates them, as in "1-5,100-120", if each dash has a digit right against
   both of its sides and the second range doesn't start with a zero.

@@ -56,6 +56,15 @@ A `Problem` has the `entry`, its byte `offset` in the text that you passed, and 
 | `:too_large` | 9223372036854775808 | It doesn't fit in an Int. |
 | `:unreadable` | 12ff. | It isn't a number or a range. |
 
+Some lists are read one way, with no problem reported, though their writer may have meant another. The proofs below take these readings as right. NOTES.md has the rules.
+
+| List | It's read as | And not as |
+|-|-|-|
+| 1000–999 | 1000 to 1999 | A backward range |
+| 1,496–500,1,502 | A print dialog's 1, 496–500, 1 and 502 | 1496–1500 and 1502 |
+| Fig. 3, 5 | Figure 3 and plain 5 | Two figures |
+| App. L–M | Appendixes 50 to 1000 | Two letters |
+
 ## What's proved, and what's tested
 The proofs judge a text by a description of the format, which the reader and the writer don't call: `entries` in src/list.stet says what a list's entries are, and `means` in src/entry.stet says which range an entry stands for.
 
@@ -64,7 +73,7 @@ Proved for every input:
 - In both texts, each sequence's ranges ascend, and no two of them touch. The sequences are in the order that they first appear, and the entries have ", " between them.
 - Each range that's written reads back as the same range, with its prefix, dash and numerals, in every style. So digits are dropped only when they can be recovered.
 - An ending keeps the digits that changed, and only as many more as its style asks for. Roman numerals have their standard spelling.
-- Splitting a list leaves out nothing but spaces and separators.
+- Splitting a list leaves out nothing but spaces and separators. It never cuts a number such as 1,005, which has a zero after its comma.
 - An entry has at most one meaning. `read_lossy` gives that range for each entry that has one, and a problem for each that doesn't, in the order written. A problem's offset is where its own entry starts. `read` fails just when there's a problem, and with the first one.
 - `restyle` reports those same problems. It keeps each one's entry as written at the end of its text, where it's still a problem.
 - `restyle` never loops forever, and no text puts an index or a sum out of range in the package's own code.
@@ -74,6 +83,7 @@ The other proofs are about calls that return. All assume the claims of Stet's st
 Only tested:
 - **Which texts are valid prefixes.** The proofs share that rule with the code. They show that any run of ASCII letters is valid, and that no prefix holds an ASCII digit, a separator, or a dash other than one last hyphen.
 - **Which fault a problem gets,** and its message.
+- **That the rule for commas is a good one.** The description has the same rule as the code. Tests that use neither show that a number such as 1,234 is pointed out whole if it has a line to itself, and that a list of ranges needs no spaces.
 - **That the description is the format that this page gives.** The tests compare the package with a slow reader and writer that share no code with it (tests/model.tests), on jumbled lists and on each character up to U+30FF. They also build lists whose meaning is known, with every kind of dash, ending and separator, and with numbers up to the largest Int.
 - **Speed,** on lists of 200,000 entries.
 
