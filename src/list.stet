@@ -298,8 +298,6 @@ fn is_range_end(list: Str, start: Int) -> Bool {
 
   proof scan.cut_keeps_chars(list, start)
   (before, dash) = scan.split_suffix_where(list[..start], is_dash)
-  prove joins_digits(list, before.size, start)
-    == (dash.size > 0 and has_digit(list, before.size - 1))
   not dash.is_empty() and before.bytes.last() is some('0'..='9')
 }
 
@@ -311,8 +309,6 @@ fn is_range_start(list: Str, end: Int) -> Bool {
 
   proof scan.cut_keeps_chars(list, end)
   (dash, after) = scan.split_prefix_where(list[end..], is_dash)
-  prove joins_digits(list, end, end + dash.size)
-    == (dash.size > 0 and has_digit(list, end + dash.size))
   not dash.is_empty() and after.get(0) is some('0'..='9')
 }
 

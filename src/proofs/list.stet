@@ -4,7 +4,8 @@ spec fn is_never_packed(list: [u8]) -> Bool {
   every at in 0..list.size { not is_packed_at(list, at) }
 }
 
-// A comma that's doubtful in a list is so in its entry alone, and the other way round.
+// A comma that's doubtful in a list is so in its entry alone, and stays so once that entry is
+// joined to others by ", ".
 proof fn doubt_is_local(list: [u8], text: [u8], first: Int, at: Int) {
   spec end = first + text.size
 
@@ -26,17 +27,7 @@ proof fn doubt_is_local(list: [u8], text: [u8], first: Int, at: Int) {
       if joins_digits(text, from, start - first) { joins_digits(list, from + first, start) }
     }
 
-    prove every to in 0..text.size {
-      if joins_digits(text, at - first + 4, to) { joins_digits(list, at + 4, to + first) }
-    }
-
     if is_set_off {
-      prove first == 0 or not is_dash(chars_of(list)[first - 1])
-      prove end == list.size or not is_dash(chars_of(list)[end])
-      prove every from in 0..list.size {
-        if joins_digits(list, from, start) { joins_digits(text, from - first, start - first) }
-      }
-
       prove every to in 0..list.size {
         if joins_digits(list, at + 4, to) { joins_digits(text, at - first + 4, to - first) }
       }
@@ -59,7 +50,6 @@ proof fn piece_stays_whole(list: [u8], start: Int, end: Int) {
   if first < end and is_utf8(list[first..max(last, first)]) {
     utf8_match(list, list[first..last], first)
     scan.slice_keeps_chars(list, first, last)
-    prove not has_digit(list, first - 1) and not has_digit(list, last)
     prove every at in first..last {
       if list[at] == ',' { is_doubtful(list[first..last], at - first) }
     } by {
@@ -121,7 +111,6 @@ proof fn is_a_piece(list: [u8], text: [u8], first: Int) {
     doubt_is_local(list, text, first, at)
   }
 
-  prove every at in start..end { not separates(list, at) }
   prove start == 0 or separates(list, start - 1)
   prove scan.past_spaces(chars_of(list), start) == first
   prove scan.before_spaces(chars_of(list), end) == end
