@@ -1,22 +1,11 @@
 # Notes
 
 ## Open questions
-- **Which styles?** SPEC.md names none. The package has five that publishers use: full, two digits
-  (MLA), Chicago, Oxford and minimal.
-- **What becomes of a backward or ambiguous entry?** It's reported, and kept as written at the end of
-  the list. Dropping it or mending it would change what the list covers.
 - **Is "1998–02" backward, or does it reach 2002?** It's reported as ambiguous, like every shortened
   ending that doesn't come out above its start. Only an ending in full is called backward.
-- **Is "1000–999" backward?** It's read as 1000 to 1999, with no problem, since that's how three of the
-  styles write that range. To point it out, the caller would have to say which style the list is in.
-- **Do the commas of "1,496–500,1,502" mark thousands?** They're taken as separators, with no problem,
-  as those of a print dialog's "1,3,100" are. Yet "101,103,105" is reported as ambiguous. An option that
-  says whether the list marks thousands would settle both.
 - **Does a prefix carry on to later entries?** No, since "A12, 15" usually means plain page 15. So the
   16 of "pp. 12–15, 16" isn't merged, and "Fig. 3, 5, Table 2, 6" becomes "Fig. 3, 5–6, Table 2".
   The other choices are to carry it on, or to report each plain number that follows a prefixed one.
-- **Is "C–D" a run of letters?** No. Whatever spells a Roman numeral is one, so that's 100 to 500, and
-  "App. C, App. L–M" becomes "App. L–M". The other choice is to report a lone L, C, D or M as ambiguous.
 
 ## Rules that must always hold
 1. Restyling never changes which numbers my list covers.

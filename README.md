@@ -56,7 +56,7 @@ A `Problem` has the `entry`, its byte `offset` in the text that you passed, and 
 | `:too_large` | 9223372036854775808 | It doesn't fit in an Int. |
 | `:unreadable` | 12ff. | It isn't a number or a range. |
 
-Some lists are read one way, with no problem reported, though their writer may have meant another. The proofs below take these readings as right. NOTES.md has the rules.
+Some lists are read one way, with no problem reported, though their writer may have meant another. These readings are intended, and the proofs below take them as right. NOTES.md has the rules.
 
 | List | It's read as | And not as |
 |-|-|-|
