@@ -84,3 +84,11 @@ test "a comma between two ranges separates them" {
   expect clean("101--105,107--109,200", :chicago) == "101–5, 107–9, 200"
   expect clean("3, 321–28,329–35", :chicago) == "3, 321–35"
 }
+
+test "an invisible mark before a number is pointed out" {
+  marked = "{each("\u{fe0f}", "\u{34f}")}12"
+  expect restyle("11, {marked}, 13", :chicago) == Restyled {
+    text: "11, 13, {marked}",
+    problems: [Problem { entry: marked, offset: 4, fault: :unreadable }],
+  }
+}
