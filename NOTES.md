@@ -24,8 +24,9 @@
   a sequence of its own. They take a prefix only if it ends in a space or a dot.
 - Prefixes are compared exactly, so "A1", "a1", "A 1" and "A-1" are in four sequences.
 - A prefix is words of letters, combining marks, dots, §, ¶ and #. It holds no digits, so "3.12" and
-  "45n2" are unreadable. A word can't start with a dot, and a tab isn't a space there. A word before a
-  space or a hyphen can't be a Roman numeral, or end in one after a dot, so "xii 15" is unreadable.
+  "45n2" are unreadable. A word can't start with a dot or a combining mark, and a tab isn't a space
+  there. A word before a space or a hyphen can't be a Roman numeral, or end in one after a dot, so
+  "xii 15" is unreadable.
 - A hyphen after a Roman numeral is a range's dash. So "A-3" is a page, but "C-3" mixes sequences.
 - A comma between two ranges separates them, as in "1-5,100-120", if each dash has a digit right against
   both of its sides and the second range doesn't start with a zero.

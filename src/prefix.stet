@@ -145,17 +145,19 @@ fn is_word(text: Str) -> Bool {
     text.size > 0 and every c in chars_of(text) { is_inert(c) }
   }
 
-  (_, rest) = scan.split_prefix_where(text, is_in_word)
-  not text.is_empty() and not text.starts_with(".") and rest.is_empty()
+  // A mark with nothing before it may be invisible, and would make a sequence that nobody can see.
+  first = text.chars.first() else return false
+  if first == '.' or is_mark(first) { return false }
+  scan.split_prefix_where(text, is_in_word).1.is_empty()
 }
 
 fn is_in_word(c: Char) -> Bool {
   claim if result { is_inert(c) }
 
-  unicode.is_letter(c)
-    or c is '.' | '§' | '¶' | '#'
-    or unicode.category(c) is :nonspacing_mark | :spacing_mark
+  unicode.is_letter(c) or c is '.' | '§' | '¶' | '#' or is_mark(c)
 }
+
+fn is_mark(c: Char) -> Bool { unicode.category(c) is :nonspacing_mark | :spacing_mark }
 
 // Line breaks don't count, since they separate entries.
 fn is_space(c: Char) -> Bool {

@@ -140,7 +140,8 @@ fn is_prefix(chars: [Char]) -> Bool {
       '.' => not starts_word
       '-' => not starts_word and at == chars.size - 1 and not romans.has(part)
       _ if is_gap(c) => at > 0 and not romans.has(part)
-      _ => c is '§' | '¶' | '#' or unicode.is_letter(c) or unicode.category(c).label is "Mn" | "Mc"
+      _ if unicode.category(c).label is "Mn" | "Mc" => not starts_word
+      _ => c is '§' | '¶' | '#' or unicode.is_letter(c)
     }
 
     if not is_allowed { return false }
