@@ -92,3 +92,14 @@ test "an invisible mark before a number is pointed out" {
     problems: [Problem { entry: marked, offset: 4, fault: :unreadable }],
   }
 }
+
+test "a range that's wrapped at its dash is one entry" {
+  expect clean("321–{each("\n", "\r\n", "\r", " \n\n\t")}28", :chicago) == "321–28"
+}
+
+test "a wrapped entry with a problem is kept as written" {
+  expect restyle("9–\r\n3\r\n1", :chicago) == Restyled {
+    text: "1, 9–\r\n3",
+    problems: [Problem { entry: "9–\r\n3", offset: 0, fault: :backward }],
+  }
+}
