@@ -20,6 +20,8 @@
 - Two neighbors touch, so "4, 5" becomes "4–5". "4–4" becomes "4". Plain numbers start at 0.
 - Blank entries are dropped, and entries are always written with ", " between them.
 - Only a line feed or a carriage return is a line break. Other Unicode breaks count as space.
+- A line that's wrapped after a dash or a comma is one line, even across blank lines, and for the rule
+  for commas too. An entry with a problem keeps the line breaks that it was written with.
 - Roman numerals run from i to mmmcmxcix, in their standard spelling and all in one case. Each case is
   a sequence of its own. They take a prefix only if it ends in a space or a dot.
 - Prefixes are compared exactly, so "A1", "a1", "A 1" and "A-1" are in four sequences.

@@ -44,6 +44,8 @@ A list in any style, or a mix of them, can be read without saying which.
 ## Lists and their problems
 Commas, semicolons and line breaks separate entries, and a hyphen or a dash makes a range. A number may have a prefix, as in `A12`, `A-12`, `§ 12`, `Fig. S3` or `pp. xii`. A prefix applies to its own entry alone.
 
+A line break that follows a dash or a comma, with only white space between, counts as a space. So pasted text may wrap there.
+
 A `Problem` has the `entry`, its byte `offset` in the text that you passed, and a `fault`:
 
 | Fault | Example | Why |
@@ -63,6 +65,7 @@ Some lists are read one way, with no problem reported, though their writer may h
 | 1000–999 | 1000 to 1999 | A backward range |
 | 1,496–500,1,502 | A print dialog's 1, 496–500, 1 and 502 | 1496–1500 and 1502 |
 | Fig. 3, 5 | Figure 3 and plain 5 | Two figures |
+| 5– on one line, and 9 on the next | 5 to 9, since a line that ends in a dash always runs on, even past blank lines | An unfinished range, and 9 |
 | App. L–M | Appendixes 50 to 1000 | Two letters |
 
 ## What's proved, and what's tested

@@ -1,4 +1,5 @@
-// Splits a written list into its entries. Here a semicolon ends a line, as a line break does.
+// Splits a written list into its entries. Here a semicolon ends a line, as a line break does, and a
+// line that's wrapped after a dash or a comma is still one line.
 
 part proofs/list
 
@@ -51,11 +52,24 @@ spec fn inked(list: [u8], start: Int, end: Int) -> [[u8]] {
 pub spec fn separates(list: [u8], at: Int) -> Bool {
   require 0 <= at < list.size
 
-  breaks_line(list[at])
-    or (list[at] == ',' and (is_packed_at(list, at) or not is_doubtful(list, at)))
+  ends_line(list, at) or (list[at] == ',' and (is_packed_at(list, at) or not is_doubtful(list, at)))
 }
 
-spec fn breaks_line(byte: u8) -> Bool { byte is ';' | '\n' | '\r' }
+spec fn ends_line(list: [u8], at: Int) -> Bool {
+  require 0 <= at < list.size
+
+  list[at] == ';' or (list[at] is '\n' | '\r' and not runs_on(list, at))
+}
+
+// Whether a dash or a comma comes before this position, with only white space between.
+spec fn runs_on(list: [u8], at: Int) -> Bool {
+  opaque
+
+  require 0 <= at <= list.size
+
+  last = scan.before_spaces(chars_of(list), at) - 1
+  last >= 0 and (list[last] == ',' or is_dash(chars_of(list)[last]))
+}
 
 spec fn line_start(list: [u8], at: Int) -> Int {
   require 0 <= at <= list.size
@@ -63,7 +77,7 @@ spec fn line_start(list: [u8], at: Int) -> Int {
 
   claim 0 <= result <= at
 
-  if at == 0 or breaks_line(list[at - 1]) { at } else { line_start(list, at - 1) }
+  if at == 0 or ends_line(list, at - 1) { at } else { line_start(list, at - 1) }
 }
 
 // Whether the line here is written as in a print dialog, where no comma marks thousands.
@@ -91,7 +105,7 @@ spec fn has_bare_comma(list: [u8], start: Int) -> Bool {
   require 0 <= start <= list.size
 
   any at in start..list.size {
-    is_bare_comma(list, at) and every before in start..at { not breaks_line(list[before]) }
+    is_bare_comma(list, at) and every before in start..at { not ends_line(list, before) }
   }
 }
 
@@ -101,7 +115,7 @@ spec fn is_bare_comma(list: [u8], at: Int) -> Bool {
     and list[at] == ','
     and not is_doubtful(list, at)
     and (list[at - 1].is_digit() or list[at - 1].is_letter())
-    and not (list[at + 1] == ',' or breaks_line(list[at + 1]))
+    and list[at + 1] is not ',' | ';' | '\n' | '\r'
 }
 
 // Whether a comma here may be part of a number.
@@ -151,7 +165,7 @@ spec fn has_digit(list: [u8], at: Int) -> Bool { 0 <= at < list.size and list[at
 // Whether the text stays one entry wherever it's put in a list that has ", " between its entries.
 pub spec fn stays_whole(text: [u8]) -> Bool {
   is_utf8(text) and text.size > 0 and scan.is_trimmed(text) and every at, byte in text {
-    not breaks_line(byte) and (byte != ',' or is_doubtful(text, at))
+    not ends_line(text, at) and (byte != ',' or is_doubtful(text, at))
   }
 }
 
@@ -177,7 +191,8 @@ pub fn split(list: Str) -> List<Item> {
   }
 
   can_pack = may_have_packed_lines(list)
-  var is_packed = can_pack and is_packed_line(list, 0)
+  var line_end = find_line_end(list, 0)
+  var is_packed = can_pack and is_packed_line(list, 0, line_end)
   var items = List<Item>(), start = 0
   for end in 0..list.size + 1 {
     invariant 0 <= start <= end and (start == 0 or start > list.size or separates(list, start - 1))
@@ -187,6 +202,7 @@ pub fn split(list: Str) -> List<Item> {
       every at in start..end { not separates(list, at) }
     }
 
+    invariant if end <= list.size { is_rest_of_line(list, end, line_end) }
     invariant if end <= list.size { is_packed == is_packed_at(list, end) }
     invariant are_texts_of(entries_before(list, start - 1), items)
     invariant every item in items {
@@ -195,12 +211,15 @@ pub fn split(list: Str) -> List<Item> {
 
     invariant every at in 0..min(start, list.size) { is_accounted_for(list, items, at) }
 
-    if end < list.size and not separators.has(list[end]) { continue }
+    if end < line_end and list[end] != ',' { continue }
     if not is_packed and may_mark_thousands(list, end) { continue }
     proof piece_stays_whole(list, start, end)
     if trimmed(list, start, end) is some(item) { items.push(item) }
     start = end + 1
-    if end < list.size and list[end] != ',' { is_packed = can_pack and is_packed_line(list, start) }
+    if end == line_end and end < list.size {
+      line_end = find_line_end(list, start)
+      is_packed = can_pack and is_packed_line(list, start, line_end)
+    }
   }
 
   items
@@ -216,6 +235,39 @@ spec fn is_accounted_for(list: [u8], items: [Item], at: Int) -> Bool {
   separates(list, at)
     or chars_of(list)[at].is_space()
     or any item in items { item.offset <= at < item.offset + item.text.size }
+}
+
+spec fn is_rest_of_line(list: [u8], from: Int, end: Int) -> Bool {
+  0 <= from <= end <= list.size
+    and (end == list.size or ends_line(list, end))
+    and every at in from..end { not ends_line(list, at) }
+}
+
+// Returns where the line ends that starts here.
+fn find_line_end(list: Str, start: Size) -> Size {
+  require list.is_boundary(start)
+  proved require start == 0 or ends_line(list, start - 1)
+
+  claim is_rest_of_line(list, start, result)
+
+  // A line break looks back only as far as the last one, or blank lines would take quadratic time.
+  var from = start, is_open = false
+  for at in start..list.size {
+    invariant start <= from <= at and list.is_boundary(from) and is_open == runs_on(list, from)
+    invariant every before in start..at { not ends_line(list, before) }
+
+    if list[at] == ';' { return at }
+    if list[at] is not '\n' | '\r' { continue }
+    proof scan.slice_keeps_chars(list, from, at)
+    (text, _) = scan.split_suffix_where(list[from..at], c => c.is_space())
+    (_, marks) = scan.split_suffix_where(text, c => c == ',' or is_dash(c))
+    if not text.is_empty() { is_open = not marks.is_empty() }
+    prove is_open == runs_on(list, at)
+    if not is_open { return at }
+    from = at
+  }
+
+  list.size
 }
 
 // Returns a piece of the list without the space around it, or none if it's blank.
@@ -257,20 +309,18 @@ fn may_have_packed_lines(list: Str) -> Bool {
   true
 }
 
-// Whether the line that starts here is like "1,3,100-120", whose first comma can only be there to
-// separate two entries. A stray comma shows nothing, and nor does one on another line.
-fn is_packed_line(list: Str, start: Size) -> Bool {
-  require start <= list.size
+// Whether a line is like "1,3,100-120", whose first comma can only be there to separate two
+// entries. A stray comma shows nothing, and nor does one on another line.
+fn is_packed_line(list: Str, start: Size, end: Size) -> Bool {
+  require end <= list.size
+  proved require is_rest_of_line(list, start, end)
 
   claim result == has_bare_comma(list, start)
 
-  for at in start..list.size {
-    invariant every before in start..at {
-      not breaks_line(list[before]) and not is_bare_comma(list, before)
-    }
+  for at in start..end {
+    invariant every before in start..at { not is_bare_comma(list, before) }
 
-    if not separators.has(list[at]) { continue }
-    if list[at] != ',' { return false }
+    if list[at] != ',' { continue }
     follows_entry = list.get(at - 1) is some(last) and (last.is_digit() or last.is_letter())
     precedes_entry = list.get(at + 1) is some(next) and not separators.has(next)
     if follows_entry and precedes_entry and not may_mark_thousands(list, at) { return true }

@@ -40,8 +40,10 @@ fn main() {
   check("many packed lines", "1,3,100\n".repeat(count), "1, 3, 100", 0)
   check("one line, packed only at its end", "{"100,".repeat(count)}5", "5, 100", 0)
   check("ranges with no spaces", "100-105,".repeat(count), "100–105", 0)
+  check("many wrapped ranges", "321–\n28,\n".repeat(count), "321–328", 0)
+  check("blank lines in a range", "321–{" \n".repeat(count)}28", "321–328", 0)
 
-  for piece in ["9", "m", "-", "A-", "p. x", "11,1"] {
+  for piece in ["9", "m", "-", "-\n", "A-", "p. x", "11,1"] {
     entry = "{piece.repeat(count)}00?"
     check("one long entry of {piece}", entry, entry, 1)
   }

@@ -43,6 +43,7 @@ const doubtful: List<(Text, Fault)> = [
   ("328–321", :backward),
   ("xiv - xii", :backward),
   ("A12–A5", :backward),
+  ("9–\r\n3", :backward),
   ("1998–02", :ambiguous_ending),
   ("108-8", :ambiguous_ending),
   ("007", :leading_zero),
@@ -107,6 +108,8 @@ test "a list means the same however it's spelled" (
       }
     }
 
+    // A line break alone doesn't end an entry that ends in a dash.
+    if text.ends_with("–") and pick(separators, separator).is_blank() { text.add(";") }
     text.add(pick(separators, separator))
   }
 

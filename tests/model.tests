@@ -7,7 +7,7 @@ import unicode
 pub fn read(text: Str) -> Reading {
   var ranges = List<Range>(), problems = List<Problem>()
   chars = text.char_list()
-  for (from, to) in entry_spans(chars) {
+  for (from, to) in entry_spans(unwrapped(chars)) {
     ranges.push(read_entry(chars[from..to])) catch fault {
       offset = chars[..from].sum(c => c.utf8_size())
       problems.push(Problem { entry: text_of(chars[from..to]), offset, fault })
@@ -18,6 +18,16 @@ pub fn read(text: Str) -> Reading {
 }
 
 fn text_of(chars: [Char]) -> Text { chars.map(c => "{c}").join("") }
+
+// Puts a space for each line break that follows a dash or a comma.
+fn unwrapped(chars: [Char]) -> List<Char> {
+  List.filled_by(chars.size, at => {
+    is_wrap = chars[at] is '\n' | '\r'
+      and chars[..at].last_where(c => not c.is_space()) is some(last)
+      and (last == ',' or is_dash(last))
+    if is_wrap { ' ' } else { chars[at] }
+  })
+}
 
 fn entry_spans(chars: [Char]) -> List<(Int, Int)> {
   places = List.filled_by(chars.size, at => at)

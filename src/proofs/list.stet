@@ -35,6 +35,22 @@ proof fn doubt_is_local(list: [u8], text: [u8], first: Int, at: Int) {
   }
 }
 
+// A line break inside an entry looks back no further than that entry's first character.
+proof fn wrapping_is_local(list: [u8], text: [u8], first: Int, at: Int) {
+  spec end = first + text.size
+
+  require appears_at(list, text, first), first <= at < end
+  require chars_of(list)[first..end] == chars_of(text), scan.is_trimmed(text)
+
+  claim ends_line(list, at) == ends_line(text, at - first)
+
+  spec inner = scan.before_spaces(chars_of(text), at - first)
+  if at > first {
+    prove inner > 0 and chars_of(list)[first + inner - 1] == chars_of(text)[inner - 1]
+    prove scan.before_spaces(chars_of(list), at) == first + inner
+  }
+}
+
 // The digits around a comma are in its own piece, so it marks thousands there too.
 proof fn piece_stays_whole(list: [u8], start: Int, end: Int) {
   require is_utf8(list), 0 <= start <= end <= list.size
@@ -54,6 +70,10 @@ proof fn piece_stays_whole(list: [u8], start: Int, end: Int) {
       if list[at] == ',' { is_doubtful(list[first..last], at - first) }
     } by {
       doubt_is_local(list, list[first..last], first, at)
+    }
+
+    prove every at in 0..last - first { not ends_line(list[first..last], at) } by {
+      wrapping_is_local(list, list[first..last], first, first + at)
     }
   }
 }
@@ -109,6 +129,10 @@ proof fn is_a_piece(list: [u8], text: [u8], first: Int) {
     if list[at] == ',' { is_doubtful(text, at - first) and is_doubtful(list, at) }
   } by {
     doubt_is_local(list, text, first, at)
+  }
+
+  prove every at in first..end { not ends_line(list, at) } by {
+    wrapping_is_local(list, text, first, at)
   }
 
   prove start == 0 or separates(list, start - 1)
