@@ -4,7 +4,7 @@ part proofs/entry
 
 import ./ending { Number, Style }
 import ./fault { Fault }
-import ./label { Label }
+import ./locator { Locator }
 import ./prefix
 import ./range { Range }
 import ./roman
@@ -22,7 +22,7 @@ pub table Dash | mark: Str {
 pub spec fn means(text: [u8], range: Range) -> Bool {
   opaque
 
-  start = label.spelling(range.sequence, range.first)
+  start = locator.spelling(range.sequence, range.first)
   if text == start { return range.first == range.last }
   text.starts_with(start) and past_dash(text, start.size) is some(at) and is_end(text[at..], range)
 }
@@ -42,7 +42,7 @@ spec fn is_end(text: [u8], range: Range) -> Bool {
     return first < last and last == ending.with_ending(first, text)
   }
 
-  numeral = label.numeral_of(sequence.numerals, last)
+  numeral = locator.numeral_of(sequence.numerals, last)
   text == numeral
     or text == sequence.prefix.bytes + numeral
     or text == prefix.attached(sequence.prefix) + numeral
@@ -88,7 +88,7 @@ pub fn read(text: Str) -> Range fails Fault {
 
   if text.has(',') { fail :ambiguous_comma }
   (before, after) = cut_at_dash(text)
-  start = label.read(before)
+  start = locator.read(before)
   last = if after is some(end) { read_end(start, end) } else { start.number }
   if last < start.number { fail :backward }
   Range { sequence: start.sequence, first: start.number, last }
@@ -98,13 +98,13 @@ pub fn read(text: Str) -> Range fails Fault {
 pub spec fn written(range: Range, style: Style, dash: Dash) -> [u8] {
   opaque
 
-  start = label.spelling(range.sequence, range.first)
+  start = locator.spelling(range.sequence, range.first)
   if range.first == range.last { start } else { start + dash.mark + written_end(range, style) }
 }
 
 spec fn written_end(range: Range, style: Style) -> [u8] {
   Range { sequence, first, last } = range
-  numeral = label.numeral_of(sequence.numerals, last)
+  numeral = locator.numeral_of(sequence.numerals, last)
   if style is :full { return prefix.attached(sequence.prefix) + numeral }
   if sequence.numerals is not :arabic { return numeral }
   numeral[numeral.size - ending.kept_digits(first, last, style)..]
@@ -118,7 +118,7 @@ pub fn write(range: Range, style: Style, dash: Dash) -> Text {
   claim means_only(result, range)
   claim is_bare(result)
 
-  start = range.sequence.prefix + label.write_numeral(range.sequence, range.first)
+  start = range.sequence.prefix + locator.write_numeral(range.sequence, range.first)
   proof start_is_bare(range.sequence, range.first)
   if range.first == range.last { return start }
   end = write_end(range, style)
@@ -126,14 +126,14 @@ pub fn write(range: Range, style: Style, dash: Dash) -> Text {
   "{start}{dash.mark}{end}"
 }
 
-fn read_end(start: Label, text: Str) -> Number fails Fault {
+fn read_end(start: Locator, text: Str) -> Number fails Fault {
   claim if succeeds { start.sequence.has(result) }
   claim every range: Range {
     if range.sequence == start.sequence and range.first == start.number {
       is_end(text, range) == (succeeds and result == range.last)
     }
   } by {
-    end_is_a_label(range.sequence, range.last)
+    end_is_a_locator(range.sequence, range.last)
   }
 
   if start.sequence.numerals is :arabic {
@@ -145,7 +145,7 @@ fn read_end(start: Label, text: Str) -> Number fails Fault {
     }
   }
 
-  end = label.read(text)
+  end = locator.read(text)
   if not continues(start.sequence, end.sequence) { fail :mixed_sequences }
   end.number
 }
@@ -167,7 +167,7 @@ fn write_end(range: Range, style: Style) -> Text {
 
   proof ending.larger_is_no_shorter(range.first, range.last)
   proof full_end_is_bare(range.sequence, range.last)
-  numeral = label.write_numeral(range.sequence, range.last)
+  numeral = locator.write_numeral(range.sequence, range.last)
   if style is :full { return prefix.attached_part(range.sequence.prefix) + numeral }
 
   // A Roman numeral has no places to drop, and xii–iv would be read as backward.
@@ -186,7 +186,7 @@ fn cut_at_dash(text: Str) -> (Str, Str?) {
 
   claim every sequence: Sequence {
     every number: Number {
-      if opens_with(text, sequence, number) { result.0 == label.spelling(sequence, number) }
+      if opens_with(text, sequence, number) { result.0 == locator.spelling(sequence, number) }
     }
   } by {
     opening_chars(text, sequence, number)

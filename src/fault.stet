@@ -3,7 +3,7 @@ pub type Fault =
   | backward          // 328–321
   | ambiguous_ending  // 1998–02, which may end at 1902 or 2002.
   | ambiguous_comma   // 1,234, which may be one number or two.
-  | leading_zero      // 007, which may be 7 or a label whose zeros matter.
+  | leading_zero      // 007, which may be 7 or a name whose zeros matter.
   | mixed_sequences   // xii–15, which doesn't say where the Roman pages stop.
   | too_large         // A number that doesn't fit in an Int.
   | unreadable        // 12ff.

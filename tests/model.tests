@@ -75,22 +75,22 @@ fn is_digit(c: Char) -> Bool { "0123456789".chars.has(c) }
 
 fn is_dash(c: Char) -> Bool { "-‐‑‒–—―−".chars.has(c) }
 
-data Label { prefix: Text, numerals: Numerals, numeral: Text }
+data Locator { prefix: Text, numerals: Numerals, numeral: Text }
 
 fn read_entry(chars: [Char]) -> Range fails Fault {
   if chars.has(',') { fail :ambiguous_comma }
-  var readings = List<(Label, List<Char>?)>()
+  var readings = List<(Locator, List<Char>?)>()
   for cut in 1..=chars.size {
     end = after_dash(chars[cut..])
     if end is none and cut < chars.size { continue }
-    if label(chars[..cut]) is some(start) { readings.push((start, end)) }
+    if locator(chars[..cut]) is some(start) { readings.push((start, end)) }
   }
 
   if readings.size > 1 { panic("the rules give {text_of(chars)} two meanings") }
   (start, end) = readings.first() else fail :unreadable
   first = value(start)
   last = if end is some(text) {
-    last_number(start, label(text) else fail :unreadable)
+    last_number(start, locator(text) else fail :unreadable)
   } else {
     first
   }
@@ -108,7 +108,7 @@ fn after_dash(chars: [Char]) -> List<Char>? {
   chars[at..]
 }
 
-fn last_number(start: Label, end: Label) -> Number fails Fault {
+fn last_number(start: Locator, end: Locator) -> Number fails Fault {
   is_plain = start.numerals is :arabic and end.numerals is :arabic and end.prefix == ""
   if is_plain and end.numeral.size < start.numeral.size {
     first = value(start)
@@ -123,23 +123,23 @@ fn last_number(start: Label, end: Label) -> Number fails Fault {
   if is_same { last } else { fail :mixed_sequences }
 }
 
-fn value(label: Label) -> Number fails Fault {
-  if label.numerals is not :arabic { return romans[label.numeral.lower_ascii()] }
-  if label.numeral != "0" and label.numeral[0] == '0' { fail :leading_zero }
-  label.numeral.to_int() else fail :too_large
+fn value(locator: Locator) -> Number fails Fault {
+  if locator.numerals is not :arabic { return romans[locator.numeral.lower_ascii()] }
+  if locator.numeral != "0" and locator.numeral[0] == '0' { fail :leading_zero }
+  locator.numeral.to_int() else fail :too_large
 }
 
-fn label(chars: [Char]) -> Label? {
+fn locator(chars: [Char]) -> Locator? {
   // A Roman numeral runs from the last space or dot, and digits run from the last other character.
   is_roman = not is_digit(try chars.last())
   edge = chars.find_last_where(c => if is_roman { c == '.' or is_gap(c) } else { not is_digit(c) })
   cut = (edge else -1) + 1
   if not is_prefix(chars[..cut]) { return none }
   (prefix, numeral) = (text_of(chars[..cut]), text_of(chars[cut..]))
-  if not is_roman { return Label { prefix, numerals: :arabic, numeral } }
-  if romans.has(numeral) { return Label { prefix, numerals: :lower_roman, numeral } }
+  if not is_roman { return Locator { prefix, numerals: :arabic, numeral } }
+  if romans.has(numeral) { return Locator { prefix, numerals: :lower_roman, numeral } }
   if not romans.has(numeral.lower_ascii()) or numeral != numeral.upper_ascii() { return none }
-  Label { prefix, numerals: :upper_roman, numeral }
+  Locator { prefix, numerals: :upper_roman, numeral }
 }
 
 fn is_prefix(chars: [Char]) -> Bool {

@@ -2,7 +2,7 @@ part of entry
 
 // Whether the text is this number in full, and then nothing or a dash.
 spec fn opens_with(text: [u8], sequence: Sequence, number: Number) -> Bool {
-  start = label.spelling(sequence, number)
+  start = locator.spelling(sequence, number)
   sequence.has(number)
     and text.starts_with(start)
     and (text == start or past_dash(text, start.size) is not none)
@@ -10,7 +10,7 @@ spec fn opens_with(text: [u8], sequence: Sequence, number: Number) -> Bool {
 
 // The characters of a text that starts with a number are those of its prefix, and then its numeral.
 proof fn opening_chars(text: [u8], sequence: Sequence, number: Number) {
-  spec start = label.spelling(sequence, number)
+  spec start = locator.spelling(sequence, number)
   spec size = sequence.prefix.size
   spec chars = chars_of(text)
   claim if sequence.has(number) and text.starts_with(start) {
@@ -25,18 +25,18 @@ proof fn opening_chars(text: [u8], sequence: Sequence, number: Number) {
   }
 
   if sequence.has(number) and text.starts_with(start) {
-    label.numeral_stands_out(sequence, number)
+    locator.numeral_stands_out(sequence, number)
     scan.join_keeps_chars(sequence.prefix, text[size..])
     prove text == sequence.prefix.bytes + text[size..]
     prove every at in size..start.size {
-      text[at] == label.numeral_of(sequence.numerals, number)[at - size]
+      text[at] == locator.numeral_of(sequence.numerals, number)[at - size]
     }
   }
 }
 
 // The first number, up to a hyphen that follows it, can't pass for a prefix.
 proof fn opening_is_no_prefix(text: Str, sequence: Sequence, number: Number, end: Int) {
-  spec size = label.spelling(sequence, number).size
+  spec size = locator.spelling(sequence, number).size
   claim if opens_with(text, sequence, number) and size < end <= text.size and text[end - 1] == '-' {
     not prefix.is_harmless(text.bytes[..end]) or prefix.ends_in_roman_and_hyphen(text.bytes[..end])
   }
@@ -61,13 +61,13 @@ proof fn opening_is_no_prefix(text: Str, sequence: Sequence, number: Number, end
 }
 
 // Each way to write an end in full is the spelling of a number in some sequence.
-proof fn end_is_a_label(sequence: Sequence, number: Number) {
-  spec numeral = label.numeral_of(sequence.numerals, number)
+proof fn end_is_a_locator(sequence: Sequence, number: Number) {
+  spec numeral = locator.numeral_of(sequence.numerals, number)
   spec part = prefix.attached_part(sequence.prefix)
   claim prefix.is_valid(part)
   claim sequence.numerals is :arabic or prefix.is_set_off(part)
-  claim label.spelling(Sequence { numerals: sequence.numerals }, number) == numeral
-  claim label.spelling(Sequence { prefix: part, numerals: sequence.numerals }, number)
+  claim locator.spelling(Sequence { numerals: sequence.numerals }, number) == numeral
+  claim locator.spelling(Sequence { prefix: part, numerals: sequence.numerals }, number)
     == part.bytes + numeral
 }
 
@@ -77,18 +77,18 @@ pub proof fn has_no_separator(text: [u8], range: Range) {
   }
 
   opening_chars(text, range.sequence, range.first)
-  label.numeral_stands_out(range.sequence, range.last)
+  locator.numeral_stands_out(range.sequence, range.last)
 }
 
 proof fn start_is_bare(sequence: Sequence, number: Number) {
-  spec start = label.spelling(sequence, number)
+  spec start = locator.spelling(sequence, number)
   claim if sequence.has(number) { is_bare(start) and not is_dash(chars_of(start)[0]) }
 
   opening_chars(start, sequence, number)
 }
 
 proof fn full_end_is_bare(sequence: Sequence, number: Number) {
-  spec numeral = label.numeral_of(sequence.numerals, number)
+  spec numeral = locator.numeral_of(sequence.numerals, number)
   spec end = prefix.attached(sequence.prefix) + numeral
   claim if sequence.has(number) { is_bare(numeral) and not is_dash(chars_of(numeral)[0]) }
   claim if sequence.has(number) { is_bare(end) and not is_dash(chars_of(end)[0]) }
@@ -100,7 +100,7 @@ proof fn full_end_is_bare(sequence: Sequence, number: Number) {
 }
 
 proof fn joined_by_dash(start: Str, dash: Dash, end: Str, range: Range) {
-  require start == label.spelling(range.sequence, range.first), is_bare(start)
+  require start == locator.spelling(range.sequence, range.first), is_bare(start)
   require is_end(end, range), is_bare(end), not is_dash(chars_of(end)[0])
 
   spec text = start.bytes + dash.mark + end

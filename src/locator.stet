@@ -7,7 +7,7 @@ import ./roman
 import ./scan { chars_of }
 import ./sequence { Numerals, Sequence }
 
-pub data Label { sequence: Sequence, number: Number }
+pub data Locator { sequence: Sequence, number: Number }
 
 // The one way to write a number in full.
 pub spec fn spelling(sequence: Sequence, number: Number) -> [u8] {
@@ -22,7 +22,7 @@ pub spec fn numeral_of(numerals: Numerals, number: Number) -> [u8] {
   }
 }
 
-pub fn read(text: Str) -> Label fails Fault {
+pub fn read(text: Str) -> Locator fails Fault {
   // It accepts each number's spelling, as that number of that sequence, and nothing else.
   claim if succeeds {
     result.sequence.has(result.number) and text == spelling(result.sequence, result.number)
@@ -40,7 +40,7 @@ pub fn read(text: Str) -> Label fails Fault {
   if not prefix.is_valid(before) { fail :unreadable }
   (numerals, number) = read_numeral(numeral)
   if numerals is not :arabic and not prefix.is_set_off(before) { fail :unreadable }
-  Label { sequence: Sequence { prefix: before, numerals }, number }
+  Locator { sequence: Sequence { prefix: before, numerals }, number }
 }
 
 // Writes a number in full, without its prefix.
