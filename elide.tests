@@ -103,3 +103,49 @@ test "a wrapped entry with a problem is kept as written" {
     problems: [Problem { entry: "9–\r\n3", offset: 0, fault: :backward }],
   }
 }
+
+fn single(prefix: Prefix, number: Number) -> Range {
+  Range { sequence: Sequence { prefix }, first: number, last: number }
+}
+
+test "a label carries on until the next one" {
+  text = "Fig. 3, 5, Table 2, 6"
+  expect clean(text, :chicago) == text
+  expect read(text)
+    == [single("Fig. ", 3), single("Fig. ", 5), single("Table ", 2), single("Table ", 6)]
+  expect clean("pp. 12–15, 16", :chicago) == "pp. 12–16"
+  expect clean("pp. 12–15, 16, pp. 20, xii", :chicago) == "pp. 12–16, 20, xii"
+}
+
+test "a semicolon or a line break ends a label, unless the line is wrapped" {
+  expect clean("12, Fig. 3, 13; 13", :chicago) == "12–13, Fig. 3, 13"
+  line_break = each("\n", "\r\n")
+  expect clean("Fig. 3{line_break}4", :chicago) == "Fig. 3; 4"
+  expect clean("pp. 300,{line_break}321–{line_break}28, 329{each("", line_break)}", :chicago)
+    == "pp. 300, 321–29"
+}
+
+test "a prefix carries on only as far as its last space" {
+  text = "Fig. S3, S4, 7; A12, 15"
+  expect clean(text, :full) == "Fig. S3–S4, 7; A12, 15"
+  expect read(text)[2..] == [single("Fig. ", 7), single("A", 12), single("", 15)]
+  expect read("Fig.3, 5") == [single("Fig.", 3), single("", 5)]
+}
+
+test "write gives a label once, and ends it with a semicolon" {
+  expect write([single("Fig. ", 3), single("Fig. ", 5), single("", 6)], :chicago) == "Fig. 3, 5; 6"
+}
+
+test "an entry with a problem stays under its label" {
+  expect restyle("Fig. 3, 9–3, Table 2a, 5; 8–1", :chicago) == Restyled {
+    text: "Fig. 3, Table 5, Fig. 9–3, Table 2a; 8–1",
+    problems: [
+      Problem { entry: "9–3", offset: 8, fault: :backward },
+      Problem { entry: "Table 2a", offset: 15, fault: :unreadable },
+      Problem { entry: "8–1", offset: 28, fault: :backward },
+    ],
+  }
+
+  text = each("Fig. 3, 9–3", "Fig. 3, Fig. 9–3", "Fig. 3; 1,234", "Fig. 3; 5–Fig. 7")
+  expect restyle(text, :chicago).text == text
+}
