@@ -1,5 +1,7 @@
 // The text before a number that names its sequence, such as "A", "A-", "§ " or "Fig. S".
 
+part proofs/prefix
+
 import unicode
 import ./roman
 import ./scan { chars_of }
@@ -19,8 +21,53 @@ pub fn is_valid(text: Str) -> Bool {
   claim if result { can_attach(attached_part(text)) }
   claim if attached(text) == text { result == can_attach(text) }
 
+  // A label is a valid prefix that ends in a space.
+  claim is_label(text) == (result and attached(text).size == 0)
+
   (spaced, last) = cut_before_attached(text)
-  are_words(spaced) and can_attach(last)
+  cut_after_label(spaced).1.is_empty() and can_attach(last)
+}
+
+// Returns the label that a text begins with, which may be empty, and the rest. So "Fig. S3" gives
+// "Fig. " and "S3".
+pub fn cut_after_label(text: Str) -> (Str, Str) {
+  claim scan.is_cut(text, result.0, result.1) and result.0 == label_of(text)
+  claim is_label(result.0) and can_follow(result.0, result.1) and label_of(result.1) == []
+
+  // It's the longest one.
+  claim every end in 0..=text.size {
+    if is_label(text.bytes[..end]) { end <= result.0.size }
+  } by {
+    prove text == text.bytes[..end] + text.bytes[end..]
+    label_goes_on(text.bytes[..end], text.bytes[end..])
+  }
+
+  var rest = text
+  loop {
+    decreases rest.size
+    invariant rest.size <= text.size and rest == text.bytes[text.size - rest.size..]
+
+    spec label = text.bytes[..text.size - rest.size]
+
+    invariant is_label(label) and can_follow(label, rest)
+
+    (word, after) = scan.split_prefix_where(rest, c => not is_space(c))
+
+    // Refusing an empty word here shows importers that the loop ends, with no claim to prove.
+    if word.is_empty() or after.is_empty() or not can_stand_alone(word) {
+      prove label_of(rest) == []
+      break
+    }
+
+    (gap, next) = scan.split_prefix_where(after, is_space)
+    proof one_more_word(label, word, gap)
+    prove text.bytes[..text.size - next.size] == label + (word.bytes + gap)
+    rest = next
+  }
+
+  proof scan.cut_keeps_chars(text, text.size - rest.size)
+  proof label_goes_on(text.bytes[..text.size - rest.size], rest)
+  (text[..text.size - rest.size], rest)
 }
 
 // The part that's joined to the number, which a range may repeat: the S of "Fig. S3–S5".
@@ -40,6 +87,50 @@ pub fn is_set_off(prefix: Str) -> Bool {
 // What follows the last space.
 pub spec fn attached(prefix: [u8]) -> [u8] {
   prefix[(chars_of(prefix).find_last_where(c => is_space(c)) else -1) + 1..]
+}
+
+// The words that a text begins with, each with the spaces after it.
+pub spec fn label_of(text: [u8]) -> [u8] {
+  opaque
+
+  decreases text.size
+
+  claim result.size <= text.size
+
+  gap = chars_of(text).find_where(c => is_space(c)) else return []
+  if gap == 0 or not stands_alone(text[..gap]) { return [] }
+  next = past_gap(chars_of(text), gap)
+  text[..next] + label_of(text[next..])
+}
+
+// Whether the text is a whole label, or is empty.
+pub spec fn is_label(text: [u8]) -> Bool {
+  is_utf8(text)
+    and label_of(text) == text
+    and (text.size == 0 or is_space(chars_of(text)[text.size - 1]))
+    and every at, c in chars_of(text) { is_inert(c) or (at > 0 and is_space(c)) }
+}
+
+// Whether a text can be put after a label without adding to the label's spaces.
+pub spec fn can_follow(label: [u8], text: [u8]) -> Bool {
+  label.size == 0 or text.size == 0 or not is_space(chars_of(text)[0])
+}
+
+// A proof's bytes can be passed as a Str only if they're valid and not too many for one.
+spec fn stands_alone(word: [u8]) -> Bool {
+  opaque
+
+  is_utf8(word) and word.size <= 1 << 48 and can_stand_alone(word)
+}
+
+spec fn past_gap(chars: [Char], from: Int) -> Int {
+  require 0 <= from <= chars.size
+  decreases chars.size - from
+
+  claim from <= result <= chars.size and every at in from..result { is_space(chars[at]) }
+  claim result == chars.size or not is_space(chars[result])
+
+  if from < chars.size and is_space(chars[from]) { past_gap(chars, from + 1) } else { from }
 }
 
 pub spec fn sets_off(prefix: [u8]) -> Bool {
@@ -75,37 +166,10 @@ pub spec fn ends_in_roman_and_hyphen(text: [u8]) -> Bool {
 fn cut_before_attached(prefix: Str) -> (Str, Str) {
   claim scan.is_cut(prefix, result.0, result.1) and result.1 == attached(prefix)
   claim every at in result.0.size..prefix.size { not is_space(chars_of(prefix)[at]) }
+  claim if prefix.bytes.all(byte => byte.is_letter()) { result.0 == "" and result.1 == prefix }
   claim result.0.size == 0 or is_space(chars_of(prefix)[result.0.size - 1])
 
   scan.split_suffix_where(prefix, c => not is_space(c))
-}
-
-// Whether the text is words, each with spaces after it.
-fn are_words(text: Str) -> Bool {
-  claim if result {
-    every at in 0..text.size {
-      is_inert(chars_of(text)[at]) or (at > 0 and is_space(chars_of(text)[at]))
-    }
-  }
-
-  claim if text.is_empty() { result }
-
-  var rest = text
-  while not rest.is_empty() {
-    decreases rest.size
-    invariant rest.size <= text.size and chars_of(rest) == chars_of(text)[text.size - rest.size..]
-    invariant every at in 0..text.size - rest.size {
-      is_inert(chars_of(text)[at]) or (at > 0 and is_space(chars_of(text)[at]))
-    }
-
-    (word, after) = scan.split_prefix_where(rest, c => not is_space(c))
-
-    // Refusing an empty word here shows importers that the loop ends, with no claim to prove.
-    if word.is_empty() or not can_stand_alone(word) { return false }
-    rest = scan.split_prefix_where(after, is_space).1
-  }
-
-  true
 }
 
 fn can_attach(text: Str) -> Bool {
@@ -116,6 +180,7 @@ fn can_attach(text: Str) -> Bool {
   }
 
   claim if result { not ends_in_roman_and_hyphen(text) }
+  claim if text.bytes.all(byte => byte.is_letter()) { result }
 
   proof if text.ends_with("-") { scan.cut_keeps_chars(text, text.size - 1) }
   if text.strip_suffix("-") is some(word) { return can_stand_alone(word) }
@@ -145,6 +210,8 @@ fn is_word(text: Str) -> Bool {
     text.size > 0 and every c in chars_of(text) { is_inert(c) }
   }
 
+  claim if text.size > 0 and text.bytes.all(byte => byte.is_letter()) { result }
+
   // A mark with nothing before it may be invisible, and would make a sequence that nobody can see.
   first = text.chars.first() else return false
   if first == '.' or is_mark(first) { return false }
@@ -160,7 +227,7 @@ fn is_in_word(c: Char) -> Bool {
 fn is_mark(c: Char) -> Bool { unicode.category(c) is :nonspacing_mark | :spacing_mark }
 
 // Line breaks don't count, since they separate entries.
-fn is_space(c: Char) -> Bool {
+pub fn is_space(c: Char) -> Bool {
   claim if result { c.is_space() and c is not '\n' | '\r' }
 
   c.is_space() and unicode.category(c) is :space_separator

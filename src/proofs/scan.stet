@@ -35,3 +35,14 @@ pub proof fn slice_keeps_chars(text: [u8], from: Int, to: Int) {
   cut_keeps_chars(text, to)
   cut_keeps_chars(text[..to], from)
 }
+
+pub proof fn chars_change_at_boundaries(text: [u8], at: Int) {
+  require is_utf8(text), 0 < at < text.size, chars_of(text)[at - 1] != chars_of(text)[at]
+  decreases at
+
+  claim text.is_boundary(at)
+
+  spec width = utf8_width(text[0])
+  first_char(text)
+  if at > width { chars_change_at_boundaries(text[width..], at - width) }
+}
