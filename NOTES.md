@@ -3,22 +3,26 @@
 ## Open questions
 - **Is "1998–02" backward, or does it reach 2002?** It's reported as ambiguous, like every shortened
   ending that doesn't come out above its start. Only an ending in full is called backward.
-- **Does a prefix carry on to later entries?** No, since "A12, 15" usually means plain page 15. So the
-  16 of "pp. 12–15, 16" isn't merged, and "Fig. 3, 5, Table 2, 6" becomes "Fig. 3, 5–6, Table 2".
-  The other choices are to carry it on, or to report each plain number that follows a prefixed one.
+- **Is "and" a label?** By the rule for labels, any word before a space is one. So the 9 of "3, and 5, 9"
+  is under "and ", and that of "3, see also, 9" is under "see ". Neither is merged with plain pages.
+- **Can a combining mark follow a dot or a sign?** Only a mark that begins a word is refused. So "p.12"
+  with U+FE0F before the 12 is still in a sequence of its own, with no problem. So is "A12" with one.
 
 ## Rules that must always hold
-1. Restyling never changes which numbers my list covers.
+1. Restyling never changes which numbers my list covers, or the label that any of them is under. That
+   goes for writing my own ranges too.
 2. Digits are dropped only when the full ending can be recovered from the start of the range.
 3. Numbers from different sequences are never merged into one range.
 4. Ranges of one sequence that touch or overlap come back as one.
 5. An entry that's backward, ambiguous or unreadable is pointed out, and never guessed at or lost.
+   It's still a problem under the same label when the result is read again.
 
 ## Other rules
 - Digits after a dash are a shortened ending whenever they're fewer than the start's, so "100–96" is
   100 to 196. An ending that repeats the prefix is whole, so "A12–A5" is backward.
 - Two neighbors touch, so "4, 5" becomes "4–5". "4–4" becomes "4". Plain numbers start at 0.
-- Blank entries are dropped, and entries are always written with ", " between them.
+- Blank entries are dropped, and a label carries on past them.
+- An entry with a problem keeps a label of its own, even after an entry that has the same one.
 - Only a line feed or a carriage return is a line break. Other Unicode breaks count as space.
 - A line that's wrapped after a dash or a comma is one line, even across blank lines, and for the rule
   for commas too. An entry with a problem keeps the line breaks that it was written with.

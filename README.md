@@ -22,7 +22,7 @@ The demo shows a list in every style: `stet run demo/main.stet -- "1496-1500, 11
 
 | Call | What it does |
 |-|-|
-| `restyle(text, style, dash)` | Returns the new `text` and its `problems`. An entry with a problem is kept as written, at the end. |
+| `restyle(text, style, dash)` | Returns the new `text` and its `problems`. An entry with a problem is kept as written, at the end and under the same label. |
 | `read(text)` | Returns a `Range` for each entry, with its `sequence`, `first` and `last`. Fails on the first problem. |
 | `read_lossy(text)` | Returns the `ranges` that could be read, and the `problems`. |
 | `write(ranges, style, dash)` | Merges ranges and writes them. |
@@ -42,11 +42,15 @@ A list in any style, or a mix of them, can be read without saying which.
 | xii–xiv | xii–xiv | xii–xiv | xii–xiv | xii–xiv |
 
 ## Lists and their problems
-Commas, semicolons and line breaks separate entries, and a hyphen or a dash makes a range. A number may have a prefix, as in `A12`, `A-12`, `§ 12`, `Fig. S3` or `pp. xii`. A prefix applies to its own entry alone.
+Commas, semicolons and line breaks separate entries, and a hyphen or a dash makes a range. A number may have a prefix, as in `A12`, `A-12`, `§ 12`, `Fig. S3` or `pp. xii`.
 
 A line break that follows a dash or a comma, with only white space between, counts as a space. So pasted text may wrap there.
 
-A `Problem` has the `entry`, its byte `offset` in the text that you passed, and a `fault`:
+An entry's *label* is the longest prefix that it begins with and that ends in a space, such as the "Fig. " of `Fig. S3`. A label carries on until the next label, a semicolon or a line break, so `Fig. 3, 5, Table 2, 6` is two figures and two tables. Labels are compared exactly.
+
+A list is written the same way. A range has its label in front only if the entry before it doesn't have that label, and the same goes for a label that was carried to an entry with a problem. An entry with no label gets "; " before it if it follows one with a label, and all others get ", ".
+
+A `Problem` has the `entry` as it was written, its byte `offset` in the text that you passed, and a `fault`:
 
 | Fault | Example | Why |
 |-|-|-|
@@ -64,31 +68,34 @@ Some lists are read one way, with no problem reported, though their writer may h
 |-|-|-|
 | 1000–999 | 1000 to 1999 | A backward range |
 | 1,496–500,1,502 | A print dialog's 1, 496–500, 1 and 502 | 1496–1500 and 1502 |
-| Fig. 3, 5 | Figure 3 and plain 5 | Two figures |
+| Fig. 3, 5 | Two figures | Figure 3 and plain page 5, which needs "Fig. 3; 5" |
+| Fig.3, 5 | Fig.3 and plain 5, since a prefix with no space carries nothing on | Two figures |
+| 3, and 5, 9 | Plain 3, and then 5 and 9 under the label "and " | Three plain pages |
 | 5– on one line, and 9 on the next | 5 to 9, since a line that ends in a dash always runs on, even past blank lines | An unfinished range, and 9 |
 | App. L–M | Appendixes 50 to 1000 | Two letters |
 
 ## What's proved, and what's tested
-The proofs judge a text by a description of the format, which the reader and the writer don't call: `entries` in src/list.stet says what a list's entries are, and `means` in src/entry.stet says which range an entry stands for.
+The proofs judge a text by a description of the format, which the reader and the writer don't call: `entries` in src/list.stet says what a list's entries are and which label each is under, and `means` in src/entry.stet says which range an entry stands for.
 
 Proved for every input:
-- The text from `restyle` covers just the same numbers of each sequence as the text that you passed. The text from `write` reads back, and covers just the numbers of your ranges. So no number moves to another sequence.
-- In both texts, each sequence's ranges ascend, and no two of them touch. The sequences are in the order that they first appear, and the entries have ", " between them.
+- The text from `restyle` covers just the same numbers of each sequence as the text that you passed. The text from `write` reads back, and covers just the numbers of your ranges. So no number moves to another sequence or label.
+- In both texts, each sequence's ranges ascend, and no two of them touch. The sequences are in the order that they first appear. Labels, ", " and "; " are written just where this page says.
 - Each range that's written reads back as the same range, with its prefix, dash and numerals, in every style. So digits are dropped only when they can be recovered.
 - An ending keeps the digits that changed, and only as many more as its style asks for. Roman numerals have their standard spelling.
 - Splitting a list leaves out nothing but spaces and separators. It never cuts a number such as 1,005, which has a zero after its comma.
+- A line break after a dash or a comma ends neither a range nor a label. An entry's own label is its longest valid prefix that ends in a space.
 - An entry has at most one meaning. `read_lossy` gives that range for each entry that has one, and a problem for each that doesn't, in the order written. A problem's offset is where its own entry starts. `read` fails just when there's a problem, and with the first one.
-- `restyle` reports those same problems. It keeps each one's entry as written at the end of its text, where it's still a problem.
+- `restyle` reports those same problems. It keeps each one's entry as written at the end of its text, where it's still a problem under the same label.
 - `restyle` never loops forever, and no text puts an index or a sum out of range in the package's own code.
 
 The other proofs are about calls that return. All assume the claims of Stet's standard library. They don't cover time or memory.
 
 Only tested:
-- **Which texts are valid prefixes.** The proofs share that rule with the code. They show that any run of ASCII letters is valid, and that no prefix holds an ASCII digit, a separator, or a dash other than one last hyphen.
+- **Which texts are valid prefixes,** and so which words can be a label. The proofs share that rule with the code. They show that any run of ASCII letters is valid, and that no prefix holds an ASCII digit, a separator, or a dash other than one last hyphen. A test shows for each combining mark that no word begins with it.
 - **Which fault a problem gets,** and its message.
 - **That the rule for commas is a good one.** The description has the same rule as the code. Tests that use neither show that a number such as 1,234 is pointed out whole if it has a line to itself, and that a list of ranges needs no spaces.
-- **That the description is the format that this page gives.** The tests compare the package with a slow reader and writer that share no code with it (tests/model.tests), on jumbled lists and on each character up to U+30FF. They also build lists whose meaning is known, with every kind of dash, ending and separator, and with numbers up to the largest Int.
-- **Speed,** on lists of 200,000 entries.
+- **That the description is the format that this page gives.** The tests compare the package with a slow reader and writer that share no code with it (tests/model.tests), on jumbled lists and on each character up to U+30FF. They also build lists whose meaning is known, with every kind of dash, ending and separator, and with numbers up to the largest Int. Others check that each number and problem keeps a known label, and that a wrapped list reads as it does on one line.
+- **Speed,** on lists of 200,000 entries. Each range has its own copy of its label, so time and memory grow with a label's length times the number of entries that it reaches. Limit the size of a list that comes from someone you don't trust.
 
 The styles' rules were written without the publishers' manuals at hand, and nothing checks them against those.
 

@@ -10,6 +10,7 @@ part src/proofs/elide
 import ./src/ending
 import ./src/entry
 import ./src/fault
+import ./src/layout
 import ./src/list
 import ./src/prefix
 import ./src/range
@@ -35,7 +36,7 @@ pub data Restyled { text: Text, problems: List<Problem> }
 pub data Reading { ranges: List<Range>, problems: List<Problem> }
 
 // Rewrites a list in a style, merging its ranges as `write` does. An entry that has a problem is
-// reported, and kept as it was written at the end of the list.
+// reported, and kept as it was written at the end of the list, under the same label.
 pub fn restyle(text: Str, style: Style, dash: Dash = :en_dash) -> Restyled {
   claim terminates
 
@@ -52,21 +53,22 @@ pub fn restyle(text: Str, style: Style, dash: Dash = :en_dash) -> Restyled {
     == in_style(range.merge(read_lossy(text).ranges), style, dash) + doubtful_entries(text)
   claim doubtful_entries(result.text) == doubtful_entries(text)
   claim result.problems == read_lossy(text).problems
-  claim result.text == list.entries(result.text).join(", ")
+  claim result.text
+    == layout.joined(written_entries(read_lossy(text).ranges, style, dash) + read_entries(text).1)
 
-  Reading { ranges, problems } = read_lossy(text)
-  entries = written_entries(ranges, style, dash) + problems.map(problem => problem.entry)
-  proof joined_reads_back(entries, range.merge(ranges), style, dash, entries_of(problems))
+  (Reading { ranges, problems }, doubtful) = read_entries(text)
+  entries = written_entries(ranges, style, dash) + doubtful
+  proof joined_reads_back(entries, range.merge(ranges), style, dash, doubtful_entries(text))
   proof covers_as_its_ranges(text, ranges)
-  proof covers_as_its_ranges(entries.join(", "), range.merge(ranges))
-  Restyled { text: entries.join(", "), problems }
+  proof covers_as_its_ranges(layout.joined(entries), range.merge(ranges))
+  Restyled { text: layout.join(entries), problems }
 }
 
 // Returns a range for each entry, in the order written. Fails on the first entry with a problem.
 pub fn read(text: Str) -> List<Range> fails Problem {
   claim succeeds == (doubtful_entries(text).size == 0)
   claim if succeeds { are_meant(list.entries(text), result) }
-  claim if fails problem { problem.entry == doubtful_entries(text)[0] }
+  claim if fails problem { problem.entry == doubtful_texts(list.split(text))[0] }
   claim if fails problem { problem == read_lossy(text).problems[0] }
 
   Reading { ranges, problems } = read_lossy(text)
@@ -81,31 +83,19 @@ pub fn read_lossy(text: Str) -> Reading {
 
   // Each one that has a meaning gives that range, and each other one is pointed out where it is.
   claim are_meant(sound_entries(text), result.ranges)
-  claim entries_of(result.problems) == doubtful_entries(text)
+  claim entries_of(result.problems) == doubtful_texts(list.split(text))
   claim every problem in result.problems {
     appears_at(text, problem.entry, problem.offset) and list.stays_whole(problem.entry)
   }
 
   claim offsets_of(result.problems) == doubtful_offsets(list.split(text))
 
-  var ranges = List<Range>(), problems = List<Problem>()
-  for at, item in list.split(text) {
-    spec done = list.entries(text)[..at]
-
-    invariant are_meant(done.filter(found => has_meaning(found)), ranges)
-    invariant entries_of(problems) == done.filter(found => not has_meaning(found))
-    invariant offsets_of(problems) == doubtful_offsets(list.split(text)[..at])
-
-    ranges.push(entry.read(item.text)) catch reason {
-      problems.push(Problem { entry: item.text, offset: item.offset, fault: reason })
-    }
-  }
-
-  Reading { ranges, problems }
+  read_entries(text).0
 }
 
 // Writes ranges as a list. Those of each sequence are sorted, and merged where they touch or
-// overlap. The sequences keep the order in which they first appear.
+// overlap. The sequences keep the order in which they first appear. A label is left out where it
+// carries on from the range before.
 pub fn write(ranges: [Range], style: Style, dash: Dash = :en_dash) -> Text {
   // The text can be read, and covers just the same numbers of each sequence.
   claim range.cover_the_same(read(result), ranges)
@@ -113,20 +103,62 @@ pub fn write(ranges: [Range], style: Style, dash: Dash = :en_dash) -> Text {
   // It's the merged ranges in the style.
   claim read(result) == range.merge(ranges)
   claim list.entries(result) == in_style(range.merge(ranges), style, dash)
-  claim result == list.entries(result).join(", ")
+  claim result == layout.joined(written_entries(ranges, style, dash))
 
   entries = written_entries(ranges, style, dash)
   proof joined_reads_back(entries, range.merge(ranges), style, dash, [])
-  entries.join(", ")
+  layout.join(entries)
 }
 
-fn written_entries(ranges: [Range], style: Style, dash: Dash) -> List<Text> {
-  claim result == in_style(range.merge(ranges), style, dash)
-  claim every at, merged in range.merge(ranges) {
-    entry.means_only(result[at], merged) and list.stays_whole(result[at])
+// Also returns the entry of each problem, with the label that's carried to it.
+fn read_entries(text: Str) -> (Reading, List<layout.Entry>) {
+  claim result.0.ranges.size + result.0.problems.size == list.entries(text).size
+  claim are_meant(sound_entries(text), result.0.ranges)
+  claim entries_of(result.0.problems) == doubtful_texts(list.split(text))
+  claim offsets_of(result.0.problems) == doubtful_offsets(list.split(text))
+  claim every problem in result.0.problems {
+    appears_at(text, problem.entry, problem.offset) and list.stays_whole(problem.entry)
   }
 
-  range.merge(ranges).map(merged => entry.write(merged, style, dash))
+  claim layout.in_full(result.1) == doubtful_entries(text)
+  claim texts_of(result.1) == entries_of(result.0.problems)
+  claim every kept in result.1 { list.is_entry(kept.carried, kept.text) }
+
+  var ranges = List<Range>(), problems = List<Problem>(), doubtful = List<layout.Entry>()
+  for at, item in list.split(text) {
+    spec done = list.entries(text)[..at]
+
+    invariant are_meant(done.filter(found => has_meaning(found)), ranges)
+    invariant layout.in_full(doubtful) == done.filter(found => not has_meaning(found))
+    invariant texts_of(doubtful) == entries_of(problems)
+    invariant entries_of(problems) == doubtful_texts(list.split(text)[..at])
+    invariant offsets_of(problems) == doubtful_offsets(list.split(text)[..at])
+
+    ranges.push(read_item(item)) catch reason {
+      problems.push(Problem { entry: item.text, offset: item.offset, fault: reason })
+      doubtful.push(layout.Entry { carried: item.carried, text: item.text })
+    }
+  }
+
+  (Reading { ranges, problems }, doubtful)
+}
+
+fn read_item(item: list.Item) -> Range fails Fault {
+  claim succeeds == has_meaning(item.in_full())
+  claim if succeeds { entry.means_only(item.in_full(), result) }
+
+  // Most entries have no label carried to them, and needn't be copied.
+  if item.carried.is_empty() { entry.read(item.text) } else { entry.read(item.carried + item.text) }
+}
+
+fn written_entries(ranges: [Range], style: Style, dash: Dash) -> List<layout.Entry> {
+  claim layout.in_full(result) == in_style(range.merge(ranges), style, dash)
+  claim every at, merged in range.merge(ranges) { entry.means_only(result[at].in_full(), merged) }
+  claim every written in result {
+    list.is_entry(written.carried, written.text) and prefix.label_of(written.text) == []
+  }
+
+  range.merge(ranges).map(merged => layout.Entry.lift_label(entry.write(merged, style, dash)))
 }
 
 spec fn in_style(ranges: [Range], style: Style, dash: Dash) -> [[u8]] {
@@ -164,8 +196,14 @@ spec fn are_meant(entries: [[u8]], ranges: [Range]) -> Bool {
 
 spec fn entries_of(problems: [Problem]) -> [[u8]] { problems.map(problem => problem.entry.bytes) }
 
+spec fn texts_of(entries: [layout.Entry]) -> [[u8]] { entries.map(kept => kept.text.bytes) }
+
 spec fn offsets_of(problems: [Problem]) -> [Size] { problems.map(problem => problem.offset) }
 
+spec fn doubtful_texts(items: [list.Item]) -> [[u8]] {
+  items.filter(item => not has_meaning(item.in_full())).map(item => item.text.bytes)
+}
+
 spec fn doubtful_offsets(items: [list.Item]) -> [Size] {
-  items.filter(item => not has_meaning(item.text)).map(item => item.offset)
+  items.filter(item => not has_meaning(item.in_full())).map(item => item.offset)
 }

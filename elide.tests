@@ -41,7 +41,7 @@ test "write turns loose pages into ranges" {
   expect write(pages.map(page => Range { first: page, last: page }), :chicago) == "7, 101–3"
 }
 
-test "each prefix is a sequence of its own, and applies to one entry" {
+test "each prefix is a sequence of its own, and applies to one entry unless it has a space" {
   expect clean("A1, 2, B2, a2, A2, A 3", :chicago) == "A1–2, 2, B2, a2, A 3"
 }
 

@@ -70,10 +70,12 @@ spec fn past_dashes(chars: [Char], from: Int) -> Int {
 }
 
 // Whether there's some text, with no space around it and nothing in it that can separate entries.
+// Any spaces in it are of the kind that a prefix has.
 pub spec fn is_bare(text: [u8]) -> Bool {
   text.size > 0
     and scan.is_trimmed(text)
-    and every byte in text { byte is not ',' | ';' | '\n' | '\r' }
+    and (every byte in text { byte is not ',' | ';' | '\n' | '\r' })
+    and every c in chars_of(text) { not c.is_space() or prefix.is_space(c) }
 }
 
 // Reads an entry that has no space around it.

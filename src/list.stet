@@ -4,15 +4,32 @@
 part proofs/list
 
 import ./entry { is_dash }
+import ./layout
+import ./prefix { label_of }
 import ./scan { chars_of }
 
-// An entry without the space around it, and where it starts in the list, in bytes.
-pub data Item { text: Str, offset: Size }
+// An entry without the space around it, and where it starts in the list, in bytes. `carried` is the
+// label that reaches it from an earlier entry, and is empty if it has one of its own.
+pub data Item { text: Str, offset: Size, carried: Str }
+
+pub spec fn Item.in_full(self) -> [u8] { @carried.bytes + @text }
 
 const separators = ascii_set(",;\n\r")
 
 // The pieces between a list's separators, without the space around them, and leaving out the
 // blanks.
+spec fn pieces_before(list: [u8], end: Int) -> [[u8]] {
+  opaque
+
+  require -1 <= end <= list.size
+  decreases end + 1
+
+  if end < 0 { return [] }
+  start = piece_start(list, end)
+  pieces_before(list, start - 1) + inked(list, start, end)
+}
+
+// Those pieces as they're read, each with any label that's carried to it in front.
 pub spec fn entries(list: [u8]) -> [[u8]] { entries_before(list, list.size) }
 
 spec fn entries_before(list: [u8], end: Int) -> [[u8]] {
@@ -23,7 +40,25 @@ spec fn entries_before(list: [u8], end: Int) -> [[u8]] {
 
   if end < 0 { return [] }
   start = piece_start(list, end)
-  entries_before(list, start - 1) + inked(list, start, end)
+  before = entries_before(list, start - 1)
+  text = inked(list, start, end).first() else return before
+  before + [if label_of(text) == [] { carried_to(list, start) + text } else { text }]
+}
+
+// The last label on this line before the piece that starts here, or nothing if there's none.
+spec fn carried_to(list: [u8], start: Int) -> [u8] {
+  opaque
+
+  require 0 <= start <= list.size
+  decreases start
+
+  if start == 0 or ends_line(list, start - 1) { return [] }
+  previous = piece_start(list, start - 1)
+  if inked(list, previous, start - 1).first() is some(text) and label_of(text) != [] {
+    label_of(text)
+  } else {
+    carried_to(list, previous)
+  }
 }
 
 // Where the piece starts that's going on at `end`.
@@ -162,23 +197,31 @@ spec fn is_in_thousands(list: [u8], at: Int) -> Bool {
 
 spec fn has_digit(list: [u8], at: Int) -> Bool { 0 <= at < list.size and list[at].is_digit() }
 
-// Whether the text stays one entry wherever it's put in a list that has ", " between its entries.
+// Whether the text stays one entry anywhere in a list that has ", " or "; " between its entries.
 pub spec fn stays_whole(text: [u8]) -> Bool {
   is_utf8(text) and text.size > 0 and scan.is_trimmed(text) and every at, byte in text {
     not ends_line(text, at) and (byte != ',' or is_doubtful(text, at))
   }
 }
 
+// Whether a list can have this text as an entry, with this label carried to it.
+pub spec fn is_entry(carried: [u8], text: [u8]) -> Bool {
+  opaque
+
+  stays_whole(text) and (carried == [] or (prefix.is_label(carried) and label_of(text) == []))
+}
+
 // Blank entries are left out, since they cover nothing. A comma that may mark thousands stays
 // inside its entry, since splitting "1,496–500" there could turn it into other numbers.
 pub fn split(list: Str) -> List<Item> {
-  claim are_texts_of(entries(list), result)
+  claim are_texts_of(pieces_before(list, list.size), result)
+  claim are_entries_of(entries(list), result)
   claim every item in result { appears_at(list, item.text, item.offset) }
   claim every j in 0..result.size {
     every i in 0..j { result[i].offset + result[i].text.size < result[j].offset }
   }
 
-  claim every item in result { stays_whole(item.text) }
+  claim every item in result { is_entry(item.carried, item.text) }
 
   // Only spaces and separators are left out.
   claim every at in 0..list.size { is_accounted_for(list, result, at) }
@@ -193,7 +236,7 @@ pub fn split(list: Str) -> List<Item> {
   can_pack = may_have_packed_lines(list)
   var line_end = find_line_end(list, 0)
   var is_packed = can_pack and is_packed_line(list, 0, line_end)
-  var items = List<Item>(), start = 0
+  var items = List<Item>(), start = 0, label: Str = ""
   for end in 0..list.size + 1 {
     invariant 0 <= start <= end and (start == 0 or start > list.size or separates(list, start - 1))
     invariant if end > list.size {
@@ -204,7 +247,11 @@ pub fn split(list: Str) -> List<Item> {
 
     invariant if end <= list.size { is_rest_of_line(list, end, line_end) }
     invariant if end <= list.size { is_packed == is_packed_at(list, end) }
-    invariant are_texts_of(entries_before(list, start - 1), items)
+    invariant if end <= list.size { label == carried_to(list, start) }
+    invariant label == "" or prefix.is_label(label)
+    invariant are_texts_of(pieces_before(list, start - 1), items)
+    invariant are_entries_of(entries_before(list, start - 1), items)
+    invariant every item in items { is_entry(item.carried, item.text) }
     invariant every item in items {
       appears_at(list, item.text, item.offset) and item.offset + item.text.size < start
     }
@@ -214,9 +261,19 @@ pub fn split(list: Str) -> List<Item> {
     if end < line_end and list[end] != ',' { continue }
     if not is_packed and may_mark_thousands(list, end) { continue }
     proof piece_stays_whole(list, start, end)
-    if trimmed(list, start, end) is some(item) { items.push(item) }
+    if trimmed(list, start, end) is some(item) {
+      (own, _) = prefix.cut_after_label(item.text)
+      if own.is_empty() {
+        items.push(Item { ..item, carried: label })
+      } else {
+        items.push(item)
+        label = own
+      }
+    }
+
     start = end + 1
     if end == line_end and end < list.size {
+      label = ""
       line_end = find_line_end(list, start)
       is_packed = can_pack and is_packed_line(list, start, line_end)
     }
@@ -227,6 +284,10 @@ pub fn split(list: Str) -> List<Item> {
 
 spec fn are_texts_of(texts: [[u8]], items: [Item]) -> Bool {
   texts.size == items.size and every at in 0..items.size { texts[at] == items[at].text }
+}
+
+spec fn are_entries_of(texts: [[u8]], items: [Item]) -> Bool {
+  texts.size == items.size and every at in 0..items.size { texts[at] == items[at].in_full() }
 }
 
 spec fn is_accounted_for(list: [u8], items: [Item], at: Int) -> Bool {
@@ -288,7 +349,7 @@ fn trimmed(list: Str, start: Size, end: Size) -> Item? {
   (space, rest) = scan.split_prefix_where(list[start..end], c => c.is_space())
   if rest.is_empty() { return none }
   (text, _) = scan.split_suffix_where(rest, c => c.is_space())
-  Item { text, offset: start + space.size }
+  Item { text, offset: start + space.size, carried: "" }
 }
 
 // A writer who puts a space after some commas may mean something else by the others, and one who

@@ -1,4 +1,5 @@
-// The text before a number that names its sequence, such as "A", "A-", "§ " or "Fig. S".
+// The text before a number that names its sequence, such as "A", "A-", "§ " or "Fig. S". The part
+// up to its last space is its label, which carries on to later entries of a list.
 
 part proofs/prefix
 

@@ -34,6 +34,13 @@ fn main() {
   prefixed = list_of(at => "{letters(at)}1")
   check("a sequence for each entry", prefixed, prefixed, 0)
 
+  labeled = list_of(at => "q{letters(at)} 1, 3")
+  check("a label for every two entries", labeled, labeled, 0)
+  check("one label for all", "pp. {list_of(at => "{count - at}")}", "pp. 1–{count}", 0)
+
+  wordy = "{"Fig. ".repeat(count)}1, 3"
+  check("one long label", wordy, wordy, 0)
+
   backward = list_of(_ => "9-3")
   check("a problem in each entry", backward, backward, count)
 

@@ -95,33 +95,36 @@ test "a list means the same however it's spelled" (
   dash: Dash,
 ) {
   var text = "", ranges = List<Range>(), problems = List<elide.Problem>()
-  for (entry, separator) in entries {
+  var is_under_label = false
+  for (entry, choice) in entries {
+    has_label =
+      entry is :sound(sound) and sound.range().sequence.prefix.chars.any(c => c.is_space())
+    if is_under_label and not has_label { text.add(";") }
     match entry {
       :sound(sound) => {
         ranges.push(sound.range())
         text.add(sound.text())
       }
-      :doubtful(choice) => {
-        (written, fault) = pick(doubtful, choice)
+      :doubtful(kind) => {
+        (written, fault) = pick(doubtful, kind)
         problems.push(elide.Problem { entry: written, offset: text.size, fault })
         text.add(written)
       }
     }
 
     // A line break alone doesn't end an entry that ends in a dash.
-    if text.ends_with("–") and pick(separators, separator).is_blank() { text.add(";") }
-    text.add(pick(separators, separator))
+    var separator = pick(separators, choice)
+    if text.ends_with("–") and separator.is_blank() { separator.insert(0, ";") }
+    text.add(separator)
+    is_under_label = has_label and separator.has(',')
   }
 
   expect elide.read_lossy(text) == elide.Reading { ranges, problems }
   expect model.read(text) == elide.Reading { ranges, problems }
 
-  written = model.runs(ranges).map(run => model.write_entry(run, style, dash))
-  expect elide.write(ranges, style, dash) == written.join(", ")
-  expect elide.restyle(text, style, dash) == elide.Restyled {
-    text: (written + problems.map(problem => problem.entry)).join(", "),
-    problems,
-  }
+  expect elide.write(ranges, style, dash) == model.write(ranges, style, dash)
+  expect elide.restyle(text, style, dash)
+    == elide.Restyled { text: model.restyle(text, style, dash), problems }
 }
 
 test "each style keeps the model's digits, for every start in a hundred" {

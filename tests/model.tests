@@ -4,17 +4,52 @@
 import elide { Dash, Fault, Number, Numerals, Problem, Range, Reading, Sequence, Style }
 import unicode
 
+// An entry as it's written, with its own label or else the one that reaches it.
+data Found { text: Text, offset: Size, label: Text, is_carried: Bool }
+
+fn Found.in_full(self) -> Text {
+  if @is_carried { @label + @text } else { @text }
+}
+
 pub fn read(text: Str) -> Reading {
   var ranges = List<Range>(), problems = List<Problem>()
-  chars = text.char_list()
-  for (from, to) in entry_spans(unwrapped(chars)) {
-    ranges.push(read_entry(chars[from..to])) catch fault {
-      offset = chars[..from].sum(c => c.utf8_size())
-      problems.push(Problem { entry: text_of(chars[from..to]), offset, fault })
+  for found in entries(text) {
+    ranges.push(read_entry(found.in_full().char_list())) catch fault {
+      problems.push(Problem { entry: found.text, offset: found.offset, fault })
     }
   }
 
   Reading { ranges, problems }
+}
+
+// Each problem's entry with any label that's carried to it in front, and its fault.
+pub fn in_full(text: Str, problems: [Problem]) -> List<(Text, Fault)> {
+  by_offset = Map.of(entries(text), found => (found.offset, found.in_full()))
+  problems.map(problem => (by_offset[problem.offset], problem.fault))
+}
+
+fn entries(text: Str) -> List<Found> {
+  written = text.char_list()
+  chars = unwrapped(written)
+  spans = entry_spans(chars)
+  labels = spans.map(((from, to)) => (from, label(chars[from..to]))).filter(((_, own)) => own != "")
+  spans.map(((from, to)) => {
+    nearest = labels.last_where(((at, _)) => at <= from and line(chars, at) == line(chars, from))
+    Found {
+      text: text_of(written[from..to]),
+      offset: written[..from].sum(c => c.utf8_size()),
+      label: if nearest is some((_, own)) { own } else { "" },
+      is_carried: nearest is some((at, _)) and at < from,
+    }
+  })
+}
+
+fn label(chars: [Char]) -> Text {
+  for size in reverse 1..=chars.size {
+    if is_gap(chars[size - 1]) and is_prefix(chars[..size]) { return text_of(chars[..size]) }
+  }
+
+  ""
 }
 
 fn text_of(chars: [Char]) -> Text { chars.map(c => "{c}").join("") }
@@ -193,6 +228,40 @@ pub fn runs(ranges: [Range]) -> List<Range> {
   }
 
   found
+}
+
+pub fn restyle(text: Str, style: Style, dash: Dash) -> Text {
+  Reading { ranges, problems } = read(text)
+  kept = entries(text).filter(found => problems.any(problem => problem.offset == found.offset))
+  list_of(written_runs(ranges, style, dash) + kept)
+}
+
+pub fn write(ranges: [Range], style: Style, dash: Dash) -> Text {
+  list_of(written_runs(ranges, style, dash))
+}
+
+fn written_runs(ranges: [Range], style: Style, dash: Dash) -> List<Found> {
+  runs(ranges).map(run => {
+    own = label(run.sequence.prefix.char_list())
+    Found {
+      text: write_entry(run, style, dash)[own.size..],
+      offset: 0,
+      label: own,
+      is_carried: true,
+    }
+  })
+}
+
+fn list_of(all: [Found]) -> Text {
+  var text = ""
+  for at, found in all {
+    before: Str = if at == 0 { "" } else { all[at - 1].label }
+    separator = if at == 0 { "" } else if found.label == "" and before != "" { "; " } else { ", " }
+    front: Str = if found.is_carried and found.label != before { found.label } else { "" }
+    text.add("{separator}{front}{found.text}")
+  }
+
+  text
 }
 
 pub fn write_entry(range: Range, style: Style, dash: Dash) -> Text {

@@ -74,7 +74,8 @@ test "every short range reads back, in every style" {
 
 // Random text is seldom a list, so these are strung together instead.
 const scraps: List<Text> =
-  "0|1|9|12|100|x|I|C|A|p.|§|é|-|-|–| |\u{a0}|,|, |, |;|.|\n".split('|').map(scrap => "{scrap}")
+  "0|1|9|12|100|x|I|C|A|p.|p. |Fig. 3, |§|é|-|-|–| |\u{a0}|,|, |, |;|.|\n".split('|')
+    .map(scrap => "{scrap}")
 
 fn expect_nothing_changes(text: Str, style: Style, dash: Dash) {
   before = elide.read_lossy(text)
@@ -82,8 +83,8 @@ fn expect_nothing_changes(text: Str, style: Style, dash: Dash) {
   after = elide.read_lossy(restyled.text)
 
   expect elide.write(after.ranges, :full) == elide.write(before.ranges, :full)
-  expect after.problems.map(problem => (problem.entry, problem.fault))
-    == before.problems.map(problem => (problem.entry, problem.fault))
+  expect after == model.read(restyled.text)
+  expect model.in_full(restyled.text, after.problems) == model.in_full(text, before.problems)
   expect restyled.problems.all(problem => text[problem.offset..].starts_with(problem.entry))
   expect_model_agrees(text, style, dash)
 }
@@ -94,12 +95,10 @@ fn expect_model_agrees(text: Str, style: Style, dash: Dash) {
   meant = model.read(text)
   expect elide.read_lossy(text) == meant
 
-  runs = model.runs(meant.ranges)
-  entries = runs.map(run => model.write_entry(run, style, dash))
   restyled = elide.restyle(text, style, dash)
-  expect restyled.text == (entries + meant.problems.map(problem => problem.entry)).join(", ")
+  expect restyled.text == model.restyle(text, style, dash)
   expect restyled.problems == meant.problems
-  expect model.read(restyled.text).ranges == runs
+  expect model.read(restyled.text).ranges == model.runs(meant.ranges)
 }
 
 test "restyling keeps the numbers and the problems of a jumbled list" (

@@ -1,23 +1,25 @@
 part of elide
 
 proof fn joined_reads_back(
-  texts: [[u8]],
+  entries: [layout.Entry],
   ranges: [Range],
   style: Style,
   dash: Dash,
   doubtful: [[u8]],
 ) {
   spec written = in_style(ranges, style, dash)
+  spec texts = layout.in_full(entries)
 
-  require texts == written + doubtful, every text in texts { list.stays_whole(text) }
+  require texts == written + doubtful
+  require every each in entries { list.is_entry(each.carried, each.text) }
   require every at, meant in ranges { entry.means_only(texts[at], meant) }
   require every text in doubtful { not has_meaning(text) }
 
-  spec joined = texts.join(", ")
+  spec joined = layout.joined(entries)
   claim list.entries(joined) == texts and are_meant(written, ranges)
   claim sound_entries(joined) == written and doubtful_entries(joined) == doubtful
 
-  list.joined_entries_split_back(texts)
+  list.joined_entries_split_back(entries)
 
   filter_all(written, found => has_meaning(found))
   filter_none(written, found => not has_meaning(found))

@@ -5,7 +5,7 @@ spec fn is_never_packed(list: [u8]) -> Bool {
 }
 
 // A comma that's doubtful in a list is so in its entry alone, and stays so once that entry is
-// joined to others by ", ".
+// joined to others.
 proof fn doubt_is_local(list: [u8], text: [u8], first: Int, at: Int) {
   spec end = first + text.size
 
@@ -13,8 +13,8 @@ proof fn doubt_is_local(list: [u8], text: [u8], first: Int, at: Int) {
   require chars_of(list)[first..end] == chars_of(text)
   require not has_digit(list, first - 1), not has_digit(list, end)
 
-  spec is_set_off =
-    (first == 0 or list[first - 1] == ' ') and (end == list.size or list[end] == ',')
+  spec is_set_off = (first == 0 or chars_of(list)[first - 1].is_space())
+    and (end == list.size or list[end] is ',' | ';')
   claim if is_doubtful(list, at) { is_doubtful(text, at - first) }
   claim if is_set_off and is_doubtful(text, at - first) { is_doubtful(list, at) }
 
@@ -78,63 +78,171 @@ proof fn piece_stays_whole(list: [u8], start: Int, end: Int) {
   }
 }
 
-pub proof fn joined_entries_split_back(texts: [[u8]]) {
-  require every text in texts { stays_whole(text) }
+// An entry is still whole with its carried label in front, and that's then its own label.
+proof fn label_can_go_in_front(next: layout.Entry) {
+  require is_entry(next.carried, next.text)
 
-  claim entries(texts.join(", ")) == texts
+  spec text = next.in_full()
+  claim stays_whole(text) and label_of(text) == next.label()
 
-  spec list = texts.join(", ")
-  if texts.size > 0 {
-    // Two entries or more have a space after a comma, and one alone has no comma that separates. So
-    // a comma inside an entry still marks thousands.
-    prove is_never_packed(list)
-    splits_back_before(list, texts)
+  spec first = next.carried.size
+  if first > 0 {
+    prefix.label_goes_on(next.carried, next.text)
+    scan.join_keeps_chars(next.carried, next.text)
+    prove scan.is_trimmed(text)
+    prove every at in 0..first { text[at] is not ',' | ';' | '\n' | '\r' }
+    prove every at in first..text.size {
+      not ends_line(text, at) and (text[at] != ',' or is_doubtful(text, at))
+    } by {
+      wrapping_is_local(text, next.text, first, at)
+      doubt_is_local(text, next.text, first, at)
+    }
+  } else {
+    prove text == next.text
   }
 }
 
-proof fn splits_back_before(list: [u8], texts: [[u8]]) {
-  spec joined = texts.join(", ")
+pub proof fn joined_entries_split_back(given: [layout.Entry]) {
+  require every each in given { is_entry(each.carried, each.text) }
 
-  require texts.size > 0, every text in texts { stays_whole(text) }
-  require is_never_packed(list), list.starts_with(joined)
-  require list.size == joined.size or appears_at(list, ", ", joined.size)
-  decreases texts.size
+  spec list = layout.joined(given)
+  claim entries(list) == layout.in_full(given)
 
-  claim entries_before(list, joined.size) == texts
-
-  spec front = texts[..texts.size - 1]
-  spec text = texts[texts.size - 1]
-  spec first = joined.size - text.size
-  prove joined == list[..first] + text
-  if texts.size > 1 { splits_back_before(list, front) }
-
-  is_a_piece(list, text, first)
+  if given.size > 0 {
+    // A comma is inside an entry, or has a space after it. So one inside still marks thousands.
+    if allows_packing(list) { no_bare_comma_before(list, given) }
+    prove is_never_packed(list)
+    splits_back_before(list, given)
+  }
 }
 
-// An entry that has ", " or an end of the list on each side is all of its piece.
+// Whether the list is these entries, and then nothing or a separator.
+spec fn opens_with(list: [u8], given: [layout.Entry]) -> Bool {
+  joined = layout.joined(given)
+  given.size > 0
+    and (every each in given { is_entry(each.carried, each.text) })
+    and list.starts_with(joined)
+    and (list.size == joined.size or has_separator(list, joined.size))
+}
+
+spec fn has_separator(list: [u8], at: Int) -> Bool {
+  0 <= at < list.size - 1 and list[at] is ',' | ';' and list[at + 1] == ' '
+}
+
+// Whether the list has this entry here, with a separator or an end of the list on each side.
+spec fn is_placed(list: [u8], text: [u8], first: Int) -> Bool {
+  end = first + text.size
+  stays_whole(text)
+    and appears_at(list, text, first)
+    and chars_of(list)[first..end] == chars_of(text)
+    and (first == 0 or has_separator(list, first - 2))
+    and (end == list.size or has_separator(list, end))
+}
+
+proof fn last_is_placed(list: [u8], given: [layout.Entry]) {
+  require opens_with(list, given)
+
+  spec front = given[..given.size - 1]
+  spec last = given[given.size - 1]
+  spec text = layout.text_after(front, last)
+  spec first = layout.joined(given).size - text.size
+  claim is_placed(list, text, first)
+  claim if front.size == 0 {
+    first == 0
+  } else {
+    first == layout.joined(front).size + 2
+      and opens_with(list, front)
+      and list[first - 2] == layout.separator_after(front, last)[0]
+  }
+
+  spec before = layout.joined(front) + layout.separator_after(front, last)
+  spec after = list[first + text.size..]
+  label_can_go_in_front(last)
+  prove stays_whole(text)
+  prove layout.joined(given) == before + text
+  prove list == before + (text + after)
+  scan.join_keeps_chars(before, text + after)
+  scan.join_keeps_chars(text, after)
+}
+
+proof fn no_bare_comma_before(list: [u8], given: [layout.Entry]) {
+  require opens_with(list, given), allows_packing(list)
+  decreases given.size
+
+  spec end = layout.joined(given).size
+  claim every at in 0..end { not is_bare_comma(list, at) }
+
+  spec front = given[..given.size - 1]
+  spec text = layout.text_after(front, given[given.size - 1])
+  spec first = end - text.size
+  last_is_placed(list, given)
+  placed_stays_whole(list, text, first)
+  if front.size > 0 {
+    no_bare_comma_before(list, front)
+    prove not rules_out_packing(list, first - 2)
+  }
+}
+
+proof fn splits_back_before(list: [u8], given: [layout.Entry]) {
+  require opens_with(list, given), is_never_packed(list)
+  decreases given.size
+
+  spec end = layout.joined(given).size
+  claim entries_before(list, end) == layout.in_full(given)
+  claim if end < list.size and list[end] == ',' {
+    carried_to(list, end + 1) == layout.last_label(given)
+  }
+
+  spec front = given[..given.size - 1]
+  spec last = given[given.size - 1]
+  spec text = layout.text_after(front, last)
+  spec start = max(end - text.size - 1, 0)
+  last_is_placed(list, given)
+  if front.size > 0 { splits_back_before(list, front) }
+
+  is_a_piece(list, text, end - text.size)
+  prove entries_before(list, start - 1) == layout.in_full(front)
+  spec carried = carried_to(list, start)
+  prove carried == if last.label() == [] { [] } else { layout.last_label(front) }
+  keeps_its_label(front, last, carried)
+  prove entries_before(list, end) == layout.in_full(front) + [last.in_full()]
+}
+
+proof fn keeps_its_label(front: [layout.Entry], next: layout.Entry, carried: [u8]) {
+  require is_entry(next.carried, next.text)
+  require carried == if next.label() == [] { [] } else { layout.last_label(front) }
+
+  spec text = layout.text_after(front, next)
+  claim if label_of(text) == [] {
+    carried + text == next.in_full() and carried == next.label()
+  } else {
+    text == next.in_full() and label_of(text) == next.label()
+  }
+
+  label_can_go_in_front(next)
+}
+
+proof fn placed_stays_whole(list: [u8], text: [u8], first: Int) {
+  require is_placed(list, text, first)
+
+  claim every at in first..first + text.size {
+    not ends_line(list, at) and (list[at] != ',' or is_doubtful(list, at))
+  } by {
+    prove list[at] == text[at - first]
+    wrapping_is_local(list, text, first, at)
+    doubt_is_local(list, text, first, at)
+  }
+}
+
 proof fn is_a_piece(list: [u8], text: [u8], first: Int) {
   spec end = first + text.size
 
-  require stays_whole(text), is_never_packed(list), appears_at(list, text, first)
-  require is_utf8(list[..first]), first == 0 or appears_at(list, ", ", first - 2)
-  require end == list.size or list[end] == ','
+  require is_placed(list, text, first), is_never_packed(list)
 
   spec start = max(first - 1, 0)
   claim piece_start(list, end) == start and inked(list, start, end) == [text]
 
-  prove list == list[..first] + (text + list[end..])
-  scan.join_keeps_chars(list[..first], text + list[end..])
-  prove chars_of(list)[first..end] == chars_of(text)
-  prove every at in first..end {
-    if list[at] == ',' { is_doubtful(text, at - first) and is_doubtful(list, at) }
-  } by {
-    doubt_is_local(list, text, first, at)
-  }
-
-  prove every at in first..end { not ends_line(list, at) } by {
-    wrapping_is_local(list, text, first, at)
-  }
-
+  placed_stays_whole(list, text, first)
   prove start == 0 or separates(list, start - 1)
   prove scan.past_spaces(chars_of(list), start) == first
   prove scan.before_spaces(chars_of(list), end) == end
