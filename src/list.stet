@@ -315,7 +315,6 @@ fn find_line_end(list: Str, start: Size) -> Size {
   var from = start, is_open = false
   for at in start..list.size {
     invariant start <= from <= at and list.is_boundary(from) and is_open == runs_on(list, from)
-    invariant every before in start..at { not ends_line(list, before) }
 
     if list[at] == ';' { return at }
     if list[at] is not '\n' | '\r' { continue }
@@ -379,8 +378,6 @@ fn is_packed_line(list: Str, start: Size, end: Size) -> Bool {
   claim result == has_bare_comma(list, start)
 
   for at in start..end {
-    invariant every before in start..at { not is_bare_comma(list, before) }
-
     if list[at] != ',' { continue }
     follows_entry = list.get(at - 1) is some(last) and (last.is_digit() or last.is_letter())
     precedes_entry = list.get(at + 1) is some(next) and not separators.has(next)

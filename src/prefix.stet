@@ -39,7 +39,6 @@ pub fn cut_after_label(text: Str) -> (Str, Str) {
   claim every end in 0..=text.size {
     if is_label(text.bytes[..end]) { end <= result.0.size }
   } by {
-    prove text == text.bytes[..end] + text.bytes[end..]
     label_goes_on(text.bytes[..end], text.bytes[end..])
   }
 
@@ -50,6 +49,7 @@ pub fn cut_after_label(text: Str) -> (Str, Str) {
 
     spec label = text.bytes[..text.size - rest.size]
 
+    // What's been passed is a label, with all of its last word's spaces.
     invariant is_label(label) and can_follow(label, rest)
 
     (word, after) = scan.split_prefix_where(rest, c => not is_space(c))
@@ -62,11 +62,9 @@ pub fn cut_after_label(text: Str) -> (Str, Str) {
 
     (gap, next) = scan.split_prefix_where(after, is_space)
     proof one_more_word(label, word, gap)
-    prove text.bytes[..text.size - next.size] == label + (word.bytes + gap)
     rest = next
   }
 
-  proof scan.cut_keeps_chars(text, text.size - rest.size)
   proof label_goes_on(text.bytes[..text.size - rest.size], rest)
   (text[..text.size - rest.size], rest)
 }

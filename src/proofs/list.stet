@@ -43,12 +43,6 @@ proof fn wrapping_is_local(list: [u8], text: [u8], first: Int, at: Int) {
   require chars_of(list)[first..end] == chars_of(text), scan.is_trimmed(text)
 
   claim ends_line(list, at) == ends_line(text, at - first)
-
-  spec inner = scan.before_spaces(chars_of(text), at - first)
-  if at > first {
-    prove inner > 0 and chars_of(list)[first + inner - 1] == chars_of(text)[inner - 1]
-    prove scan.before_spaces(chars_of(list), at) == first + inner
-  }
 }
 
 // The digits around a comma are in its own piece, so it marks thousands there too.
@@ -111,7 +105,6 @@ pub proof fn joined_entries_split_back(given: [layout.Entry]) {
   if given.size > 0 {
     // A comma is inside an entry, or has a space after it. So one inside still marks thousands.
     if allows_packing(list) { no_bare_comma_before(list, given) }
-    prove is_never_packed(list)
     splits_back_before(list, given)
   }
 }
@@ -158,11 +151,7 @@ proof fn last_is_placed(list: [u8], given: [layout.Entry]) {
   spec before = layout.joined(front) + layout.separator_after(front, last)
   spec after = list[first + text.size..]
   label_can_go_in_front(last)
-  prove stays_whole(text)
-  prove layout.joined(given) == before + text
-  prove list == before + (text + after)
   scan.join_keeps_chars(before, text + after)
-  scan.join_keeps_chars(text, after)
 }
 
 proof fn no_bare_comma_before(list: [u8], given: [layout.Entry]) {
@@ -177,10 +166,7 @@ proof fn no_bare_comma_before(list: [u8], given: [layout.Entry]) {
   spec first = end - text.size
   last_is_placed(list, given)
   placed_stays_whole(list, text, first)
-  if front.size > 0 {
-    no_bare_comma_before(list, front)
-    prove not rules_out_packing(list, first - 2)
-  }
+  if front.size > 0 { no_bare_comma_before(list, front) }
 }
 
 proof fn splits_back_before(list: [u8], given: [layout.Entry]) {
@@ -203,23 +189,9 @@ proof fn splits_back_before(list: [u8], given: [layout.Entry]) {
   is_a_piece(list, text, end - text.size)
   prove entries_before(list, start - 1) == layout.in_full(front)
   spec carried = carried_to(list, start)
+
+  // Before an entry with no label, a semicolon has ended any that was carrying on.
   prove carried == if last.label() == [] { [] } else { layout.last_label(front) }
-  keeps_its_label(front, last, carried)
-  prove entries_before(list, end) == layout.in_full(front) + [last.in_full()]
-}
-
-proof fn keeps_its_label(front: [layout.Entry], next: layout.Entry, carried: [u8]) {
-  require is_entry(next.carried, next.text)
-  require carried == if next.label() == [] { [] } else { layout.last_label(front) }
-
-  spec text = layout.text_after(front, next)
-  claim if label_of(text) == [] {
-    carried + text == next.in_full() and carried == next.label()
-  } else {
-    text == next.in_full() and label_of(text) == next.label()
-  }
-
-  label_can_go_in_front(next)
 }
 
 proof fn placed_stays_whole(list: [u8], text: [u8], first: Int) {
@@ -228,12 +200,12 @@ proof fn placed_stays_whole(list: [u8], text: [u8], first: Int) {
   claim every at in first..first + text.size {
     not ends_line(list, at) and (list[at] != ',' or is_doubtful(list, at))
   } by {
-    prove list[at] == text[at - first]
     wrapping_is_local(list, text, first, at)
     doubt_is_local(list, text, first, at)
   }
 }
 
+// An entry that has a separator or an end of the list on each side is all of its piece.
 proof fn is_a_piece(list: [u8], text: [u8], first: Int) {
   spec end = first + text.size
 
@@ -243,7 +215,4 @@ proof fn is_a_piece(list: [u8], text: [u8], first: Int) {
   claim piece_start(list, end) == start and inked(list, start, end) == [text]
 
   placed_stays_whole(list, text, first)
-  prove start == 0 or separates(list, start - 1)
-  prove scan.past_spaces(chars_of(list), start) == first
-  prove scan.before_spaces(chars_of(list), end) == end
 }

@@ -13,20 +13,9 @@ pub proof fn label_goes_on(label: [u8], text: [u8]) {
   if chars_of(label).find_where(c => is_space(c)) is some(gap) {
     spec next = past_gap(chars_of(label), gap)
     prove chars_of(whole).find_where(c => is_space(c)) == gap
-    prove whole[..gap] == label[..gap]
-    prove gap > 0 and stands_alone(label[..gap])
-    prove past_gap(chars_of(whole), gap) >= next
     if next < label.size {
       scan.chars_change_at_boundaries(label, next)
-      scan.cut_keeps_chars(label, next)
-      prove label_of(label[next..]) == label[next..]
       label_goes_on(label[next..], text)
-    }
-
-    if next < label.size or can_follow(label, text) {
-      prove past_gap(chars_of(whole), gap) == next
-      prove whole[next..] == label[next..] + text
-      prove label_of(whole) == label[..next] + label_of(label[next..] + text)
     }
   }
 }

@@ -43,6 +43,5 @@ pub proof fn chars_change_at_boundaries(text: [u8], at: Int) {
   claim text.is_boundary(at)
 
   spec width = utf8_width(text[0])
-  first_char(text)
   if at > width { chars_change_at_boundaries(text[width..], at - width) }
 }
