@@ -34,7 +34,8 @@ fn entries(text: Str) -> List<Found> {
   spans = entry_spans(chars)
   labels = spans.map(((from, to)) => (from, label(chars[from..to]))).filter(((_, own)) => own != "")
   spans.map(((from, to)) => {
-    nearest = labels.last_where(((at, _)) => at <= from and line(chars, at) == line(chars, from))
+    line_break = chars[..from].find_last_where(c => c is ';' | '\n' | '\r') else -1
+    nearest = labels.last_where(((at, _)) => line_break < at <= from)
     Found {
       text: text_of(written[from..to]),
       offset: written[..from].sum(c => c.utf8_size()),
