@@ -1,25 +1,28 @@
 # Notes
 
 ## Open questions
-- **Is "1998–02" backward, or does it reach 2002?** It's reported as ambiguous, like every shortened
-  ending that doesn't come out above its start. Only an ending in full is called backward.
-- **Is "and" a label?** By the rule for labels, any word before a space is one. So the 9 of "3, and 5, 9"
-  is under "and ", and that of "3, see also, 9" is under "see ". Neither is merged with plain pages.
-- **Can a combining mark follow a dot or a sign?** Only a mark that begins a word is refused. So "p.12"
-  with U+FE0F before the 12 is still in a sequence of its own, with no problem. So is "A12" with one.
+- **Should `read` and `read_lossy` take tags and notes?** They still call such an entry unreadable, and
+  new calls read it as a `Citation`. A new field in `Range` would stop a program that takes a range
+  apart from compiling, and one that only looks at `first` and `last` would take "46n3" for all of page 46.
+- **Should a label after "and" carry on?** "and Tables 2" is unreadable, and has no label of its own. So
+  the 4 of "Figs. 3, and Tables 2, 4" is a figure, and is merged with the 3.
 
 ## Rules that must always hold
-1. Restyling never changes which numbers my list covers, or the label that any of them is under. That
-   goes for writing my own ranges too.
+1. Restyling never changes which pages my list covers plainly, which it covers under each tag, which
+   notes it cites on which pages, or the label that any of them is under. That goes for writing my own
+   ranges and entries too.
 2. Digits are dropped only when the full ending can be recovered from the start of the range.
-3. Numbers from different sequences are never merged into one range.
-4. Ranges of one sequence that touch or overlap come back as one.
+3. Numbers from different sequences are never merged into one range. Nor are pages with different tags,
+   or with and without one, or notes that aren't on exactly the same pages.
+4. Each sequence comes back with nothing left in it that could merge, and in order of first page. On one
+   first page the order is plain, "f", "t", "n", and then numbered notes, by last page and first note.
 5. An entry that's backward, ambiguous or unreadable is pointed out, and never guessed at or lost.
    It's still a problem under the same label when the result is read again.
 
 ## Other rules
 - Digits after a dash are a shortened ending whenever they're fewer than the start's, so "100–96" is
-  100 to 196. An ending that repeats the prefix is whole, so "A12–A5" is backward.
+  100 to 196. An ending that repeats the prefix is whole, so "A12–A5" is backward. A shortened ending
+  that doesn't come out above its start is ambiguous, and never backward.
 - Two neighbors touch, so "4, 5" becomes "4–5". "4–4" becomes "4". Plain numbers start at 0.
 - Blank entries are dropped, and a label carries on past them.
 - An entry with a problem keeps a label of its own, even after an entry that has the same one.
@@ -30,9 +33,17 @@
   a sequence of its own. They take a prefix only if it ends in a space or a dot.
 - Prefixes are compared exactly, so "A1", "a1", "A 1" and "A-1" are in four sequences.
 - A prefix is words of letters, combining marks, dots, §, ¶ and #. It holds no digits, so "3.12" and
-  "45n2" are unreadable. A word can't start with a dot or a combining mark, and a tab isn't a space
+  "45a2" are unreadable. A word can't start with a dot or a combining mark, and a tab isn't a space
   there. A word before a space or a hyphen can't be a Roman numeral, or end in one after a dot, so
   "xii 15" is unreadable.
+- Only the whole words "and" and "or" are refused before a space. "And 7", "and7", "and-7" and
+  "Fig.and 7" all have valid prefixes.
+- A range whose tags don't agree mixes sequences, even if it's also backward or has an ambiguous ending.
+  A number that's unreadable, too large or starts with a zero is reported first. "46t–47n4" has a tag only
+  on its start.
+- Notes begin at an "n" or "nn" between two digits. They start at 0, and "46nn3–3" becomes "46n3". They
+  have no prefix or Roman numerals, so "46n3–n5" and "46nn3–v" are unreadable.
+- An entry with a comma that may mark thousands gets that fault, whatever is wrong with its pages.
 - A hyphen after a Roman numeral is a range's dash. So "A-3" is a page, but "C-3" mixes sequences.
 - A comma between two ranges separates them, as in "1-5,100-120", if each dash has a digit right against
   both of its sides and the second range doesn't start with a zero.
