@@ -46,7 +46,7 @@ Commas, semicolons and line breaks separate entries, and a hyphen or a dash make
 
 A line break that follows a dash or a comma, with only white space between, counts as a space. So pasted text may wrap there.
 
-An entry's *label* is the longest prefix that it begins with and that ends in a space, such as the "Fig. " of `Fig. S3`. A label carries on until the next label, a semicolon or a line break, so `Fig. 3, 5, Table 2, 6` is two figures and two tables. Labels are compared exactly.
+An entry's *label* is the longest prefix that it begins with and that ends in a space, such as the "Fig. " of `Fig. S3`. A label carries on until the next label, a semicolon or a line break, so `Fig. 3, 5, Table 2, 6` is two figures and two tables. Labels are compared exactly. The lower-case words "and" and "or" can't stand before a space in a prefix, so `and 7` is unreadable, and the label before it carries on.
 
 A list is written the same way. A range has its label in front only if the entry before it doesn't have that label, and the same goes for a label that was carried to an entry with a problem. An entry with no label gets "; " before it if it follows one with a label, and all others get ", ".
 
@@ -70,7 +70,7 @@ Some lists are read one way, with no problem reported, though their writer may h
 | 1,496–500,1,502 | A print dialog's 1, 496–500, 1 and 502 | 1496–1500 and 1502 |
 | Fig. 3, 5 | Two figures | Figure 3 and plain page 5, which needs "Fig. 3; 5" |
 | Fig.3, 5 | Fig.3 and plain 5, since a prefix with no space carries nothing on | Two figures |
-| 3, and 5, 9 | Plain 3, and then 5 and 9 under the label "and " | Three plain pages |
+| 3, see 5, 9 | Plain 3, and then 5 and 9 under the label "see " | Three plain pages |
 | 5– on one line, and 9 on the next | 5 to 9, since a line that ends in a dash always runs on, even past blank lines | An unfinished range, and 9 |
 | App. L–M | Appendixes 50 to 1000 | Two letters |
 

@@ -149,3 +149,14 @@ test "an entry with a problem stays under its label" {
   text = each("Fig. 3, 9–3", "Fig. 3, Fig. 9–3", "Fig. 3; 1,234", "Fig. 3; 5–Fig. 7")
   expect restyle(text, :chicago).text == text
 }
+
+test "a conjunction is no label" {
+  word = each("and", "or")
+  expect restyle("Figs. 3, 4, {word} 7, 5", :chicago) == Restyled {
+    text: "Figs. 3–5, {word} 7",
+    problems: [Problem { entry: "{word} 7", offset: 12, fault: :unreadable }],
+  }
+
+  expect restyle("Figs. 3, 5, {word} 7, Tables 2, 4, {word} 8", :chicago).text
+    == "Figs. 3, 5, Tables 2, 4, Figs. {word} 7, Tables {word} 8"
+}

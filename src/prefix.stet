@@ -55,7 +55,7 @@ pub fn cut_after_label(text: Str) -> (Str, Str) {
     (word, after) = scan.split_prefix_where(rest, c => not is_space(c))
 
     // Refusing an empty word here shows importers that the loop ends, with no claim to prove.
-    if word.is_empty() or after.is_empty() or not can_stand_alone(word) {
+    if word.is_empty() or after.is_empty() or not can_be_in_label(word) {
       prove label_of(rest) == []
       break
     }
@@ -119,7 +119,7 @@ pub spec fn can_follow(label: [u8], text: [u8]) -> Bool {
 spec fn stands_alone(word: [u8]) -> Bool {
   opaque
 
-  is_utf8(word) and word.size <= 1 << 48 and can_stand_alone(word)
+  is_utf8(word) and word.size <= 1 << 48 and can_be_in_label(word)
 }
 
 spec fn past_gap(chars: [Char], from: Int) -> Int {
@@ -185,6 +185,9 @@ fn can_attach(text: Str) -> Bool {
   if text.strip_suffix("-") is some(word) { return can_stand_alone(word) }
   text.is_empty() or is_word(text)
 }
+
+// As a label, "and" would put the last figure and the last table of two lists in one sequence.
+fn can_be_in_label(word: Str) -> Bool { word != "and" and word != "or" and can_stand_alone(word) }
 
 fn can_stand_alone(word: Str) -> Bool {
   claim if result {

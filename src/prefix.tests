@@ -28,3 +28,10 @@ test "other texts have no label" {
   text = each("", "12", "A12", "p.12", "Fig.", "Fig.\t3", "A- 3", "xii 15", "12 to 15", " A 1")
   expect cut_after_label(text) == ("", text)
 }
+
+test "only the whole words and and or are refused, and only before a space" {
+  word = each("and", "or")
+  expect not is_valid(each("{word} ", "{word}\u{a0}S", "Figs. {word} ", "A {word} B "))
+  expect is_valid(each(word, "{word}-", "{word}. ", "Fig.{word} ", "b{word} ", "Fig. {word}"))
+  expect is_valid(each("And ", "OR ", "und ", "see "))
+}

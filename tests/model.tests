@@ -180,18 +180,20 @@ fn locator(chars: [Char]) -> Locator? {
 
 fn is_prefix(chars: [Char]) -> Bool {
   var part = ""  // Since the last dot or space.
+  var word = ""  // Since the last space.
   for at, c in chars {
     starts_word = at == 0 or is_gap(chars[at - 1])
     is_allowed = match c {
       '.' => not starts_word
       '-' => not starts_word and at == chars.size - 1 and not romans.has(part)
-      _ if is_gap(c) => at > 0 and not romans.has(part)
+      _ if is_gap(c) => at > 0 and not romans.has(part) and word != "and" and word != "or"
       _ if unicode.category(c).label is "Mn" | "Mc" => not starts_word
       _ => c is '§' | '¶' | '#' or unicode.is_letter(c)
     }
 
     if not is_allowed { return false }
     if c == '.' or is_gap(c) { part.clear() } else { part.push_char(c.lower_ascii()) }
+    if is_gap(c) { word.clear() } else { word.push_char(c) }
   }
 
   true

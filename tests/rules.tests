@@ -74,7 +74,7 @@ test "every short range reads back, in every style" {
 
 // Random text is seldom a list, so these are strung together instead.
 const scraps: List<Text> =
-  "0|1|9|12|100|x|I|C|A|p.|p. |Fig. 3, |§|é|-|-|–| |\u{a0}|,|, |, |;|.|\n".split('|')
+  "0|1|9|12|100|x|I|C|A|p.|p. |Fig. 3, |and|or |§|é|-|-|–| |\u{a0}|,|, |, |;|.|\n".split('|')
     .map(scrap => "{scrap}")
 
 fn expect_nothing_changes(text: Str, style: Style, dash: Dash) {
