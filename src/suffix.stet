@@ -1,0 +1,115 @@
+// An entry whose pages may have a tag or notes after them, such as 112–14t or 46nn3–5.
+
+import ./citation { Citation, Notes, Suffix, Tag }
+import ./ending { Style }
+import ./entry { Dash, is_bare }
+import ./fault { Fault }
+import ./locator
+import ./range { Range }
+
+// Whether the text is a way to write this citation. It's the pages, and then the suffix. A tag may
+// be on the start of a range too.
+pub spec fn means(text: [u8], cited: Citation) -> Bool {
+  opaque
+
+  (any at in 0..=text.size {
+    entry.means(text[..at], cited.pages) and spells(text[at..], cited.suffix)
+  }) or (cited.suffix is :tag(tag) and is_tagged_twice(text, cited.pages, tag))
+}
+
+pub spec fn means_only(text: [u8], cited: Citation) -> Bool {
+  means(text, cited) and every other: Citation {
+    if means(text, other) { other == cited }
+  }
+}
+
+spec fn spells(text: [u8], suffix: Suffix) -> Bool {
+  match suffix {
+    :plain => text == []
+    :tag(tag) => text == tag.letter
+    :notes(notes) => if text.starts_with("nn") {
+      entry.means(text[2..], notes.numbers()) and text[2..] != decimal(notes.first)
+    } else {
+      text.starts_with("n") and entry.means(text[1..], notes.numbers())
+    }
+  }
+}
+
+spec fn is_tagged_twice(text: [u8], pages: Range, tag: Tag) -> Bool {
+  at = locator.spelling(pages.sequence, pages.first).size
+  last = text.size - 1
+  at + 1 < last
+    and text[at..at + 1] == tag.letter
+    and text[last..] == tag.letter
+    and entry.means(text[..at] + text[at + 1..last], pages)
+}
+
+// Reads an entry that has no space around it.
+pub fn read(text: Str) -> Citation fails Fault {
+  // Nothing is guessed at, and nothing is refused that has a meaning. So no text has two.
+  claim if succeeds { means(text, result) }
+  claim every cited: Citation {
+    if means(text, cited) { succeeds and result == cited }
+  }
+
+  at = find_letter_after_digit(text)
+  if at == text.size { return Citation { pages: entry.read(text) } }
+  if text.has(',') { fail :ambiguous_comma }
+  if start_tag(text[at..]) is some(tag) { return read_tagged(text[..at] + text[at + 1..], tag) }
+  (front, back) = cut_before_suffix(text)
+  pages = entry.read(front)
+  Citation { pages, suffix: read_suffix(back) }
+}
+
+// Reads a range whose start had this tag.
+fn read_tagged(text: Str, tag: Tag) -> Citation fails Fault {
+  (front, back) = cut_before_suffix(text)
+  if back == tag.letter {
+    return Citation { pages: entry.read(front), suffix: :tag(tag) }
+  }
+
+  // Each number may have a fault of its own, but those of two sequences can't be compared.
+  _ = entry.read(front) catch :backward | :ambiguous_ending {}
+  fail :mixed_sequences
+}
+
+fn read_suffix(text: Str) -> Suffix fails Fault {
+  if text.is_empty() { return :plain }
+  if tag_of(text) is some(tag) { return :tag(tag) }
+  numbers = note_numbers(text) else fail :unreadable
+  if text.starts_with("nn") and ending.is_digits(numbers) { fail :unreadable }
+
+  // Notes have no other sequences, so "46n3–n5" is just another spelling.
+  notes = entry.read(numbers) catch :mixed_sequences { fail :unreadable }
+  :notes(Notes { first: notes.first, last: notes.last })
+}
+
+// Returns an entry's pages and its suffix, which is empty unless it's a tag or begins as notes do.
+fn cut_before_suffix(text: Str) -> (Str, Str) {
+  at = find_letter_after_digit(text)
+  back = text[at..]
+  if tag_of(back) is none and note_numbers(back) is none { (text, "") } else { (text[..at], back) }
+}
+
+// Returns the text's size if there's none. Only a suffix can put a letter there.
+fn find_letter_after_digit(text: Str) -> Size {
+  for at in 1..text.size {
+    if text[at].is_letter() and text[at - 1].is_digit() { return at }
+  }
+
+  text.size
+}
+
+// The tag that a text begins with, if the rest of a range may follow it, as in "t–14t".
+fn start_tag(text: Str) -> Tag? {
+  next = try text.get(1)
+  if next.is_digit() or next.is_letter() { none } else { tag_of(text.bytes[..1]) }
+}
+
+fn tag_of(text: [u8]) -> Tag? { Tag.all.first_where(tag => text == tag.letter) }
+
+// What follows the "n" or "nn" that a text begins with, if it starts with a digit.
+fn note_numbers(text: Str) -> Str? {
+  numbers = try (text.strip_prefix("nn") else text.strip_prefix("n"))
+  if numbers.get(0) is some('0'..='9') { numbers } else { none }
+}
