@@ -61,6 +61,48 @@ pub fn read(text: Str) -> Citation fails Fault {
   Citation { pages, suffix: read_suffix(back) }
 }
 
+// The way that a style writes a citation.
+pub spec fn written(cited: Citation, style: Style, dash: Dash) -> [u8] {
+  opaque
+
+  pages = entry.written(cited.pages, style, dash)
+  start = locator.spelling(cited.pages.sequence, cited.pages.first)
+  match cited.suffix {
+    :plain => pages
+    :tag(tag) if style is :full and start.size < pages.size =>
+      start + tag.letter + pages[start.size..] + tag.letter
+    :tag(tag) => pages + tag.letter
+    :notes(notes) if notes.first == notes.last => pages + "n" + decimal(notes.first)
+    :notes(notes) => pages + "nn" + entry.written(notes.numbers(), style, dash)
+  }
+}
+
+pub fn write(cited: Citation, style: Style, dash: Dash) -> Text {
+  claim result == written(cited, style, dash)
+
+  // It reads back as the same citation, whatever is around it in a list.
+  claim means(result, cited) and read(result) == cited
+  claim means_only(result, cited)
+  claim is_bare(result)
+
+  Citation { pages, suffix } = cited
+  text = entry.write(pages, style, dash)
+  match suffix {
+    :plain => text
+    :tag(tag) if style is :full and pages.first < pages.last => {
+      at = pages.sequence.prefix.size + "{pages.first}".size
+      "{text[..at]}{tag.letter}{text[at..]}{tag.letter}"
+    }
+    :tag(tag) => text + tag.letter
+    :notes(notes) => text + write_notes(notes, style, dash)
+  }
+}
+
+fn write_notes(notes: Notes, style: Style, dash: Dash) -> Text {
+  letters = if notes.first == notes.last { "n" } else { "nn" }
+  letters + entry.write(notes.numbers(), style, dash)
+}
+
 // Reads a range whose start had this tag.
 fn read_tagged(text: Str, tag: Tag) -> Citation fails Fault {
   (front, back) = cut_before_suffix(text)

@@ -65,3 +65,25 @@ test "other spellings are unreadable" {
     each("46n3–47n4", "46n3–47t", "46n3–n5", "46nn3–v", "46niv", "46n3–")
   ) fails :unreadable
 }
+
+test "only the full style writes a tag on both ends, and notes are shortened as pages are" {
+  (short, full) = each(
+    ("112f", "112f"),
+    ("112–14t", "112t–114t"),
+    ("Fig. A-3–5n", "Fig. A-3n–A-5n"),
+    ("n3–5n", "n3n–n5n"),
+    ("169–70n4", "169–170n4"),
+    ("S169–70nn101–8", "S169–S170nn101–108"),
+  )
+  expect write(read(short), :full, :en_dash) == full
+  expect write(read(full), :chicago, :en_dash) == short
+}
+
+test "one note has n, and a range of them has nn" {
+  expect write(read("46n3–5"), :minimal, :hyphen) == "46nn3-5"
+  expect write(read("46nn3–3"), :minimal, :hyphen) == "46n3"
+}
+
+test "any citation reads back as it was written" (cited: Citation, style: Style, dash: Dash) {
+  expect read(write(cited, style, dash)) == cited
+}
