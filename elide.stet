@@ -7,6 +7,7 @@ must only panic explicitly
 
 part src/proofs/elide
 
+import ./src/citation { merge, without_suffixes }
 import ./src/ending
 import ./src/entry
 import ./src/fault
@@ -15,6 +16,9 @@ import ./src/list
 import ./src/prefix
 import ./src/range
 import ./src/sequence
+import ./src/suffix
+
+pub type Target = citation.Target
 
 pub type Style = ending.Style
 pub type Dash = entry.Dash
@@ -23,6 +27,10 @@ pub type Range = range.Range
 pub type Sequence = sequence.Sequence
 pub type Prefix = prefix.Prefix
 pub type Numerals = sequence.Numerals
+pub type Citation = citation.Citation
+pub type Suffix = citation.Suffix
+pub type Tag = citation.Tag
+pub type Notes = citation.Notes
 pub type Fault = fault.Fault
 
 // An entry that has no one sure meaning. `offset` is where it starts in the given text, in bytes.
@@ -40,34 +48,30 @@ pub data Reading { ranges: List<Range>, problems: List<Problem> }
 pub fn restyle(text: Str, style: Style, dash: Dash = :en_dash) -> Restyled {
   claim terminates
 
-  // The new text covers just the same numbers of each sequence.
-  claim every sequence: Sequence {
-    every number: Int {
-      covers(result.text, sequence, number) == covers(text, sequence, number)
-    }
-  }
+  // The new text covers just the same pages of each sequence.
+  claim every target: Target { covers(result.text, target) == covers(text, target) }
 
-  // It's the merged ranges in the style, and then each doubtful entry, which is still doubtful.
-  claim are_meant(sound_entries(result.text), range.merge(read_lossy(text).ranges))
-  claim list.entries(result.text)
-    == in_style(range.merge(read_lossy(text).ranges), style, dash) + doubtful_entries(text)
+  // It's the merged entries in the style, and then each doubtful one, which is still doubtful.
+  spec given = without_suffixes(read_lossy(text).ranges)
+  claim are_meant(sound_entries(result.text), merge(given))
+  claim list.entries(result.text) == in_style(merge(given), style, dash) + doubtful_entries(text)
   claim doubtful_entries(result.text) == doubtful_entries(text)
   claim result.problems == read_lossy(text).problems
-  claim result.text
-    == layout.joined(written_entries(read_lossy(text).ranges, style, dash) + read_entries(text).1)
+  claim result.text == layout.joined(written_entries(given, style, dash) + read_entries(text).1)
 
   (Reading { ranges, problems }, doubtful) = read_entries(text)
-  entries = written_entries(ranges, style, dash) + doubtful
-  proof joined_reads_back(entries, range.merge(ranges), style, dash, doubtful_entries(text))
-  proof covers_as_its_ranges(text, ranges)
-  proof covers_as_its_ranges(layout.joined(entries), range.merge(ranges))
+  citations = without_suffixes(ranges)
+  entries = written_entries(citations, style, dash) + doubtful
+  proof joined_reads_back(entries, merge(citations), style, dash, doubtful_entries(text))
+  proof covers_as_its_citations(text, citations)
+  proof covers_as_its_citations(layout.joined(entries), merge(citations))
   Restyled { text: layout.join(entries), problems }
 }
 
 // Returns a range for each entry, in the order written. Fails on the first entry with a problem.
 pub fn read(text: Str) -> List<Range> fails Problem {
   claim succeeds == (doubtful_entries(text).size == 0)
-  claim if succeeds { are_meant(list.entries(text), result) }
+  claim if succeeds { are_meant(list.entries(text), without_suffixes(result)) }
   claim if fails problem { problem.entry == doubtful_texts(list.split(text))[0] }
   claim if fails problem { problem == read_lossy(text).problems[0] }
 
@@ -82,7 +86,7 @@ pub fn read_lossy(text: Str) -> Reading {
   claim result.ranges.size + result.problems.size == list.entries(text).size
 
   // Each one that has a meaning gives that range, and each other one is pointed out where it is.
-  claim are_meant(sound_entries(text), result.ranges)
+  claim are_meant(sound_entries(text), without_suffixes(result.ranges))
   claim entries_of(result.problems) == doubtful_texts(list.split(text))
   claim every problem in result.problems {
     appears_at(text, problem.entry, problem.offset) and list.stays_whole(problem.entry)
@@ -101,19 +105,30 @@ pub fn write(ranges: [Range], style: Style, dash: Dash = :en_dash) -> Text {
   claim range.cover_the_same(read(result), ranges)
 
   // It's the merged ranges in the style.
-  claim read(result) == range.merge(ranges)
-  claim list.entries(result) == in_style(range.merge(ranges), style, dash)
-  claim result == layout.joined(written_entries(ranges, style, dash))
+  spec given = without_suffixes(ranges)
+  claim without_suffixes(read(result)) == merge(given)
+  claim list.entries(result) == in_style(merge(given), style, dash)
+  claim result == layout.joined(written_entries(given, style, dash))
 
-  entries = written_entries(ranges, style, dash)
-  proof joined_reads_back(entries, range.merge(ranges), style, dash, [])
+  write_citations(without_suffixes(ranges), style, dash)
+}
+
+// Writes as `write` does, with tags and notes. Pages merge only under the same tag, and notes only
+// on the same pages.
+pub fn write_citations(citations: [Citation], style: Style, dash: Dash = :en_dash) -> Text {
+  // It's the merged citations in the style.
+  claim list.entries(result) == in_style(merge(citations), style, dash)
+  claim result == layout.joined(written_entries(citations, style, dash))
+
+  entries = written_entries(citations, style, dash)
+  proof joined_reads_back(entries, merge(citations), style, dash, [])
   layout.join(entries)
 }
 
 // Also returns the entry of each problem, with the label that's carried to it.
 fn read_entries(text: Str) -> (Reading, List<layout.Entry>) {
   claim result.0.ranges.size + result.0.problems.size == list.entries(text).size
-  claim are_meant(sound_entries(text), result.0.ranges)
+  claim are_meant(sound_entries(text), without_suffixes(result.0.ranges))
   claim entries_of(result.0.problems) == doubtful_texts(list.split(text))
   claim offsets_of(result.0.problems) == doubtful_offsets(list.split(text))
   claim every problem in result.0.problems {
@@ -128,7 +143,7 @@ fn read_entries(text: Str) -> (Reading, List<layout.Entry>) {
   for at, item in list.split(text) {
     spec done = list.entries(text)[..at]
 
-    invariant are_meant(done.filter(found => has_meaning(found)), ranges)
+    invariant are_meant(done.filter(found => has_meaning(found)), without_suffixes(ranges))
     invariant layout.in_full(doubtful) == done.filter(found => not has_meaning(found))
     invariant texts_of(doubtful) == entries_of(problems)
     invariant entries_of(problems) == doubtful_texts(list.split(text)[..at])
@@ -151,30 +166,26 @@ fn read_item(item: list.Item) -> Range fails Fault {
   if item.carried.is_empty() { entry.read(item.text) } else { entry.read(item.carried + item.text) }
 }
 
-fn written_entries(ranges: [Range], style: Style, dash: Dash) -> List<layout.Entry> {
-  claim layout.in_full(result) == in_style(range.merge(ranges), style, dash)
-  claim every at, merged in range.merge(ranges) { entry.means_only(result[at].in_full(), merged) }
+fn written_entries(citations: [Citation], style: Style, dash: Dash) -> List<layout.Entry> {
+  claim layout.in_full(result) == in_style(merge(citations), style, dash)
+  claim every at, merged in merge(citations) { suffix.means_only(result[at].in_full(), merged) }
   claim every written in result {
     list.is_entry(written.carried, written.text) and prefix.label_of(written.text) == []
   }
 
-  range.merge(ranges).map(merged => layout.Entry.lift_label(entry.write(merged, style, dash)))
+  merge(citations).map(merged => layout.Entry.lift_label(suffix.write(merged, style, dash)))
 }
 
-spec fn in_style(ranges: [Range], style: Style, dash: Dash) -> [[u8]] {
-  ranges.map(each => entry.written(each, style, dash))
+spec fn in_style(citations: [Citation], style: Style, dash: Dash) -> [[u8]] {
+  citations.map(each => suffix.written(each, style, dash))
 }
 
-// Whether some entry of a written list stands for this number of this sequence, among others.
-spec fn covers(text: [u8], sequence: Sequence, number: Int) -> Bool {
+// Whether some entry of a written list stands for this page or note, among others.
+spec fn covers(text: [u8], target: Target) -> Bool {
   opaque
 
   any found in list.entries(text) {
-    any meant: Range {
-      entry.means(found, meant)
-        and meant.sequence == sequence
-        and meant.first <= number <= meant.last
-    }
+    any meant: Citation { suffix.means(found, meant) and meant.covers(target) }
   }
 }
 
@@ -190,8 +201,9 @@ spec fn doubtful_entries(text: [u8]) -> [[u8]] {
   list.entries(text).filter(found => not has_meaning(found))
 }
 
-spec fn are_meant(entries: [[u8]], ranges: [Range]) -> Bool {
-  entries.size == ranges.size and every at, meant in ranges { entry.means_only(entries[at], meant) }
+spec fn are_meant(entries: [[u8]], citations: [Citation]) -> Bool {
+  entries.size == citations.size
+    and every at, meant in citations { suffix.means_only(entries[at], meant) }
 }
 
 spec fn entries_of(problems: [Problem]) -> [[u8]] { problems.map(problem => problem.entry.bytes) }

@@ -160,3 +160,15 @@ test "a conjunction is no label" {
   expect restyle("Figs. 3, 5, {word} 7, Tables 2, 4, {word} 8", :chicago).text
     == "Figs. 3, 5, Tables 2, 4, Figs. {word} 7, Tables {word} 8"
 }
+
+test "citations can be built and written" {
+  page = Range { first: 46, last: 46 }
+  citations = [
+    Citation { pages: page, suffix: :notes(Notes { first: 4, last: 5 }) },
+    Citation { pages: Range { first: 45, last: 46 }, suffix: :tag(:table) },
+    Citation { pages: page, suffix: :notes(Notes { first: 3, last: 3 }) },
+    Citation { pages: page },
+  ]
+  expect write_citations(citations, :chicago) == "45–46t, 46, 46nn3–5"
+  expect write_citations(citations, :full, :hyphen) == "45t-46t, 46, 46nn3-5"
+}

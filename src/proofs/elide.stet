@@ -2,21 +2,21 @@ part of elide
 
 proof fn joined_reads_back(
   entries: [layout.Entry],
-  ranges: [Range],
+  citations: [Citation],
   style: Style,
   dash: Dash,
   doubtful: [[u8]],
 ) {
-  spec written = in_style(ranges, style, dash)
+  spec written = in_style(citations, style, dash)
   spec texts = layout.in_full(entries)
 
   require texts == written + doubtful
   require every each in entries { list.is_entry(each.carried, each.text) }
-  require every at, meant in ranges { entry.means_only(texts[at], meant) }
+  require every at, meant in citations { suffix.means_only(texts[at], meant) }
   require every text in doubtful { not has_meaning(text) }
 
   spec joined = layout.joined(entries)
-  claim list.entries(joined) == texts and are_meant(written, ranges)
+  claim list.entries(joined) == texts and are_meant(written, citations)
   claim sound_entries(joined) == written and doubtful_entries(joined) == doubtful
 
   list.joined_entries_split_back(entries)
@@ -27,12 +27,8 @@ proof fn joined_reads_back(
   filter_none(doubtful, found => has_meaning(found))
 }
 
-proof fn covers_as_its_ranges(text: [u8], ranges: [Range]) {
-  require are_meant(sound_entries(text), ranges)
+proof fn covers_as_its_citations(text: [u8], citations: [Citation]) {
+  require are_meant(sound_entries(text), citations)
 
-  claim every sequence: Sequence {
-    every number: Int {
-      covers(text, sequence, number) == range.covers(ranges, sequence, number)
-    }
-  }
+  claim every target: Target { covers(text, target) == citation.covers(citations, target) }
 }
