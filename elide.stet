@@ -42,37 +42,47 @@ pub Problem is Shown {
 
 pub data Restyled { text: Text, problems: List<Problem> }
 pub data Reading { ranges: List<Range>, problems: List<Problem> }
+pub data CitationReading { citations: List<Citation>, problems: List<Problem> }
 
-// Rewrites a list in a style, merging its ranges as `write` does. An entry that has a problem is
-// reported, and kept as it was written at the end of the list, under the same label.
+// What a list's entries are read as. A Range has no place for a tag or notes, so there an entry
+// that has them is unreadable, and isn't taken for plain pages.
+type Form = ranges | citations
+
+// Rewrites a list in a style, merging its entries as `write_citations` does. An entry that has a
+// problem is reported, and kept as it was written at the end of the list, under the same label.
 pub fn restyle(text: Str, style: Style, dash: Dash = :en_dash) -> Restyled {
   claim terminates
 
-  // The new text covers just the same pages of each sequence.
+  // The new text covers just the same pages, plainly and under each tag, and the same notes.
   claim every target: Target { covers(result.text, target) == covers(text, target) }
 
-  // It's the merged entries in the style, and then each doubtful one, which is still doubtful.
-  spec given = without_suffixes(read_lossy(text).ranges)
-  claim are_meant(sound_entries(result.text), merge(given))
-  claim list.entries(result.text) == in_style(merge(given), style, dash) + doubtful_entries(text)
-  claim doubtful_entries(result.text) == doubtful_entries(text)
-  claim result.problems == read_lossy(text).problems
-  claim result.text == layout.joined(written_entries(given, style, dash) + read_entries(text).1)
+  // It's the merged citations in the style, and then each doubtful entry, which is still doubtful.
+  spec given = read_citations_lossy(text).citations
+  spec kept = doubtful_entries(text, :citations)
+  claim are_meant(sound_entries(result.text, :citations), merge(given))
+  claim list.entries(result.text) == in_style(merge(given), style, dash) + kept
+  claim doubtful_entries(result.text, :citations) == kept
+  claim result.problems == read_citations_lossy(text).problems
+  claim result.text
+    == layout.joined(written_entries(given, style, dash) + read_entries(text, :citations).1)
 
-  (Reading { ranges, problems }, doubtful) = read_entries(text)
-  citations = without_suffixes(ranges)
+  (CitationReading { citations, problems }, doubtful) = read_entries(text, :citations)
   entries = written_entries(citations, style, dash) + doubtful
-  proof joined_reads_back(entries, merge(citations), style, dash, doubtful_entries(text))
+  proof joined_reads_back(entries, merge(citations), style, dash, kept)
   proof covers_as_its_citations(text, citations)
   proof covers_as_its_citations(layout.joined(entries), merge(citations))
   Restyled { text: layout.join(entries), problems }
 }
 
 // Returns a range for each entry, in the order written. Fails on the first entry with a problem.
+// One with a tag or notes is unreadable here, and needs `read_citations`.
 pub fn read(text: Str) -> List<Range> fails Problem {
-  claim succeeds == (doubtful_entries(text).size == 0)
+  claim succeeds == (doubtful_entries(text, :ranges).size == 0)
   claim if succeeds { are_meant(list.entries(text), without_suffixes(result)) }
-  claim if fails problem { problem.entry == doubtful_texts(list.split(text))[0] }
+  claim if fails problem {
+    problem.entry == doubtful_texts(list.split(text), :ranges)[0]
+  }
+
   claim if fails problem { problem == read_lossy(text).problems[0] }
 
   Reading { ranges, problems } = read_lossy(text)
@@ -86,15 +96,31 @@ pub fn read_lossy(text: Str) -> Reading {
   claim result.ranges.size + result.problems.size == list.entries(text).size
 
   // Each one that has a meaning gives that range, and each other one is pointed out where it is.
-  claim are_meant(sound_entries(text), without_suffixes(result.ranges))
-  claim entries_of(result.problems) == doubtful_texts(list.split(text))
-  claim every problem in result.problems {
-    appears_at(text, problem.entry, problem.offset) and list.stays_whole(problem.entry)
-  }
+  claim are_meant(sound_entries(text, :ranges), without_suffixes(result.ranges))
+  claim are_problems_of(text, :ranges, result.problems)
 
-  claim offsets_of(result.problems) == doubtful_offsets(list.split(text))
+  CitationReading { citations, problems } = read_entries(text, :ranges).0
+  Reading { ranges: citations.map(cited => cited.pages), problems }
+}
 
-  read_entries(text).0
+// Reads as `read` does, and gives each entry's tag or notes along with its pages.
+pub fn read_citations(text: Str) -> List<Citation> fails Problem {
+  claim succeeds == (doubtful_entries(text, :citations).size == 0)
+  claim if succeeds { are_meant(list.entries(text), result) }
+  claim if fails problem { problem == read_citations_lossy(text).problems[0] }
+
+  CitationReading { citations, problems } = read_citations_lossy(text)
+  if problems.first() is some(problem) { fail problem }
+  citations
+}
+
+// Reads as `read_citations` does, but carries on past problems, and leaves those entries out.
+pub fn read_citations_lossy(text: Str) -> CitationReading {
+  claim result.citations.size + result.problems.size == list.entries(text).size
+  claim are_meant(sound_entries(text, :citations), result.citations)
+  claim are_problems_of(text, :citations, result.problems)
+
+  read_entries(text, :citations).0
 }
 
 // Writes ranges as a list. Those of each sequence are sorted, and merged where they touch or
@@ -116,7 +142,11 @@ pub fn write(ranges: [Range], style: Style, dash: Dash = :en_dash) -> Text {
 // Writes as `write` does, with tags and notes. Pages merge only under the same tag, and notes only
 // on the same pages.
 pub fn write_citations(citations: [Citation], style: Style, dash: Dash = :en_dash) -> Text {
+  // The text can be read, and covers just the same pages and notes.
+  claim citation.cover_the_same(read_citations(result), citations)
+
   // It's the merged citations in the style.
+  claim read_citations(result) == merge(citations)
   claim list.entries(result) == in_style(merge(citations), style, dash)
   claim result == layout.joined(written_entries(citations, style, dash))
 
@@ -126,44 +156,50 @@ pub fn write_citations(citations: [Citation], style: Style, dash: Dash = :en_das
 }
 
 // Also returns the entry of each problem, with the label that's carried to it.
-fn read_entries(text: Str) -> (Reading, List<layout.Entry>) {
-  claim result.0.ranges.size + result.0.problems.size == list.entries(text).size
-  claim are_meant(sound_entries(text), without_suffixes(result.0.ranges))
-  claim entries_of(result.0.problems) == doubtful_texts(list.split(text))
-  claim offsets_of(result.0.problems) == doubtful_offsets(list.split(text))
-  claim every problem in result.0.problems {
-    appears_at(text, problem.entry, problem.offset) and list.stays_whole(problem.entry)
-  }
-
-  claim layout.in_full(result.1) == doubtful_entries(text)
+fn read_entries(text: Str, form: Form) -> (CitationReading, List<layout.Entry>) {
+  claim result.0.citations.size + result.0.problems.size == list.entries(text).size
+  claim are_meant(sound_entries(text, form), result.0.citations)
+  claim are_problems_of(text, form, result.0.problems)
+  claim layout.in_full(result.1) == doubtful_entries(text, form)
   claim texts_of(result.1) == entries_of(result.0.problems)
   claim every kept in result.1 { list.is_entry(kept.carried, kept.text) }
 
-  var ranges = List<Range>(), problems = List<Problem>(), doubtful = List<layout.Entry>()
+  var citations = List<Citation>(), problems = List<Problem>(), doubtful = List<layout.Entry>()
   for at, item in list.split(text) {
     spec done = list.entries(text)[..at]
 
-    invariant are_meant(done.filter(found => has_meaning(found)), without_suffixes(ranges))
-    invariant layout.in_full(doubtful) == done.filter(found => not has_meaning(found))
+    invariant are_meant(done.filter(found => has_meaning(found, form)), citations)
+    invariant layout.in_full(doubtful) == done.filter(found => not has_meaning(found, form))
     invariant texts_of(doubtful) == entries_of(problems)
-    invariant entries_of(problems) == doubtful_texts(list.split(text)[..at])
-    invariant offsets_of(problems) == doubtful_offsets(list.split(text)[..at])
+    invariant entries_of(problems) == doubtful_texts(list.split(text)[..at], form)
+    invariant offsets_of(problems) == doubtful_offsets(list.split(text)[..at], form)
 
-    ranges.push(read_item(item)) catch reason {
+    citations.push(read_item(item, form)) catch reason {
       problems.push(Problem { entry: item.text, offset: item.offset, fault: reason })
       doubtful.push(layout.Entry { carried: item.carried, text: item.text })
     }
   }
 
-  (Reading { ranges, problems }, doubtful)
+  (CitationReading { citations, problems }, doubtful)
 }
 
-fn read_item(item: list.Item) -> Range fails Fault {
-  claim succeeds == has_meaning(item.in_full())
-  claim if succeeds { entry.means_only(item.in_full(), result) }
+fn read_item(item: list.Item, form: Form) -> Citation fails Fault {
+  claim succeeds == has_meaning(item.in_full(), form)
+  claim if succeeds { suffix.means_only(item.in_full(), result) }
 
   // Most entries have no label carried to them, and needn't be copied.
-  if item.carried.is_empty() { entry.read(item.text) } else { entry.read(item.carried + item.text) }
+  if item.carried.is_empty() {
+    read_as(form, item.text)
+  } else {
+    read_as(form, item.carried + item.text)
+  }
+}
+
+fn read_as(form: Form, text: Str) -> Citation fails Fault {
+  match form {
+    :ranges => Citation { pages: entry.read(text) }
+    :citations => suffix.read(text)
+  }
 }
 
 fn written_entries(citations: [Citation], style: Style, dash: Dash) -> List<layout.Entry> {
@@ -189,16 +225,28 @@ spec fn covers(text: [u8], target: Target) -> Bool {
   }
 }
 
-spec fn has_meaning(text: [u8]) -> Bool {
-  any range: Range { entry.means(text, range) }
+spec fn has_meaning(text: [u8], form: Form) -> Bool {
+  match form {
+    :ranges => any range: Range { entry.means(text, range) }
+    :citations => any cited: Citation { suffix.means(text, cited) }
+  }
 }
 
-spec fn sound_entries(text: [u8]) -> [[u8]] {
-  list.entries(text).filter(found => has_meaning(found))
+spec fn sound_entries(text: [u8], form: Form) -> [[u8]] {
+  list.entries(text).filter(found => has_meaning(found, form))
 }
 
-spec fn doubtful_entries(text: [u8]) -> [[u8]] {
-  list.entries(text).filter(found => not has_meaning(found))
+spec fn doubtful_entries(text: [u8], form: Form) -> [[u8]] {
+  list.entries(text).filter(found => not has_meaning(found, form))
+}
+
+// Whether the problems are the entries that have no meaning, each as it's written and where it is.
+spec fn are_problems_of(text: Str, form: Form, problems: [Problem]) -> Bool {
+  entries_of(problems) == doubtful_texts(list.split(text), form)
+    and offsets_of(problems) == doubtful_offsets(list.split(text), form)
+    and every problem in problems {
+      appears_at(text, problem.entry, problem.offset) and list.stays_whole(problem.entry)
+    }
 }
 
 spec fn are_meant(entries: [[u8]], citations: [Citation]) -> Bool {
@@ -212,10 +260,10 @@ spec fn texts_of(entries: [layout.Entry]) -> [[u8]] { entries.map(kept => kept.t
 
 spec fn offsets_of(problems: [Problem]) -> [Size] { problems.map(problem => problem.offset) }
 
-spec fn doubtful_texts(items: [list.Item]) -> [[u8]] {
-  items.filter(item => not has_meaning(item.in_full())).map(item => item.text.bytes)
+spec fn doubtful_texts(items: [list.Item], form: Form) -> [[u8]] {
+  items.filter(item => not has_meaning(item.in_full(), form)).map(item => item.text.bytes)
 }
 
-spec fn doubtful_offsets(items: [list.Item]) -> [Size] {
-  items.filter(item => not has_meaning(item.in_full())).map(item => item.offset)
+spec fn doubtful_offsets(items: [list.Item], form: Form) -> [Size] {
+  items.filter(item => not has_meaning(item.in_full(), form)).map(item => item.offset)
 }

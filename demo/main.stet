@@ -11,7 +11,7 @@ fn main() -> u8 {
     Console.print("{style.name.pad_end(12)}{elide.restyle(list, style).text}")
   }
 
-  problems = elide.read_lossy(list).problems
+  problems = elide.read_citations_lossy(list).problems
   for problem in problems { Console.print("Check {problem}") }
   if problems.is_empty() { 0 } else { 1 }
 }

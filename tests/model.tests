@@ -1,7 +1,10 @@
 // A slow reader and writer, written from README.md and NOTES.md. They call nothing in the package,
 // and find things another way: by trying every cut of an entry, and by arithmetic for the digits.
 
-import elide { Dash, Fault, Number, Numerals, Problem, Range, Reading, Sequence, Style }
+import elide {
+  Citation, CitationReading, Dash, Fault, Notes, Number, Numerals, Problem, Range, Reading,
+  Sequence, Style, Suffix,
+}
 import unicode
 
 // An entry as it's written, with its own label or else the one that reaches it.
@@ -12,14 +15,21 @@ fn Found.in_full(self) -> Text {
 }
 
 pub fn read(text: Str) -> Reading {
-  var ranges = List<Range>(), problems = List<Problem>()
+  CitationReading { citations, problems } = read_with(text, chars => read_pages(chars, []))
+  Reading { ranges: citations.map(cited => cited.pages), problems }
+}
+
+pub fn read_citations(text: Str) -> CitationReading { read_with(text, read_citation) }
+
+fn read_with(text: Str, read_entry: fn([Char]) -> Citation fails Fault) -> CitationReading {
+  var citations = List<Citation>(), problems = List<Problem>()
   for found in entries(text) {
-    ranges.push(read_entry(found.in_full().char_list())) catch fault {
+    citations.push(read_entry(found.in_full().char_list())) catch fault {
       problems.push(Problem { entry: found.text, offset: found.offset, fault })
     }
   }
 
-  Reading { ranges, problems }
+  CitationReading { citations, problems }
 }
 
 // Each problem's entry with any label that's carried to it in front, and its fault.
@@ -111,28 +121,62 @@ fn is_digit(c: Char) -> Bool { "0123456789".chars.has(c) }
 
 fn is_dash(c: Char) -> Bool { "-‐‑‒–—―−".chars.has(c) }
 
-data Locator { prefix: Text, numerals: Numerals, numeral: Text }
+const tags: List<(Char, Suffix)> = [('f', :tag(:figure)), ('t', :tag(:table)), ('n', :tag(:note))]
 
-fn read_entry(chars: [Char]) -> Range fails Fault {
+data Locator { prefix: Text, numerals: Numerals, numeral: Text, suffix: Suffix = :plain }
+
+fn read_citation(chars: [Char]) -> Citation fails Fault {
+  if chars.has(',') { fail :ambiguous_comma }
+  for at in 1..chars.size {
+    shape = text_of(chars[at - 1..].first_items(4).map(c => if is_digit(c) { '9' } else { c }))
+    if not shape.starts_with("9n9") and shape != "9nn9" { continue }
+    pages = read_pages(chars[..at], tags).pages
+    numbers = chars[at + (if shape == "9nn9" { 2 } else { 1 })..]
+    if shape == "9nn9" and numbers.all(is_digit) { fail :unreadable }
+    notes = (read_pages(numbers, []) catch :mixed_sequences { fail :unreadable }).pages
+    return Citation { pages, suffix: :notes(Notes { first: notes.first, last: notes.last }) }
+  }
+
+  read_pages(chars, tags)
+}
+
+fn read_pages(chars: [Char], known_tags: [(Char, Suffix)]) -> Citation fails Fault {
   if chars.has(',') { fail :ambiguous_comma }
   var readings = List<(Locator, List<Char>?)>()
   for cut in 1..=chars.size {
     end = after_dash(chars[cut..])
     if end is none and cut < chars.size { continue }
-    if locator(chars[..cut]) is some(start) { readings.push((start, end)) }
+    if tagged_locator(chars[..cut], known_tags) is some(start) { readings.push((start, end)) }
   }
 
   if readings.size > 1 { panic("the rules give {text_of(chars)} two meanings") }
-  (start, end) = readings.first() else fail :unreadable
+  (start, rest) = readings.first() else fail :unreadable
   first = value(start)
-  last = if end is some(text) {
-    last_number(start, locator(text) else fail :unreadable)
+  end = if rest is some(text) {
+    tagged_locator(text, known_tags) else fail :unreadable
   } else {
-    first
+    start
   }
 
+  is_mixed = start.suffix != :plain and start.suffix != end.suffix
+  last = last_number(start, end) catch fault {
+    fail if is_mixed and fault is :ambiguous_ending { Fault.mixed_sequences } else { fault }
+  }
+
+  if is_mixed { fail :mixed_sequences }
   if last < first { fail :backward }
-  Range { sequence: Sequence { prefix: start.prefix, numerals: start.numerals }, first, last }
+  sequence = Sequence { prefix: start.prefix, numerals: start.numerals }
+  Citation { pages: Range { sequence, first, last }, suffix: end.suffix }
+}
+
+fn tagged_locator(chars: [Char], known_tags: [(Char, Suffix)]) -> Locator? {
+  for (letter, suffix) in known_tags {
+    if chars is [.., digit, last] and is_digit(digit) and last == letter {
+      return Locator { ..try locator(chars[..chars.size - 1]), suffix }
+    }
+  }
+
+  locator(chars)
 }
 
 fn after_dash(chars: [Char]) -> List<Char>? {
@@ -214,40 +258,65 @@ fn roman(n: Int) -> Text {
   "{"m".repeat(n / 1000)}{hundreds[n / 100 % 10]}{tens[n / 10 % 10]}{ones[n % 10]}"
 }
 
-// The longest runs of covered numbers. Each goes from a number that has none covered just below it
-// to the next that has none just above.
-pub fn runs(ranges: [Range]) -> List<Range> {
-  var sequences = List<Sequence>(), found = List<Range>()
-  for range in ranges { sequences.push_unique(range.sequence) }
-  for sequence in sequences {
-    own = ranges.filter(range => range.sequence == sequence)
-    firsts =
-      own.map(range => range.first).filter(n => not own.any(r => r.first < n and n - 1 <= r.last))
-    lasts = own.map(range => range.last).filter(n => not own.any(r => r.first - 1 <= n < r.last))
-    for first in Set.of(firsts).keys().sorted() {
+// The numbers that a citation counts, which are its notes if it has any, and else its pages.
+fn numbers(cited: Citation) -> (Number, Number) {
+  if cited.suffix is :notes(notes) {
+    (notes.first, notes.last)
+  } else {
+    (cited.pages.first, cited.pages.last)
+  }
+}
+
+fn renumbered(cited: Citation, first: Number, last: Number) -> Citation {
+  if cited.suffix is :notes(_) {
+    Citation { ..cited, suffix: :notes(Notes { first, last }) }
+  } else {
+    Citation { ..cited, pages: Range { ..cited.pages, first, last } }
+  }
+}
+
+// The longest runs of covered numbers, among citations that differ in nothing else. Each goes from
+// a number that has none covered just below it to the next that has none just above.
+pub fn runs(citations: [Citation]) -> List<Citation> {
+  var found = List<Citation>()
+  for kind, group in citations.group_by(cited => renumbered(cited, 1, 1)) {
+    own = group.map(numbers)
+    firsts = own.map(r => r.0).filter(n => not own.any(r => r.0 < n and n - 1 <= r.1))
+    lasts = own.map(r => r.1).filter(n => not own.any(r => r.0 - 1 <= n < r.1))
+    for first in Set.of(firsts) {
       last = lasts.filter(n => n >= first).min() else panic("every run ends")
-      found.push(Range { sequence, first, last })
+      found.push(renumbered(kind, first, last))
     }
   }
 
+  // The sorts are stable, so the last one counts the most.
+  found.sort_by(run => numbers(run).0)
+  found.sort_by(run => run.pages.last)
+  found.sort_by(run => tags.find_where(((_, suffix)) => suffix == run.suffix) else -1)
+  found.sort_by(run => run.suffix is :notes(_))
+  found.sort_by(run => run.pages.first)
+  found.sort_by(
+    run => citations.find_where(cited => cited.pages.sequence == run.pages.sequence)
+      else panic("it was given")
+  )
   found
 }
 
 pub fn restyle(text: Str, style: Style, dash: Dash) -> Text {
-  Reading { ranges, problems } = read(text)
+  CitationReading { citations, problems } = read_citations(text)
   kept = entries(text).filter(found => problems.any(problem => problem.offset == found.offset))
-  list_of(written_runs(ranges, style, dash) + kept)
+  list_of(written_runs(citations, style, dash) + kept)
 }
 
 pub fn write(ranges: [Range], style: Style, dash: Dash) -> Text {
-  list_of(written_runs(ranges, style, dash))
+  list_of(written_runs(ranges.map(pages => Citation { pages }), style, dash))
 }
 
-fn written_runs(ranges: [Range], style: Style, dash: Dash) -> List<Found> {
-  runs(ranges).map(run => {
-    own = label(run.sequence.prefix.char_list())
+fn written_runs(citations: [Citation], style: Style, dash: Dash) -> List<Found> {
+  runs(citations).map(run => {
+    own = label(run.pages.sequence.prefix.char_list())
     Found {
-      text: write_entry(run, style, dash)[own.size..],
+      text: write_citation(run, style, dash)[own.size..],
       offset: 0,
       label: own,
       is_carried: true,
@@ -267,7 +336,17 @@ fn list_of(all: [Found]) -> Text {
   text
 }
 
-pub fn write_entry(range: Range, style: Style, dash: Dash) -> Text {
+fn write_citation(cited: Citation, style: Style, dash: Dash) -> Text {
+  if tags.first_where(((_, suffix)) => suffix == cited.suffix) is some((letter, _)) {
+    return "{write_entry(cited.pages, style, dash, if style is :full { "{letter}" } else { "" })}{letter}"
+  }
+
+  pages = write_entry(cited.pages, style, dash)
+  :notes(Notes { first, last }) = cited.suffix else return pages
+  "{pages}{if first < last { "nn" } else { "n" }}{write_entry(Range { first, last }, style, dash)}"
+}
+
+pub fn write_entry(range: Range, style: Style, dash: Dash, start_tag: Str = "") -> Text {
   Range { sequence, first, last } = range
   start = "{sequence.prefix}{numeral(sequence.numerals, first)}"
   if first == last { return start }
@@ -279,7 +358,7 @@ pub fn write_entry(range: Range, style: Style, dash: Dash) -> Text {
     numeral(sequence.numerals, last)
   }
 
-  "{start}{if dash is :hyphen { "-" } else { "\u{2013}" }}{end}"
+  "{start}{start_tag}{if dash is :hyphen { "-" } else { "\u{2013}" }}{end}"
 }
 
 pub fn numeral(numerals: Numerals, number: Int) -> Text {

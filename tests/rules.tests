@@ -74,16 +74,18 @@ test "every short range reads back, in every style" {
 
 // Random text is seldom a list, so these are strung together instead.
 const scraps: List<Text> =
-  "0|1|9|12|100|x|I|C|A|p.|p. |Fig. 3, |and|or |§|é|-|-|–| |\u{a0}|,|, |, |;|.|\n".split('|')
-    .map(scrap => "{scrap}")
+  "0|1|9|12|100|x|I|C|A|p.|p. |Fig. 3, |and|or |f|9t|n|9nn|§|é|-|-|–| |\u{a0}|,|, |, |;|.|\n".split(
+    '|'
+  ).map(scrap => "{scrap}")
 
 fn expect_nothing_changes(text: Str, style: Style, dash: Dash) {
-  before = elide.read_lossy(text)
+  before = elide.read_citations_lossy(text)
   restyled = elide.restyle(text, style, dash)
-  after = elide.read_lossy(restyled.text)
+  after = elide.read_citations_lossy(restyled.text)
 
-  expect elide.write(after.ranges, :full) == elide.write(before.ranges, :full)
-  expect after == model.read(restyled.text)
+  expect elide.write_citations(after.citations, :full)
+    == elide.write_citations(before.citations, :full)
+  expect after == model.read_citations(restyled.text)
   expect model.in_full(restyled.text, after.problems) == model.in_full(text, before.problems)
   expect restyled.problems.all(problem => text[problem.offset..].starts_with(problem.entry))
   expect_model_agrees(text, style, dash)
@@ -92,13 +94,14 @@ fn expect_nothing_changes(text: Str, style: Style, dash: Dash) {
 // A misreading that's the same before and after would pass a test that only uses the package's
 // reader, so here the model reads both.
 fn expect_model_agrees(text: Str, style: Style, dash: Dash) {
-  meant = model.read(text)
-  expect elide.read_lossy(text) == meant
+  meant = model.read_citations(text)
+  expect elide.read_citations_lossy(text) == meant
+  expect elide.read_lossy(text) == model.read(text)
 
   restyled = elide.restyle(text, style, dash)
   expect restyled.text == model.restyle(text, style, dash)
   expect restyled.problems == meant.problems
-  expect model.read(restyled.text).ranges == model.runs(meant.ranges)
+  expect model.read_citations(restyled.text).citations == model.runs(meant.citations)
 }
 
 test "restyling keeps the numbers and the problems of a jumbled list" (
