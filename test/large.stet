@@ -50,7 +50,15 @@ fn main() {
   check("many wrapped ranges", "321–\n28,\n".repeat(count), "321–328", 0)
   check("blank lines in a range", "321–{" \n".repeat(count)}28", "321–328", 0)
 
-  for piece in ["9", "m", "-", "-\n", "A-", "p. x", "11,1"] {
+  check(
+    "every suffix on each page",
+    list_of(at => "1n{count - at}, {count - at}t, {count - at}f, {count - at}"),
+    "1–{count}, 1f–{count}f, 1t–{count}t, 1nn1–{count}",
+    0,
+  )
+  check("notes on many pages", list_of(at => "{count - at}n3-5"), list_of(at => "{at + 1}nn3–5"), 0)
+
+  for piece in ["9", "m", "-", "-\n", "A-", "p. x", "11,1", "1n", "1t-"] {
     entry = "{piece.repeat(count)}00?"
     check("one long entry of {piece}", entry, entry, 1)
   }

@@ -131,9 +131,20 @@ test "restyling keeps a range, whatever three scraps come before it" {
 
 // These include every space and dash, and letters and marks of each kind.
 test "each character up to U+30FF has the part in a list that the model gives it" {
-  (before, after) = each(("", "1"), ("A", "1"), ("p", "x"), ("1", "2"))
+  (before, after) = each(("", "1"), ("A", "1"), ("p", "x"), ("1", "2"), ("1", ""), ("1t", "2t"))
   for c in '\u{0}'..='\u{30ff}' {
     text = "{before}{c}{after}"
     expect elide.read_lossy(text) == model.read(text)
+    expect elide.read_citations_lossy(text) == model.read_citations(text)
+  }
+}
+
+test "every entry of up to six digits, tags and dashes is read as the model reads it" {
+  var entries: List<Text> = [each("0", "1", "32", "n", "x", "A-3")]
+  for _ in 0..5 {
+    entries = entries.flat_map(front => "1 0 t n - x".words().map(next => front + next))
+    for text in entries {
+      expect elide.read_citations_lossy(text) == model.read_citations(text)
+    }
   }
 }
