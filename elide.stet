@@ -99,8 +99,11 @@ pub fn read_lossy(text: Str) -> Reading {
   claim are_meant(sound_entries(text, :ranges), without_suffixes(result.ranges))
   claim are_problems_of(text, :ranges, result.problems)
 
-  CitationReading { citations, problems } = read_entries(text, :ranges).0
-  Reading { ranges: citations.map(cited => cited.pages), problems }
+  (CitationReading { citations, problems }, _) = read_entries(text, :ranges)
+  var ranges = List<Range>()
+  ranges.reserve(citations.size)
+  for cited in take citations { ranges.push(cited.pages) }
+  Reading { ranges, problems }
 }
 
 // Reads as `read` does, and gives each entry's tag or notes along with its pages.

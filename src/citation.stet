@@ -113,8 +113,8 @@ pub fn merge(citations: [Citation]) -> List<Citation> {
   claim keep_the_order(result, citations)
 
   var merged = List<Citation>()
-  groups = by_sequence(citations)
-  for sequence, group in groups {
+  var groups = by_sequence(citations)
+  for sequence, edit group in groups {
     invariant every cited in merged {
       every later, _ in _rest {
         first_place(citations, cited.pages.sequence) < first_place(citations, later)
@@ -126,7 +126,7 @@ pub fn merge(citations: [Citation]) -> List<Citation> {
     }
 
     proof filter_covers(citations, sequence)
-    merged.append(merge_group(sequence, group))
+    merged.append(merge_group(sequence, edit group))
   }
 
   merged
@@ -167,24 +167,26 @@ spec fn are_in_order(groups: Map<Sequence, List<Citation>>, citations: [Citation
 }
 
 // Merges citations that are all of one sequence.
-fn merge_group(sequence: Sequence, group: [Citation]) -> List<Citation> {
+fn merge_group(sequence: Sequence, edit group: List<Citation>) -> List<Citation> {
   proved require every cited in group { cited.pages.sequence == sequence }
 
   claim every cited in result { cited.pages.sequence == sequence }
-  claim cover_the_same(result, group)
+  claim cover_the_same(result, old group)
   claim are_apart(result)
   claim ascend(result)
 
+  // The first sort is much the faster, and leaves the second nothing to move in a plain list.
+  group.sort_by_int(cited => cited.pages.first)
+  group.sort_by(cited => cited.merging_order())
+  prove cover_the_same(group, old group)
   var merged = List<Citation>()
-  sorted = group.sorted_by(cited => cited.merging_order())
-  prove cover_the_same(sorted, group)
-  for at, cited in sorted {
+  for at, cited in group {
     // Nothing so far comes after the next citation, so that one can only touch the last of them.
     invariant every done in merged {
-      at > 0 and done.merging_order() <= sorted[at - 1].merging_order()
+      at > 0 and done.merging_order() <= group[at - 1].merging_order()
     }
 
-    invariant cover_the_same(merged, sorted[..at])
+    invariant cover_the_same(merged, group[..at])
 
     add(edit merged, cited)
   }
