@@ -102,7 +102,14 @@ pub fn read_lossy(text: Str) -> Reading {
   (CitationReading { citations, problems }, _) = read_entries(text, :ranges)
   var ranges = List<Range>()
   ranges.reserve(citations.size)
-  for cited in take citations { ranges.push(cited.pages) }
+  spec given = citations
+  for at, cited in take citations {
+    invariant ranges == given[..at].map(done => done.pages)
+
+    ranges.push(cited.pages)
+  }
+
+  prove without_suffixes(ranges) == given
   Reading { ranges, problems }
 }
 
@@ -139,7 +146,9 @@ pub fn write(ranges: [Range], style: Style, dash: Dash = :en_dash) -> Text {
   claim list.entries(result) == in_style(merge(given), style, dash)
   claim result == layout.joined(written_entries(given, style, dash))
 
-  write_citations(without_suffixes(ranges), style, dash)
+  text = write_citations(without_suffixes(ranges), style, dash)
+  proof ranges_read_back(text, ranges, given, merge(given))
+  text
 }
 
 // Writes as `write` does, with tags and notes. Pages merge only under the same tag, and notes only
@@ -150,6 +159,7 @@ pub fn write_citations(citations: [Citation], style: Style, dash: Dash = :en_das
 
   // It's the merged citations in the style.
   claim read_citations(result) == merge(citations)
+  claim are_meant(list.entries(result), merge(citations))
   claim list.entries(result) == in_style(merge(citations), style, dash)
   claim result == layout.joined(written_entries(citations, style, dash))
 
@@ -162,6 +172,10 @@ pub fn write_citations(citations: [Citation], style: Style, dash: Dash = :en_das
 fn read_entries(text: Str, form: Form) -> (CitationReading, List<layout.Entry>) {
   claim result.0.citations.size + result.0.problems.size == list.entries(text).size
   claim are_meant(sound_entries(text, form), result.0.citations)
+  claim if form is :ranges {
+    every cited in result.0.citations { cited.suffix is :plain }
+  }
+
   claim are_problems_of(text, form, result.0.problems)
   claim layout.in_full(result.1) == doubtful_entries(text, form)
   claim texts_of(result.1) == entries_of(result.0.problems)
@@ -189,6 +203,7 @@ fn read_entries(text: Str, form: Form) -> (CitationReading, List<layout.Entry>) 
 fn read_item(item: list.Item, form: Form) -> Citation fails Fault {
   claim succeeds == has_meaning(item.in_full(), form)
   claim if succeeds { suffix.means_only(item.in_full(), result) }
+  claim if succeeds and form is :ranges { result.suffix is :plain }
 
   // Most entries have no label carried to them, and needn't be copied.
   if item.carried.is_empty() {
@@ -199,6 +214,13 @@ fn read_item(item: list.Item, form: Form) -> Citation fails Fault {
 }
 
 fn read_as(form: Form, text: Str) -> Citation fails Fault {
+  claim succeeds == has_meaning(text, form)
+  claim if succeeds { suffix.means_only(text, result) } by {
+    if form is :ranges { suffix.range_is_plain(text, result.pages) }
+  }
+
+  claim if succeeds and form is :ranges { result.suffix is :plain }
+
   match form {
     :ranges => Citation { pages: entry.read(text) }
     :citations => suffix.read(text)

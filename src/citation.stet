@@ -23,6 +23,9 @@ pub data Citation { pages: Range, suffix: Suffix = :plain }
 pub fn Notes.numbers(self) -> Range { Range { first: @first, last: @last } }
 
 pub fn without_suffixes(ranges: [Range]) -> List<Citation> {
+  claim result.size == ranges.size
+  claim every at, pages in ranges { result[at] == Citation { pages } }
+
   ranges.map(pages => Citation { pages })
 }
 
@@ -125,8 +128,14 @@ pub fn merge(citations: [Citation]) -> List<Citation> {
       if not _rest.has(target.sequence()) { covers(merged, target) == covers(citations, target) }
     }
 
+    invariant every later, waiting in _rest {
+      waiting == citations.filter(cited => cited.pages.sequence == later)
+    }
+
+    invariant are_apart(merged) and ascend(merged) and keep_the_order(merged, citations)
+
     proof filter_covers(citations, sequence)
-    merged.append(merge_group(sequence, edit group))
+    merged.append(merge_group(sequence, replace(edit group, [])))
   }
 
   merged
@@ -167,7 +176,7 @@ spec fn are_in_order(groups: Map<Sequence, List<Citation>>, citations: [Citation
 }
 
 // Merges citations that are all of one sequence.
-fn merge_group(sequence: Sequence, edit group: List<Citation>) -> List<Citation> {
+fn merge_group(sequence: Sequence, take group: List<Citation>) -> List<Citation> {
   proved require every cited in group { cited.pages.sequence == sequence }
 
   claim every cited in result { cited.pages.sequence == sequence }
@@ -216,6 +225,8 @@ spec fn leads_up_to(a: Citation, b: Citation) -> Bool {
 
 // Stretches a citation over a later one of its sequence, or returns false if they can't merge.
 fn Citation.absorb(edit self, next: Citation) -> Bool {
+  proved require leads_up_to(self, next)
+
   if @suffix is :notes(notes) and next.suffix is :notes(more) {
     if @pages != next.pages or more.first - 1 > notes.last { return false }
     @suffix = :notes(Notes { first: notes.first, last: max(notes.last, more.last) })

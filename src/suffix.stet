@@ -1,11 +1,14 @@
 // An entry whose pages may have a tag or notes after them, such as 112–14t or 46nn3–5.
 
+part proofs/suffix
+
 import ./citation { Citation, Notes, Suffix, Tag }
 import ./ending { Style }
 import ./entry { Dash, is_bare }
 import ./fault { Fault }
 import ./locator
 import ./range { Range }
+import ./scan
 
 // Whether the text is a way to write this citation. It's the pages, and then the suffix. A tag may
 // be on the start of a range too.
@@ -47,9 +50,11 @@ spec fn is_tagged_twice(text: [u8], pages: Range, tag: Tag) -> Bool {
 // Reads an entry that has no space around it.
 pub fn read(text: Str) -> Citation fails Fault {
   // Nothing is guessed at, and nothing is refused that has a meaning. So no text has two.
-  claim if succeeds { means(text, result) }
+  claim if succeeds { means(text, result) } by { meaning_is_found(text, result) }
   claim every cited: Citation {
     if means(text, cited) { succeeds and result == cited }
+  } by {
+    meaning_is_found(text, cited)
   }
 
   at = find_letter_after_digit(text)
@@ -67,13 +72,19 @@ pub spec fn written(cited: Citation, style: Style, dash: Dash) -> [u8] {
 
   pages = entry.written(cited.pages, style, dash)
   start = locator.spelling(cited.pages.sequence, cited.pages.first)
-  match cited.suffix {
-    :plain => pages
-    :tag(tag) if style is :full and start.size < pages.size =>
-      start + tag.letter + pages[start.size..] + tag.letter
-    :tag(tag) => pages + tag.letter
-    :notes(notes) if notes.first == notes.last => pages + "n" + decimal(notes.first)
-    :notes(notes) => pages + "nn" + entry.written(notes.numbers(), style, dash)
+  back = written_suffix(cited.suffix, style, dash)
+  is_repeated = cited.suffix is :tag(_) and style is :full and start.size < pages.size
+  if is_repeated { start + back + pages[start.size..] + back } else { pages + back }
+}
+
+spec fn written_suffix(suffix: Suffix, style: Style, dash: Dash) -> [u8] {
+  match suffix {
+    :plain => []
+    :tag(:figure) => ['f']
+    :tag(:table) => ['t']
+    :tag(:note) => ['n']
+    :notes(notes) if notes.first == notes.last => ['n'] + decimal(notes.first)
+    :notes(notes) => ['n', 'n'] + entry.written(notes.numbers(), style, dash)
   }
 }
 
@@ -81,30 +92,47 @@ pub fn write(cited: Citation, style: Style, dash: Dash) -> Text {
   claim result == written(cited, style, dash)
 
   // It reads back as the same citation, whatever is around it in a list.
-  claim means(result, cited) and read(result) == cited
-  claim means_only(result, cited)
+  claim means_only(result, cited) by { has_one_meaning(result, cited) }
+  claim read(result) == cited
   claim is_bare(result)
 
   Citation { pages, suffix } = cited
-  text = entry.write(pages, style, dash)
-  match suffix {
-    :plain => text
-    :tag(tag) if style is :full and pages.first < pages.last => {
-      at = pages.sequence.prefix.size + "{pages.first}".size
-      "{text[..at]}{tag.letter}{text[at..]}{tag.letter}"
-    }
-    :tag(tag) => text + tag.letter
-    :notes(notes) => text + write_notes(notes, style, dash)
+  var text = entry.write(pages, style, dash)
+  if suffix is :tag(tag) and style is :full and pages.first < pages.last {
+    at = pages.sequence.prefix.size + "{pages.first}".size
+    proof tag_can_go_twice(text, at, cited, tag)
+    return "{text[..at]}{tag.letter}{text[at..]}{tag.letter}"
   }
+
+  back = write_suffix(suffix, style, dash)
+  proof suffix_can_follow(text, back, cited)
+  text.add(back)
+  text
 }
 
-fn write_notes(notes: Notes, style: Style, dash: Dash) -> Text {
-  letters = if notes.first == notes.last { "n" } else { "nn" }
-  letters + entry.write(notes.numbers(), style, dash)
+fn write_suffix(suffix: Suffix, style: Style, dash: Dash) -> Text {
+  claim result == written_suffix(suffix, style, dash)
+  claim spells(result, suffix) and (result == "" or is_bare(result))
+
+  match suffix {
+    :plain => ""
+    :tag(tag) => tag.letter
+    :notes(notes) => {
+      letters = if notes.first == notes.last { "n" } else { "nn" }
+      numbers = entry.write(notes.numbers(), style, dash)
+      proof notes_are_spelled(letters, numbers, notes)
+      letters + numbers
+    }
+  }
 }
 
 // Reads a range whose start had this tag.
 fn read_tagged(text: Str, tag: Tag) -> Citation fails Fault {
+  claim if succeeds { result.suffix == :tag(tag) and is_cut_as(text, result) }
+  claim every cited: Citation {
+    if cited.suffix == :tag(tag) and is_cut_as(text, cited) { succeeds and result == cited }
+  }
+
   (front, back) = cut_before_suffix(text)
   if back == tag.letter {
     return Citation { pages: entry.read(front), suffix: :tag(tag) }
@@ -116,6 +144,13 @@ fn read_tagged(text: Str, tag: Tag) -> Citation fails Fault {
 }
 
 fn read_suffix(text: Str) -> Suffix fails Fault {
+  claim if succeeds { spells(text, result) }
+  claim every suffix: Suffix {
+    if spells(text, suffix) { succeeds and result == suffix }
+  } by {
+    notes_stand_out(text, suffix)
+  }
+
   if text.is_empty() { return :plain }
   if tag_of(text) is some(tag) { return :tag(tag) }
   numbers = note_numbers(text) else fail :unreadable
@@ -123,11 +158,16 @@ fn read_suffix(text: Str) -> Suffix fails Fault {
 
   // Notes have no other sequences, so "46n3–n5" is just another spelling.
   notes = entry.read(numbers) catch :mixed_sequences { fail :unreadable }
+  proof entry.digits_stand_out(numbers, notes)
   :notes(Notes { first: notes.first, last: notes.last })
 }
 
 // Returns an entry's pages and its suffix, which is empty unless it's a tag or begins as notes do.
 fn cut_before_suffix(text: Str) -> (Str, Str) {
+  spec start = suffix_start(text)
+  spec cut = if is_like_suffix(text.bytes[start..]) { start } else { text.size }
+  claim result.0 == text.bytes[..cut] and result.1 == text.bytes[cut..]
+
   at = find_letter_after_digit(text)
   back = text[at..]
   if tag_of(back) is none and note_numbers(back) is none { (text, "") } else { (text[..at], back) }
@@ -135,6 +175,8 @@ fn cut_before_suffix(text: Str) -> (Str, Str) {
 
 // Returns the text's size if there's none. Only a suffix can put a letter there.
 fn find_letter_after_digit(text: Str) -> Size {
+  claim result == suffix_start(text)
+
   for at in 1..text.size {
     if text[at].is_letter() and text[at - 1].is_digit() { return at }
   }

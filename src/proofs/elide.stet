@@ -33,3 +33,41 @@ proof fn covers_as_its_citations(text: [u8], citations: [Citation]) {
 
   claim every target: Target { covers(text, target) == citation.covers(citations, target) }
 }
+
+// Merging adds no suffix, so what's written for ranges can be read as ranges.
+proof fn ranges_read_back(text: [u8], ranges: [Range], given: [Citation], merged: [Citation]) {
+  require given.size == ranges.size, every at, pages in ranges { given[at] == Citation { pages } }
+  require citation.cover_the_same(merged, given), are_meant(list.entries(text), merged)
+
+  claim doubtful_entries(text, :ranges).size == 0
+  claim range.cover_the_same(merged.map(cited => cited.pages), ranges)
+
+  prove every cited in merged { cited.suffix is :plain } by {
+    spec target = match cited.suffix {
+      :plain => Target.page(cited.pages.sequence, cited.pages.first)
+      :tag(tag) => Target.tagged(cited.pages.sequence, cited.pages.first, tag)
+      :notes(notes) => Target.note(cited.pages, notes.first)
+    }
+
+    prove citation.covers(merged, target)
+  }
+
+  prove every at, found in list.entries(text) { has_meaning(found, :ranges) } by {
+    suffix.plain_is_range(found, merged[at])
+  }
+
+  filter_none(list.entries(text), found => not has_meaning(found, :ranges))
+  plain_covers_its_pages(given, ranges)
+  plain_covers_its_pages(merged, merged.map(cited => cited.pages))
+}
+
+proof fn plain_covers_its_pages(citations: [Citation], ranges: [Range]) {
+  require citations.size == ranges.size,
+    every at, pages in ranges { citations[at] == Citation { pages } }
+
+  claim every sequence: Sequence {
+    every page: Int {
+      range.covers(ranges, sequence, page) == citation.covers(citations, :page(sequence, page))
+    }
+  }
+}

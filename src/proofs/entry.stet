@@ -80,6 +80,66 @@ pub proof fn has_no_separator(text: [u8], range: Range) {
   locator.numeral_stands_out(range.sequence, range.last)
 }
 
+// An entry's only digits are its Arabic numbers, and no letter follows one. So a suffix stands out.
+pub proof fn digits_stand_out(text: [u8], range: Range) {
+  require means(text, range)
+
+  spec start = locator.spelling(range.sequence, range.first)
+  spec is_arabic = range.sequence.numerals is :arabic
+  claim 0 < start.size <= text.size and text.starts_with(start) and not text.has(',')
+  claim if text == start { range.first == range.last }
+  claim text[0].is_digit() == (range.sequence == Sequence {})
+  claim text[start.size - 1].is_digit() == is_arabic and text[text.size - 1].is_digit() == is_arabic
+  claim text == start or not (text[start.size].is_digit() or text[start.size].is_letter())
+  claim every at in 1..text.size {
+    if text[at - 1].is_digit() { at == start.size or text[at].is_digit() }
+  }
+
+  has_no_separator(text, range)
+  digits_come_last(range.sequence, range.first)
+  if text != start and past_dash(text, start.size) is some(from) {
+    end_has_digits_last(text[from..], range)
+    prove every at in start.size..from { not (text[at].is_digit() or text[at].is_letter()) }
+    prove every at in from..text.size { text[at] == text[from..][at - from] }
+  }
+}
+
+// Whether the text ends in digits just if its numerals are Arabic, and has none before those.
+spec fn has_digits_last(text: [u8], sequence: Sequence) -> Bool {
+  text.size > 0
+    and text[text.size - 1].is_digit() == (sequence.numerals is :arabic)
+    and every at in 1..text.size {
+      if text[at - 1].is_digit() { text[at].is_digit() }
+    }
+}
+
+proof fn digits_come_last(sequence: Sequence, number: Number) {
+  require sequence.has(number)
+
+  spec text = locator.spelling(sequence, number)
+  claim has_digits_last(text, sequence)
+  claim text[0].is_digit() == (sequence == Sequence {})
+
+  locator.numeral_stands_out(sequence, number)
+  prove prefix.is_harmless(sequence.prefix)
+  prove every byte in sequence.prefix.bytes { not byte.is_digit() }
+}
+
+proof fn end_has_digits_last(text: [u8], range: Range) {
+  require is_end(text, range)
+
+  claim has_digits_last(text, range.sequence)
+
+  spec numerals = range.sequence.numerals
+  end_is_a_locator(range.sequence, range.last)
+  digits_come_last(range.sequence, range.last)
+  digits_come_last(Sequence { numerals }, range.last)
+  digits_come_last(
+    Sequence { prefix: prefix.attached_part(range.sequence.prefix), numerals },
+    range.last,
+  )
+}
+
 proof fn start_is_bare(sequence: Sequence, number: Number) {
   spec start = locator.spelling(sequence, number)
   claim if sequence.has(number) { is_bare(start) and not is_dash(chars_of(start)[0]) }
