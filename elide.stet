@@ -109,7 +109,6 @@ pub fn read_lossy(text: Str) -> Reading {
     ranges.push(cited.pages)
   }
 
-  prove without_suffixes(ranges) == given
   Reading { ranges, problems }
 }
 

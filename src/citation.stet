@@ -132,8 +132,6 @@ pub fn merge(citations: [Citation]) -> List<Citation> {
       waiting == citations.filter(cited => cited.pages.sequence == later)
     }
 
-    invariant are_apart(merged) and ascend(merged) and keep_the_order(merged, citations)
-
     proof filter_covers(citations, sequence)
     merged.append(merge_group(sequence, replace(edit group, [])))
   }

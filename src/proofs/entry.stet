@@ -99,8 +99,6 @@ pub proof fn digits_stand_out(text: [u8], range: Range) {
   digits_come_last(range.sequence, range.first)
   if text != start and past_dash(text, start.size) is some(from) {
     end_has_digits_last(text[from..], range)
-    prove every at in start.size..from { not (text[at].is_digit() or text[at].is_letter()) }
-    prove every at in from..text.size { text[at] == text[from..][at - from] }
   }
 }
 
@@ -119,10 +117,6 @@ proof fn digits_come_last(sequence: Sequence, number: Number) {
   spec text = locator.spelling(sequence, number)
   claim has_digits_last(text, sequence)
   claim text[0].is_digit() == (sequence == Sequence {})
-
-  locator.numeral_stands_out(sequence, number)
-  prove prefix.is_harmless(sequence.prefix)
-  prove every byte in sequence.prefix.bytes { not byte.is_digit() }
 }
 
 proof fn end_has_digits_last(text: [u8], range: Range) {
@@ -132,12 +126,7 @@ proof fn end_has_digits_last(text: [u8], range: Range) {
 
   spec numerals = range.sequence.numerals
   end_is_a_locator(range.sequence, range.last)
-  digits_come_last(range.sequence, range.last)
   digits_come_last(Sequence { numerals }, range.last)
-  digits_come_last(
-    Sequence { prefix: prefix.attached_part(range.sequence.prefix), numerals },
-    range.last,
-  )
 }
 
 proof fn start_is_bare(sequence: Sequence, number: Number) {

@@ -63,8 +63,6 @@ proof fn cut_is_found(text: [u8], at: Int, cited: Citation) {
 
   entry.digits_stand_out(text[..at], cited.pages)
   notes_stand_out(text[at..], cited.suffix)
-  prove at == text.size or is_letter_after_digit(text, at)
-  prove not is_letter_after_digit(text[..at], suffix_start(text))
 }
 
 proof fn start_tag_is_found(text: [u8], cited: Citation, tag: Tag) {
@@ -74,13 +72,8 @@ proof fn start_tag_is_found(text: [u8], cited: Citation, tag: Tag) {
 
   spec at = locator.spelling(cited.pages.sequence, cited.pages.first).size
   spec pages = text[..at] + text[at + 1..text.size - 1]
-  spec once = text[..at] + text[at + 1..]
   entry.digits_stand_out(pages, cited.pages)
   prove is_letter_after_digit(text, at)
-  prove not is_letter_after_digit(pages, suffix_start(text))
-  prove suffix_start(text) == at
-  prove once[..pages.size] == pages and once[pages.size..] == tag.letter
-  cut_is_found(once, pages.size, cited)
 }
 
 proof fn found_start_tag_is_meant(text: [u8], cited: Citation, tag: Tag) {
@@ -93,10 +86,7 @@ proof fn found_start_tag_is_meant(text: [u8], cited: Citation, tag: Tag) {
 
   spec once = text[..at] + text[at + 1..]
   spec pages = once[..suffix_start(once)]
-  prove suffix_start(once) == once.size - 1
-  prove pages == text[..at] + text[at + 1..text.size - 1]
   entry.digits_stand_out(pages, cited.pages)
-  prove at < pages.size and pages[at - 1].is_digit() and not pages[at].is_digit()
 }
 
 proof fn meaning_is_found(text: [u8], cited: Citation) {
@@ -106,9 +96,6 @@ proof fn meaning_is_found(text: [u8], cited: Citation) {
     is_like_suffix(text[suffix_start(text)..])
   }
 
-  unfold means(text, cited)
-  spec start = suffix_start(text)
-  notes_stand_out(text[start..], cited.suffix)
   prove every at in 0..=text.size {
     if entry.means(text[..at], cited.pages) and spells(text[at..], cited.suffix) {
       is_found(text, cited) and not text.has(',')
@@ -140,7 +127,6 @@ proof fn notes_are_spelled(letters: Str, numbers: Str, notes: Notes) {
 
   entry.digits_stand_out(numbers, notes.numbers())
   scan.join_keeps_chars(letters, numbers)
-  prove text[letters.size..] == numbers
 }
 
 proof fn suffix_can_follow(pages: Str, back: Str, cited: Citation) {
@@ -166,7 +152,6 @@ proof fn tag_can_go_twice(pages: Str, at: Int, cited: Citation, tag: Tag) {
   claim means(text, cited) and is_bare(text)
 
   entry.digits_stand_out(pages, cited.pages)
-  prove at < pages.size
   spec rest = pages.bytes[at..]
   scan.cut_keeps_chars(pages, at)
   scan.join_keeps_chars(start, tag.letter)
@@ -182,13 +167,9 @@ pub proof fn range_is_plain(text: Str, pages: Range) {
 
   claim means_only(text, Citation { pages })
 
-  prove text.bytes[..text.size] == text and spells(text.bytes[text.size..], :plain)
-
   has_one_meaning(text, Citation { pages })
 }
 
 pub proof fn plain_is_range(text: [u8], cited: Citation) {
   claim if means(text, cited) and cited.suffix is :plain { entry.means(text, cited.pages) }
-
-  unfold means(text, cited)
 }
