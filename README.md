@@ -1,5 +1,5 @@
 # elide
-A Stet package that compresses and expands written references such as "321–28, 330, xii–xiv". It expands shortened endings, merges ranges that touch, keeps Roman, plain and prefixed sequences apart, and points out entries that are backward or ambiguous.
+A Stet package that compresses and expands written references such as "321–28, 330, xii–xiv". It expands shortened endings, merges ranges that touch, keeps Roman, plain and prefixed sequences apart, and points out entries that are backward or ambiguous. It also handles an index's figures, tables and notes, as in "46nn3–5, 112f, 113t".
 
 Add it to a project with `stet add DIR local/elide`, where DIR is this folder.
 
@@ -26,6 +26,9 @@ The demo shows a list in every style: `stet run demo/main.stet -- "1496-1500, 11
 | `read(text)` | Returns a `Range` for each entry, with its `sequence`, `first` and `last`. Fails on the first problem. |
 | `read_lossy(text)` | Returns the `ranges` that could be read, and the `problems`. |
 | `write(ranges, style, dash)` | Merges ranges and writes them. |
+| `read_citations(text)` | Returns a `Citation` for each entry, with its `pages` and its tag or notes. Fails on the first problem. |
+| `read_citations_lossy(text)` | Returns the `citations` that could be read, and the `problems`. |
+| `write_citations(citations, style, dash)` | Merges citations and writes them. |
 
 Each sequence's ranges come out in ascending order, and the sequences in the order that they first appear. `dash` is `:en_dash`, unless you pass `:hyphen`.
 
@@ -40,6 +43,41 @@ A list in any style, or a mix of them, can be read without saying which.
 | 201–208 | 201–08 | 201–8 | 201–8 | 201–8 |
 | S321–S328 | S321–28 | S321–28 | S321–8 | S321–8 |
 | xii–xiv | xii–xiv | xii–xiv | xii–xiv | xii–xiv |
+
+## Figures, tables and notes
+An Arabic page or range may have one tag, or else numbered notes, right after its last digit. A `Citation` has those `pages`, as a `Range`, and a `suffix`:
+
+| Entry | What it is | `suffix` |
+|-|-|-|
+| 45–47 | Plain pages | `:plain`, the default |
+| 112f | A figure | `:tag(:figure)` |
+| 112–14t, 112t–14t or 112t–114t | Tables on pages 112 to 114 | `:tag(:table)` |
+| 46n | An unnumbered note | `:tag(:note)` |
+| 46nn3–5 or 46n3–5 | Notes 3 to 5 on page 46 | `:notes(Notes { first: 3, last: 5 })` |
+| 169–70n4 | Note 4, which runs over pages 169 to 170 | `:notes(Notes { first: 4, last: 4 })` |
+
+```stet
+import local/elide { Citation, Notes, Range }
+
+fn main() {
+  var citations = elide.read_citations("120, 113t, 46n3, 45")
+  page = Range { first: 46, last: 46 }
+  citations.push(Citation { pages: page, suffix: :notes(Notes { first: 4, last: 5 }) })
+  Console.print(elide.write_citations(citations, :chicago))  // 45, 46nn3–5, 113t, 120
+}
+```
+
+- The full style writes a tag on both ends of a range, and the others only on the end. One note is written with "n", and a range of them with "nn".
+- Note numbers have the dashes, endings, styles and faults of plain numbers. If the pages have a fault too, theirs is reported.
+- Pages merge only if they have the same sequence, and the same tag or none. Notes merge only if they're on exactly the same pages. So "45, 46n3, 47" stays as it is.
+- A sequence's entries go by first page. On the same one, the order is plain, "f", "t", "n", and then numbered notes, by last page and then by first note.
+
+The limits are these:
+- Tags and notes never carry on, so the 8 of "46nn3–5, 8" is a page.
+- "112f" is a figure, and never "112 and the next page".
+- Roman pages take neither, so "xiif" is unreadable, and "xiin3" has the prefix "xiin".
+- Other spellings are unreadable, such as "200ff.", "112f.", "112T", "46 n. 3", "46nn3" and "46n3–47n4".
+- A `Range` has no place for a tag or notes, so `read` and `read_lossy` call an entry that has them unreadable. `restyle` has the problems of `read_citations_lossy`.
 
 ## Lists and their problems
 Commas, semicolons and line breaks separate entries, and a hyphen or a dash makes a range. A number may have a prefix, as in `A12`, `A-12`, `§ 12`, `Fig. S3` or `pp. xii`.
@@ -58,7 +96,7 @@ A `Problem` has the `entry` as it was written, its byte `offset` in the text tha
 | `:ambiguous_ending` | 1998–02 | It may end at 1902 or 2002. |
 | `:ambiguous_comma` | 1,234 | It may be one number or two. A space after the comma makes it two. |
 | `:leading_zero` | 007 | The zeros may matter, and restyling would lose them. |
-| `:mixed_sequences` | xii–15 | It doesn't say where the Roman pages stop. |
+| `:mixed_sequences` | xii–15, 9t–12 or 9t–12f | It doesn't say where the Roman pages or the tables stop. |
 | `:too_large` | 9223372036854775808 | It doesn't fit in an Int. |
 | `:unreadable` | 12ff. | It isn't a number or a range. |
 
@@ -71,32 +109,34 @@ Some lists are read one way, with no problem reported, though their writer may h
 | Fig. 3, 5 | Two figures | Figure 3 and plain page 5, which needs "Fig. 3; 5" |
 | Fig.3, 5 | Fig.3 and plain 5, since a prefix with no space carries nothing on | Two figures |
 | 3, see 5, 9 | Plain 3, and then 5 and 9 under the label "see " | Three plain pages |
+| Figs. 3, and Tables 2, 4 | Figures 3 and 4. Only "and Tables 2" is reported, as unreadable | Table 4 |
+| 46n3–47 | Notes 3 to 47 on page 46 | From note 3 on to page 47 |
 | 5– on one line, and 9 on the next | 5 to 9, since a line that ends in a dash always runs on, even past blank lines | An unfinished range, and 9 |
 | App. L–M | Appendixes 50 to 1000 | Two letters |
 
 ## What's proved, and what's tested
-The proofs judge a text by a description of the format, which the reader and the writer don't call: `entries` in src/list.stet says what a list's entries are and which label each is under, and `means` in src/entry.stet says which range an entry stands for.
+The proofs judge a text by a description of the format, which the reader and the writer don't call: `entries` in src/list.stet says what a list's entries are and which label each is under, `means` in src/entry.stet says which range an entry stands for, and `means` in src/suffix.stet adds tags and notes.
 
 Proved for every input:
-- The text from `restyle` covers just the same numbers of each sequence as the text that you passed. The text from `write` reads back, and covers just the numbers of your ranges. So no number moves to another sequence or label.
-- In both texts, each sequence's ranges ascend, and no two of them touch. The sequences are in the order that they first appear. Labels, ", " and "; " are written just where this page says.
-- Each range that's written reads back as the same range, with its prefix, dash and numerals, in every style. So digits are dropped only when they can be recovered.
+- The text from `restyle` covers just the same pages of each sequence as the text that you passed, plainly and under each tag, and cites just the same notes on the same pages. The text from `write` or `write_citations` reads back, and covers just what you gave it. So no number moves to another sequence, label, tag or page.
+- In those texts, each sequence's entries are in the order that this page gives, and no two of them could merge. The sequences are in the order that they first appear. Labels, tags, "n", "nn", ", " and "; " are written just where this page says.
+- Each entry that's written reads back the same, with its prefix, dash, numerals and suffix, in every style. So digits are dropped only when they can be recovered.
 - An ending keeps the digits that changed, and only as many more as its style asks for. Roman numerals have their standard spelling.
 - Splitting a list leaves out nothing but spaces and separators. It never cuts a number such as 1,005, which has a zero after its comma.
 - A line break after a dash or a comma ends neither a range nor a label. An entry's own label is its longest valid prefix that ends in a space.
-- An entry has at most one meaning. `read_lossy` gives that range for each entry that has one, and a problem for each that doesn't, in the order written. A problem's offset is where its own entry starts. `read` fails just when there's a problem, and with the first one.
-- `restyle` reports those same problems. It keeps each one's entry as written at the end of its text, where it's still a problem under the same label.
+- An entry has at most one meaning. `read_citations_lossy` gives that citation for each entry that has one, and a problem for each that doesn't, in the order written. A problem's offset is where its own entry starts. `read_citations` fails just when there's a problem, and with the first one. The same goes for `read_lossy` and `read`, to which only a plain range has a meaning.
+- `restyle` reports the problems of `read_citations_lossy`. It keeps each one's entry as written at the end of its text, where it's still a problem under the same label.
 - `restyle` never loops forever, and no text puts an index or a sum out of range in the package's own code.
 
 The other proofs are about calls that return. All assume the claims of Stet's standard library. They don't cover time or memory.
 
 Only tested:
-- **Which texts are valid prefixes,** and so which words can be a label. The proofs share that rule with the code. They show that any run of ASCII letters is valid, and that no prefix holds an ASCII digit, a separator, or a dash other than one last hyphen. A test shows for each combining mark that no word begins with it.
+- **Which texts are valid prefixes,** and so which words can be a label, and that "and" and "or" can't. The proofs share that rule with the code. They show that any run of ASCII letters is valid, and that no prefix holds an ASCII digit, a separator, or a dash other than one last hyphen. A test shows for each combining mark that no word begins with it.
 - **Which fault a problem gets,** and its message.
 - **That the rule for commas is a good one.** The description has the same rule as the code. Tests that use neither show that a number such as 1,234 is pointed out whole if it has a line to itself, and that a list of ranges needs no spaces.
-- **That the description is the format that this page gives.** The tests compare the package with a slow reader and writer that share no code with it (tests/model.tests), on jumbled lists and on each character up to U+30FF. They also build lists whose meaning is known, with every kind of dash, ending and separator, and with numbers up to the largest Int. Others check that each number and problem keeps a known label, and that a wrapped list reads as it does on one line.
+- **That the description is the format that this page gives.** The tests compare the package with a slow reader and writer that share no code with it (tests/model.tests), on jumbled lists, on short entries of digits, tags and dashes, and on each character up to U+30FF. They also build lists whose meaning is known, with every kind of dash, ending and separator, and with numbers up to the largest Int. Others check that each number and problem keeps a known label, that an index keeps its pages and notes, and that a wrapped list reads as it does on one line.
 - **Speed,** on lists of 200,000 entries. Each range has its own copy of its label, so time and memory grow with a label's length times the number of entries that it reaches. Limit the size of a list that comes from someone you don't trust.
 
 The styles' rules were written without the publishers' manuals at hand, and nothing checks them against those.
 
-Checked at run time: a `Range`, a `Sequence` or a `Prefix` that you build has to be valid, so one that couldn't be written never reaches `write`.
+Checked at run time: a `Citation`, `Notes`, a `Range`, a `Sequence` or a `Prefix` that you build has to be valid, so one that couldn't be written never reaches `write`.
