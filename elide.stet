@@ -18,8 +18,6 @@ import ./src/range
 import ./src/sequence
 import ./src/suffix
 
-pub type Target = citation.Target
-
 pub type Style = ending.Style
 pub type Dash = entry.Dash
 pub type Number = ending.Number
@@ -32,6 +30,7 @@ pub type Suffix = citation.Suffix
 pub type Tag = citation.Tag
 pub type Notes = citation.Notes
 pub type Fault = fault.Fault
+pub type Target = citation.Target  // Only claims use it.
 
 // An entry that has no one sure meaning. `offset` is where it starts in the given text, in bytes.
 pub data Problem { entry: Text, offset: Size, fault: Fault }
