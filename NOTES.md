@@ -1,11 +1,10 @@
 # Notes
 
 ## Open questions
-- **Should `read` and `read_lossy` take tags and notes?** They still call such an entry unreadable, and
-  new calls read it as a `Citation`. A new field in `Range` would stop a program that takes a range
-  apart from compiling, and one that only looks at `first` and `last` would take "46n3" for all of page 46.
-- **Should a label after "and" carry on?** "and Tables 2" is unreadable, and has no label of its own. So
-  the 4 of "Figs. 3, and Tables 2, 4" is a figure, and is merged with the 3.
+- **Should a compact list drop its spaces even where it would then be misread?** Pages 5 and 100 would be
+  "5,100", which reads as one ambiguous number, and "1,3,1,234" would turn the problem "1,234" into two
+  pages. Rules 1 and 5 forbid both, so those lists keep a space: "5, 100" and "1,3, 1,234". "5;100" would
+  read back too, but a semicolon ends a label, and a print command may not take it.
 
 ## Rules that must always hold
 1. Restyling never changes which pages my list covers plainly, which it covers under each tag, which
@@ -18,6 +17,8 @@
    first page the order is plain, "f", "t", "n", and then numbered notes, by last page and first note.
 5. An entry that's backward, ambiguous or unreadable is pointed out, and never guessed at or lost.
    It's still a problem under the same label when the result is read again.
+6. A compact list is written from the same entries, in the same order, as the ordinary one.
+7. A list is compact only if I ask, and the option changes no answer otherwise.
 
 ## Other rules
 - Digits after a dash are a shortened ending whenever they're fewer than the start's, so "100–96" is
@@ -51,3 +52,6 @@
   as in a print dialog. For this, a semicolon ends a line too. The line needs a comma that can't mark
   thousands, between a letter or digit and another entry, as in "1,3,100". No line is packed if the list
   has a comma with a space after it, or a number such as "1,005", whose second half couldn't be a page.
+- A compact list keeps no space between entries unless it would then be read as other entries. If it
+  would, a comma between two entries keeps its space if it could mark thousands, or if either entry has a
+  comma of its own. A semicolon never keeps its space.
