@@ -20,6 +20,7 @@ import ./src/suffix
 
 pub type Style = ending.Style
 pub type Dash = entry.Dash
+pub type Spacing = layout.Spacing
 pub type Number = ending.Number
 pub type Range = range.Range
 pub type Sequence = sequence.Sequence
@@ -49,7 +50,12 @@ type Form = ranges | citations
 
 // Rewrites a list in a style, merging its entries as `write_citations` does. An entry that has a
 // problem is reported, and kept as it was written at the end of the list, under the same label.
-pub fn restyle(text: Str, style: Style, dash: Dash = :en_dash) -> Restyled {
+pub fn restyle(
+  text: Str,
+  style: Style,
+  dash: Dash = :en_dash,
+  spacing: Spacing = :spaced,
+) -> Restyled {
   claim terminates
 
   // The new text covers just the same pages, plainly and under each tag, and the same notes.
@@ -62,15 +68,17 @@ pub fn restyle(text: Str, style: Style, dash: Dash = :en_dash) -> Restyled {
   claim list.entries(result.text) == in_style(merge(given), style, dash) + kept
   claim doubtful_entries(result.text, :citations) == kept
   claim result.problems == read_citations_lossy(text).problems
-  claim result.text
-    == layout.joined(written_entries(given, style, dash) + read_entries(text, :citations).1)
+  claim result.text == layout.joined(
+    written_entries(given, style, dash) + read_entries(text, :citations).1,
+    spacing,
+  )
 
   (CitationReading { citations, problems }, doubtful) = read_entries(text, :citations)
   entries = written_entries(citations, style, dash) + doubtful
-  proof joined_reads_back(entries, merge(citations), style, dash, kept)
+  proof joined_reads_back(entries, merge(citations), style, dash, spacing, kept)
   proof covers_as_its_citations(text, citations)
-  proof covers_as_its_citations(layout.joined(entries), merge(citations))
-  Restyled { text: layout.join(entries), problems }
+  proof covers_as_its_citations(layout.joined(entries, spacing), merge(citations))
+  Restyled { text: layout.join(entries, spacing), problems }
 }
 
 // Returns a range for each entry, in the order written. Fails on the first entry with a problem.
@@ -133,8 +141,14 @@ pub fn read_citations_lossy(text: Str) -> CitationReading {
 
 // Writes ranges as a list. Those of each sequence are sorted, and merged where they touch or
 // overlap. The sequences keep the order in which they first appear. A label is left out where it
-// carries on from the range before.
-pub fn write(ranges: [Range], style: Style, dash: Dash = :en_dash) -> Text {
+// carries on from the range before. A `:compact` list has no spaces between its entries, unless it
+// would then be misread, as "5,100" would.
+pub fn write(
+  ranges: [Range],
+  style: Style,
+  dash: Dash = :en_dash,
+  spacing: Spacing = :spaced,
+) -> Text {
   // The text can be read, and covers just the same numbers of each sequence.
   claim range.cover_the_same(read(result), ranges)
 
@@ -142,16 +156,21 @@ pub fn write(ranges: [Range], style: Style, dash: Dash = :en_dash) -> Text {
   spec given = without_suffixes(ranges)
   claim without_suffixes(read(result)) == merge(given)
   claim list.entries(result) == in_style(merge(given), style, dash)
-  claim result == layout.joined(written_entries(given, style, dash))
+  claim result == layout.joined(written_entries(given, style, dash), spacing)
 
-  text = write_citations(without_suffixes(ranges), style, dash)
+  text = write_citations(without_suffixes(ranges), style, dash, spacing)
   proof ranges_read_back(text, ranges, given, merge(given))
   text
 }
 
 // Writes as `write` does, with tags and notes. Pages merge only under the same tag, and notes only
 // on the same pages.
-pub fn write_citations(citations: [Citation], style: Style, dash: Dash = :en_dash) -> Text {
+pub fn write_citations(
+  citations: [Citation],
+  style: Style,
+  dash: Dash = :en_dash,
+  spacing: Spacing = :spaced,
+) -> Text {
   // The text can be read, and covers just the same pages and notes.
   claim citation.cover_the_same(read_citations(result), citations)
 
@@ -159,11 +178,11 @@ pub fn write_citations(citations: [Citation], style: Style, dash: Dash = :en_das
   claim read_citations(result) == merge(citations)
   claim are_meant(list.entries(result), merge(citations))
   claim list.entries(result) == in_style(merge(citations), style, dash)
-  claim result == layout.joined(written_entries(citations, style, dash))
+  claim result == layout.joined(written_entries(citations, style, dash), spacing)
 
   entries = written_entries(citations, style, dash)
-  proof joined_reads_back(entries, merge(citations), style, dash, [])
-  layout.join(entries)
+  proof joined_reads_back(entries, merge(citations), style, dash, spacing, [])
+  layout.join(entries, spacing)
 }
 
 // Also returns the entry of each problem, with the label that's carried to it.

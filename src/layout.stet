@@ -4,6 +4,12 @@ import ./entry { is_bare }
 import ./list
 import ./prefix { label_of }
 
+// Whether a list has a space between one entry and the next.
+pub type Spacing = spaced | compact
+
+// Which of a list's separators have a space after them.
+pub type Spaces = everywhere | nowhere | where_in_doubt
+
 // An entry's text, and the label that's carried to it. That's empty if the text has one of its own.
 pub data Entry { carried: Text, text: Text }
 
@@ -27,7 +33,21 @@ pub spec fn Entry.label(self) -> [u8] {
 pub spec fn in_full(entries: [Entry]) -> [[u8]] { entries.map(each => each.in_full()) }
 
 // The one way that these entries are written as a list.
-pub spec fn joined(entries: [Entry]) -> [u8] {
+pub spec fn joined(entries: [Entry], spacing: Spacing) -> [u8] {
+  opaque
+
+  claim is_utf8(result)
+
+  if spacing is :spaced { return joined_with(entries, :everywhere) }
+  tight = joined_with(entries, :nowhere)
+  if list.entries(tight) == in_full(entries) {
+    tight
+  } else {
+    joined_with(entries, :where_in_doubt)
+  }
+}
+
+pub spec fn joined_with(entries: [Entry], spaces: Spaces) -> [u8] {
   opaque
 
   decreases entries.size
@@ -36,12 +56,25 @@ pub spec fn joined(entries: [Entry]) -> [u8] {
 
   last = entries.last() else return []
   front = entries[..entries.size - 1]
-  joined(front) + separator_after(front, last) + text_after(front, last)
+  text = text_after(front, last)
+  if front.size == 0 { return text }
+  before = joined_with(front, spaces)
+  before + mark_after(front, last) + space_after(before, front, last, spaces) + text
 }
 
-pub spec fn separator_after(front: [Entry], next: Entry) -> [u8] {
-  if front.size == 0 { return [] }
-  if next.label() == [] and last_label(front) != [] { "; " } else { ", " }
+pub spec fn mark_after(front: [Entry], next: Entry) -> [u8] {
+  if next.label() == [] and last_label(front) != [] { ";" } else { "," }
+}
+
+// What follows that mark. `before` is the list so far.
+pub spec fn space_after(before: [u8], front: [Entry], next: Entry, spaces: Spaces) -> [u8] {
+  require front.size > 0
+
+  is_in_doubt = mark_after(front, next) == ","
+    and (front[front.size - 1].text.bytes.has(',')
+      or next.text.bytes.has(',')
+      or list.is_doubtful(before + [','] + text_after(front, next), before.size))
+  if spaces is :everywhere or (spaces is :where_in_doubt and is_in_doubt) { " " } else { "" }
 }
 
 pub spec fn text_after(front: [Entry], next: Entry) -> [u8] {
@@ -52,13 +85,37 @@ pub spec fn last_label(entries: [Entry]) -> [u8] {
   if entries.last() is some(last) { last.label() } else { [] }
 }
 
+// A compact list has no spaces between its entries, unless it would then be misread. "5,100" would
+// be one doubtful number, and "1,3,1,234" would make two pages of the doubtful "1,234".
+pub fn join(entries: [Entry], spacing: Spacing) -> Text {
+  claim result == joined(entries, spacing)
+
+  if spacing is :spaced { return join_with(entries, :everywhere) }
+
+  // How a comma is read depends on the whole list, so the reader decides.
+  tight = join_with(entries, :nowhere)
+  if reads_back(tight, entries) { tight } else { join_with(entries, :where_in_doubt) }
+}
+
+fn reads_back(text: Str, entries: [Entry]) -> Bool {
+  claim result == (list.entries(text) == in_full(entries))
+
+  items = list.split(text)
+  if items.size != entries.size { return false }
+  for at, item in items {
+    if item.carried + item.text != entries[at].carried + entries[at].text { return false }
+  }
+
+  true
+}
+
 // Writes a carried label only where it doesn't carry on from the entry before.
-pub fn join(entries: [Entry]) -> Text {
-  claim result == joined(entries)
+fn join_with(entries: [Entry], spaces: Spaces) -> Text {
+  claim result == joined_with(entries, spaces)
 
   var text = "", previous: Str = ""
   for at, next in entries {
-    invariant text == joined(entries[..at]) and previous == last_label(entries[..at])
+    invariant text == joined_with(entries[..at], spaces) and previous == last_label(entries[..at])
 
     label = if next.carried.is_empty() {
       prefix.cut_after_label(next.text).0
@@ -67,13 +124,23 @@ pub fn join(entries: [Entry]) -> Text {
     }
 
     // After a comma, the previous label would carry on.
+    ends_label = label.is_empty() and not previous.is_empty()
+    mark_at = text.size
     if at > 0 {
-      text.add(if label.is_empty() and not previous.is_empty() { "; " } else { ", " })
+      text.push(if ends_label { ';' } else { ',' })
+      if spaces is :everywhere { text.push(' ') }
     }
 
     if label != previous { text.add(next.carried) }
     text.add(next.text)
     previous = label
+
+    // Without its space, a comma could pass for part of a number. Or it could make its line look
+    // like a print dialog's, where an entry's own comma would separate too.
+    if spaces is :where_in_doubt and at > 0 and not ends_label {
+      is_beside_comma = entries[at - 1].text.has(',') or next.text.has(',')
+      if is_beside_comma or list.may_mark_thousands(text, mark_at) { text.insert(mark_at + 1, " ") }
+    }
   }
 
   text

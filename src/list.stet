@@ -154,7 +154,7 @@ spec fn is_bare_comma(list: [u8], at: Int) -> Bool {
 }
 
 // Whether a comma here may be part of a number.
-spec fn is_doubtful(list: [u8], at: Int) -> Bool {
+pub spec fn is_doubtful(list: [u8], at: Int) -> Bool {
   is_in_thousands(list, at)
     and (list[at + 1] == '0' or not (range_ends(list, at) and range_goes_on(list, at + 4)))
 }
@@ -389,7 +389,7 @@ fn is_packed_line(list: Str, start: Size, end: Size) -> Bool {
 
 // Whether there's a comma here, with one to three digits before it and exactly three after. That of
 // "1-5,100-120" doesn't count, since no entry has three numbers. But no range starts with a zero.
-fn may_mark_thousands(list: Str, at: Size) -> Bool {
+pub fn may_mark_thousands(list: Str, at: Size) -> Bool {
   claim result == (list.get(at) == ',' and is_doubtful(list, at))
 
   if list.get(at) != ',' or digits_beside(list, at, 1) != 3 { return false }

@@ -5,6 +5,7 @@ proof fn joined_reads_back(
   citations: [Citation],
   style: Style,
   dash: Dash,
+  spacing: Spacing,
   doubtful: [[u8]],
 ) {
   spec written = in_style(citations, style, dash)
@@ -15,12 +16,12 @@ proof fn joined_reads_back(
   require every at, meant in citations { suffix.means_only(texts[at], meant) }
   require every text in doubtful { not has_meaning(text, :citations) }
 
-  spec joined = layout.joined(entries)
+  spec joined = layout.joined(entries, spacing)
   claim list.entries(joined) == texts and are_meant(written, citations)
   claim sound_entries(joined, :citations) == written
     and doubtful_entries(joined, :citations) == doubtful
 
-  list.joined_entries_split_back(entries)
+  list.joined_entries_split_back(entries, spacing)
 
   filter_all(written, found => has_meaning(found, :citations))
   filter_none(written, found => not has_meaning(found, :citations))

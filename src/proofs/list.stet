@@ -1,9 +1,5 @@
 part of list
 
-spec fn is_never_packed(list: [u8]) -> Bool {
-  every at in 0..list.size { not is_packed_at(list, at) }
-}
-
 // A comma that's doubtful in a list is so in its entry alone, and stays so once that entry is
 // joined to others.
 proof fn doubt_is_local(list: [u8], text: [u8], first: Int, at: Int) {
@@ -13,7 +9,9 @@ proof fn doubt_is_local(list: [u8], text: [u8], first: Int, at: Int) {
   require chars_of(list)[first..end] == chars_of(text)
   require not has_digit(list, first - 1), not has_digit(list, end)
 
-  spec is_set_off = (first == 0 or chars_of(list)[first - 1].is_space())
+  spec is_set_off = (first == 0
+      or list[first - 1] is ',' | ';'
+      or chars_of(list)[first - 1].is_space())
     and (end == list.size or list[end] is ',' | ';')
   claim if is_doubtful(list, at) { is_doubtful(text, at - first) }
   claim if is_set_off and is_doubtful(text, at - first) { is_doubtful(list, at) }
@@ -96,30 +94,45 @@ proof fn label_can_go_in_front(next: layout.Entry) {
   }
 }
 
-pub proof fn joined_entries_split_back(given: [layout.Entry]) {
+pub proof fn joined_entries_split_back(given: [layout.Entry], spacing: layout.Spacing) {
   require every each in given { is_entry(each.carried, each.text) }
 
-  spec list = layout.joined(given)
-  claim entries(list) == layout.in_full(given)
+  claim entries(layout.joined(given, spacing)) == layout.in_full(given)
+
+  // A list with no spaces is only chosen if it reads back, which leaves these two.
+  spec spaces = if spacing is :spaced {
+    layout.Spaces.everywhere
+  } else {
+    layout.Spaces.where_in_doubt
+  }
 
   if given.size > 0 {
-    // A comma is inside an entry, or has a space after it. So one inside still marks thousands.
-    if allows_packing(list) { no_bare_comma_before(list, given) }
-    splits_back_before(list, given)
+    splits_back_before(layout.joined_with(given, spaces), given, spaces)
   }
 }
 
 // Whether the list is these entries, and then nothing or a separator.
-spec fn opens_with(list: [u8], given: [layout.Entry]) -> Bool {
-  joined = layout.joined(given)
+spec fn opens_with(list: [u8], given: [layout.Entry], spaces: layout.Spaces) -> Bool {
+  joined = layout.joined_with(given, spaces)
   given.size > 0
+    and spaces is not :nowhere
     and (every each in given { is_entry(each.carried, each.text) })
     and list.starts_with(joined)
-    and (list.size == joined.size or has_separator(list, joined.size))
+    and (list.size == joined.size or can_set_off(list, joined.size, given[given.size - 1].text))
 }
 
-spec fn has_separator(list: [u8], at: Int) -> Bool {
-  0 <= at < list.size - 1 and list[at] is ',' | ';' and list[at + 1] == ' '
+// Whether there's a separator here even if the line isn't packed. Beside an entry that has a comma
+// of its own, it mustn't make the line packed either.
+spec fn can_set_off(list: [u8], at: Int, text: [u8]) -> Bool {
+  0 <= at < list.size - 1
+    and (list[at] == ';'
+      or (list[at] == ','
+        and (list[at + 1] == ' ' or not (is_doubtful(list, at) or text.has(',')))))
+}
+
+// Where the separator is before the entry that starts here.
+spec fn mark_before(list: [u8], first: Int) -> Int {
+  if 0 < first <= list.size and list[first - 1] == ' ' { first - 2 } else { first - 1 }
 }
 
 // Whether the list has this entry here, with a separator or an end of the list on each side.
@@ -128,52 +141,39 @@ spec fn is_placed(list: [u8], text: [u8], first: Int) -> Bool {
   stays_whole(text)
     and appears_at(list, text, first)
     and chars_of(list)[first..end] == chars_of(text)
-    and (first == 0 or has_separator(list, first - 2))
-    and (end == list.size or has_separator(list, end))
+    and (first == 0 or can_set_off(list, mark_before(list, first), text))
+    and (end == list.size or can_set_off(list, end, text))
 }
 
-proof fn last_is_placed(list: [u8], given: [layout.Entry]) {
-  require opens_with(list, given)
+proof fn last_is_placed(list: [u8], given: [layout.Entry], spaces: layout.Spaces) {
+  require opens_with(list, given, spaces)
 
   spec front = given[..given.size - 1]
   spec last = given[given.size - 1]
   spec text = layout.text_after(front, last)
-  spec first = layout.joined(given).size - text.size
+  spec joined = layout.joined_with(given, spaces)
+  spec first = joined.size - text.size
+  spec mark = layout.joined_with(front, spaces).size
   claim is_placed(list, text, first)
   claim if front.size == 0 {
     first == 0
   } else {
-    first == layout.joined(front).size + 2
-      and opens_with(list, front)
-      and list[first - 2] == layout.separator_after(front, last)[0]
+    mark_before(list, first) == mark
+      and opens_with(list, front, spaces)
+      and list[mark] == layout.mark_after(front, last)[0]
   }
 
-  spec before = layout.joined(front) + layout.separator_after(front, last)
-  spec after = list[first + text.size..]
   label_can_go_in_front(last)
-  scan.join_keeps_chars(before, text + after)
+  scan.join_keeps_chars(joined[..first], text)
+  scan.join_keeps_chars(joined, list[joined.size..])
+  if front.size > 0 { doubt_is_local(list, joined, 0, mark) }
 }
 
-proof fn no_bare_comma_before(list: [u8], given: [layout.Entry]) {
-  require opens_with(list, given), allows_packing(list)
+proof fn splits_back_before(list: [u8], given: [layout.Entry], spaces: layout.Spaces) {
+  require opens_with(list, given, spaces)
   decreases given.size
 
-  spec end = layout.joined(given).size
-  claim every at in 0..end { not is_bare_comma(list, at) }
-
-  spec front = given[..given.size - 1]
-  spec text = layout.text_after(front, given[given.size - 1])
-  spec first = end - text.size
-  last_is_placed(list, given)
-  placed_stays_whole(list, text, first)
-  if front.size > 0 { no_bare_comma_before(list, front) }
-}
-
-proof fn splits_back_before(list: [u8], given: [layout.Entry]) {
-  require opens_with(list, given), is_never_packed(list)
-  decreases given.size
-
-  spec end = layout.joined(given).size
+  spec end = layout.joined_with(given, spaces).size
   claim entries_before(list, end) == layout.in_full(given)
   claim if end < list.size and list[end] == ',' {
     carried_to(list, end + 1) == layout.last_label(given)
@@ -182,9 +182,9 @@ proof fn splits_back_before(list: [u8], given: [layout.Entry]) {
   spec front = given[..given.size - 1]
   spec last = given[given.size - 1]
   spec text = layout.text_after(front, last)
-  spec start = max(end - text.size - 1, 0)
-  last_is_placed(list, given)
-  if front.size > 0 { splits_back_before(list, front) }
+  spec start = mark_before(list, end - text.size) + 1
+  last_is_placed(list, given, spaces)
+  if front.size > 0 { splits_back_before(list, front, spaces) }
 
   is_a_piece(list, text, end - text.size)
   prove entries_before(list, start - 1) == layout.in_full(front)
@@ -205,14 +205,28 @@ proof fn placed_stays_whole(list: [u8], text: [u8], first: Int) {
   }
 }
 
+// An entry that has a comma has a line to itself, or a comma with a space rules out packing.
+proof fn own_comma_is_not_packed(list: [u8], text: [u8], first: Int, at: Int) {
+  require is_placed(list, text, first), text.has(','), first <= at < first + text.size
+  decreases at
+
+  claim not is_packed_at(list, at)
+
+  placed_stays_whole(list, text, first)
+  if at > first { own_comma_is_not_packed(list, text, first, at - 1) }
+}
+
 // An entry that has a separator or an end of the list on each side is all of its piece.
 proof fn is_a_piece(list: [u8], text: [u8], first: Int) {
   spec end = first + text.size
 
-  require is_placed(list, text, first), is_never_packed(list)
+  require is_placed(list, text, first)
 
-  spec start = max(first - 1, 0)
+  spec start = mark_before(list, first) + 1
   claim piece_start(list, end) == start and inked(list, start, end) == [text]
 
   placed_stays_whole(list, text, first)
+  prove every at in first..end { not separates(list, at) } by {
+    if list[at] == ',' { own_comma_is_not_packed(list, text, first, at) }
+  }
 }

@@ -1,0 +1,84 @@
+// Lists with no spaces between their entries, as a user of the package sees them.
+
+import elide { Problem, Range, Restyled }
+
+fn compact(text: Str) -> Restyled { elide.restyle(text, :chicago, spacing: :compact) }
+
+fn clean(text: Str) -> Restyled { Restyled { text, problems: [] } }
+
+test "a list is compact only if that's asked for" {
+  text = "7, 1, 5-6, 3, 12"
+  expect elide.restyle(text, :full, :hyphen, :compact) == clean("1,3,5-7,12")
+  expect elide.restyle(text, :full, :hyphen) == clean("1, 3, 5-7, 12")
+}
+
+test "a compact list is merged and styled as any other" {
+  expect compact("321–328, 329, xii–xiv, S101–S108") == clean("321–29,xii–xiv,S101–8")
+}
+
+test "a label keeps its space in a compact list, and carries on" {
+  expect compact("Fig. 5, 3, Table 2, 6; 9") == clean("Fig. 3,5,Table 2,6;9")
+}
+
+test "tags and notes can be written compactly" {
+  (text, written) = ("47, 46n4, 45, 46n3, 52f", "45,46nn3–4,47,52f")
+  expect compact(text) == clean(written)
+  citations = elide.read_citations(each(text, written))
+  expect elide.write_citations(citations, :chicago, spacing: :compact) == written
+}
+
+test "an entry with a problem keeps its own spaces in a compact list" {
+  expect compact("9 – 3, 4, 12ff., 5") == Restyled {
+    text: "4–5,9 – 3,12ff.",
+    problems: [
+      Problem { entry: "9 – 3", offset: 0, fault: :backward },
+      Problem { entry: "12ff.", offset: 12, fault: :unreadable },
+    ],
+  }
+}
+
+test "ranges can be written compactly" {
+  ranges = [
+    Range { first: 42, last: 44 },
+    Range { first: 50, last: 50 },
+    Range { first: 45, last: 45 },
+  ]
+  expect elide.write(ranges, :oxford, :hyphen, :compact) == "42-5,50"
+  expect elide.write([], :oxford, :hyphen, :compact) == ""
+}
+
+test "a comma keeps its space where two pages would be read as one number" {
+  (text, written) = each(
+    ("5, 100", "5, 100"),
+    ("101, 105, 230", "101, 105, 230"),
+    ("321–28, 330", "321–28, 330"),
+    ("46n3, 100", "46n3, 100"),
+    ("Fig. 1, 3; 5, 100", "Fig. 1,3;5, 100"),
+    ("Fig. 1, 3, 100; 5, 100", "Fig. 1,3, 100;5, 100"),
+  )
+  expect compact(text) == clean(written)
+  expect elide.write_citations(elide.read_citations(text), :chicago, spacing: :compact) == written
+}
+
+test "a comma keeps its space where a problem would become pages, or swallow one" {
+  (text, written) = each(
+    ("1, 3, 1,234", "1,3, 1,234"),
+    ("1,234, ?", "1,234, ?"),
+    ("1, 3, 007", "1,3, 007"),
+    ("1, 3, 100, 1,005", "1,3, 100, 1,005"),
+    ("5, 328–321", "5, 328–321"),
+  )
+  expect compact(text).text == written
+}
+
+test "no space is kept in a list that reads back without any" {
+  (text, written) = each(
+    ("1, 3, 100", "1,3,100"),
+    ("101, 105, 1000", "101,105,1000"),
+    ("1–5, 100–120", "1–5,100–120"),
+    ("5f, 100", "5f,100"),
+    ("7, 1,005", "7,1,005"),
+    ("Fig. 1, 3; 1,234", "Fig. 1,3;1,234"),
+  )
+  expect compact(text).text == written
+}
