@@ -6,9 +6,15 @@ const count = 200_000
 
 data WrongAnswer { name: Text }
 
-fn check(name: Str, list: Str, expected: Str, problem_count: Int) {
+fn check(
+  name: Str,
+  list: Str,
+  expected: Str,
+  problem_count: Int,
+  spacing: elide.Spacing = :spaced,
+) {
   started = Clock.monotonic()
-  restyled = elide.restyle(list, :full)
+  restyled = elide.restyle(list, :full, spacing: spacing)
   Console.print("{name}: {list.size} bytes in {Clock.monotonic() - started}")
   if restyled.text != expected or restyled.problems.size != problem_count {
     fail WrongAnswer { name }
@@ -57,6 +63,13 @@ fn main() {
     0,
   )
   check("notes on many pages", list_of(at => "{count - at}n3-5"), list_of(at => "{at + 1}nn3–5"), 0)
+
+  odd = list_of(at => "{at * 2 + 1}")
+  check("compact", odd, odd.replace(" ", ""), 0, :compact)
+  check("compact, with labels", labeled, labeled.replace(", ", ","), 0, :compact)
+
+  grouped = list_of(_ => "1,234")
+  check("compact, with every space needed", grouped, grouped, count, :compact)
 
   for piece in ["9", "m", "-", "-\n", "A-", "p. x", "11,1", "1n", "1t-"] {
     entry = "{piece.repeat(count)}00?"

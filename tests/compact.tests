@@ -1,6 +1,7 @@
 // Lists with no spaces between their entries, as a user of the package sees them.
 
-import elide { Problem, Range, Restyled }
+import elide { Dash, Problem, Range, Restyled, Style }
+import ./model
 
 fn compact(text: Str) -> Restyled { elide.restyle(text, :chicago, spacing: :compact) }
 
@@ -81,4 +82,52 @@ test "no space is kept in a list that reads back without any" {
     ("Fig. 1, 3; 1,234", "Fig. 1,3;1,234"),
   )
   expect compact(text).text == written
+}
+
+// Entries that begin or end in each way that matters to a comma beside them. None has a space after
+// a comma of its own, so taking those spaces out of a list leaves its entries alone.
+const samples: List<Text> = [
+  "1", "3", "100", "1000", "102–5", "5–7", "200f", "46n3", "xii", "A9", "Fig. 3", "Fig. 300",
+  "007", "1,234", "1,005", "234,567–9", "328–321", "9 –\n3", "5–", "?", "é", "and 7",
+]
+
+fn expect_only_spaces_go(text: Str, style: Style, dash: Dash) {
+  ordinary = elide.restyle(text, style, dash)
+  restyled = elide.restyle(text, style, dash, :compact)
+  expect restyled.problems == ordinary.problems
+  expect restyled.text == model.restyle(text, style, dash, :compact)
+
+  tight = ordinary.text.replace(", ", ",").replace("; ", ";")
+  meant = meaning(ordinary.text)
+  expect restyled.text.replace(", ", ",") == tight
+  expect meaning(restyled.text) == meant
+  expect (restyled.text == tight) == (meaning(tight) == meant)
+}
+
+fn meaning(text: Str) -> (List<elide.Citation>, List<(Text, elide.Fault)>) {
+  reading = model.read_citations(text)
+  (reading.citations, model.in_full(text, reading.problems))
+}
+
+test "any three entries mean the same in a compact list, and keep a space only if they must" {
+  a = each(samples)
+  for b in samples {
+    for c in samples { expect_only_spaces_go("{a}, {b}, {c}", :chicago, :en_dash) }
+  }
+}
+
+// A longer list nearly always has a comma in doubt.
+type Picks = List<(u8, Bool)> where it.size <= 20
+
+test "a compact list is the ordinary one, less the spaces between its entries" (
+  picks: Picks,
+  style: Style,
+  dash: Dash,
+) {
+  var text = ""
+  for (pick, ends_line) in picks {
+    text.add("{samples[Int(pick) % samples.size]}{if ends_line { "; " } else { ", " }}")
+  }
+
+  expect_only_spaces_go(text, style, dash)
 }

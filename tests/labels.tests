@@ -1,7 +1,7 @@
 // Builds lists in which the label of each entry is known, and checks that none moves to another.
 // These tests use neither the model nor the claims' rule for labels.
 
-import elide { Dash, Prefix, Range, Sequence, Style }
+import elide { Dash, Prefix, Range, Sequence, Spacing, Style }
 
 // Some differ only in their case or their spaces, and one begins with another.
 const labels: List<Text> = [
@@ -72,11 +72,13 @@ test "each number stays under its label when a list is read, restyled or written
   style: Style,
   dash: Dash,
 ) {
+  spacing = each(Spacing.all)
   text = list_of(entries)
   ranges = entries.filter(entry => not entry.is_doubtful).map(entry => entry.range())
   expect elide.read_lossy(text).ranges == ranges
-  expect pages(elide.read_lossy(elide.restyle(text, style, dash).text).ranges) == pages(ranges)
-  expect pages(elide.read(elide.write(ranges, style, dash))) == pages(ranges)
+  expect pages(elide.read_lossy(elide.restyle(text, style, dash, spacing).text).ranges)
+    == pages(ranges)
+  expect pages(elide.read(elide.write(ranges, style, dash, spacing))) == pages(ranges)
 }
 
 test "a problem that's mended after restyling is under the label that it had before" (
@@ -84,7 +86,7 @@ test "a problem that's mended after restyling is under the label that it had bef
   style: Style,
 ) {
   doubtful = entries.filter(entry => entry.is_doubtful).map(entry => entry.range())
-  restyled = elide.restyle(list_of(entries), style).text
+  restyled = elide.restyle(list_of(entries), style, spacing: each(Spacing.all)).text
   expect elide.read_lossy(restyled).problems.size == doubtful.size
   expect elide.read(restyled.replace("?", "")).last_items(doubtful.size) == doubtful
 }

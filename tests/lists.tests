@@ -125,6 +125,10 @@ test "a list means the same however it's spelled" (
   expect elide.write(ranges, style, dash) == model.write(ranges, style, dash)
   expect elide.restyle(text, style, dash)
     == elide.Restyled { text: model.restyle(text, style, dash), problems }
+
+  expect elide.write(ranges, style, dash, :compact) == model.write(ranges, style, dash, :compact)
+  expect elide.restyle(text, style, dash, :compact)
+    == elide.Restyled { text: model.restyle(text, style, dash, :compact), problems }
 }
 
 test "each style keeps the model's digits, for every start in a hundred" {

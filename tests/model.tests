@@ -3,7 +3,7 @@
 
 import elide {
   Citation, CitationReading, Dash, Fault, Notes, Number, Numerals, Problem, Range, Reading,
-  Sequence, Style, Suffix,
+  Sequence, Spacing, Style, Suffix,
 }
 import unicode
 
@@ -302,14 +302,14 @@ pub fn runs(citations: [Citation]) -> List<Citation> {
   found
 }
 
-pub fn restyle(text: Str, style: Style, dash: Dash) -> Text {
+pub fn restyle(text: Str, style: Style, dash: Dash, spacing: Spacing = :spaced) -> Text {
   CitationReading { citations, problems } = read_citations(text)
   kept = entries(text).filter(found => problems.any(problem => problem.offset == found.offset))
-  list_of(written_runs(citations, style, dash) + kept)
+  list_of(written_runs(citations, style, dash) + kept, spacing)
 }
 
-pub fn write(ranges: [Range], style: Style, dash: Dash) -> Text {
-  list_of(written_runs(ranges.map(pages => Citation { pages }), style, dash))
+pub fn write(ranges: [Range], style: Style, dash: Dash, spacing: Spacing = :spaced) -> Text {
+  list_of(written_runs(ranges.map(pages => Citation { pages }), style, dash), spacing)
 }
 
 fn written_runs(citations: [Citation], style: Style, dash: Dash) -> List<Found> {
@@ -324,16 +324,27 @@ fn written_runs(citations: [Citation], style: Style, dash: Dash) -> List<Found> 
   })
 }
 
-fn list_of(all: [Found]) -> Text {
-  var text = ""
+fn list_of(all: [Found], spacing: Spacing) -> Text {
+  var spaced = "", tight = "", careful = ""
   for at, found in all {
     before: Str = if at == 0 { "" } else { all[at - 1].label }
     separator = if at == 0 { "" } else if found.label == "" and before != "" { "; " } else { ", " }
     front: Str = if found.is_carried and found.label != before { found.label } else { "" }
-    text.add("{separator}{front}{found.text}")
+    text = front + found.text
+    is_kept = separator == ", " and is_in_doubt(all[at - 1].text, text)
+    spaced.add(separator + text)
+    tight.add(separator.trim() + text)
+    careful.add((if is_kept { separator } else { separator.trim() }) + text)
   }
 
-  text
+  if spacing is :spaced { return spaced }
+  is_misread = entries(tight).map(found => found.in_full()) != all.map(found => found.in_full())
+  if is_misread { careful } else { tight }
+}
+
+fn is_in_doubt(left: Str, right: Str) -> Bool {
+  pair = "{left},{right}"
+  pair.count(",") > 1 or is_in_thousands(pair.char_list(), left.char_count())
 }
 
 fn write_citation(cited: Citation, style: Style, dash: Dash) -> Text {

@@ -89,6 +89,10 @@ fn expect_nothing_changes(text: Str, style: Style, dash: Dash) {
   expect model.in_full(restyled.text, after.problems) == model.in_full(text, before.problems)
   expect restyled.problems.all(problem => text[problem.offset..].starts_with(problem.entry))
   expect_model_agrees(text, style, dash)
+
+  compact = elide.restyle(text, style, dash, :compact)
+  expect compact.problems == restyled.problems
+  expect elide.restyle(compact.text, :full).text == elide.restyle(restyled.text, :full).text
 }
 
 // A misreading that's the same before and after would pass a test that only uses the package's
