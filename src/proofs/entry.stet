@@ -124,9 +124,7 @@ proof fn end_has_digits_last(text: [u8], range: Range) {
 
   claim has_digits_last(text, range.sequence)
 
-  spec numerals = range.sequence.numerals
   end_is_a_locator(range.sequence, range.last)
-  digits_come_last(Sequence { numerals }, range.last)
 }
 
 proof fn start_is_bare(sequence: Sequence, number: Number) {

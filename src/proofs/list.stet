@@ -81,7 +81,6 @@ proof fn label_can_go_in_front(next: layout.Entry) {
   if first > 0 {
     prefix.label_goes_on(next.carried, next.text)
     scan.join_keeps_chars(next.carried, next.text)
-    prove scan.is_trimmed(text)
     prove every at in 0..first { text[at] is not ',' | ';' | '\n' | '\r' }
     prove every at in first..text.size {
       not ends_line(text, at) and (text[at] != ',' or is_doubtful(text, at))

@@ -73,7 +73,6 @@ proof fn start_tag_is_found(text: [u8], cited: Citation, tag: Tag) {
   spec at = locator.spelling(cited.pages.sequence, cited.pages.first).size
   spec pages = text[..at] + text[at + 1..text.size - 1]
   entry.digits_stand_out(pages, cited.pages)
-  prove is_letter_after_digit(text, at)
 }
 
 proof fn found_start_tag_is_meant(text: [u8], cited: Citation, tag: Tag) {
