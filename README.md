@@ -22,15 +22,15 @@ The demo shows a list in every style: `stet run demo/main.stet -- "1496-1500, 11
 
 | Call | What it does |
 |-|-|
-| `restyle(text, style, dash)` | Returns the new `text` and its `problems`. An entry with a problem is kept as written, at the end and under the same label. |
+| `restyle(text, style, dash, spacing)` | Returns the new `text` and its `problems`. An entry with a problem is kept as written, at the end and under the same label. |
 | `read(text)` | Returns a `Range` for each entry, with its `sequence`, `first` and `last`. Fails on the first problem. |
 | `read_lossy(text)` | Returns the `ranges` that could be read, and the `problems`. |
-| `write(ranges, style, dash)` | Merges ranges and writes them. |
+| `write(ranges, style, dash, spacing)` | Merges ranges and writes them. |
 | `read_citations(text)` | Returns a `Citation` for each entry, with its `pages` and its tag or notes. Fails on the first problem. |
 | `read_citations_lossy(text)` | Returns the `citations` that could be read, and the `problems`. |
-| `write_citations(citations, style, dash)` | Merges citations and writes them. |
+| `write_citations(citations, style, dash, spacing)` | Merges citations and writes them. |
 
-Each sequence's ranges come out in ascending order, and the sequences in the order that they first appear. `dash` is `:en_dash`, unless you pass `:hyphen`.
+Each sequence's ranges come out in ascending order, and the sequences in the order that they first appear. `dash` is `:en_dash`, unless you pass `:hyphen`. `spacing` is `:spaced`, unless you pass `:compact`.
 
 ## Styles
 A list in any style, or a mix of them, can be read without saying which.
@@ -43,6 +43,34 @@ A list in any style, or a mix of them, can be read without saying which.
 | 201–208 | 201–08 | 201–8 | 201–8 | 201–8 |
 | S321–S328 | S321–28 | S321–28 | S321–8 | S321–8 |
 | xii–xiv | xii–xiv | xii–xiv | xii–xiv | xii–xiv |
+
+## Compact lists
+For superscript citations or a print command's pages, pass `:compact` to `restyle`, `write` or `write_citations`. It works with every style and either dash.
+
+```stet
+import local/elide { Range }
+
+fn main() {
+  Console.print(elide.restyle("7, 1, 5-6, 3, 12", :full, :hyphen, :compact).text)  // 1,3,5-7,12
+
+  restyled = elide.restyle("Fig. 5, 3, Table 2, 6; 9", :chicago, spacing: :compact)
+  Console.print(restyled.text)  // Fig. 3,5,Table 2,6;9
+
+  pages = [Range { first: 42, last: 45 }, Range { first: 50, last: 50 }]
+  Console.print(elide.write(pages, :oxford, :hyphen, :compact))  // 42-5,50
+}
+```
+
+Only the spaces between entries go. Those in a label, or inside an entry with a problem, stay. The problems and their offsets are the same as without the option.
+
+**A list that would be misread with no spaces keeps some.** In such a list, a comma between two entries keeps its space if it could mark thousands, or if either entry has a comma of its own. So quote the text if you put it in a shell command.
+
+| Ordinary | Compact | Why |
+|-|-|-|
+| 5, 100 | 5, 100 | "5,100" may be one number, so it would be read as a problem and not as pages. |
+| 101, 105, 230 | 101, 105, 230 | The same goes for "101,105,230". |
+| 1, 3, 100 | 1,3,100 | The first comma can't mark thousands, so the line is read as a print dialog's. |
+| 1, 3, 1,234 | 1,3, 1,234 | In "1,3,1,234", the problem "1,234" would be read as two pages. |
 
 ## Figures, tables and notes
 An Arabic page or range may have one tag, or else numbered notes, right after its last digit. A `Citation` has those `pages`, as a `Range`, and a `suffix`:
@@ -84,9 +112,9 @@ Commas, semicolons and line breaks separate entries, and a hyphen or a dash make
 
 A line break that follows a dash or a comma, with only white space between, counts as a space. So pasted text may wrap there.
 
-An entry's *label* is the longest prefix that it begins with and that ends in a space, such as the "Fig. " of `Fig. S3`. A label carries on until the next label, a semicolon or a line break, so `Fig. 3, 5, Table 2, 6` is two figures and two tables. Labels are compared exactly. The lower-case words "and" and "or" can't stand before a space in a prefix, so `and 7` is unreadable, and the label before it carries on.
+An entry's *label* is the longest prefix that it begins with and that ends in a space, such as the "Fig. " of `Fig. S3`. A label carries on until the next label, a semicolon or a line break, so `Fig. 3, 5, Table 2, 6` is two figures and two tables. Labels are compared exactly. The lower-case words "and" and "or" can't stand before a space in a prefix, so `and 7` is unreadable, and the label before it carries on. A label after one of those words, as in `and Tables 2`, doesn't carry on.
 
-A list is written the same way. A range has its label in front only if the entry before it doesn't have that label, and the same goes for a label that was carried to an entry with a problem. An entry with no label gets "; " before it if it follows one with a label, and all others get ", ".
+A list is written the same way. A range has its label in front only if the entry before it doesn't have that label, and the same goes for a label that was carried to an entry with a problem. An entry with no label gets "; " before it if it follows one with a label, and all others get ", ". A compact list leaves out those spaces.
 
 A `Problem` has the `entry` as it was written, its byte `offset` in the text that you passed, and a `fault`:
 
@@ -120,6 +148,7 @@ The proofs judge a text by a description of the format, which the reader and the
 Proved for every input:
 - The text from `restyle` covers just the same pages of each sequence as the text that you passed, plainly and under each tag, and cites just the same notes on the same pages. The text from `write` or `write_citations` reads back, and covers just what you gave it. So no number moves to another sequence, label, tag or page.
 - In those texts, each sequence's entries are in the order that this page gives, and no two of them could merge. The sequences are in the order that they first appear. Labels, tags, "n", "nn", ", " and "; " are written just where this page says.
+- All of that holds for a compact list, which reads back as the same entries, in the same order, as the ordinary one. It has no space between entries unless it would then be read as other entries. Each compact call finds that out by splitting its text again, and the text that it falls back on is proved to read back.
 - Each entry that's written reads back the same, with its prefix, dash, numerals and suffix, in every style. So digits are dropped only when they can be recovered.
 - An ending keeps the digits that changed, and only as many more as its style asks for. Roman numerals have their standard spelling.
 - Splitting a list leaves out nothing but spaces and separators. It never cuts a number such as 1,005, which has a zero after its comma.
@@ -134,7 +163,7 @@ Only tested:
 - **Which texts are valid prefixes,** and so which words can be a label, and that "and" and "or" can't. The proofs share that rule with the code. They show that any run of ASCII letters is valid, and that no prefix holds an ASCII digit, a separator, or a dash other than one last hyphen. A test shows for each combining mark that no word begins with it.
 - **Which fault a problem gets,** and its message.
 - **That the rule for commas is a good one.** The description has the same rule as the code. Tests that use neither show that a number such as 1,234 is pointed out whole if it has a line to itself, and that a list of ranges needs no spaces.
-- **That the description is the format that this page gives.** The tests compare the package with a slow reader and writer that share no code with it (tests/model.tests), on jumbled lists, on short entries of digits, tags and dashes, and on each character up to U+30FF. They also build lists whose meaning is known, with every kind of dash, ending and separator, and with numbers up to the largest Int. Others check that each number and problem keeps a known label, that an index keeps its pages and notes, and that a wrapped list reads as it does on one line.
+- **That the description is the format that this page gives.** The tests compare the package with a slow reader and writer that share no code with it (tests/model.tests), on jumbled lists, on short entries of digits, tags and dashes, and on each character up to U+30FF. They also build lists whose meaning is known, with every kind of dash, ending and separator, and with numbers up to the largest Int. Others check that each number and problem keeps a known label, that an index keeps its pages and notes, that a wrapped list reads as it does on one line, and that a compact list is the ordinary one with spaces left out.
 - **Speed,** on lists of 200,000 entries. Each range has its own copy of its label, so time and memory grow with a label's length times the number of entries that it reaches. Limit the size of a list that comes from someone you don't trust.
 
 The styles' rules were written without the publishers' manuals at hand, and nothing checks them against those.
