@@ -143,24 +143,29 @@ Some lists are read one way, with no problem reported, though their writer may h
 | App. L–M | Appendixes 50 to 1000 | Two letters |
 
 ## What's proved, and what's tested
-The proofs judge a text by a description of the format, which the reader and the writer don't call: `entries` in src/list.stet says what a list's entries are and which label each is under, `means` in src/entry.stet says which range an entry stands for, and `means` in src/suffix.stet adds tags and notes.
+The proofs go by a separate description of the format: `entries` in src/list.stet, and `means` in src/entry.stet and src/suffix.stet. So they're about how this package reads a list. Its writer may have meant something else, as in the table above, and a print command or another program may read it differently.
 
-Proved for every input:
-- The text from `restyle` covers just the same pages of each sequence as the text that you passed, plainly and under each tag, and cites just the same notes on the same pages. The text from `write` or `write_citations` reads back, and covers just what you gave it. So no number moves to another sequence, label, tag or page.
-- In those texts, each sequence's entries are in the order that this page gives, and no two of them could merge. The sequences are in the order that they first appear. Labels, tags, "n", "nn", ", " and "; " are written just where this page says.
-- All of that holds for a compact list, which reads back as the same entries, in the same order, as the ordinary one. It has no space between entries unless it would then be read as other entries. Each compact call finds that out by splitting its text again, and the text that it falls back on is proved to read back.
-- Each entry that's written reads back the same, with its prefix, dash, numerals and suffix, in every style. So digits are dropped only when they can be recovered.
+Proved for every input, about writing:
+- `restyle` never changes which pages a list covers, plainly or under a tag, or which notes it cites. No number moves to another sequence, label, tag or page.
+- The text from `write` or `write_citations` reads back, and covers just what you gave it.
+- Each entry that's written reads back the same, in every style. So digits are dropped only when they can be recovered.
 - An ending keeps the digits that changed, and only as many more as its style asks for. Roman numerals have their standard spelling.
+- Entries and sequences come out in the order that this page gives, with nothing left that could merge. Labels, tags, "n", "nn", commas and semicolons are written just where it says.
+- `restyle` reports the same problems as `read_citations_lossy`. It keeps each of those entries as written, at the end, where it's still a problem under the same label.
+- All of that holds for a compact list too, which has the same entries, in the same order, as the ordinary one. It keeps spaces between entries only if the list would be misread with none.
+
+Proved for every input, about reading:
 - Splitting a list leaves out nothing but spaces and separators. It never cuts a number such as 1,005, which has a zero after its comma.
 - A line break after a dash or a comma ends neither a range nor a label. An entry's own label is its longest valid prefix that ends in a space.
-- An entry has at most one meaning. `read_citations_lossy` gives that citation for each entry that has one, and a problem for each that doesn't, in the order written. A problem's offset is where its own entry starts. `read_citations` fails just when there's a problem, and with the first one. The same goes for `read_lossy` and `read`, to which only a plain range has a meaning.
-- `restyle` reports the problems of `read_citations_lossy`. It keeps each one's entry as written at the end of its text, where it's still a problem under the same label.
-- `restyle` never loops forever, and no text puts an index or a sum out of range in the package's own code.
+- An entry has at most one meaning. `read_citations_lossy` gives that meaning for each entry, or a problem if it has none, in the order written. A problem's offset is where its entry starts.
+- `read_citations` fails just when there's a problem, and with the first one.
+- `read_lossy` and `read` do the same, except that an entry with a tag or notes is a problem too.
 
-The other proofs are about calls that return. All assume the claims of Stet's standard library. They don't cover time or memory.
+It's also proved that `restyle` never loops forever, and that no text puts an index or a sum out of range in the package's own code. The other proofs are about calls that return. All assume the claims of Stet's standard library, and none covers time or memory.
 
 Only tested:
-- **Which texts are valid prefixes,** and so which words can be a label, and that "and" and "or" can't. The proofs share that rule with the code. They show that any run of ASCII letters is valid, and that no prefix holds an ASCII digit, a separator, or a dash other than one last hyphen. A test shows for each combining mark that no word begins with it.
+- **Which texts are valid prefixes,** and so which words can be a label, and that "and" and "or" can't. The proofs take that rule from the code. They show only that any run of ASCII letters is valid, that no prefix holds an ASCII digit, a separator, or a dash other than one last hyphen, and that "xii-" and its like aren't prefixes. A test shows that no word begins with a combining mark.
+- **That you get the dash that you asked for.** The proofs show that a range reads back, whichever dash it has.
 - **Which fault a problem gets,** and its message.
 - **That the rule for commas is a good one.** The description has the same rule as the code. Tests that use neither show that a number such as 1,234 is pointed out whole if it has a line to itself, and that a list of ranges needs no spaces.
 - **That the description is the format that this page gives.** The tests compare the package with a slow reader and writer that share no code with it (tests/model.tests), on jumbled lists, on short entries of digits, tags and dashes, and on each character up to U+30FF. They also build lists whose meaning is known, with every kind of dash, ending and separator, and with numbers up to the largest Int. Others check that each number and problem keeps a known label, that an index keeps its pages and notes, that a wrapped list reads as it does on one line, and that a compact list is the ordinary one with spaces left out.
@@ -168,4 +173,4 @@ Only tested:
 
 The styles' rules were written without the publishers' manuals at hand, and nothing checks them against those.
 
-Checked at run time: a `Citation`, `Notes`, a `Range`, a `Sequence` or a `Prefix` that you build has to be valid, so one that couldn't be written never reaches `write`.
+Checked at run time: building a `Citation`, `Notes`, `Range`, `Sequence` or `Prefix` that isn't valid, such as a range from 9 to 3, panics. So one that couldn't be written never reaches `write`.
