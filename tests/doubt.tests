@@ -1,7 +1,8 @@
 // Labels that may have been cut short, or may not be labels at all, and the entries that they
 // reach.
 
-import elide
+import elide { Fault, Problem, Spacing, Style }
+import ./model
 
 test "a number isn't given a label that nobody wrote" {
   (text, entries) =
@@ -9,4 +10,83 @@ test "a number isn't given a label that nobody wrote" {
   restyled = elide.restyle(text, :chicago)
   expect restyled.text == text
   expect restyled.problems.map(problem => problem.entry).join("|") == entries
+}
+
+// What an entry's own label is, if it has one.
+type Label = absent | sure | in_doubt
+
+const samples: List<(Text, Label, Fault?)> = [
+  ("4", :absent, none),
+  ("5", :absent, none),
+  ("100", :absent, none),
+  ("xiii", :absent, none),
+  ("S121 - 128", :absent, none),
+  ("46n3", :absent, none),
+  ("9–3", :absent, :backward),
+  ("1,234", :absent, :ambiguous_comma),
+  ("passim", :absent, :unreadable),
+  ("and 7", :absent, :unreadable),
+  ("Table 6", :sure, none),
+  ("Table 47n3", :sure, none),
+  ("Table xii – xiv", :sure, none),
+  ("Table 2a", :sure, :unreadable),
+  ("Fig. (2) b", :sure, :unreadable),
+  ("Table x–3", :sure, :mixed_sequences),
+  ("Table A", :in_doubt, :unreadable),
+  ("Exhibit C 1", :in_doubt, :unreadable),
+  ("et seq.", :in_doubt, :unreadable),
+  ("Table A\t1", :in_doubt, :unreadable),
+  ("Table \t1", :in_doubt, :unreadable),
+  ("Table ٣", :in_doubt, :unreadable),
+  ("Table xiv–xii", :in_doubt, :backward),
+  ("Table x–\n3", :in_doubt, :mixed_sequences),
+  ("Table C 1,234", :in_doubt, :ambiguous_comma),
+]
+
+const separators: List<Text> = [", ", ", ", ",\n", ", , ", "; ", "\n"]
+
+// Each pick is a sample, and the separator after it.
+fn expect_doubt_is_reported(picks: [(Size, Size)], style: Style) {
+  var text = "", problems = List<Problem>(), range_problems = List<Problem>(), is_in_doubt = false
+  for (sample, separator) in picks {
+    (entry, label, own_fault) = samples[sample]
+    is_reached = is_in_doubt and label is :absent
+    fault: Fault? = if is_reached { own_fault else :ambiguous_label } else { own_fault }
+    if fault is some(found) {
+      problems.push(Problem { entry, offset: text.size, fault: found })
+    }
+
+    range_fault: Fault? = if entry.ends_with("n3") { :unreadable } else { fault }
+    if range_fault is some(found) {
+      range_problems.push(Problem { entry, offset: text.size, fault: found })
+    }
+
+    text.add(entry + separators[separator])
+    is_in_doubt = (is_reached or label is :in_doubt) and separators[separator].has(',')
+  }
+
+  reading = elide.read_citations_lossy(text)
+  expect reading.problems == problems
+  expect elide.read_lossy(text).problems == range_problems
+  for spacing in Spacing.all {
+    restyled = elide.restyle(text, style, spacing: spacing)
+    expect restyled.problems == problems
+    expect restyled.text == model.restyle(text, style, :en_dash, spacing)
+
+    again = elide.read_citations_lossy(restyled.text)
+    expect again.citations == model.runs(reading.citations)
+    expect model.in_full(restyled.text, again.problems) == model.in_full(text, problems)
+  }
+}
+
+type Picks = List<(u8, u8)> where it.size <= 20
+
+test "just the entries that a label in doubt reaches are reported, and they stay problems" (
+  picks: Picks,
+  style: Style,
+) {
+  expect_doubt_is_reported(
+    picks.map(((sample, mark)) => (Size(sample) % samples.size, Size(mark) % separators.size)),
+    style,
+  )
 }

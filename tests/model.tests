@@ -14,6 +14,10 @@ fn Found.in_full(self) -> Text {
   if @is_carried { @label + @text } else { @text }
 }
 
+fn Found.word_after_label(self) -> List<Char> {
+  @text[@label.size..].char_list().split_where(c => c.is_space()).first() else []
+}
+
 pub fn read(text: Str) -> Reading {
   CitationReading { citations, problems } = read_with(text, chars => read_pages(chars, []))
   Reading { ranges: citations.map(cited => cited.pages), problems }
@@ -23,9 +27,21 @@ pub fn read_citations(text: Str) -> CitationReading { read_with(text, read_citat
 
 fn read_with(text: Str, read_entry: fn([Char]) -> Citation fails Fault) -> CitationReading {
   var citations = List<Citation>(), problems = List<Problem>()
-  for found in entries(text) {
-    citations.push(read_entry(found.in_full().char_list())) catch fault {
+  all = entries(text)
+  for at, found in all {
+    cited = read_entry(found.in_full().char_list()) catch fault {
       problems.push(Problem { entry: found.text, offset: found.offset, fault })
+      continue
+    }
+
+    is_in_doubt = found.is_carried
+      and all[..at].last_where(earlier => not earlier.is_carried) is some(owner)
+      and problems.any(problem => problem.offset == owner.offset)
+      and not owner.word_after_label().any(is_digit)
+    if is_in_doubt {
+      problems.push(Problem { entry: found.text, offset: found.offset, fault: :ambiguous_label })
+    } else {
+      citations.push(cited)
     }
   }
 
