@@ -19,6 +19,8 @@
    It's still a problem under the same label when the result is read again.
 6. A compact list is written from the same entries, in the same order, as the ordinary one.
 7. A list is compact only if I ask, and the option changes no answer otherwise.
+8. An entry that a label in doubt reaches is always reported, kept as written and never merged. It's still
+   a problem when the result is read again, spaced or compact.
 
 ## Other rules
 - Digits after a dash are a shortened ending whenever they're fewer than the start's, so "100–96" is
@@ -27,6 +29,8 @@
 - Two neighbors touch, so "4, 5" becomes "4–5". "4–4" becomes "4". Plain numbers start at 0.
 - Blank entries are dropped, and a label carries on past them.
 - An entry with a problem keeps a label of its own, even after an entry that has the same one.
+- Only 0 to 9 count as digits in the word after a label. That word is empty if other white space, such as
+  a tab, follows the label's spaces, so that label is in doubt.
 - Only a line feed or a carriage return is a line break. Other Unicode breaks count as space.
 - A line that's wrapped after a dash or a comma is one line, even across blank lines, and for the rule
   for commas too. An entry with a problem keeps the line breaks that it was written with.

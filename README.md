@@ -114,6 +114,8 @@ A line break that follows a dash or a comma, with only white space between, coun
 
 An entry's *label* is the longest prefix that it begins with and that ends in a space, such as the "Fig. " of `Fig. S3`. A label carries on until the next label, a semicolon or a line break, so `Fig. 3, 5, Table 2, 6` is two figures and two tables. Labels are compared exactly. The lower-case words "and" and "or" can't stand before a space in a prefix, so `and 7` is unreadable, and the label before it carries on. A label after one of those words, as in `and Tables 2`, doesn't carry on.
 
+A label is *in doubt* if it's the own label of an entry with a problem, and the word after it, up to any white space, holds no digit. It may be cut short, as in `Exhibit C 1`, or be no label at all, as in `et seq.`. Each entry that it reaches is a problem too, with the fault `:ambiguous_label` unless it has another. The doubt ends where the label does. No other label is doubted, so the 4 is a figure in both `Fig. 2a, 4` and `Fig. 3, passim, 4`. `Exhibit C, 4` has no problem at all, since C is a Roman numeral.
+
 A list is written the same way. A range has its label in front only if the entry before it doesn't have that label, and the same goes for a label that was carried to an entry with a problem. An entry with no label gets "; " before it if it follows one with a label, and all others get ", ". A compact list leaves out those spaces.
 
 A `Problem` has the `entry` as it was written, its byte `offset` in the text that you passed, and a `fault`:
@@ -123,6 +125,7 @@ A `Problem` has the `entry` as it was written, its byte `offset` in the text tha
 | `:backward` | 328–321 | It ends before it starts. |
 | `:ambiguous_ending` | 1998–02 | It may end at 1902 or 2002. |
 | `:ambiguous_comma` | 1,234 | It may be one number or two. A space after the comma makes it two. |
+| `:ambiguous_label` | The 4 of "Exhibit C 1, 4" | The label that reaches it is in doubt. |
 | `:leading_zero` | 007 | The zeros may matter, and restyling would lose them. |
 | `:mixed_sequences` | xii–15, 9t–12 or 9t–12f | It doesn't say where the Roman pages or the tables stop. |
 | `:too_large` | 9223372036854775808 | It doesn't fit in an Int. |

@@ -74,6 +74,7 @@ pub fn restyle(
   )
 
   (CitationReading { citations, problems }, doubtful) = read_entries(text, :citations)
+  proof problems_keep_doubt(text, written_entries(citations, style, dash), doubtful)
   entries = written_entries(citations, style, dash) + doubtful
   proof joined_reads_back(entries, merge(citations), style, dash, spacing, kept)
   proof covers_as_its_citations(text, citations)
@@ -194,23 +195,28 @@ fn read_entries(text: Str, form: Form) -> (CitationReading, List<layout.Entry>) 
   }
 
   claim are_problems_of(text, form, result.0.problems)
+  claim layout.as_found(result.1) == doubtful_in(list.found_in(text), form)
   claim layout.in_full(result.1) == doubtful_entries(text, form)
   claim texts_of(result.1) == entries_of(result.0.problems)
   claim every kept in result.1 { list.is_entry(kept.carried, kept.text) }
 
   var citations = List<Citation>(), problems = List<Problem>(), doubtful = List<layout.Entry>()
   for at, item in list.split(text) {
-    spec done = list.entries(text)[..at]
+    spec done = list.found_in(text)[..at]
 
-    invariant are_meant(done.filter(found => has_meaning(found, form)), citations)
-    invariant layout.in_full(doubtful) == done.filter(found => not has_meaning(found, form))
+    invariant are_meant(list.in_full(sound_in(done, form)), citations)
+    invariant layout.as_found(doubtful) == doubtful_in(done, form)
     invariant texts_of(doubtful) == entries_of(problems)
     invariant entries_of(problems) == doubtful_texts(list.split(text)[..at], form)
     invariant offsets_of(problems) == doubtful_offsets(list.split(text)[..at], form)
 
     citations.push(read_item(item, form)) catch reason {
       problems.push(Problem { entry: item.text, offset: item.offset, fault: reason })
-      doubtful.push(layout.Entry { carried: item.carried, text: item.text })
+      doubtful.push(layout.Entry {
+        carried: item.carried,
+        text: item.text,
+        is_in_doubt: item.is_in_doubt,
+      })
     }
   }
 
@@ -218,16 +224,20 @@ fn read_entries(text: Str, form: Form) -> (CitationReading, List<layout.Entry>) 
 }
 
 fn read_item(item: list.Item, form: Form) -> Citation fails Fault {
-  claim succeeds == has_meaning(item.in_full(), form)
-  claim if succeeds { suffix.means_only(item.in_full(), result) }
+  claim succeeds == is_sound(item.found(), form)
+  claim if succeeds { suffix.means_only(item.found().in_full(), result) }
   claim if succeeds and form is :ranges { result.suffix is :plain }
 
   // Most entries have no label carried to them, and needn't be copied.
-  if item.carried.is_empty() {
+  cited = if item.carried.is_empty() {
     read_as(form, item.text)
   } else {
     read_as(form, item.carried + item.text)
   }
+
+  // This comes last, so that an entry keeps any fault of its own.
+  if item.is_in_doubt { fail :ambiguous_label }
+  cited
 }
 
 fn read_as(form: Form, text: Str) -> Citation fails Fault {
@@ -251,6 +261,8 @@ fn written_entries(citations: [Citation], style: Style, dash: Dash) -> List<layo
     list.is_entry(written.carried, written.text) and prefix.label_of(written.text) == []
   }
 
+  claim every written in result { not written.is_in_doubt }
+
   merge(citations).map(merged => layout.Entry.lift_label(suffix.write(merged, style, dash)))
 }
 
@@ -262,27 +274,41 @@ spec fn in_style(citations: [Citation], style: Style, dash: Dash) -> [[u8]] {
 spec fn covers(text: [u8], target: Target) -> Bool {
   opaque
 
-  any found in list.entries(text) {
-    any meant: Citation { suffix.means(found, meant) and meant.covers(target) }
+  any found in list.found_in(text) {
+    not found.is_in_doubt and any meant: Citation {
+      suffix.means(found.in_full(), meant) and meant.covers(target)
+    }
   }
 }
 
 spec fn has_meaning(text: [u8], form: Form) -> Bool {
   match form {
     :ranges => any range: Range { entry.means(text, range) }
-    :citations => any cited: Citation { suffix.means(text, cited) }
+    :citations => suffix.has_meaning(text)
   }
 }
 
+spec fn is_sound(found: list.Found, form: Form) -> Bool {
+  has_meaning(found.in_full(), form) and not found.is_in_doubt
+}
+
+spec fn sound_in(all: [list.Found], form: Form) -> [list.Found] {
+  all.filter(found => is_sound(found, form))
+}
+
+spec fn doubtful_in(all: [list.Found], form: Form) -> [list.Found] {
+  all.filter(found => not is_sound(found, form))
+}
+
 spec fn sound_entries(text: [u8], form: Form) -> [[u8]] {
-  list.entries(text).filter(found => has_meaning(found, form))
+  list.in_full(sound_in(list.found_in(text), form))
 }
 
 spec fn doubtful_entries(text: [u8], form: Form) -> [[u8]] {
-  list.entries(text).filter(found => not has_meaning(found, form))
+  list.in_full(doubtful_in(list.found_in(text), form))
 }
 
-// Whether the problems are the entries that have no meaning, each as it's written and where it is.
+// Whether the problems are the entries that aren't sound, each as it's written and where it is.
 spec fn are_problems_of(text: Str, form: Form, problems: [Problem]) -> Bool {
   entries_of(problems) == doubtful_texts(list.split(text), form)
     and offsets_of(problems) == doubtful_offsets(list.split(text), form)
@@ -303,9 +329,9 @@ spec fn texts_of(entries: [layout.Entry]) -> [[u8]] { entries.map(kept => kept.t
 spec fn offsets_of(problems: [Problem]) -> [Size] { problems.map(problem => problem.offset) }
 
 spec fn doubtful_texts(items: [list.Item], form: Form) -> [[u8]] {
-  items.filter(item => not has_meaning(item.in_full(), form)).map(item => item.text.bytes)
+  items.filter(item => not is_sound(item.found(), form)).map(item => item.text.bytes)
 }
 
 spec fn doubtful_offsets(items: [list.Item], form: Form) -> [Size] {
-  items.filter(item => not has_meaning(item.in_full(), form)).map(item => item.offset)
+  items.filter(item => not is_sound(item.found(), form)).map(item => item.offset)
 }

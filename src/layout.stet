@@ -11,26 +11,42 @@ pub type Spacing = spaced | compact
 pub type Spaces = everywhere | nowhere | where_in_doubt
 
 // An entry's text, and the label that's carried to it. That's empty if the text has one of its own.
-pub data Entry { carried: Text, text: Text }
+// An entry that was reached by a label in doubt has to be written so that it still is.
+pub data Entry { carried: Text, text: Text, is_in_doubt: Bool = false }
 
 // Takes the label off an entry, so that it's only written where it's needed.
 pub fn Entry.lift_label(text: Str) -> Entry {
   proved require is_bare(text)
 
   claim result.in_full() == text and label_of(result.text) == []
-  claim list.is_entry(result.carried, result.text)
+  claim list.is_entry(result.carried, result.text) and not result.is_in_doubt
 
   (label, rest) = prefix.cut_after_label(text)
   Entry { carried: label, text: rest }
 }
 
-pub spec fn Entry.in_full(self) -> [u8] { @carried.bytes + @text }
-
-pub spec fn Entry.label(self) -> [u8] {
-  if @carried == "" { label_of(@text) } else { @carried.bytes }
+pub spec fn Entry.found(self) -> list.Found {
+  list.Found { carried: @carried.bytes, text: @text.bytes, is_in_doubt: @is_in_doubt }
 }
 
+pub spec fn Entry.in_full(self) -> [u8] { @carried.bytes + @text }
+
+pub spec fn Entry.label(self) -> [u8] { @found().label() }
+
+pub spec fn as_found(entries: [Entry]) -> [list.Found] { entries.map(each => each.found()) }
+
 pub spec fn in_full(entries: [Entry]) -> [[u8]] { entries.map(each => each.in_full()) }
+
+// Whether a list is read as these entries, and each that's in doubt still is.
+pub spec fn is_read_as(text: [u8], entries: [Entry]) -> Bool {
+  are_kept(list.found_in(text), entries)
+}
+
+pub spec fn are_kept(all: [list.Found], entries: [Entry]) -> Bool {
+  all.size == entries.size and every at, each in entries {
+    all[at].in_full() == each.in_full() and (all[at].is_in_doubt or not each.is_in_doubt)
+  }
+}
 
 // The one way that these entries are written as a list.
 pub spec fn joined(entries: [Entry], spacing: Spacing) -> [u8] {
@@ -40,11 +56,7 @@ pub spec fn joined(entries: [Entry], spacing: Spacing) -> [u8] {
 
   if spacing is :spaced { return joined_with(entries, :everywhere) }
   tight = joined_with(entries, :nowhere)
-  if list.entries(tight) == in_full(entries) {
-    tight
-  } else {
-    joined_with(entries, :where_in_doubt)
-  }
+  if is_read_as(tight, entries) { tight } else { joined_with(entries, :where_in_doubt) }
 }
 
 pub spec fn joined_with(entries: [Entry], spaces: Spaces) -> [u8] {
@@ -98,12 +110,13 @@ pub fn join(entries: [Entry], spacing: Spacing) -> Text {
 }
 
 fn reads_back(text: Str, entries: [Entry]) -> Bool {
-  claim result == (list.entries(text) == in_full(entries))
+  claim result == is_read_as(text, entries)
 
   items = list.split(text)
   if items.size != entries.size { return false }
   for at, item in items {
     if item.carried + item.text != entries[at].carried + entries[at].text { return false }
+    if entries[at].is_in_doubt and not item.is_in_doubt { return false }
   }
 
   true

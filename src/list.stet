@@ -7,12 +7,30 @@ import ./entry { is_dash }
 import ./layout
 import ./prefix { label_of }
 import ./scan { chars_of }
+import ./suffix
 
 // An entry without the space around it, and where it starts in the list, in bytes. `carried` is the
 // label that reaches it from an earlier entry, and is empty if it has one of its own.
-pub data Item { text: Str, offset: Size, carried: Str }
+// `is_in_doubt` says that the label which reaches it may not be what the writer meant.
+pub data Item { text: Str, offset: Size, carried: Str, is_in_doubt: Bool = false }
 
-pub spec fn Item.in_full(self) -> [u8] { @carried.bytes + @text }
+// An entry as the claims see it, with what reaches it from the entries before.
+pub spec data Found { carried: [u8], text: [u8], is_in_doubt: Bool }
+
+pub spec fn Item.found(self) -> Found {
+  Found { carried: @carried.bytes, text: @text.bytes, is_in_doubt: @is_in_doubt }
+}
+
+pub spec fn Found.in_full(self) -> [u8] { @carried + @text }
+
+pub spec fn Found.label(self) -> [u8] {
+  if @carried == [] { label_of(@text) } else { @carried }
+}
+
+// Whether a label in doubt carries on from this entry.
+spec fn Found.leaves_doubt(self) -> Bool { @is_in_doubt or (@carried == [] and casts_doubt(@text)) }
+
+pub spec fn in_full(all: [Found]) -> [[u8]] { all.map(found => found.in_full()) }
 
 const separators = ascii_set(",;\n\r")
 
@@ -30,9 +48,11 @@ spec fn pieces_before(list: [u8], end: Int) -> [[u8]] {
 }
 
 // Those pieces as they're read, each with any label that's carried to it in front.
-pub spec fn entries(list: [u8]) -> [[u8]] { entries_before(list, list.size) }
+pub spec fn entries(list: [u8]) -> [[u8]] { in_full(found_in(list)) }
 
-spec fn entries_before(list: [u8], end: Int) -> [[u8]] {
+pub spec fn found_in(list: [u8]) -> [Found] { found_before(list, list.size) }
+
+spec fn found_before(list: [u8], end: Int) -> [Found] {
   opaque
 
   require -1 <= end <= list.size
@@ -40,13 +60,15 @@ spec fn entries_before(list: [u8], end: Int) -> [[u8]] {
 
   if end < 0 { return [] }
   start = piece_start(list, end)
-  before = entries_before(list, start - 1)
+  before = found_before(list, start - 1)
   text = inked(list, start, end).first() else return before
-  before + [if label_of(text) == [] { carried_to(list, start) + text } else { text }]
+  owner = if label_of(text) == [] { last_labeled(list, start) } else { [] }
+  before + [Found { carried: label_of(owner), text, is_in_doubt: casts_doubt(owner) }]
 }
 
-// The last label on this line before the piece that starts here, or nothing if there's none.
-spec fn carried_to(list: [u8], start: Int) -> [u8] {
+// The last piece on this line that has its own label, before the one that starts here, or nothing
+// if there's none.
+spec fn last_labeled(list: [u8], start: Int) -> [u8] {
   opaque
 
   require 0 <= start <= list.size
@@ -55,10 +77,40 @@ spec fn carried_to(list: [u8], start: Int) -> [u8] {
   if start == 0 or ends_line(list, start - 1) { return [] }
   previous = piece_start(list, start - 1)
   if inked(list, previous, start - 1).first() is some(text) and label_of(text) != [] {
-    label_of(text)
+    text
   } else {
-    carried_to(list, previous)
+    last_labeled(list, previous)
   }
+}
+
+// Whether an entry has a label of its own that's in doubt.
+spec fn casts_doubt(text: [u8]) -> Bool {
+  opaque
+
+  claim if result { label_of(text) != [] and not suffix.has_meaning(text) }
+
+  label = label_of(text)
+  label != [] and not suffix.has_meaning(text) and not word_has_digit(text, label.size)
+}
+
+// Whether a digit comes before any white space, from this position on.
+spec fn word_has_digit(text: [u8], start: Int) -> Bool {
+  require 0 <= start
+
+  any at in start..text.size {
+    text[at].is_digit() and every before in start..at { not chars_of(text)[before].is_space() }
+  }
+}
+
+// Whether each entry in doubt comes right after the one that leaves it so.
+pub spec fn is_doubt_unbroken(all: [Found]) -> Bool {
+  every at, next in all {
+    if next.is_in_doubt { at > 0 and passes_doubt(all[at - 1], next) }
+  }
+}
+
+spec fn passes_doubt(previous: Found, next: Found) -> Bool {
+  previous.leaves_doubt() and next.carried == previous.label() and label_of(next.text) == []
 }
 
 // Where the piece starts that's going on at `end`.
@@ -215,7 +267,7 @@ pub spec fn is_entry(carried: [u8], text: [u8]) -> Bool {
 // inside its entry, since splitting "1,496–500" there could turn it into other numbers.
 pub fn split(list: Str) -> List<Item> {
   claim are_texts_of(pieces_before(list, list.size), result)
-  claim are_entries_of(entries(list), result)
+  claim are_found_as(found_in(list), result)
   claim every item in result { appears_at(list, item.text, item.offset) }
   claim every j in 0..result.size {
     every i in 0..j { result[i].offset + result[i].text.size < result[j].offset }
@@ -236,7 +288,7 @@ pub fn split(list: Str) -> List<Item> {
   can_pack = may_have_packed_lines(list)
   var line_end = find_line_end(list, 0)
   var is_packed = can_pack and is_packed_line(list, 0, line_end)
-  var items = List<Item>(), start = 0, label: Str = ""
+  var items = List<Item>(), start = 0, label: Str = "", is_in_doubt = false
   for end in 0..list.size + 1 {
     invariant 0 <= start <= end and (start == 0 or start > list.size or separates(list, start - 1))
     invariant if end > list.size {
@@ -247,10 +299,11 @@ pub fn split(list: Str) -> List<Item> {
 
     invariant if end <= list.size { is_rest_of_line(list, end, line_end) }
     invariant if end <= list.size { is_packed == is_packed_at(list, end) }
-    invariant if end <= list.size { label == carried_to(list, start) }
+    invariant if end <= list.size { label == label_of(last_labeled(list, start)) }
+    invariant if end <= list.size { is_in_doubt == casts_doubt(last_labeled(list, start)) }
     invariant label == "" or prefix.is_label(label)
     invariant are_texts_of(pieces_before(list, start - 1), items)
-    invariant are_entries_of(entries_before(list, start - 1), items)
+    invariant are_found_as(found_before(list, start - 1), items)
     invariant every item in items { is_entry(item.carried, item.text) }
     invariant every item in items {
       appears_at(list, item.text, item.offset) and item.offset + item.text.size < start
@@ -262,18 +315,20 @@ pub fn split(list: Str) -> List<Item> {
     if not is_packed and may_mark_thousands(list, end) { continue }
     proof piece_stays_whole(list, start, end)
     if trimmed(list, start, end) is some(item) {
-      (own, _) = prefix.cut_after_label(item.text)
+      (own, rest) = prefix.cut_after_label(item.text)
       if own.is_empty() {
-        items.push(Item { ..item, carried: label })
+        items.push(Item { ..item, carried: label, is_in_doubt })
       } else {
         items.push(item)
         label = own
+        is_in_doubt = is_label_in_doubt(item.text, rest)
       }
     }
 
     start = end + 1
     if end == line_end and end < list.size {
       label = ""
+      is_in_doubt = false
       line_end = find_line_end(list, start)
       is_packed = can_pack and is_packed_line(list, start, line_end)
     }
@@ -282,12 +337,27 @@ pub fn split(list: Str) -> List<Item> {
   items
 }
 
+// `rest` is what follows the entry's label. With no number right after it, the label of an entry
+// that has a problem may be cut short, as in "Exhibit C 1", or be no label at all, as in "et seq.".
+fn is_label_in_doubt(text: Str, rest: Str) -> Bool {
+  proved require label_of(text) != [] and scan.is_cut(text, label_of(text), rest)
+
+  claim result == casts_doubt(text)
+
+  (word, _) = scan.split_prefix_where(rest, c => not c.is_space())
+  if word.bytes.any(byte => byte.is_digit()) { return false }
+
+  // A tag or a note needs a digit in that word, so this answer holds for reading ranges too.
+  _ = suffix.read(text) catch _ { return true }
+  false
+}
+
 spec fn are_texts_of(texts: [[u8]], items: [Item]) -> Bool {
   texts.size == items.size and every at in 0..items.size { texts[at] == items[at].text }
 }
 
-spec fn are_entries_of(texts: [[u8]], items: [Item]) -> Bool {
-  texts.size == items.size and every at in 0..items.size { texts[at] == items[at].in_full() }
+spec fn are_found_as(all: [Found], items: [Item]) -> Bool {
+  all.size == items.size and every at in 0..items.size { all[at] == items[at].found() }
 }
 
 spec fn is_accounted_for(list: [u8], items: [Item], at: Int) -> Bool {

@@ -20,6 +20,10 @@ pub spec fn means(text: [u8], cited: Citation) -> Bool {
   }) or (cited.suffix is :tag(tag) and is_tagged_twice(text, cited.pages, tag))
 }
 
+pub spec fn has_meaning(text: [u8]) -> Bool {
+  any cited: Citation { means(text, cited) }
+}
+
 pub spec fn means_only(text: [u8], cited: Citation) -> Bool {
   means(text, cited) and every other: Citation {
     if means(text, other) { other == cited }

@@ -1,7 +1,7 @@
 // Labels that may have been cut short, or may not be labels at all, and the entries that they
 // reach.
 
-import elide { Fault, Problem, Spacing, Style }
+import elide { Fault, Problem, Range, Restyled, Spacing, Style }
 import ./model
 
 test "a number isn't given a label that nobody wrote" {
@@ -10,6 +10,54 @@ test "a number isn't given a label that nobody wrote" {
   restyled = elide.restyle(text, :chicago)
   expect restyled.text == text
   expect restyled.problems.map(problem => problem.entry).join("|") == entries
+}
+
+test "a label that's cut short is ambiguous" {
+  text = "Exhibit B 1, 3, Exhibit C 1, 4"
+  (spacing, written) =
+    each((Spacing.spaced, text), (Spacing.compact, "Exhibit B 1,3,Exhibit C 1,4"))
+  expect elide.restyle(text, :chicago, spacing: spacing) == Restyled {
+    text: written,
+    problems: [
+      Problem { entry: "Exhibit C 1", offset: 16, fault: :unreadable },
+      Problem { entry: "4", offset: 29, fault: :ambiguous_label },
+    ],
+  }
+}
+
+test "an entry in doubt keeps a fault of its own, and a semicolon ends the doubt" {
+  text = "12, et seq., 13, 9–3; 11"
+  expect elide.restyle(text, :chicago) == Restyled {
+    text: "11–12, et seq., 13, 9–3",
+    problems: [
+      Problem { entry: "et seq.", offset: 4, fault: :unreadable },
+      Problem { entry: "13", offset: 13, fault: :ambiguous_label },
+      Problem { entry: "9–3", offset: 17, fault: :backward },
+    ],
+  }
+
+  expect elide.read_lossy(text).ranges
+    == [Range { first: 12, last: 12 }, Range { first: 11, last: 11 }]
+}
+
+test "an entry with its own label ends the doubt, even if it's the same label" {
+  expect elide.restyle("Table A, 4, Table 6, 5", :chicago) == Restyled {
+    text: "Table 5–6, Table A, 4",
+    problems: [
+      Problem { entry: "Table A", offset: 0, fault: :unreadable },
+      Problem { entry: "4", offset: 9, fault: :ambiguous_label },
+    ],
+  }
+}
+
+test "a label is sure if a digit follows it, or if it's only carried to a problem" {
+  expect elide.restyle("Fig. 2a, 4, passim, 3", :chicago) == Restyled {
+    text: "Fig. 3–4, Fig. 2a, passim",
+    problems: [
+      Problem { entry: "Fig. 2a", offset: 0, fault: :unreadable },
+      Problem { entry: "passim", offset: 12, fault: :unreadable },
+    ],
+  }
 }
 
 // What an entry's own label is, if it has one.

@@ -14,7 +14,8 @@ proof fn joined_reads_back(
   require texts == written + doubtful
   require every each in entries { list.is_entry(each.carried, each.text) }
   require every at, meant in citations { suffix.means_only(texts[at], meant) }
-  require every text in doubtful { not has_meaning(text, :citations) }
+  require every at in citations.size..entries.size { not is_sound(entries[at].found(), :citations) }
+  require list.is_doubt_unbroken(layout.as_found(entries))
 
   spec joined = layout.joined(entries, spacing)
   claim list.entries(joined) == texts and are_meant(written, citations)
@@ -22,11 +23,46 @@ proof fn joined_reads_back(
     and doubtful_entries(joined, :citations) == doubtful
 
   list.joined_entries_split_back(entries, spacing)
+  spec all = list.found_in(joined)
+  list.doubt_is_unbroken(joined)
+  list.doubt_needs_a_problem(all, citations.size)
 
-  filter_all(written, found => has_meaning(found, :citations))
-  filter_none(written, found => not has_meaning(found, :citations))
-  filter_all(doubtful, found => not has_meaning(found, :citations))
-  filter_none(doubtful, found => has_meaning(found, :citations))
+  spec front = all[..citations.size]
+  spec back = all[citations.size..]
+  prove all == front + back
+  prove list.in_full(front) == written
+  prove list.in_full(back) == doubtful
+  filter_all(front, found => is_sound(found, :citations))
+  filter_none(front, found => not is_sound(found, :citations))
+  filter_all(back, found => not is_sound(found, :citations))
+  filter_none(back, found => is_sound(found, :citations))
+}
+
+// An entry that leaves doubt is a problem too, so it's moved to the end with those that it reaches.
+proof fn problems_keep_doubt(text: [u8], written: [layout.Entry], doubtful: [layout.Entry]) {
+  require every each in written { not each.is_in_doubt }
+  require layout.as_found(doubtful) == doubtful_in(list.found_in(text), :citations)
+
+  claim list.is_doubt_unbroken(layout.as_found(written + doubtful))
+  claim every each in doubtful { not is_sound(each.found(), :citations) }
+
+  list.doubt_is_unbroken(text)
+  filter_keeps_doubt(list.found_in(text))
+}
+
+proof fn filter_keeps_doubt(all: [list.Found]) {
+  require list.is_doubt_unbroken(all)
+  decreases all.size
+
+  spec kept = doubtful_in(all, :citations)
+  claim list.is_doubt_unbroken(kept)
+  claim if all.last() is some(last) and not is_sound(last, :citations) { kept.last() == last }
+
+  if all.last() is some(last) {
+    spec front = all[..all.size - 1]
+    filter_keeps_doubt(front)
+    prove kept == doubtful_in(front, :citations) + doubtful_in([last], :citations)
+  }
 }
 
 proof fn covers_as_its_citations(text: [u8], citations: [Citation]) {
@@ -39,6 +75,7 @@ proof fn covers_as_its_citations(text: [u8], citations: [Citation]) {
 proof fn ranges_read_back(text: [u8], ranges: [Range], given: [Citation], merged: [Citation]) {
   require given.size == ranges.size, every at, pages in ranges { given[at] == Citation { pages } }
   require citation.cover_the_same(merged, given), are_meant(list.entries(text), merged)
+  require doubtful_entries(text, :citations).size == 0
 
   claim doubtful_entries(text, :ranges).size == 0
   claim range.cover_the_same(merged.map(cited => cited.pages), ranges)
@@ -57,7 +94,7 @@ proof fn ranges_read_back(text: [u8], ranges: [Range], given: [Citation], merged
     suffix.plain_is_range(found, merged[at])
   }
 
-  filter_none(list.entries(text), found => not has_meaning(found, :ranges))
+  filter_none(list.found_in(text), found => not is_sound(found, :ranges))
   plain_covers_its_pages(given, ranges)
   plain_covers_its_pages(merged, merged.map(cited => cited.pages))
 }

@@ -93,10 +93,43 @@ proof fn label_can_go_in_front(next: layout.Entry) {
   }
 }
 
+pub proof fn doubt_is_unbroken(list: [u8]) {
+  claim is_doubt_unbroken(found_in(list))
+
+  doubt_is_unbroken_before(list, list.size)
+}
+
+proof fn doubt_is_unbroken_before(list: [u8], end: Int) {
+  require -1 <= end <= list.size
+  decreases end + 1
+
+  spec all = found_before(list, end)
+  claim is_doubt_unbroken(all)
+  claim if end < list.size and casts_doubt(last_labeled(list, end + 1)) {
+    all.last() is some(last)
+      and last.leaves_doubt()
+      and last.label() == label_of(last_labeled(list, end + 1))
+  }
+
+  if end >= 0 { doubt_is_unbroken_before(list, piece_start(list, end) - 1) }
+}
+
+// No entry is in doubt until there has been one with no meaning.
+pub proof fn doubt_needs_a_problem(all: [Found], end: Int) {
+  require is_doubt_unbroken(all), 0 <= end <= all.size
+  require every at in 0..end { suffix.has_meaning(all[at].in_full()) }
+  decreases end
+
+  claim every at in 0..end { not all[at].is_in_doubt }
+
+  if end > 0 { doubt_needs_a_problem(all, end - 1) }
+}
+
 pub proof fn joined_entries_split_back(given: [layout.Entry], spacing: layout.Spacing) {
   require every each in given { is_entry(each.carried, each.text) }
+  require is_doubt_unbroken(layout.as_found(given))
 
-  claim entries(layout.joined(given, spacing)) == layout.in_full(given)
+  claim layout.is_read_as(layout.joined(given, spacing), given)
 
   // A list with no spaces is only chosen if it reads back, which leaves these two.
   spec spaces = if spacing is :spaced {
@@ -169,13 +202,17 @@ proof fn last_is_placed(list: [u8], given: [layout.Entry], spaces: layout.Spaces
 }
 
 proof fn splits_back_before(list: [u8], given: [layout.Entry], spaces: layout.Spaces) {
-  require opens_with(list, given, spaces)
+  require opens_with(list, given, spaces), is_doubt_unbroken(layout.as_found(given))
   decreases given.size
 
   spec end = layout.joined_with(given, spaces).size
-  claim entries_before(list, end) == layout.in_full(given)
+  claim layout.are_kept(found_before(list, end), given)
   claim if end < list.size and list[end] == ',' {
-    carried_to(list, end + 1) == layout.last_label(given)
+    label_of(last_labeled(list, end + 1)) == layout.last_label(given)
+  }
+
+  claim if end < list.size and list[end] == ',' and given[given.size - 1].found().leaves_doubt() {
+    casts_doubt(last_labeled(list, end + 1))
   }
 
   spec front = given[..given.size - 1]
@@ -186,11 +223,16 @@ proof fn splits_back_before(list: [u8], given: [layout.Entry], spaces: layout.Sp
   if front.size > 0 { splits_back_before(list, front, spaces) }
 
   is_a_piece(list, text, end - text.size)
-  prove entries_before(list, start - 1) == layout.in_full(front)
-  spec carried = carried_to(list, start)
+  prove layout.are_kept(found_before(list, start - 1), front)
+  spec carried = label_of(last_labeled(list, start))
 
   // Before an entry with no label, a semicolon has ended any that was carrying on.
   prove carried == if last.label() == [] { [] } else { layout.last_label(front) }
+  prove if last.is_in_doubt {
+    front.size > 0 and passes_doubt(front[front.size - 1].found(), last.found())
+  }
+
+  prove if last.is_in_doubt { text == last.text and casts_doubt(last_labeled(list, start)) }
 }
 
 proof fn placed_stays_whole(list: [u8], text: [u8], first: Int) {
