@@ -17,6 +17,9 @@ pub fn is_valid(text: Str) -> Bool {
 
   // The claims about reading are about valid prefixes, so they'd say little if none were valid.
   claim if text.bytes.all(byte => byte.is_letter()) { result }
+  claim if is_capital_and_hyphen(attached(text)) and is_label(text.bytes[..text.size - 2]) {
+    result
+  }
 
   // So a range's end can repeat just the attached part.
   claim if result { can_attach(attached_part(text)) }
@@ -150,6 +153,8 @@ pub spec fn is_harmless(text: [u8]) -> Bool {
 pub spec fn is_inert(c: Char) -> Bool {
   not (c.is_space() or c is '0'..='9' | ',' | ';' | '-' | '\u{2010}'..='\u{2015}' | '\u{2212}')
 }
+
+spec fn is_capital_and_hyphen(text: [u8]) -> Bool { text is ['A'..='Z', '-'] }
 
 // Whether the text ends as "xii-" and "pp. XII-" do.
 pub spec fn ends_in_roman_and_hyphen(text: [u8]) -> Bool {

@@ -160,6 +160,8 @@ fn read_pages(chars: [Char], known_tags: [(Char, Suffix)]) -> Citation fails Fau
   if chars.has(',') { fail :ambiguous_comma }
   var readings = List<(Locator, List<Char>?)>()
   for cut in 1..=chars.size {
+    // A hyphen between a prefix's letters and a digit is no dash.
+    if chars[cut..] is ['-', '0'..='9', ..] and is_prefix(chars[..cut + 1]) { continue }
     end = after_dash(chars[cut..])
     if end is none and cut < chars.size { continue }
     if tagged_locator(chars[..cut], known_tags) is some(start) { readings.push((start, end)) }
@@ -245,7 +247,9 @@ fn is_prefix(chars: [Char]) -> Bool {
     starts_word = at == 0 or is_gap(chars[at - 1])
     is_allowed = match c {
       '.' => not starts_word
-      '-' => not starts_word and at == chars.size - 1 and not romans.has(part)
+      '-' => not starts_word
+        and at == chars.size - 1
+        and (word.bytes is ['A'..='Z'] or not romans.has(part))
       _ if is_gap(c) => at > 0 and not romans.has(part) and word != "and" and word != "or"
       _ if unicode.category(c).label is "Mn" | "Mc" => not starts_word
       _ => c is '§' | '¶' | '#' or unicode.is_letter(c)

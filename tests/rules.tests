@@ -152,3 +152,11 @@ test "every entry of up to six digits, tags and dashes is read as the model read
     }
   }
 }
+
+test "every short entry of letters, digits and dashes is read as the model reads it" {
+  var entries: List<Text> = [each("", "p.", "p. ")]
+  for _ in 0..5 {
+    entries = entries.flat_map(front => "ACIi3-– ".chars.map(next => "{front}{next}"))
+    for text in entries { expect elide.read_lossy(text) == model.read(text) }
+  }
+}
