@@ -40,7 +40,7 @@
 - A prefix is words of letters, combining marks, dots, §, ¶ and #. It holds no digits, so "3.12" and
   "45a2" are unreadable. A word can't start with a dot or a combining mark, and a tab isn't a space
   there. A word before a space or a hyphen can't be a Roman numeral, or end in one after a dot, so
-  "xii 15" is unreadable.
+  "xii 15" is unreadable. The exception is a word of one capital before a hyphen, as in "C-3".
 - Only the whole words "and" and "or" are refused before a space. "And 7", "and7", "and-7" and
   "Fig.and 7" all have valid prefixes.
 - A range whose tags don't agree mixes sequences, even if it's also backward or has an ambiguous ending.
@@ -49,7 +49,6 @@
 - Notes begin at an "n" or "nn" between two digits. They start at 0, and "46nn3–3" becomes "46n3". They
   have no prefix or Roman numerals, so "46n3–n5" and "46nn3–v" are unreadable.
 - An entry with a comma that may mark thousands gets that fault, whatever is wrong with its pages.
-- A hyphen after a Roman numeral is a range's dash. So "A-3" is a page, but "C-3" mixes sequences.
 - A comma between two ranges separates them, as in "1-5,100-120", if each dash has a digit right against
   both of its sides and the second range doesn't start with a zero.
 - Any other comma between one to three digits and exactly three is ambiguous, unless its line is packed

@@ -110,6 +110,8 @@ The limits are these:
 ## Lists and their problems
 Commas, semicolons and line breaks separate entries, and a hyphen or a dash makes a range. A number may have a prefix, as in `A12`, `A-12`, `§ 12`, `Fig. S3` or `pp. xii`.
 
+One capital letter and a hyphen, alone or after a label, is always a prefix for an Arabic number, so `C-3` and `I-5` are pages. The digits have to follow one plain hyphen directly. Any other dash after a Roman numeral makes a range, so `I-V` is one, and `i-5`, `XII-15`, `C–3`, `C- 3` and `App.C-3` mix sequences.
+
 A line break that follows a dash or a comma, with only white space between, counts as a space. So pasted text may wrap there.
 
 An entry's *label* is the longest prefix that it begins with and that ends in a space, such as the "Fig. " of `Fig. S3`. A label carries on until the next label, a semicolon or a line break, so `Fig. 3, 5, Table 2, 6` is two figures and two tables. Labels are compared exactly. The lower-case words "and" and "or" can't stand before a space in a prefix, so `and 7` is unreadable, and the label before it carries on. A label after one of those words, as in `and Tables 2`, doesn't carry on.

@@ -7,7 +7,6 @@ import ./fault { Fault }
 import ./locator { Locator }
 import ./prefix
 import ./range { Range }
-import ./roman
 import ./scan { chars_of, past_spaces }
 import ./sequence { Sequence }
 
@@ -86,6 +85,7 @@ pub fn read(text: Str) -> Range fails Fault {
     if means(text, range) { succeeds and result == range }
   } by {
     has_no_separator(text, range)
+    roman_has_no_digit(text, range)
   }
 
   if text.has(',') { fail :ambiguous_comma }
@@ -208,7 +208,7 @@ fn cut_at_dash(text: Str) -> (Str, Str?) {
   (before, after)
 }
 
-// Skips a prefix that ends in a hyphen, since "A-12" is one page and not a range.
+// Skips a prefix that ends in a hyphen, if a digit follows. So "I-5" is a page, and "I-V" a range.
 fn after_prefix_hyphen(text: Str) -> Str {
   claim result.size <= text.size
     and scan.is_cut(text, text.bytes[..text.size - result.size], result)
@@ -226,7 +226,8 @@ fn after_prefix_hyphen(text: Str) -> Str {
 
   (before, after) = text.cut('-')
   proof if after is some(rest) { scan.cut_keeps_chars(text, text.size - rest.size) }
-  if after is some(rest) and prefix.is_valid("{before}-") { rest } else { text }
+  rest = after else return text
+  if rest.get(0) is some('0'..='9') and prefix.is_valid("{before}-") { rest } else { text }
 }
 
 // U+2010 to U+2015 are Unicode's hyphens and dashes, and U+2212 is its minus sign.

@@ -72,11 +72,14 @@ test "only the full style repeats a prefix, and only its attached part" {
   expect restyled(full, :chicago) == short
 }
 
-test "a hyphen belongs to the prefix, unless it follows a Roman numeral" {
+test "a hyphen belongs to the prefix, unless it follows a Roman numeral that's no lone capital" {
   expect read("A-12") == Range { sequence: Sequence { prefix: "A-" }, first: 12, last: 12 }
   expect restyled(each("A-12-15", "A-12-A-15", "A-12–5"), :full) == "A-12–A-15"
+  expect read("I-5") == Range { sequence: Sequence { prefix: "I-" }, first: 5, last: 5 }
   expect restyled("p.xii-xiv", :chicago) == "p.xii–xiv"
-  expect read(each("C-12", "pp. xii-15")) fails :mixed_sequences
+  expect read(
+    each("i-5", "XII-15", "pp. xii-15", "App.C-3", "C–3", "C- 3", "C -3", "C--3")
+  ) fails :mixed_sequences
 }
 
 test "a letter before digits is a prefix, even if it's a Roman numeral" {

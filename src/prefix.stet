@@ -11,9 +11,11 @@ import ./scan { chars_of }
 pub type Prefix = Text where is_valid(it)
 
 // A prefix is words with spaces between them, and the last may end in a hyphen. It holds no digits
-// and no Roman numeral that's set off, or "12 15" and "xii-15" would each pass for one number.
+// and no Roman numeral that's set off, or "12 15" and "xii-15" would each pass for one number. But
+// any one capital can come before the hyphen, since "C-3" is a page of an appendix.
 pub fn is_valid(text: Str) -> Bool {
-  claim if result { is_harmless(text) and not ends_in_roman_and_hyphen(text) }
+  claim if result { is_harmless(text) }
+  claim if result and ends_in_roman_and_hyphen(text) { is_capital_and_hyphen(attached(text)) }
 
   // The claims about reading are about valid prefixes, so they'd say little if none were valid.
   claim if text.bytes.all(byte => byte.is_letter()) { result }
@@ -183,11 +185,14 @@ fn can_attach(text: Str) -> Bool {
     }
   }
 
-  claim if result { not ends_in_roman_and_hyphen(text) }
-  claim if text.bytes.all(byte => byte.is_letter()) { result }
+  claim if result and ends_in_roman_and_hyphen(text) { is_capital_and_hyphen(text) }
+  claim if text.bytes.all(byte => byte.is_letter()) or is_capital_and_hyphen(text) { result }
 
   proof if text.ends_with("-") { scan.cut_keeps_chars(text, text.size - 1) }
-  if text.strip_suffix("-") is some(word) { return can_stand_alone(word) }
+  if text.strip_suffix("-") is some(word) {
+    return word.bytes is ['A'..='Z'] or can_stand_alone(word)
+  }
+
   text.is_empty() or is_word(text)
 }
 

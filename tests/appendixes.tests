@@ -1,10 +1,22 @@
 // Pages such as A-1 and C-1, whose letter may also be a Roman numeral.
 
-import elide { Dash, Prefix, Range, Restyled, Sequence, Style }
+import elide { Dash, Prefix, Problem, Range, Restyled, Sequence, Style }
 
 test "appendix C has pages, as A and B do" {
   expect elide.restyle("A-1, B-1, C-1, C-2, E-1", :chicago)
     == Restyled { text: "A-1, B-1, C-1–2, E-1", problems: [] }
+}
+
+test "appendix pages and Roman ranges can share a list" {
+  expect elide.restyle("i-5, B-1, C-2, C-1, D-1–D-4, I-V, Table C-7, C-8", :chicago) == Restyled {
+    text: "B-1, C-1–2, D-1–4, I–V, Table C-7–8; i-5",
+    problems: [Problem { entry: "i-5", offset: 0, fault: :mixed_sequences }],
+  }
+}
+
+test "a range of appendix pages reads back when it's written with a hyphen" {
+  expect elide.restyle("C-2, C-1", :full, :hyphen).text == "C-1-C-2"
+  expect elide.read("C-1-C-2") == [Range { sequence: Sequence { prefix: "C-" }, first: 1, last: 2 }]
 }
 
 test "any capital letter and a hyphen is a prefix, alone or after a label" {

@@ -10,6 +10,7 @@ const sequences: List<Sequence> = [
   Sequence { prefix: "C" },
   Sequence { prefix: "c" },
   Sequence { prefix: "A-" },
+  Sequence { prefix: "C-" },
   Sequence { prefix: "Fig. S" },
   Sequence { prefix: "§\u{a0}" },
   Sequence { prefix: "図" },

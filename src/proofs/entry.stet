@@ -1,11 +1,13 @@
 part of entry
 
-// Whether the text is this number in full, and then nothing or a dash.
+// Whether the text is this number in full, and then nothing or a dash. A text with a digit in it
+// doesn't open with a Roman number, since the C of "C-3" is a prefix.
 spec fn opens_with(text: [u8], sequence: Sequence, number: Number) -> Bool {
   start = locator.spelling(sequence, number)
   sequence.has(number)
     and text.starts_with(start)
     and (text == start or past_dash(text, start.size) is not none)
+    and (sequence.numerals is :arabic or every byte in text { not byte.is_digit() })
 }
 
 // The characters of a text that starts with a number are those of its prefix, and then its numeral.
@@ -18,6 +20,7 @@ proof fn opening_chars(text: [u8], sequence: Sequence, number: Number) {
       and chars[..size] == chars_of(sequence.prefix)
       and prefix.is_harmless(sequence.prefix)
       and (every at in size..start.size { text[at].is_digit() or text[at].is_letter() })
+      and text[size].is_digit() == (sequence.numerals is :arabic)
       and not chars[start.size - 1].is_space()
       and every at in 0..start.size {
         not is_dash(chars[at]) or (at == size - 1 and text[at] == '-')
@@ -34,30 +37,17 @@ proof fn opening_chars(text: [u8], sequence: Sequence, number: Number) {
   }
 }
 
-// The first number, up to a hyphen that follows it, can't pass for a prefix.
+// An Arabic first number, up to a hyphen that follows it, can't pass for a prefix.
 proof fn opening_is_no_prefix(text: Str, sequence: Sequence, number: Number, end: Int) {
   spec size = locator.spelling(sequence, number).size
-  claim if opens_with(text, sequence, number) and size < end <= text.size and text[end - 1] == '-' {
-    not prefix.is_harmless(text.bytes[..end]) or prefix.ends_in_roman_and_hyphen(text.bytes[..end])
-  }
+  spec is_past_digits =
+    sequence.numerals is :arabic and opens_with(text, sequence, number) and size < end <= text.size
+  claim if is_past_digits { not prefix.is_harmless(text.bytes[..end]) }
 
-  if opens_with(text, sequence, number) and size < end <= text.size and text[end - 1] == '-' {
-    opening_chars(text, sequence, number)
-    scan.cut_keeps_chars(text, end)
-    spec front = text.bytes[..end]
-    if sequence.numerals is :arabic {
-      // A prefix has no digits.
-      prove front[size - 1].is_digit()
-    } else if end == size + 1 {
-      prove front[sequence.prefix.size..end - 1].lower_ascii() == roman.spelling(number)
+  opening_chars(text, sequence, number)
 
-      // A prefix doesn't end in a Roman numeral and a hyphen.
-      prove prefix.ends_in_roman_and_hyphen(front)
-    } else {
-      spec dash = past_spaces(chars_of(text), size)
-      prove is_dash(chars_of(front)[dash])
-    }
-  }
+  // A prefix has no digits.
+  prove if is_past_digits { text.bytes[..end][size - 1].is_digit() }
 }
 
 // Each way to write an end in full is the spelling of a number in some sequence.
@@ -77,6 +67,16 @@ pub proof fn has_no_separator(text: [u8], range: Range) {
   }
 
   opening_chars(text, range.sequence, range.first)
+  locator.numeral_stands_out(range.sequence, range.last)
+}
+
+proof fn roman_has_no_digit(text: [u8], range: Range) {
+  claim if means(text, range) and range.sequence.numerals is not :arabic {
+    every byte in text { not byte.is_digit() }
+  }
+
+  opening_chars(text, range.sequence, range.first)
+  locator.numeral_stands_out(range.sequence, range.first)
   locator.numeral_stands_out(range.sequence, range.last)
 }
 
