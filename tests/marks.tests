@@ -1,10 +1,43 @@
 // A file's byte order mark, U+FEFF, is white space.
 
-import elide { Restyled }
+import elide { Problem, Restyled, Spacing }
 
 const mark = "\u{feff}"
 
 test "a byte order mark doesn't spoil the first entry" {
   expect elide.restyle("{mark}Fig. 3, 5; 4", :chicago)
     == Restyled { text: "Fig. 3, 5; 4", problems: [] }
+}
+
+// This uses neither the model nor the claims' rule for white space.
+fn expect_marks_act_as_tabs(tabbed: Str) {
+  for spacing in Spacing.all {
+    meant = elide.restyle(tabbed, :chicago, spacing: spacing)
+    problems = meant.problems.map(problem => Problem {
+      entry: problem.entry.replace("\t", mark),
+      offset: tabbed[..problem.offset].replace("\t", mark).size,
+      fault: problem.fault,
+    })
+
+    expect elide.restyle(tabbed.replace("\t", mark), :chicago, spacing: spacing)
+      == Restyled { text: meant.text.replace("\t", mark), problems }
+  }
+}
+
+// These have each thing that white space matters beside.
+const scraps: List<Text> = [
+  "", "1", "28", "1,3", ",100", "xii", "C", "Fig.", "Fig. A", "9t", "-", "–", " ", ",", ";", "\n",
+]
+
+test "a byte order mark acts as a tab does, wherever it's put in a list" {
+  text = each("Fig. 3 – 5,\n7t–\n9t; A-1", "1,3,100,200", "Table A1, 4", "1-5,100-120\n46nn3-5")
+  for at in 0..=text.size {
+    if text.is_boundary(at) { expect_marks_act_as_tabs("{text[..at]}\t{text[at..]}") }
+  }
+}
+
+test "byte order marks act as tabs do in a jumbled list" (picks: List<(u8, u8)>) {
+  expect_marks_act_as_tabs(
+    picks.map(((a, b)) => scraps[Int(a) % scraps.size] + scraps[Int(b) % scraps.size]).join("\t")
+  )
 }

@@ -15,7 +15,7 @@ fn Found.in_full(self) -> Text {
 }
 
 fn Found.word_after_label(self) -> List<Char> {
-  @text[@label.size..].char_list().split_where(c => c.is_space()).first() else []
+  @text[@label.size..].char_list().split_where(c => is_white(c)).first() else []
 }
 
 pub fn read(text: Str) -> Reading {
@@ -85,7 +85,7 @@ fn text_of(chars: [Char]) -> Text { chars.map(c => "{c}").join("") }
 fn unwrapped(chars: [Char]) -> List<Char> {
   List.filled_by(chars.size, at => {
     is_wrap = chars[at] is '\n' | '\r'
-      and chars[..at].last_where(c => not c.is_space()) is some(last)
+      and chars[..at].last_where(c => not is_white(c)) is some(last)
       and (last == ',' or is_dash(last))
     if is_wrap { ' ' } else { chars[at] }
   })
@@ -94,7 +94,7 @@ fn unwrapped(chars: [Char]) -> List<Char> {
 fn entry_spans(chars: [Char]) -> List<(Int, Int)> {
   places = List.filled_by(chars.size, at => at)
   commas = places.filter(at => chars[at] == ',' and at + 1 < chars.size)
-  is_prose = commas.any(at => chars[at + 1].is_space())
+  is_prose = commas.any(at => is_white(chars[at + 1]))
     or commas.any(at => chars[at + 1] == '0' and is_in_thousands(chars, at))
   packed_lines = commas.filter(at => not is_prose and is_bare(chars, at)).map(at => line(chars, at))
   pieces = places.split_where(at => {
@@ -104,7 +104,7 @@ fn entry_spans(chars: [Char]) -> List<(Int, Int)> {
   })
 
   pieces.filter_map(piece => {
-    inked = piece.filter(at => not chars[at].is_space())
+    inked = piece.filter(at => not is_white(chars[at]))
     (try inked.first(), try inked.last() + 1)
   })
 }
@@ -132,6 +132,8 @@ fn opens_with_range(chars: [Char]) -> Bool {
   shape.dedup()
   text_of(shape).starts_with("9-9")
 }
+
+fn is_white(c: Char) -> Bool { c.is_space() or Int(c) == 0xfeff }
 
 fn is_digit(c: Char) -> Bool { "0123456789".chars.has(c) }
 
@@ -199,10 +201,10 @@ fn tagged_locator(chars: [Char], known_tags: [(Char, Suffix)]) -> Locator? {
 
 fn after_dash(chars: [Char]) -> List<Char>? {
   var at = 0
-  while chars.get(at) is some(c) and c.is_space() { at += 1 }
+  while chars.get(at) is some(c) and is_white(c) { at += 1 }
   if not is_dash(try chars.get(at)) { return none }
   while chars.get(at) is some(c) and is_dash(c) { at += 1 }
-  while chars.get(at) is some(c) and c.is_space() { at += 1 }
+  while chars.get(at) is some(c) and is_white(c) { at += 1 }
   chars[at..]
 }
 
