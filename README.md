@@ -114,6 +114,8 @@ One capital letter and a hyphen, alone or after a label, is always a prefix for 
 
 A line break that follows a dash or a comma, with only white space between, counts as a space. So pasted text may wrap there.
 
+A byte order mark, U+FEFF, is white space wherever a tab is, and offsets count its three bytes. Like a tab, it makes an entry unreadable if it's inside a number or a prefix.
+
 An entry's *label* is the longest prefix that it begins with and that ends in a space, such as the "Fig. " of `Fig. S3`. A label carries on until the next label, a semicolon or a line break, so `Fig. 3, 5, Table 2, 6` is two figures and two tables. Labels are compared exactly. The lower-case words "and" and "or" can't stand before a space in a prefix, so `and 7` is unreadable, and the label before it carries on. A label after one of those words, as in `and Tables 2`, doesn't carry on.
 
 A label is *in doubt* if it's the own label of an entry with a problem, and the word after it, up to any white space, holds no digit. It may be cut short, as in `Exhibit C 1`, or be no label at all, as in `et seq.`. Each entry that it reaches is a problem too, with the fault `:ambiguous_label` unless it has another. The doubt ends where the label does. No other label is doubted, so the 4 is a figure in both `Fig. 2a, 4` and `Fig. 3, passim, 4`. `Exhibit C, 4` has no problem at all, since C is a Roman numeral.

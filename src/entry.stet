@@ -7,7 +7,7 @@ import ./fault { Fault }
 import ./locator { Locator }
 import ./prefix
 import ./range { Range }
-import ./scan { chars_of, past_spaces }
+import ./scan { chars_of, is_white, past_spaces }
 import ./sequence { Sequence }
 
 // The mark that's written between a range's numbers.
@@ -74,7 +74,7 @@ pub spec fn is_bare(text: [u8]) -> Bool {
   text.size > 0
     and scan.is_trimmed(text)
     and (every byte in text { byte is not ',' | ';' | '\n' | '\r' })
-    and every c in chars_of(text) { not c.is_space() or prefix.is_space(c) }
+    and every c in chars_of(text) { not is_white(c) or prefix.is_space(c) }
 }
 
 // Reads an entry that has no space around it.
@@ -197,11 +197,11 @@ fn cut_at_dash(text: Str) -> (Str, Str?) {
   (_, rest) = scan.split_prefix_where(after_prefix_hyphen(text), c => not is_dash(c))
   if rest.is_empty() { return (text, none) }
   proof scan.cut_keeps_chars(text, text.size - rest.size)
-  (before, _) = scan.split_suffix_where(text.trim_suffix(rest), c => c.is_space())
+  (before, _) = scan.split_suffix_where(text.trim_suffix(rest), is_white)
 
   // TeX spells its dashes with several hyphens.
   (_, spaced) = scan.split_prefix_where(rest, is_dash)
-  (_, after) = scan.split_prefix_where(spaced, c => c.is_space())
+  (_, after) = scan.split_prefix_where(spaced, is_white)
   prove past_spaces(chars_of(text), before.size) == text.size - rest.size
   prove past_dashes(chars_of(text), text.size - rest.size) == text.size - spaced.size
   prove past_spaces(chars_of(text), text.size - spaced.size) == text.size - after.size

@@ -6,7 +6,7 @@ part proofs/list
 import ./entry { is_dash }
 import ./layout
 import ./prefix { label_of }
-import ./scan { chars_of }
+import ./scan { chars_of, is_white }
 import ./suffix
 
 // An entry without the space around it, and where it starts in the list, in bytes. `carried` is the
@@ -98,7 +98,7 @@ spec fn word_has_digit(text: [u8], start: Int) -> Bool {
   require 0 <= start
 
   any at in start..text.size {
-    text[at].is_digit() and every before in start..at { not chars_of(text)[before].is_space() }
+    text[at].is_digit() and every before in start..at { not is_white(chars_of(text)[before]) }
   }
 }
 
@@ -183,7 +183,7 @@ spec fn allows_packing(list: [u8]) -> Bool {
 spec fn rules_out_packing(list: [u8], at: Int) -> Bool {
   0 <= at < list.size - 1
     and list[at] == ','
-    and (chars_of(list)[at + 1].is_space() or (is_in_thousands(list, at) and list[at + 1] == '0'))
+    and (is_white(chars_of(list)[at + 1]) or (is_in_thousands(list, at) and list[at + 1] == '0'))
 }
 
 spec fn has_bare_comma(list: [u8], start: Int) -> Bool {
@@ -344,7 +344,7 @@ fn is_label_in_doubt(text: Str, rest: Str) -> Bool {
 
   claim result == casts_doubt(text)
 
-  (word, _) = scan.split_prefix_where(rest, c => not c.is_space())
+  (word, _) = scan.split_prefix_where(rest, c => not is_white(c))
   if word.bytes.any(byte => byte.is_digit()) { return false }
 
   // A tag or a note needs a digit in that word, so this answer holds for reading ranges too.
@@ -364,7 +364,7 @@ spec fn is_accounted_for(list: [u8], items: [Item], at: Int) -> Bool {
   require 0 <= at < list.size
 
   separates(list, at)
-    or chars_of(list)[at].is_space()
+    or is_white(chars_of(list)[at])
     or any item in items { item.offset <= at < item.offset + item.text.size }
 }
 
@@ -389,7 +389,7 @@ fn find_line_end(list: Str, start: Size) -> Size {
     if list[at] == ';' { return at }
     if list[at] is not '\n' | '\r' { continue }
     proof scan.slice_keeps_chars(list, from, at)
-    (text, _) = scan.split_suffix_where(list[from..at], c => c.is_space())
+    (text, _) = scan.split_suffix_where(list[from..at], is_white)
     (_, marks) = scan.split_suffix_where(text, c => c == ',' or is_dash(c))
     if not text.is_empty() { is_open = not marks.is_empty() }
     prove is_open == runs_on(list, at)
@@ -410,14 +410,14 @@ fn trimmed(list: Str, start: Size, end: Size) -> Item? {
   }
 
   claim every at in start..end {
-    chars_of(list)[at].is_space()
+    is_white(chars_of(list)[at])
       or (result is some(item) and item.offset <= at < item.offset + item.text.size)
   }
 
   proof scan.slice_keeps_chars(list, start, end)
-  (space, rest) = scan.split_prefix_where(list[start..end], c => c.is_space())
+  (space, rest) = scan.split_prefix_where(list[start..end], is_white)
   if rest.is_empty() { return none }
-  (text, _) = scan.split_suffix_where(rest, c => c.is_space())
+  (text, _) = scan.split_suffix_where(rest, is_white)
   Item { text, offset: start + space.size, carried: "" }
 }
 
@@ -433,7 +433,7 @@ fn may_have_packed_lines(list: Str) -> Bool {
     if may_mark_thousands(list, at) and list.get(at + 1) == '0' { return false }
     proof scan.cut_keeps_chars(list, at + 1)
     proof scan.first_char(list.bytes[at + 1..])
-    if list[at + 1..].chars.first() is some(next) and next.is_space() { return false }
+    if list[at + 1..].chars.first() is some(next) and is_white(next) { return false }
   }
 
   true

@@ -5,7 +5,7 @@ part proofs/prefix
 
 import unicode
 import ./roman
-import ./scan { chars_of }
+import ./scan { chars_of, is_white }
 
 // It's empty for a sequence that has no prefix.
 pub type Prefix = Text where is_valid(it)
@@ -153,7 +153,7 @@ pub spec fn is_harmless(text: [u8]) -> Bool {
 }
 
 pub spec fn is_inert(c: Char) -> Bool {
-  not (c.is_space() or c is '0'..='9' | ',' | ';' | '-' | '\u{2010}'..='\u{2015}' | '\u{2212}')
+  not (is_white(c) or c is '0'..='9' | ',' | ';' | '-' | '\u{2010}'..='\u{2015}' | '\u{2212}')
 }
 
 spec fn is_capital_and_hyphen(text: [u8]) -> Bool { text is ['A'..='Z', '-'] }
@@ -240,7 +240,7 @@ fn is_mark(c: Char) -> Bool { unicode.category(c) is :nonspacing_mark | :spacing
 
 // Line breaks don't count, since they separate entries.
 pub fn is_space(c: Char) -> Bool {
-  claim if result { c.is_space() and c is not '\n' | '\r' }
+  claim if result { is_white(c) and c is not '\n' | '\r' }
 
   c.is_space() and unicode.category(c) is :space_separator
 }

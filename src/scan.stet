@@ -1,4 +1,4 @@
-// Cuts text by its characters. These do what the functions of those names in `unicode` do, and
+// Cuts text by its characters. The splits do what the functions of those names in `unicode` do, and
 // claim it, so that the reader's proofs can rely on them.
 
 part proofs/scan
@@ -22,9 +22,12 @@ pub spec fn chars_of(text: [u8]) -> [Char] {
   [c, c, c, c][..width] + chars_of(text[width..])
 }
 
+// White space is Unicode's, and the byte order mark that a file may begin with.
+pub fn is_white(c: Char) -> Bool { c.is_space() or c == '\u{feff}' }
+
 // Whether the text neither starts nor ends with a space.
 pub spec fn is_trimmed(text: [u8]) -> Bool {
-  text.size == 0 or not (chars_of(text)[0].is_space() or chars_of(text)[text.size - 1].is_space())
+  text.size == 0 or not (is_white(chars_of(text)[0]) or is_white(chars_of(text)[text.size - 1]))
 }
 
 // Where the spaces end that start here, if there are any.
@@ -32,10 +35,10 @@ pub spec fn past_spaces(chars: [Char], from: Int) -> Int {
   require 0 <= from <= chars.size
   decreases chars.size - from
 
-  claim from <= result <= chars.size and every at in from..result { chars[at].is_space() }
-  claim result == chars.size or not chars[result].is_space()
+  claim from <= result <= chars.size and every at in from..result { is_white(chars[at]) }
+  claim result == chars.size or not is_white(chars[result])
 
-  if from < chars.size and chars[from].is_space() { past_spaces(chars, from + 1) } else { from }
+  if from < chars.size and is_white(chars[from]) { past_spaces(chars, from + 1) } else { from }
 }
 
 // Where the spaces start that end here, if there are any.
@@ -43,10 +46,10 @@ pub spec fn before_spaces(chars: [Char], to: Int) -> Int {
   require 0 <= to <= chars.size
   decreases to
 
-  claim 0 <= result <= to and every at in result..to { chars[at].is_space() }
-  claim result == 0 or not chars[result - 1].is_space()
+  claim 0 <= result <= to and every at in result..to { is_white(chars[at]) }
+  claim result == 0 or not is_white(chars[result - 1])
 
-  if to > 0 and chars[to - 1].is_space() { before_spaces(chars, to - 1) } else { to }
+  if to > 0 and is_white(chars[to - 1]) { before_spaces(chars, to - 1) } else { to }
 }
 
 // Splits a text after the characters that it starts with which all pass a test.

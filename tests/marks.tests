@@ -9,6 +9,16 @@ test "a byte order mark doesn't spoil the first entry" {
     == Restyled { text: "Fig. 3, 5; 4", problems: [] }
 }
 
+test "a byte order mark is dropped, but offsets count its bytes" {
+  expect elide.restyle("{mark}Fig. 3, 5; 4, 9–3", :chicago) == Restyled {
+    text: "Fig. 3, 5; 4, 9–3",
+    problems: [Problem { entry: "9–3", offset: 17, fault: :backward }],
+  }
+
+  expect elide.restyle("3\n{mark}4", :chicago) == Restyled { text: "3–4", problems: [] }
+  expect elide.restyle(mark, :chicago) == Restyled { text: "", problems: [] }
+}
+
 // This uses neither the model nor the claims' rule for white space.
 fn expect_marks_act_as_tabs(tabbed: Str) {
   for spacing in Spacing.all {

@@ -21,7 +21,7 @@ proof fn opening_chars(text: [u8], sequence: Sequence, number: Number) {
       and prefix.is_harmless(sequence.prefix)
       and (every at in size..start.size { text[at].is_digit() or text[at].is_letter() })
       and text[size].is_digit() == (sequence.numerals is :arabic)
-      and not chars[start.size - 1].is_space()
+      and not is_white(chars[start.size - 1])
       and every at in 0..start.size {
         not is_dash(chars[at]) or (at == size - 1 and text[at] == '-')
       }

@@ -11,7 +11,7 @@ proof fn doubt_is_local(list: [u8], text: [u8], first: Int, at: Int) {
 
   spec is_set_off = (first == 0
       or list[first - 1] is ',' | ';'
-      or chars_of(list)[first - 1].is_space())
+      or is_white(chars_of(list)[first - 1]))
     and (end == list.size or list[end] is ',' | ';')
   claim if is_doubtful(list, at) { is_doubtful(text, at - first) }
   claim if is_set_off and is_doubtful(text, at - first) { is_doubtful(list, at) }
