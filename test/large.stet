@@ -4,7 +4,11 @@ import elide
 
 const count = 200_000
 
+// Each list takes a few seconds at most, and quadratic work would take over a minute.
+const time_limit = 20s
+
 data WrongAnswer { name: Text }
+data TooSlow { name: Text }
 
 fn check(
   name: Str,
@@ -15,7 +19,9 @@ fn check(
 ) {
   started = Clock.monotonic()
   restyled = elide.restyle(list, :full, spacing: spacing)
-  Console.print("{name}: {list.size} bytes in {Clock.monotonic() - started}")
+  elapsed = Clock.monotonic() - started
+  Console.print("{name}: {list.size} bytes in {elapsed}")
+  if elapsed > time_limit { fail TooSlow { name } }
   if restyled.text != expected or restyled.problems.size != problem_count {
     fail WrongAnswer { name }
   }
@@ -67,6 +73,9 @@ fn main() {
   odd = list_of(at => "{at * 2 + 1}")
   check("compact", odd, odd.replace(" ", ""), 0, :compact)
   check("compact, with labels", labeled, labeled.replace(", ", ","), 0, :compact)
+
+  careful = List.filled_by(count, at => "{if 50 <= at < 500 { " " } else { "" }}{at * 2 + 1}")
+  check("compact, with a few spaces", "{odd}, 1,234", "{careful.join(",")}, 1,234", 1, :compact)
 
   grouped = list_of(_ => "1,234")
   check("compact, with every space needed", grouped, grouped, count, :compact)
