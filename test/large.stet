@@ -74,6 +74,18 @@ fn main() {
   check("compact", odd, odd.replace(" ", ""), 0, :compact)
   check("compact, with labels", labeled, labeled.replace(", ", ","), 0, :compact)
 
+  // One comma in doubt has each of the others looked at, whatever its entries are like.
+  for (front, back) in [("", ""), ("", "nn3–5"), ("図", "f")] {
+    pages = list_of(at => "{front}{at * 2 + 1000}{back}")
+    check(
+      "compact, with one space and entries like {front}1000{back}",
+      "Fig. 5, 100; {pages}",
+      "Fig. 5, 100;{pages.replace(" ", "")}",
+      0,
+      :compact,
+    )
+  }
+
   careful = List.filled_by(count, at => "{if 50 <= at < 500 { " " } else { "" }}{at * 2 + 1}")
   check("compact, with a few spaces", "{odd}, 1,234", "{careful.join(",")}, 1,234", 1, :compact)
 
