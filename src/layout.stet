@@ -70,22 +70,21 @@ pub spec fn joined_with(entries: [Entry], spaces: Spaces) -> [u8] {
   front = entries[..entries.size - 1]
   text = text_after(front, last)
   if front.size == 0 { return text }
-  before = joined_with(front, spaces)
-  before + mark_after(front, last) + space_after(before, front, last, spaces) + text
+  joined_with(front, spaces) + mark_after(front, last) + space_after(front, last, spaces) + text
 }
 
 pub spec fn mark_after(front: [Entry], next: Entry) -> [u8] {
   if next.label() == [] and last_label(front) != [] { ";" } else { "," }
 }
 
-// What follows that mark. `before` is the list so far.
-pub spec fn space_after(before: [u8], front: [Entry], next: Entry, spaces: Spaces) -> [u8] {
+// What follows that mark.
+pub spec fn space_after(front: [Entry], next: Entry, spaces: Spaces) -> [u8] {
   require front.size > 0
 
+  left = front[front.size - 1].text.bytes
+  right = text_after(front, next)
   is_in_doubt = mark_after(front, next) == ","
-    and (front[front.size - 1].text.bytes.has(',')
-      or next.text.bytes.has(',')
-      or list.is_doubtful(before + [','] + text_after(front, next), before.size))
+    and (left.has(',') or right.has(',') or list.is_doubtful(left + [','] + right, left.size))
   if spaces is :everywhere or (spaces is :where_in_doubt and is_in_doubt) { " " } else { "" }
 }
 
@@ -122,7 +121,8 @@ fn reads_back(text: Str, entries: [Entry]) -> Bool {
   true
 }
 
-// Writes a carried label only where it doesn't carry on from the entry before.
+// Writes a carried label only where it doesn't carry on from the entry before. It never reads the
+// text that it's adding to, which would take quadratic time in JavaScript.
 fn join_with(entries: [Entry], spaces: Spaces) -> Text {
   claim result == joined_with(entries, spaces)
 
@@ -138,23 +138,28 @@ fn join_with(entries: [Entry], spaces: Spaces) -> Text {
 
     // After a comma, the previous label would carry on.
     ends_label = label.is_empty() and not previous.is_empty()
-    mark_at = text.size
+    front: Str = if label == previous { "" } else { next.carried }
     if at > 0 {
+      has_space = match spaces {
+        :everywhere => true
+        :nowhere => false
+        :where_in_doubt => not ends_label and needs_space(entries[at - 1].text, front + next.text)
+      }
+
       text.push(if ends_label { ';' } else { ',' })
-      if spaces is :everywhere { text.push(' ') }
+      if has_space { text.push(' ') }
     }
 
-    if label != previous { text.add(next.carried) }
+    text.add(front)
     text.add(next.text)
     previous = label
-
-    // Without its space, a comma could pass for part of a number. Or it could make its line look
-    // like a print dialog's, where an entry's own comma would separate too.
-    if spaces is :where_in_doubt and at > 0 and not ends_label {
-      is_beside_comma = entries[at - 1].text.has(',') or next.text.has(',')
-      if is_beside_comma or list.may_mark_thousands(text, mark_at) { text.insert(mark_at + 1, " ") }
-    }
   }
 
   text
+}
+
+// Without its space, a comma between two entries could pass for part of a number. Or it could make
+// its line look like a print dialog's, where an entry's own comma would separate too.
+fn needs_space(left: Str, right: Str) -> Bool {
+  left.has(',') or right.has(',') or list.may_mark_thousands("{left},{right}", left.size)
 }

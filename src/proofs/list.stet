@@ -198,7 +198,34 @@ proof fn last_is_placed(list: [u8], given: [layout.Entry], spaces: layout.Spaces
   label_can_go_in_front(last)
   scan.join_keeps_chars(joined[..first], text)
   scan.join_keeps_chars(joined, list[joined.size..])
-  if front.size > 0 { doubt_is_local(list, joined, 0, mark) }
+  if front.size > 0 {
+    doubt_is_local(list, joined, 0, mark)
+    spec left = front[front.size - 1].text.bytes
+    ends_with_last(front, spaces)
+    pair_shows_doubt(layout.joined_with(front, spaces)[..mark - left.size], left, text)
+  }
+}
+
+// A list ends with its last entry's text, which follows a label, a separator or nothing.
+proof fn ends_with_last(given: [layout.Entry], spaces: layout.Spaces) {
+  require given.size > 0, every each in given { is_entry(each.carried, each.text) }
+
+  spec joined = layout.joined_with(given, spaces)
+  spec text = given[given.size - 1].text.bytes
+  spec first = joined.size - text.size
+  claim first >= 0 and joined == joined[..first] + text and is_utf8(joined[..first])
+  claim not has_digit(joined, first - 1)
+}
+
+// The two entries beside a comma are enough to tell that it's doubtful.
+proof fn pair_shows_doubt(before: [u8], left: [u8], right: [u8]) {
+  require is_utf8(before), not has_digit(before, before.size - 1)
+
+  spec pair = left + [','] + right
+  claim if is_doubtful(before + pair, before.size + left.size) { is_doubtful(pair, left.size) }
+
+  scan.join_keeps_chars(before, pair)
+  doubt_is_local(before + pair, pair, before.size, before.size + left.size)
 }
 
 proof fn splits_back_before(list: [u8], given: [layout.Entry], spaces: layout.Spaces) {
