@@ -50,6 +50,9 @@ fn main() {
   check("a label for every two entries", labeled, labeled, 0)
   check("one label for all", "pp. {list_of(at => "{count - at}")}", "pp. 1–{count}", 0)
 
+  far_reaching = "ab ".repeat(4000) + List.filled_by(20_000, at => "{at * 2 + 1}").join(", ")
+  check("a long label before many entries", far_reaching, far_reaching, 20_000)
+
   wordy = "{"Fig. ".repeat(count)}1, 3"
   check("one long label", wordy, wordy, 0)
 
