@@ -275,6 +275,9 @@ pub fn split(list: Str) -> List<Item> {
 
   claim every item in result { is_entry(item.carried, item.text) }
 
+  // So the work for an entry can't grow with the size of an earlier one.
+  claim every item in result { item.carried.size <= prefix.max_label_size }
+
   // Only spaces and separators are left out.
   claim every at in 0..list.size { is_accounted_for(list, result, at) }
 

@@ -7,6 +7,9 @@ import unicode
 import ./roman
 import ./scan { chars_of, is_white }
 
+// In bytes, with its spaces. Each entry that a label reaches gets a copy of it.
+pub const max_label_size = 200
+
 // It's empty for a sequence that has no prefix.
 pub type Prefix = Text where is_valid(it)
 
@@ -15,6 +18,7 @@ pub type Prefix = Text where is_valid(it)
 // any one capital can come before the hyphen, since "C-3" is a page of an appendix.
 pub fn is_valid(text: Str) -> Bool {
   claim if result { is_harmless(text) }
+  claim if result { text.size - attached(text).size <= max_label_size }
   claim if result and ends_in_roman_and_hyphen(text) { is_capital_and_hyphen(attached(text)) }
 
   // The claims about reading are about valid prefixes, so they'd say little if none were valid.

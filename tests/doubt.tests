@@ -89,6 +89,11 @@ const samples: List<(Text, Label, Fault?)> = [
   ("Table xiv–xii", :in_doubt, :backward),
   ("Table x–\n3", :in_doubt, :mixed_sequences),
   ("Table C 1,234", :in_doubt, :ambiguous_comma),
+  ("{"𝐀".repeat(49)}ab  S1", :sure, none),  // This label has 200 bytes, and those below have 201.
+  ("{"𝐀".repeat(49)}ab   1", :in_doubt, :unreadable),
+  ("{"𝐀".repeat(50)} xii", :in_doubt, :unreadable),
+  ("{"𝐀".repeat(50)} 9–3", :in_doubt, :unreadable),
+  ("{"𝐀".repeat(50)} 1,234", :in_doubt, :ambiguous_comma),
 ]
 
 const separators: List<Text> = [", ", ", ", ",\n", ", , ", "; ", "\n"]

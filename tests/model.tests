@@ -29,7 +29,8 @@ fn read_with(text: Str, read_entry: fn([Char]) -> Citation fails Fault) -> Citat
   var citations = List<Citation>(), problems = List<Problem>()
   all = entries(text)
   for at, found in all {
-    cited = read_entry(found.in_full().char_list()) catch fault {
+    entry: Text = if found.label.size > 200 { found.text } else { found.in_full() }
+    cited = read_entry(entry.char_list()) catch fault {
       problems.push(Problem { entry: found.text, offset: found.offset, fault })
       continue
     }
@@ -37,7 +38,7 @@ fn read_with(text: Str, read_entry: fn([Char]) -> Citation fails Fault) -> Citat
     is_in_doubt = found.is_carried
       and all[..at].last_where(earlier => not earlier.is_carried) is some(owner)
       and problems.any(problem => problem.offset == owner.offset)
-      and not owner.word_after_label().any(is_digit)
+      and (owner.label.size > 200 or not owner.word_after_label().any(is_digit))
     if is_in_doubt {
       problems.push(Problem { entry: found.text, offset: found.offset, fault: :ambiguous_label })
     } else {
@@ -236,6 +237,7 @@ fn locator(chars: [Char]) -> Locator? {
   cut = (edge else -1) + 1
   if not is_prefix(chars[..cut]) { return none }
   (prefix, numeral) = (text_of(chars[..cut]), text_of(chars[cut..]))
+  if prefix.size - last_word(prefix).size > 200 { return none }
   if not is_roman { return Locator { prefix, numerals: :arabic, numeral } }
   if romans.has(numeral) { return Locator { prefix, numerals: :lower_roman, numeral } }
   if not romans.has(numeral.lower_ascii()) or numeral != numeral.upper_ascii() { return none }
