@@ -31,6 +31,7 @@
 - An entry with a problem keeps a label of its own, even after an entry that has the same one.
 - Only 0 to 9 count as digits in the word after a label. That word is empty if other white space, such as
   a tab, follows the label's spaces, so that label is in doubt.
+- An entry that a label of over 200 bytes would reach is read without it, to find any fault of its own.
 - Only a line feed or a carriage return is a line break. Other Unicode breaks count as space.
 - A line that's wrapped after a dash or a comma is one line, even across blank lines, and for the rule
   for commas too. An entry with a problem keeps the line breaks that it was written with.

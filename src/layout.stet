@@ -16,7 +16,7 @@ pub data Entry { carried: Text, text: Text, is_in_doubt: Bool = false }
 
 // Takes the label off an entry, so that it's only written where it's needed.
 pub fn Entry.lift_label(text: Str) -> Entry {
-  proved require is_bare(text)
+  proved require is_bare(text), label_of(text).size <= prefix.max_label_size
 
   claim result.in_full() == text and label_of(result.text) == []
   claim list.is_entry(result.carried, result.text) and not result.is_in_doubt
@@ -32,6 +32,9 @@ pub spec fn Entry.found(self) -> list.Found {
 pub spec fn Entry.in_full(self) -> [u8] { @carried.bytes + @text }
 
 pub spec fn Entry.label(self) -> [u8] { @found().label() }
+
+// A label that's too long isn't carried, but the entries that it leaves in doubt are under it.
+pub spec fn Entry.is_under_label(self) -> Bool { @label() != [] or @is_in_doubt }
 
 pub spec fn as_found(entries: [Entry]) -> [list.Found] { entries.map(each => each.found()) }
 
@@ -74,7 +77,11 @@ pub spec fn joined_with(entries: [Entry], spaces: Spaces) -> [u8] {
 }
 
 pub spec fn mark_after(front: [Entry], next: Entry) -> [u8] {
-  if next.label() == [] and last_label(front) != [] { ";" } else { "," }
+  if front.last() is some(last) and last.is_under_label() and not next.is_under_label() {
+    ";"
+  } else {
+    ","
+  }
 }
 
 // What follows that mark.
@@ -136,10 +143,11 @@ fn join_with(entries: [Entry], spaces: Spaces) -> Text {
       next.carried[..]
     }
 
-    // After a comma, the previous label would carry on.
-    ends_label = label.is_empty() and not previous.is_empty()
     front: Str = if label == previous { "" } else { next.carried }
     if at > 0 {
+      // After a comma, the previous label would carry on, and so would its doubt.
+      follows_label = not previous.is_empty() or entries[at - 1].is_in_doubt
+      ends_label = follows_label and label.is_empty() and not next.is_in_doubt
       has_space = match spaces {
         :everywhere => true
         :nowhere => false

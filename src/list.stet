@@ -11,7 +11,8 @@ import ./suffix
 
 // An entry without the space around it, and where it starts in the list, in bytes. `carried` is the
 // label that reaches it from an earlier entry, and is empty if it has one of its own.
-// `is_in_doubt` says that the label which reaches it may not be what the writer meant.
+// `is_in_doubt` says that the label which reaches it may not be what the writer meant, or is too
+// long to be carried.
 pub data Item { text: Str, offset: Size, carried: Str, is_in_doubt: Bool = false }
 
 // An entry as the claims see it, with what reaches it from the entries before.
@@ -63,7 +64,11 @@ spec fn found_before(list: [u8], end: Int) -> [Found] {
   before = found_before(list, start - 1)
   text = inked(list, start, end).first() else return before
   owner = if label_of(text) == [] { last_labeled(list, start) } else { [] }
-  before + [Found { carried: label_of(owner), text, is_in_doubt: casts_doubt(owner) }]
+  before + [Found { carried: as_carried(label_of(owner)), text, is_in_doubt: casts_doubt(owner) }]
+}
+
+spec fn as_carried(label: [u8]) -> [u8] {
+  if label.size > prefix.max_label_size { [] } else { label }
 }
 
 // The last piece on this line that has its own label, before the one that starts here, or nothing
@@ -90,7 +95,9 @@ spec fn casts_doubt(text: [u8]) -> Bool {
   claim if result { label_of(text) != [] and not suffix.has_meaning(text) }
 
   label = label_of(text)
-  label != [] and not suffix.has_meaning(text) and not word_has_digit(text, label.size)
+  label != []
+    and not suffix.has_meaning(text)
+    and (label.size > prefix.max_label_size or not word_has_digit(text, label.size))
 }
 
 // Whether a digit comes before any white space, from this position on.
@@ -110,7 +117,9 @@ pub spec fn is_doubt_unbroken(all: [Found]) -> Bool {
 }
 
 spec fn passes_doubt(previous: Found, next: Found) -> Bool {
-  previous.leaves_doubt() and next.carried == previous.label() and label_of(next.text) == []
+  previous.leaves_doubt()
+    and next.carried == as_carried(previous.label())
+    and label_of(next.text) == []
 }
 
 // Where the piece starts that's going on at `end`.
@@ -260,7 +269,9 @@ pub spec fn stays_whole(text: [u8]) -> Bool {
 pub spec fn is_entry(carried: [u8], text: [u8]) -> Bool {
   opaque
 
-  stays_whole(text) and (carried == [] or (prefix.is_label(carried) and label_of(text) == []))
+  stays_whole(text)
+    and carried.size <= prefix.max_label_size
+    and (carried == [] or (prefix.is_label(carried) and label_of(text) == []))
 }
 
 // Blank entries are left out, since they cover nothing. A comma that may mark thousands stays
@@ -302,7 +313,7 @@ pub fn split(list: Str) -> List<Item> {
 
     invariant if end <= list.size { is_rest_of_line(list, end, line_end) }
     invariant if end <= list.size { is_packed == is_packed_at(list, end) }
-    invariant if end <= list.size { label == label_of(last_labeled(list, start)) }
+    invariant if end <= list.size { label == as_carried(label_of(last_labeled(list, start))) }
     invariant if end <= list.size { is_in_doubt == casts_doubt(last_labeled(list, start)) }
     invariant label == "" or prefix.is_label(label)
     invariant are_texts_of(pieces_before(list, start - 1), items)
@@ -323,7 +334,7 @@ pub fn split(list: Str) -> List<Item> {
         items.push(Item { ..item, carried: label, is_in_doubt })
       } else {
         items.push(item)
-        label = own
+        label = if own.size > prefix.max_label_size { "" } else { own }
         is_in_doubt = is_label_in_doubt(item.text, rest)
       }
     }
@@ -348,9 +359,10 @@ fn is_label_in_doubt(text: Str, rest: Str) -> Bool {
   claim result == casts_doubt(text)
 
   (word, _) = scan.split_prefix_where(rest, c => not is_white(c))
-  if word.bytes.any(byte => byte.is_digit()) { return false }
+  is_too_long = text.size - rest.size > prefix.max_label_size
+  if not is_too_long and word.bytes.any(byte => byte.is_digit()) { return false }
 
-  // A tag or a note needs a digit in that word, so this answer holds for reading ranges too.
+  // No sound entry with a tag or notes gets this far, so the answer holds for reading ranges too.
   _ = suffix.read(text) catch _ { return true }
   false
 }

@@ -19,27 +19,28 @@ pub type Prefix = Text where is_valid(it)
 pub fn is_valid(text: Str) -> Bool {
   claim if result { is_harmless(text) }
   claim if result { text.size - attached(text).size <= max_label_size }
+  claim if result { is_label(text.bytes[..text.size - attached(text).size]) }
   claim if result and ends_in_roman_and_hyphen(text) { is_capital_and_hyphen(attached(text)) }
 
   // The claims about reading are about valid prefixes, so they'd say little if none were valid.
   claim if text.bytes.all(byte => byte.is_letter()) { result }
   claim if is_capital_and_hyphen(attached(text)) and is_label(text.bytes[..text.size - 2]) {
-    result
+    result == (text.size - 2 <= max_label_size)
   }
 
   // So a range's end can repeat just the attached part.
   claim if result { can_attach(attached_part(text)) }
   claim if attached(text) == text { result == can_attach(text) }
 
-  // A label is a valid prefix that ends in a space.
-  claim is_label(text) == (result and attached(text).size == 0)
+  // A label is a valid prefix that ends in a space, unless it's too long.
+  claim (is_label(text) and text.size <= max_label_size) == (result and attached(text).size == 0)
 
   (spaced, last) = cut_before_attached(text)
-  cut_after_label(spaced).1.is_empty() and can_attach(last)
+  spaced.size <= max_label_size and cut_after_label(spaced).1.is_empty() and can_attach(last)
 }
 
-// Returns the label that a text begins with, which may be empty, and the rest. So "Fig. S3" gives
-// "Fig. " and "S3".
+// Returns the label that a text begins with, which may be empty or too long, and the rest. So
+// "Fig. S3" gives "Fig. " and "S3".
 pub fn cut_after_label(text: Str) -> (Str, Str) {
   claim scan.is_cut(text, result.0, result.1) and result.0 == label_of(text)
   claim is_label(result.0) and can_follow(result.0, result.1) and label_of(result.1) == []

@@ -7,6 +7,7 @@ import ./ending { Style }
 import ./entry { Dash, is_bare }
 import ./fault { Fault }
 import ./locator
+import ./prefix
 import ./range { Range }
 import ./scan
 
@@ -61,6 +62,10 @@ pub fn read(text: Str) -> Citation fails Fault {
     meaning_is_found(text, cited)
   }
 
+  claim if succeeds { prefix.label_of(text).size <= prefix.max_label_size } by {
+    label_fits(text, result)
+  }
+
   at = find_letter_after_digit(text)
   if at == text.size { return Citation { pages: entry.read(text) } }
   if text.has(',') { fail :ambiguous_comma }
@@ -99,6 +104,7 @@ pub fn write(cited: Citation, style: Style, dash: Dash) -> Text {
   claim means_only(result, cited) by { has_one_meaning(result, cited) }
   claim read(result) == cited
   claim is_bare(result)
+  claim prefix.label_of(result).size <= prefix.max_label_size by { label_fits(result, cited) }
 
   Citation { pages, suffix } = cited
   var text = entry.write(pages, style, dash)

@@ -27,6 +27,12 @@ fn check(
   }
 }
 
+fn check_label(name: Str, label: Str, numbers: Str, problem_count: Int) {
+  list = label + numbers
+  check(name, list, list, problem_count)
+  check("{name}, compact", list, list.replace(", ", ","), problem_count, :compact)
+}
+
 fn list_of(entry: fn(Int) -> Text) -> Text { List.filled_by(count, at => entry(at)).join(", ") }
 
 // Spells a number in letters, to make a prefix that no other number has.
@@ -50,11 +56,19 @@ fn main() {
   check("a label for every two entries", labeled, labeled, 0)
   check("one label for all", "pp. {list_of(at => "{count - at}")}", "pp. 1–{count}", 0)
 
-  far_reaching = "ab ".repeat(4000) + List.filled_by(20_000, at => "{at * 2 + 1}").join(", ")
-  check("a long label before many entries", far_reaching, far_reaching, 20_000)
+  odd = list_of(at => "{at * 2 + 1}")
+  fewer = List.filled_by(20_000, at => "{at * 2 + 1}").join(", ")
+  check_label("the longest label", "a".repeat(199) + " ", fewer, 0)
+  check_label("a label of 4,000 words", "ab ".repeat(4000), fewer, 20_000)
+  check_label(
+    "a label too long even to compare for each entry",
+    "図 ".repeat(1_000_000),
+    odd,
+    count,
+  )
 
   wordy = "{"Fig. ".repeat(count)}1, 3"
-  check("one long label", wordy, wordy, 0)
+  check("one long label", wordy, wordy, 2)
 
   backward = list_of(_ => "9-3")
   check("a problem in each entry", backward, backward, count)
@@ -73,7 +87,6 @@ fn main() {
   )
   check("notes on many pages", list_of(at => "{count - at}n3-5"), list_of(at => "{at + 1}nn3–5"), 0)
 
-  odd = list_of(at => "{at * 2 + 1}")
   check("compact", odd, odd.replace(" ", ""), 0, :compact)
   check("compact, with labels", labeled, labeled.replace(", ", ","), 0, :compact)
 

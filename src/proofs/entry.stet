@@ -80,6 +80,19 @@ proof fn roman_has_no_digit(text: [u8], range: Range) {
   locator.numeral_stands_out(range.sequence, range.last)
 }
 
+pub proof fn start_has_numeral(text: [u8], range: Range) {
+  require means(text, range)
+
+  spec start = locator.spelling(range.sequence, range.first)
+  claim text.starts_with(range.sequence.prefix)
+  claim prefix.has_numeral(text, range.sequence.prefix.size, start.size, range.first)
+
+  opening_chars(text, range.sequence, range.first)
+  prove text[..range.sequence.prefix.size] == range.sequence.prefix
+  prove text[range.sequence.prefix.size..start.size]
+    == locator.numeral_of(range.sequence.numerals, range.first)
+}
+
 // An entry's only digits are its Arabic numbers, and no letter follows one. So a suffix stands out.
 pub proof fn digits_stand_out(text: [u8], range: Range) {
   require means(text, range)

@@ -108,7 +108,7 @@ proof fn doubt_is_unbroken_before(list: [u8], end: Int) {
   claim if end < list.size and casts_doubt(last_labeled(list, end + 1)) {
     all.last() is some(last)
       and last.leaves_doubt()
-      and last.label() == label_of(last_labeled(list, end + 1))
+      and as_carried(last.label()) == as_carried(label_of(last_labeled(list, end + 1)))
   }
 
   if end >= 0 { doubt_is_unbroken_before(list, piece_start(list, end) - 1) }
@@ -235,7 +235,7 @@ proof fn splits_back_before(list: [u8], given: [layout.Entry], spaces: layout.Sp
   spec end = layout.joined_with(given, spaces).size
   claim layout.are_kept(found_before(list, end), given)
   claim if end < list.size and list[end] == ',' {
-    label_of(last_labeled(list, end + 1)) == layout.last_label(given)
+    as_carried(label_of(last_labeled(list, end + 1))) == as_carried(layout.last_label(given))
   }
 
   claim if end < list.size and list[end] == ',' and given[given.size - 1].found().leaves_doubt() {
@@ -251,10 +251,10 @@ proof fn splits_back_before(list: [u8], given: [layout.Entry], spaces: layout.Sp
 
   is_a_piece(list, text, end - text.size)
   prove layout.are_kept(found_before(list, start - 1), front)
-  spec carried = label_of(last_labeled(list, start))
+  spec carried = as_carried(label_of(last_labeled(list, start)))
 
   // Before an entry with no label, a semicolon has ended any that was carrying on.
-  prove carried == if last.label() == [] { [] } else { layout.last_label(front) }
+  prove carried == if last.label() == [] { [] } else { as_carried(layout.last_label(front)) }
   prove if last.is_in_doubt {
     front.size > 0 and passes_doubt(front[front.size - 1].found(), last.found())
   }

@@ -36,3 +36,59 @@ proof fn one_more_word(label: [u8], word: [u8], gap: [u8]) {
   prove label_of(spaced) == spaced
   label_goes_on(label, spaced)
 }
+
+// Whether a text has a numeral here that no word of a label could hold.
+pub spec fn has_numeral(text: [u8], from: Int, to: Int, number: Int) -> Bool {
+  0 <= from < to <= text.size
+    and (every at in from..to { text[at].is_digit() or text[at].is_letter() })
+    and (text[from].is_digit()
+      or (sets_off(text[..from])
+        and 1 <= number <= roman.largest
+        and text[from..to].map(byte => byte.lower_ascii()) == roman.spelling(number)
+        and (to == text.size or not is_inert(chars_of(text)[to]))))
+}
+
+pub proof fn label_stops_at_numeral(text: [u8], own: Prefix, end: Int, number: Int) {
+  require text.starts_with(own), has_numeral(text, own.size, end, number)
+
+  claim label_of(text).size <= max_label_size
+
+  spec cut = own.size - attached(own).size
+  spec label = own.bytes[..cut]
+  spec rest = text[cut..]
+  prove is_label(label)
+  prove text == label + rest
+  prove text == own.bytes + text[own.size..]
+  prove own.bytes == label + attached(own)
+  scan.join_keeps_chars(label, rest)
+  scan.join_keeps_chars(label, attached(own))
+  scan.join_keeps_chars(own, text[own.size..])
+  prove rest[..own.size - cut] == attached(own)
+  prove rest[own.size - cut..end - cut] == text[own.size..end]
+  prove every at in cut..end { not is_space(chars_of(text)[at]) }
+  numeral_is_no_label(rest, own.size - cut, end - cut, number)
+  label_goes_on(label, rest)
+}
+
+proof fn numeral_is_no_label(text: [u8], from: Int, to: Int, number: Int) {
+  require has_numeral(text, from, to, number),
+    every at in 0..to { not is_space(chars_of(text)[at]) }
+
+  claim label_of(text) == []
+
+  if chars_of(text).find_where(c => is_space(c)) is some(gap) and stands_alone(text[..gap]) {
+    spec word = text[..gap]
+    prove to <= gap
+    prove is_utf8(word) and can_stand_alone(word)
+    prove text == word + text[gap..]
+    scan.join_keeps_chars(word, text[gap..])
+    prove is_inert(chars_of(text)[from])
+    prove gap == to
+    prove word[from..].lower_ascii() == roman.spelling(number)
+    prove if from > 0 { not is_space(chars_of(text[..from])[from - 1]) } by {
+      scan.cut_keeps_chars(word, from)
+    }
+
+    prove from == 0 or word[from - 1] == '.'
+  }
+}

@@ -172,3 +172,29 @@ pub proof fn range_is_plain(text: Str, pages: Range) {
 pub proof fn plain_is_range(text: [u8], cited: Citation) {
   claim if means(text, cited) and cited.suffix is :plain { entry.means(text, cited.pages) }
 }
+
+// An entry's label is a part of its prefix, since no word of a label has a numeral in it.
+proof fn label_fits(text: [u8], cited: Citation) {
+  require means(text, cited)
+
+  claim prefix.label_of(text).size <= prefix.max_label_size
+
+  spec pages = cited.pages
+  meaning_is_found(text, cited)
+  spec at = suffix_start(text)
+  spec once = if is_cut_as(text, cited) { text } else { text[..at] + text[at + 1..] }
+  spec front = once[..suffix_start(once)]
+  spec end = locator.spelling(pages.sequence, pages.first).size
+  entry.start_has_numeral(front, pages)
+  entry.digits_stand_out(front, pages)
+  locator.numeral_stands_out(pages.sequence, pages.first)
+  prove end <= at
+  prove text[..end] == front[..end]
+  prove if cited.suffix is :plain {
+    text == front
+  } else {
+    text[pages.sequence.prefix.size].is_digit()
+  }
+
+  prefix.label_stops_at_numeral(text, pages.sequence.prefix, end, pages.first)
+}
