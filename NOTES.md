@@ -1,10 +1,9 @@
 # Notes
 
 ## Open questions
-- **Should a compact list drop its spaces even where it would then be misread?** Pages 5 and 100 would be
-  "5,100", which reads as one ambiguous number, and "1,3,1,234" would turn the problem "1,234" into two
-  pages. Rules 1 and 5 forbid both, so those lists keep a space: "5, 100" and "1,3, 1,234". "5;100" would
-  read back too, but a semicolon ends a label, and a print command may not take it.
+- **Which fault should an entry have if its label is too long and it also has a comma like that of "1,234"?**
+  It gets "ambiguous comma", as any other unreadable entry with such a comma does, and not "unreadable".
+  Either way it's reported, and so are the entries that its label would reach.
 
 ## Rules that must always hold
 1. Restyling never changes which pages my list covers plainly, which it covers under each tag, which
@@ -30,7 +29,7 @@
 - Blank entries are dropped, and a label carries on past them.
 - An entry with a problem keeps a label of its own, even after an entry that has the same one.
 - Only 0 to 9 count as digits in the word after a label. That word is empty if other white space, such as
-  a tab, follows the label's spaces, so that label is in doubt.
+  a tab, follows the label's spaces.
 - An entry that a label of over 200 bytes would reach is read without it, to find any fault of its own.
 - Only a line feed or a carriage return is a line break. Other Unicode breaks count as space.
 - A line that's wrapped after a dash or a comma is one line, even across blank lines, and for the rule

@@ -116,7 +116,7 @@ A line break that follows a dash or a comma, with only white space between, coun
 
 A byte order mark, U+FEFF, is white space wherever a tab is, and offsets count its three bytes. Like a tab, it makes an entry unreadable if it's inside a number or a prefix.
 
-An entry's *label* is the longest prefix that it begins with and that ends in a space, such as the "Fig. " of `Fig. S3`. A label carries on until the next label, a semicolon or a line break, so `Fig. 3, 5, Table 2, 6` is two figures and two tables. Labels are compared exactly. The lower-case words "and" and "or" can't stand before a space in a prefix, so `and 7` is unreadable, and the label before it carries on. A label after one of those words, as in `and Tables 2`, doesn't carry on.
+An entry's *label* is the longest run of a prefix's words that it begins with and that ends in a space, such as the "Fig. " of `Fig. S3`. A label carries on until the next label, a semicolon or a line break, so `Fig. 3, 5, Table 2, 6` is two figures and two tables. Labels are compared exactly. The lower-case words "and" and "or" can't stand before a space in a prefix, so `and 7` is unreadable, and the label before it carries on. A label after one of those words, as in `and Tables 2`, doesn't carry on.
 
 A label is *in doubt* if it's the own label of an entry with a problem, and the word after it, up to any white space, holds no digit. It may be cut short, as in `Exhibit C 1`, or be no label at all, as in `et seq.`. Each entry that it reaches is a problem too, with the fault `:ambiguous_label` unless it has another. The doubt ends where the label does. The 4 is still a figure in both `Fig. 2a, 4` and `Fig. 3, passim, 4`. `Exhibit C, 4` has no problem at all, since C is a Roman numeral.
 
@@ -151,8 +151,16 @@ Some lists are read one way, with no problem reported, though their writer may h
 | 5– on one line, and 9 on the next | 5 to 9, since a line that ends in a dash always runs on, even past blank lines | An unfinished range, and 9 |
 | App. L–M | Appendixes 50 to 1000 | Two letters |
 
+## Other limits
+- Take out headings and HTML entities first. "World War I, 45" is read as two pages under the label "World War ", and "321&ndash;28" is cut at its semicolon.
+- Numbers in two parts are read as ranges or lists. "Fig. 3-4" is figures 3 to 4, and "vol. 1, 23" is two volumes.
+- A label isn't seen if it's in brackets, or if the line is wrapped before its number. So the 4 of "Fig. 3, (Table 2), 4" is a figure, and isn't reported.
+- A no-break space makes a different label from a plain space, and a non-breaking hyphen can't end a prefix.
+- A result may read differently inside a longer text. One that ends in "9–" runs on to the next line, and the compact "1,3,100" is ambiguous once any comma in the text has a space after it.
+- To move a range, build a new one. Changing one end at a time panics if `first` passes `last`.
+
 ## What's proved, and what's tested
-The proofs go by a separate description of the format: `entries` in src/list.stet, and `means` in src/entry.stet and src/suffix.stet. So they're about how this package reads a list. Its writer may have meant something else, as in the table above, and a print command or another program may read it differently.
+The proofs go by a separate description of the format: `found_in` in src/list.stet, and `means` in src/entry.stet and src/suffix.stet. So they're about how this package reads a list. Its writer may have meant something else, as in the table above, and a print command or another program may read it differently.
 
 Proved for every input, about writing:
 - `restyle` never changes which pages a list covers, plainly or under a tag, or which notes it cites. No number moves to another sequence, label, tag or page.
@@ -160,25 +168,28 @@ Proved for every input, about writing:
 - Each entry that's written reads back the same, in every style. So digits are dropped only when they can be recovered.
 - An ending keeps the digits that changed, and only as many more as its style asks for. Roman numerals have their standard spelling.
 - Entries and sequences come out in the order that this page gives, with nothing left that could merge. Labels, tags, "n", "nn", commas and semicolons are written just where it says.
-- `restyle` reports the same problems as `read_citations_lossy`. It keeps each of those entries as written, at the end, where it's still a problem under the same label.
+- `restyle` reports the same problems as `read_citations_lossy`. It keeps each of those entries as written, at the end, where it's still a problem, and has the same label if that's within the limit. That includes each entry that a label in doubt reaches.
 - All of that holds for a compact list too, which has the same entries, in the same order, as the ordinary one. It keeps spaces between entries only if the list would be misread with none.
 
 Proved for every input, about reading:
 - Splitting a list leaves out nothing but spaces and separators. It never cuts a number such as 1,005, which has a zero after its comma.
-- A line break after a dash or a comma ends neither a range nor a label. An entry's own label is its longest valid prefix that ends in a space.
-- An entry has at most one meaning. `read_citations_lossy` gives that meaning for each entry, or a problem if it has none, in the order written. A problem's offset is where its entry starts.
+- A line break after a dash or a comma ends neither a range nor a label. No valid prefix that an entry begins with, and that ends in a space, is longer than its own label.
+- No `Prefix` has a label of over 200 bytes. An entry with such a label is a problem, and the label is carried to no other entry.
+- An entry has at most one meaning. `read_citations_lossy` gives that meaning for each entry, or a problem if it has none or a label in doubt reaches it, in the order written. A problem's offset is where its entry starts.
 - `read_citations` fails just when there's a problem, and with the first one.
 - `read_lossy` and `read` do the same, except that an entry with a tag or notes is a problem too.
 
 It's also proved that `restyle` never loops forever, and that no text puts an index or a sum out of range in the package's own code. The other proofs are about calls that return. All assume the claims of Stet's standard library, and none covers time or memory.
 
 Only tested:
-- **Which texts are valid prefixes,** and so which words can be a label, and that "and" and "or" can't. The proofs take that rule from the code. They show only that any run of ASCII letters is valid, that no prefix holds an ASCII digit, a separator, or a dash other than one last hyphen, and that "xii-" and its like aren't prefixes. A test shows that no word begins with a combining mark.
+- **Which texts are valid prefixes,** and so which words can be a label, and that "and" and "or" can't. The proofs take that rule from the code. They show only that any run of ASCII letters is valid, as is one ASCII capital and a hyphen, alone or after a label, that no prefix holds an ASCII digit, a separator, or a dash other than one last hyphen, and that "xii-" and its like aren't prefixes. A test shows that no word begins with a combining mark.
+- **Which characters are white space.** The proofs take that from the code too. Tests show that a byte order mark acts as a tab does.
+- **That an entry stays under a label that's too long** when the list is restyled.
 - **That you get the dash that you asked for.** The proofs show that a range reads back, whichever dash it has.
 - **Which fault a problem gets,** and its message.
 - **That the rule for commas is a good one.** The description has the same rule as the code. Tests that use neither show that a number such as 1,234 is pointed out whole if it has a line to itself, and that a list of ranges needs no spaces.
-- **That the description is the format that this page gives.** The tests compare the package with a slow reader and writer that share no code with it (tests/model.tests), on jumbled lists, on short entries of digits, tags and dashes, and on each character up to U+30FF. They also build lists whose meaning is known, with every kind of dash, ending and separator, and with numbers up to the largest Int. Others check that each number and problem keeps a known label, that an index keeps its pages and notes, that a wrapped list reads as it does on one line, and that a compact list is the ordinary one with spaces left out.
-- **Speed,** on lists of 200,000 entries. Each range has its own copy of its label, so time and memory grow with a label's length times the number of entries that it reaches. Limit the size of a list that comes from someone you don't trust.
+- **That the description is the format that this page gives.** The tests compare the package with a slow reader and writer that share no code with it (tests/model.tests), on jumbled lists, on short entries of digits, tags and dashes, and on each character up to U+30FF. They also build lists whose meaning is known, with every kind of dash, ending and separator, and with numbers up to the largest Int. Others check that each number and problem keeps a known label, that just the entries under a label in doubt are reported for it, that an index keeps its pages and notes, that a wrapped list reads as it does on one line, and that a compact list is the ordinary one with spaces left out.
+- **Speed,** on lists of 200,000 entries, as native code and as JavaScript (if node is installed). Time and memory grow in step with a list's size, though memory was only measured by hand. Each range has its own copy of its label, so an entry of two bytes can take several hundred. Limit the size of a list that comes from someone you don't trust.
 
 The styles' rules were written without the publishers' manuals at hand, and nothing checks them against those.
 

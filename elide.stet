@@ -103,7 +103,7 @@ pub fn read_lossy(text: Str) -> Reading {
   // No entry goes missing.
   claim result.ranges.size + result.problems.size == list.entries(text).size
 
-  // Each one that has a meaning gives that range, and each other one is pointed out where it is.
+  // Each sound one gives its range, and each other one is pointed out where it is.
   claim are_meant(sound_entries(text, :ranges), without_suffixes(result.ranges))
   claim are_problems_of(text, :ranges, result.problems)
 

@@ -18,14 +18,14 @@ pub type Prefix = Text where is_valid(it)
 // any one capital can come before the hyphen, since "C-3" is a page of an appendix.
 pub fn is_valid(text: Str) -> Bool {
   claim if result { is_harmless(text) }
-  claim if result { text.size - attached(text).size <= max_label_size }
+  claim if result { text.size - attached(text).size <= 200 }
   claim if result { is_label(text.bytes[..text.size - attached(text).size]) }
   claim if result and ends_in_roman_and_hyphen(text) { is_capital_and_hyphen(attached(text)) }
 
   // The claims about reading are about valid prefixes, so they'd say little if none were valid.
   claim if text.bytes.all(byte => byte.is_letter()) { result }
   claim if is_capital_and_hyphen(attached(text)) and is_label(text.bytes[..text.size - 2]) {
-    result == (text.size - 2 <= max_label_size)
+    result == (text.size - 2 <= 200)
   }
 
   // So a range's end can repeat just the attached part.
