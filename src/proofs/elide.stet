@@ -25,11 +25,12 @@ proof fn joined_reads_back(
   list.joined_entries_split_back(entries, spacing)
   spec all = list.found_in(joined)
   list.doubt_is_unbroken(joined)
+
+  // The citations come before every problem, so no label in doubt can reach them.
   list.doubt_needs_a_problem(all, citations.size)
 
   spec front = all[..citations.size]
   spec back = all[citations.size..]
-  prove all == front + back
   prove list.in_full(front) == written
   prove list.in_full(back) == doubtful
   filter_all(front, found => is_sound(found, :citations))
@@ -61,7 +62,6 @@ proof fn filter_keeps_doubt(all: [list.Found]) {
   if all.last() is some(last) {
     spec front = all[..all.size - 1]
     filter_keeps_doubt(front)
-    prove kept == doubtful_in(front, :citations) + doubtful_in([last], :citations)
   }
 }
 

@@ -44,8 +44,6 @@ proof fn opening_is_no_prefix(text: Str, sequence: Sequence, number: Number, end
     sequence.numerals is :arabic and opens_with(text, sequence, number) and size < end <= text.size
   claim if is_past_digits { not prefix.is_harmless(text.bytes[..end]) }
 
-  opening_chars(text, sequence, number)
-
   // A prefix has no digits.
   prove if is_past_digits { text.bytes[..end][size - 1].is_digit() }
 }
@@ -87,7 +85,6 @@ pub proof fn start_has_numeral(text: [u8], range: Range) {
   claim text.starts_with(range.sequence.prefix)
   claim prefix.has_numeral(text, range.sequence.prefix.size, start.size, range.first)
 
-  opening_chars(text, range.sequence, range.first)
   prove text[..range.sequence.prefix.size] == range.sequence.prefix
   prove text[range.sequence.prefix.size..start.size]
     == locator.numeral_of(range.sequence.numerals, range.first)
@@ -136,8 +133,6 @@ proof fn end_has_digits_last(text: [u8], range: Range) {
   require is_end(text, range)
 
   claim has_digits_last(text, range.sequence)
-
-  end_is_a_locator(range.sequence, range.last)
 }
 
 proof fn start_is_bare(sequence: Sequence, number: Number) {
@@ -167,7 +162,6 @@ proof fn joined_by_dash(start: Str, dash: Dash, end: Str, range: Range) {
   claim means(text, range) and is_bare(text)
 
   scan.join_keeps_chars(start, dash.mark.bytes + end)
-  scan.join_keeps_chars(dash.mark, end)
   scan.first_char(dash.mark)
   prove every c in chars_of(dash.mark) { is_dash(c) }
   prove chars_of(text) == chars_of(start) + chars_of(dash.mark) + chars_of(end)

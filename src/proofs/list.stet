@@ -225,7 +225,6 @@ proof fn pair_shows_doubt(before: [u8], left: [u8], right: [u8]) {
   claim if is_doubtful(before + pair, before.size + left.size) { is_doubtful(pair, left.size) }
 
   scan.join_keeps_chars(before, pair)
-  doubt_is_local(before + pair, pair, before.size, before.size + left.size)
 }
 
 proof fn splits_back_before(list: [u8], given: [layout.Entry], spaces: layout.Spaces) {

@@ -58,14 +58,8 @@ pub proof fn label_stops_at_numeral(text: [u8], own: Prefix, end: Int, number: I
   spec rest = text[cut..]
   prove is_label(label)
   prove text == label + rest
-  prove text == own.bytes + text[own.size..]
-  prove own.bytes == label + attached(own)
   scan.join_keeps_chars(label, rest)
-  scan.join_keeps_chars(label, attached(own))
   scan.join_keeps_chars(own, text[own.size..])
-  prove rest[..own.size - cut] == attached(own)
-  prove rest[own.size - cut..end - cut] == text[own.size..end]
-  prove every at in cut..end { not is_space(chars_of(text)[at]) }
   numeral_is_no_label(rest, own.size - cut, end - cut, number)
   label_goes_on(label, rest)
 }
@@ -80,10 +74,8 @@ proof fn numeral_is_no_label(text: [u8], from: Int, to: Int, number: Int) {
     spec word = text[..gap]
     prove to <= gap
     prove is_utf8(word) and can_stand_alone(word)
-    prove text == word + text[gap..]
     scan.join_keeps_chars(word, text[gap..])
     prove is_inert(chars_of(text)[from])
-    prove gap == to
     prove word[from..].lower_ascii() == roman.spelling(number)
     prove if from > 0 { not is_space(chars_of(text[..from])[from - 1]) } by {
       scan.cut_keeps_chars(word, from)

@@ -187,14 +187,6 @@ proof fn label_fits(text: [u8], cited: Citation) {
   spec end = locator.spelling(pages.sequence, pages.first).size
   entry.start_has_numeral(front, pages)
   entry.digits_stand_out(front, pages)
-  locator.numeral_stands_out(pages.sequence, pages.first)
-  prove end <= at
-  prove text[..end] == front[..end]
-  prove if cited.suffix is :plain {
-    text == front
-  } else {
-    text[pages.sequence.prefix.size].is_digit()
-  }
 
   prefix.label_stops_at_numeral(text, pages.sequence.prefix, end, pages.first)
 }
