@@ -1,10 +1,5 @@
 # Notes
 
-## Open questions
-- **Which fault should an entry have if its label is too long and it also has a comma like that of "1,234"?**
-  It gets "ambiguous comma", as any other unreadable entry with such a comma does, and not "unreadable".
-  Either way it's reported, and so are the entries that its label would reach.
-
 ## Rules that must always hold
 1. Restyling never changes which pages my list covers plainly, which it covers under each tag, which
    notes it cites on which pages, or the label that any of them is under. That goes for writing my own
@@ -14,12 +9,10 @@
    or with and without one, or notes that aren't on exactly the same pages.
 4. Each sequence comes back with nothing left in it that could merge, and in order of first page. On one
    first page the order is plain, "f", "t", "n", and then numbered notes, by last page and first note.
-5. An entry that's backward, ambiguous or unreadable is pointed out, and never guessed at or lost.
-   It's still a problem under the same label when the result is read again.
-6. A compact list is written from the same entries, in the same order, as the ordinary one.
-7. A list is compact only if I ask, and the option changes no answer otherwise.
-8. An entry that a label in doubt reaches is always reported, kept as written and never merged. It's still
-   a problem when the result is read again, spaced or compact.
+5. An entry that's backward, ambiguous or unreadable, or that a label in doubt reaches, is reported and
+   kept as written. It's never guessed at, merged or lost. It's still a problem under the same label when
+   the result is read again, spaced or compact.
+6. A list is compact only if I ask. It then has the same entries, in the same order, as the spaced one.
 
 ## Other rules
 - Digits after a dash are a shortened ending whenever they're fewer than the start's, so "100–96" is
@@ -48,7 +41,8 @@
   on its start.
 - Notes begin at an "n" or "nn" between two digits. They start at 0, and "46nn3–3" becomes "46n3". They
   have no prefix or Roman numerals, so "46n3–n5" and "46nn3–v" are unreadable.
-- An entry with a comma that may mark thousands gets that fault, whatever is wrong with its pages.
+- An entry with a comma that may mark thousands gets that fault, whatever is wrong with its pages, and even
+  if its label is too long.
 - A comma between two ranges separates them, as in "1-5,100-120", if each dash has a digit right against
   both of its sides and the second range doesn't start with a zero.
 - Any other comma between one to three digits and exactly three is ambiguous, unless its line is packed
