@@ -1,24 +1,19 @@
-// Restyles a list that should have no problems.
-fn clean(text: Str, style: Style) -> Text {
-  restyled = restyle(text, style)
-  expect restyled.problems == []
-  restyled.text
-}
+import ./tests/helpers { restyle_sound }
 
 test "the spec's list in each style" {
   text = "321–28, 330, xii–xiv"
-  expect clean(text, :full) == "321–328, 330, xii–xiv"
-  expect clean(text, each(Style.chicago, Style.two_digits)) == text
-  expect clean(text, each(Style.oxford, Style.minimal)) == "321–8, 330, xii–xiv"
+  expect restyle_sound(text, :full) == "321–328, 330, xii–xiv"
+  expect restyle_sound(text, each(Style.chicago, Style.two_digits)) == text
+  expect restyle_sound(text, each(Style.oxford, Style.minimal)) == "321–8, 330, xii–xiv"
   expect restyle(text, :full, :hyphen).text == "321-328, 330, xii-xiv"
 }
 
 test "ranges that touch are merged, but only within a sequence" {
-  expect clean("330, 321–8, 329", :chicago) == "321–30"
-  expect clean("xii, 13, XIV, xi, 12, XIII", :full) == "xi–xii, 12–13, XIII–XIV"
+  expect restyle_sound("330, 321–8, 329", :chicago) == "321–30"
+  expect restyle_sound("xii, 13, XIV, xi, 12, XIII", :full) == "xi–xii, 12–13, XIII–XIV"
 }
 
-test "an empty list stays empty" { expect clean(each("", " , "), :full) == "" }
+test "an empty list stays empty" { expect restyle_sound(each("", " , "), :full) == "" }
 
 test "a doubtful entry is pointed out, kept as written and merged with nothing" {
   restyled = restyle("9-3, 4, 1998-02, 1997", :full)
@@ -42,7 +37,7 @@ test "write turns loose pages into ranges" {
 }
 
 test "each prefix is a sequence of its own, and applies to one entry unless it has a space" {
-  expect clean("A1, 2, B2, a2, A2, A 3", :chicago) == "A1–2, 2, B2, a2, A 3"
+  expect restyle_sound("A1, 2, B2, a2, A2, A 3", :chicago) == "A1–2, 2, B2, a2, A 3"
 }
 
 test "a prefix that wouldn't read back can't be made" {
@@ -80,9 +75,9 @@ test "a packed line doesn't cut a number before a zero" {
 }
 
 test "a comma between two ranges separates them" {
-  expect clean("1-5,100-120", :full) == "1–5, 100–120"
-  expect clean("101--105,107--109,200", :chicago) == "101–5, 107–9, 200"
-  expect clean("3, 321–28,329–35", :chicago) == "3, 321–35"
+  expect restyle_sound("1-5,100-120", :full) == "1–5, 100–120"
+  expect restyle_sound("101--105,107--109,200", :chicago) == "101–5, 107–9, 200"
+  expect restyle_sound("3, 321–28,329–35", :chicago) == "3, 321–35"
 }
 
 test "an invisible mark before a number is pointed out" {
@@ -94,7 +89,7 @@ test "an invisible mark before a number is pointed out" {
 }
 
 test "a range that's wrapped at its dash is one entry" {
-  expect clean("321–{each("\n", "\r\n", "\r", " \n\n\t")}28", :chicago) == "321–28"
+  expect restyle_sound("321–{each("\n", "\r\n", "\r", " \n\n\t")}28", :chicago) == "321–28"
 }
 
 test "a wrapped entry with a problem is kept as written" {
@@ -110,24 +105,26 @@ fn single(prefix: Prefix, number: Number) -> Range {
 
 test "a label carries on until the next one" {
   text = "Fig. 3, 5, Table 2, 6"
-  expect clean(text, :chicago) == text
+  expect restyle_sound(text, :chicago) == text
   expect read(text)
     == [single("Fig. ", 3), single("Fig. ", 5), single("Table ", 2), single("Table ", 6)]
-  expect clean("pp. 12–15, 16", :chicago) == "pp. 12–16"
-  expect clean("pp. 12–15, 16, pp. 20, xii", :chicago) == "pp. 12–16, 20, xii"
+  expect restyle_sound("pp. 12–15, 16", :chicago) == "pp. 12–16"
+  expect restyle_sound("pp. 12–15, 16, pp. 20, xii", :chicago) == "pp. 12–16, 20, xii"
 }
 
 test "a semicolon or a line break ends a label, unless the line is wrapped" {
-  expect clean("12, Fig. 3, 13; 13", :chicago) == "12–13, Fig. 3, 13"
+  expect restyle_sound("12, Fig. 3, 13; 13", :chicago) == "12–13, Fig. 3, 13"
   line_break = each("\n", "\r\n")
-  expect clean("Fig. 3{line_break}4", :chicago) == "Fig. 3; 4"
-  expect clean("pp. 300,{line_break}321–{line_break}28, 329{each("", line_break)}", :chicago)
-    == "pp. 300, 321–29"
+  expect restyle_sound("Fig. 3{line_break}4", :chicago) == "Fig. 3; 4"
+  expect restyle_sound(
+    "pp. 300,{line_break}321–{line_break}28, 329{each("", line_break)}",
+    :chicago,
+  ) == "pp. 300, 321–29"
 }
 
 test "a prefix carries on only as far as its last space" {
   text = "Fig. S3, S4, 7; A12, 15"
-  expect clean(text, :full) == "Fig. S3–S4, 7; A12, 15"
+  expect restyle_sound(text, :full) == "Fig. S3–S4, 7; A12, 15"
   expect read(text)[2..] == [single("Fig. ", 7), single("A", 12), single("", 15)]
   expect read("Fig.3, 5") == [single("Fig.", 3), single("", 5)]
 }

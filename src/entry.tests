@@ -1,3 +1,5 @@
+import /tests/helpers { dashes }
+
 fn restyled(text: Str, style: Style) -> Text { write(read(text), style, :en_dash) }
 
 test "an entry is one number or a range" {
@@ -10,7 +12,7 @@ test "an entry is one number or a range" {
 }
 
 test "any dash will do, with or without spaces" {
-  dash = each("-", "--", "‐", "‑", "‒", "–", "—", "−")
+  dash = each(dashes)
   space = each("", " ", "\u{a0}")
   expect read("3{space}{dash}{space}5") == Range { first: 3, last: 5 }
 }

@@ -2,6 +2,7 @@
 // package's rule for commas, so these tests use neither.
 
 import elide { Range }
+import ./helpers { dashes, jumble, pick }
 
 type Thousands = Int where 1 <= it <= 999
 type Units = Int where 0 <= it <= 999
@@ -21,10 +22,6 @@ fn Grouped.text(self) -> Text {
   }
 }
 
-fn joined(scraps: [Text], picks: [u8]) -> Text {
-  picks.map(pick => scraps[Int(pick) % scraps.size]).join("")
-}
-
 const blanks: List<Text> = [",", ",", ",", ";", " ", "\u{a0}"]
 const lines: List<Text> = ["3,4\n", "5;", "1,3,100-120\r\n", "x,xii;", "Smith,J.\n", "6, 7\n", ",;"]
 
@@ -35,8 +32,8 @@ test "a number that has a line to itself is pointed out whole, whatever else is 
   after: List<u8>,
   below: List<u8>,
 ) {
-  front = joined(lines, above) + joined(blanks, before)
-  back = "{joined(blanks, after)}{each(";", "\n", "\r")}{joined(lines, below)}"
+  front = jumble(lines, above) + jumble(blanks, before)
+  back = "{jumble(blanks, after)}{each(";", "\n", "\r")}{jumble(lines, below)}"
   problem = elide.Problem { entry: grouped.text(), offset: front.size, fault: :ambiguous_comma }
   expect elide.read_lossy(front + grouped.text() + back).problems.has(problem)
 }
@@ -44,15 +41,13 @@ test "a number that has a line to itself is pointed out whole, whatever else is 
 type Page = Int where 1 <= it <= 1100
 type Length = Int where 1 <= it <= 50
 
-const dashes: List<Text> = ["-", "--", "---", "‐", "‑", "‒", "–", "—", "―", "−"]
-
 test "a list of ranges can be read, with or without spaces after its commas" (
   entries: List<(Page, Length, u8, Bool)>,
 ) {
   var text = "", ranges = List<Range>()
   for (first, length, dash, is_spaced) in entries {
     ranges.push(Range { first, last: first + length })
-    text.add("{first}{joined(dashes, [dash])}{first + length}{if is_spaced { ", " } else { "," }}")
+    text.add("{first}{pick(dashes, dash)}{first + length}{if is_spaced { ", " } else { "," }}")
   }
 
   expect elide.read(text) == ranges

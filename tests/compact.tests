@@ -1,29 +1,30 @@
 // Lists with no spaces between their entries, as a user of the package sees them.
 
 import elide { Dash, Problem, Range, Restyled, Style }
+import ./helpers { pick, restyle_sound }
 import ./model
 
 fn compact(text: Str) -> Restyled { elide.restyle(text, :chicago, spacing: :compact) }
 
-fn clean(text: Str) -> Restyled { Restyled { text, problems: [] } }
-
 test "a list is compact only if that's asked for" {
   text = "7, 1, 5-6, 3, 12"
-  expect elide.restyle(text, :full, :hyphen, :compact) == clean("1,3,5-7,12")
-  expect elide.restyle(text, :full, :hyphen) == clean("1, 3, 5-7, 12")
+  expect restyle_sound(text, :full, :hyphen, :compact) == "1,3,5-7,12"
+  expect restyle_sound(text, :full, :hyphen) == "1, 3, 5-7, 12"
 }
 
 test "a compact list is merged and styled as any other" {
-  expect compact("321–328, 329, xii–xiv, S101–S108") == clean("321–29,xii–xiv,S101–8")
+  expect restyle_sound("321–328, 329, xii–xiv, S101–S108", :chicago, spacing: :compact)
+    == "321–29,xii–xiv,S101–8"
 }
 
 test "a label keeps its space in a compact list, and carries on" {
-  expect compact("Fig. 5, 3, Table 2, 6; 9") == clean("Fig. 3,5,Table 2,6;9")
+  expect restyle_sound("Fig. 5, 3, Table 2, 6; 9", :chicago, spacing: :compact)
+    == "Fig. 3,5,Table 2,6;9"
 }
 
 test "tags and notes can be written compactly" {
   (text, written) = ("47, 46n4, 45, 46n3, 52f", "45,46nn3–4,47,52f")
-  expect compact(text) == clean(written)
+  expect restyle_sound(text, :chicago, spacing: :compact) == written
   citations = elide.read_citations(each(text, written))
   expect elide.write_citations(citations, :chicago, spacing: :compact) == written
 }
@@ -57,7 +58,7 @@ test "a comma keeps its space where two pages would be read as one number" {
     ("Fig. 1, 3; 5, 100", "Fig. 1,3;5, 100"),
     ("Fig. 1, 3, 100; 5, 100", "Fig. 1,3, 100;5, 100"),
   )
-  expect compact(text) == clean(written)
+  expect restyle_sound(text, :chicago, spacing: :compact) == written
   expect elide.write_citations(elide.read_citations(text), :chicago, spacing: :compact) == written
 }
 
@@ -125,8 +126,8 @@ test "a compact list is the ordinary one, less the spaces between its entries" (
   dash: Dash,
 ) {
   var text = ""
-  for (pick, ends_line) in picks {
-    text.add("{samples[Int(pick) % samples.size]}{if ends_line { "; " } else { ", " }}")
+  for (sample, ends_line) in picks {
+    text.add("{pick(samples, sample)}{if ends_line { "; " } else { ", " }}")
   }
 
   expect_only_spaces_go(text, style, dash)

@@ -2,6 +2,7 @@
 // reach.
 
 import elide { Fault, Problem, Range, Restyled, Spacing, Style }
+import ./helpers { pick }
 import ./model
 
 test "a number isn't given a label that nobody wrote" {
@@ -99,10 +100,15 @@ const samples: List<(Text, Label, Fault?)> = [
 const separators: List<Text> = [", ", ", ", ",\n", ", , ", "; ", "\n"]
 
 // Each pick is a sample, and the separator after it.
-fn expect_doubt_is_reported(picks: [(Size, Size)], style: Style) {
+type Picks = List<(u8, u8)> where it.size <= 20
+
+test "just the entries that a label in doubt reaches are reported, and they stay problems" (
+  picks: Picks,
+  style: Style,
+) {
   var text = "", problems = List<Problem>(), range_problems = List<Problem>(), is_in_doubt = false
-  for (sample, separator) in picks {
-    (entry, label, own_fault) = samples[sample]
+  for (sample, choice) in picks {
+    (entry, label, own_fault) = pick(samples, sample)
     is_reached = is_in_doubt and label is :absent
     fault: Fault? = if is_reached { own_fault else :ambiguous_label } else { own_fault }
     if fault is some(found) {
@@ -114,8 +120,9 @@ fn expect_doubt_is_reported(picks: [(Size, Size)], style: Style) {
       range_problems.push(Problem { entry, offset: text.size, fault: found })
     }
 
-    text.add(entry + separators[separator])
-    is_in_doubt = (is_reached or label is :in_doubt) and separators[separator].has(',')
+    separator = pick(separators, choice)
+    text.add(entry + separator)
+    is_in_doubt = (is_reached or label is :in_doubt) and separator.has(',')
   }
 
   reading = elide.read_citations_lossy(text)
@@ -130,16 +137,4 @@ fn expect_doubt_is_reported(picks: [(Size, Size)], style: Style) {
     expect again.citations == model.runs(reading.citations)
     expect model.in_full(restyled.text, again.problems) == model.in_full(text, problems)
   }
-}
-
-type Picks = List<(u8, u8)> where it.size <= 20
-
-test "just the entries that a label in doubt reaches are reported, and they stay problems" (
-  picks: Picks,
-  style: Style,
-) {
-  expect_doubt_is_reported(
-    picks.map(((sample, mark)) => (Size(sample) % samples.size, Size(mark) % separators.size)),
-    style,
-  )
 }

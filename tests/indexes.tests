@@ -1,8 +1,7 @@
 // Lists with tags and notes, as a user of the package sees them.
 
 import elide { Citation, Notes, Problem, Range, Reading, Restyled, Sequence }
-
-fn clean(text: Str) -> Restyled { Restyled { text, problems: [] } }
+import ./helpers { restyle_sound }
 
 test "tags and notes stand among the other pages, and merge with their own kind" {
   (given, restyled) = each(
@@ -12,25 +11,25 @@ test "tags and notes stand among the other pages, and merge with their own kind"
     ("45–47, 46n3", "45–47, 46n3"),
     ("A9n1, xii, 7f, 3, A2", "A2, A9n1, xii, 3, 7f"),
   )
-  expect elide.restyle(given, :chicago) == clean(restyled)
+  expect restyle_sound(given, :chicago) == restyled
 }
 
 test "only the full style repeats a tag" {
   text = "S321t–S324t, S325–28t, S322f–23f"
-  expect elide.restyle(text, :chicago) == clean("S321–28t, S322–23f")
-  expect elide.restyle(text, :full) == clean("S321t–S328t, S322f–S323f")
+  expect restyle_sound(text, :chicago) == "S321–28t, S322–23f"
+  expect restyle_sound(text, :full) == "S321t–S328t, S322f–S323f"
 }
 
 test "notes take the list's style and dash" {
   text = "169–170n124, 170n125, 169n121–2, 169n123, 169n119"
-  expect elide.restyle(text, :chicago) == clean("169n119, 169nn121–23, 169–70n124, 170n125")
-  expect elide.restyle(text, :minimal, :hyphen) == clean("169n119, 169nn121-3, 169-70n124, 170n125")
+  expect restyle_sound(text, :chicago) == "169n119, 169nn121–23, 169–70n124, 170n125"
+  expect restyle_sound(text, :minimal, :hyphen) == "169n119, 169nn121-3, 169-70n124, 170n125"
 }
 
 test "a label carries on past notes, and the notes don't" {
   text = "pp. 46nn3–5, 8, xii; 46n6"
   restyled = "pp. 8, 46nn3–5, xii; 46n6"
-  expect elide.restyle(text, :chicago) == clean(restyled)
+  expect restyle_sound(text, :chicago) == restyled
   expect elide.read_citations(text)[0] == Citation {
     pages: Range { sequence: Sequence { prefix: "pp. " }, first: 46, last: 46 },
     suffix: :notes(Notes { first: 3, last: 5 }),
@@ -55,8 +54,8 @@ test "a tag or notes with a problem are pointed out, and kept" {
 }
 
 test "commas and wrapped lines follow the same rules beside a tag or notes" {
-  expect elide.restyle("112t–\n14t,\n46nn3–\r\n5", :chicago) == clean("46nn3–5, 112–14t")
-  expect elide.restyle("1,46n3,100,7f", :chicago) == clean("1, 7f, 46n3, 100")
+  expect restyle_sound("112t–\n14t,\n46nn3–\r\n5", :chicago) == "46nn3–5, 112–14t"
+  expect restyle_sound("1,46n3,100,7f", :chicago) == "1, 7f, 46n3, 100"
   expect elide.read_citations("1, 46n3,100") fails Problem { fault: :ambiguous_comma, .. }
 }
 

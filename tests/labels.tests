@@ -2,6 +2,7 @@
 // These tests use neither the model nor the claims' rule for labels.
 
 import elide { Dash, Prefix, Range, Sequence, Spacing, Style }
+import ./helpers { pick }
 
 // Some differ only in their case or their spaces, and one begins with another.
 const labels: List<Text> = [
@@ -31,8 +32,6 @@ data Entry {
   starts_line: Bool,
   separator: u8,
 }
-
-fn pick(choices: [Text], choice: u8) -> Str { choices[Int(choice) % choices.size] }
 
 fn Entry.attached(self) -> Str {
   if @is_supplement { "S" } else { "" }

@@ -1,6 +1,7 @@
 // Builds lists whose meaning is known, and spells them in every way that README.md allows.
 
 import elide { Dash, Fault, Numerals, Range, Sequence, Style }
+import ./helpers { dashes, pick }
 import ./model
 
 const sequences: List<Sequence> = [
@@ -24,7 +25,6 @@ const sequences: List<Sequence> = [
 const plain_bases: List<Int> = [0, 92, 108, 195, 993, 1492, 12_991, 999_995, Int.max_value() - 24]
 const roman_bases: List<Int> = [1, 35, 395, 3975]
 
-const dashes: List<Text> = ["-", "--", "---", "‐", "‑", "‒", "–", "—", "―", "−"]
 const spaces: List<Text> = ["", " ", "\t", "\u{a0}", " \u{2009}", "\u{3000}"]
 
 const separators: List<Text> = [
@@ -61,8 +61,6 @@ type Step = Int where 0 <= it <= 12
 type Ending = whole | after_prefix | shortened(u8)
 data Sound { sequence: u8, base: u8, from: Step, length: Step, ending: Ending, dash: u8, space: u8 }
 type Entry = sound(Sound) | doubtful(u8)
-
-fn pick<T: Copy>(choices: [T], choice: u8) -> T { choices[Int(choice) % choices.size] }
 
 fn Sound.range(self) -> Range {
   sequence = pick(sequences, @sequence)

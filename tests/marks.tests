@@ -1,6 +1,7 @@
 // A file's byte order mark, U+FEFF, is white space.
 
 import elide { Problem, Restyled, Spacing }
+import ./helpers { pick }
 
 const mark = "\u{feff}"
 
@@ -47,7 +48,5 @@ test "a byte order mark acts as a tab does, wherever it's put in a list" {
 }
 
 test "byte order marks act as tabs do in a jumbled list" (picks: List<(u8, u8)>) {
-  expect_marks_act_as_tabs(
-    picks.map(((a, b)) => scraps[Int(a) % scraps.size] + scraps[Int(b) % scraps.size]).join("\t")
-  )
+  expect_marks_act_as_tabs(picks.map(((a, b)) => pick(scraps, a) + pick(scraps, b)).join("\t"))
 }

@@ -1,6 +1,7 @@
 // Tests the rules in NOTES.md on whole lists, as a user of the package sees them.
 
 import elide { Dash, Number, Range, Style }
+import ./helpers { jumble }
 import ./model
 
 // A small world, so that entries often touch. Position 0 of each kind is i, or else 96, which puts
@@ -113,7 +114,7 @@ test "restyling keeps the numbers and the problems of a jumbled list" (
   style: Style,
   dash: Dash,
 ) {
-  expect_nothing_changes(picks.map(pick => scraps[Int(pick) % scraps.size]).join(""), style, dash)
+  expect_nothing_changes(jumble(scraps, picks), style, dash)
 }
 
 test "restyling keeps the numbers and the problems of any text" (

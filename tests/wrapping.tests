@@ -2,13 +2,12 @@
 // uses neither the model nor the claims' rule for where a line ends.
 
 import elide
+import ./helpers { dashes, pick }
 
 // These include the ends of lines, and what makes a comma doubtful or a line packed.
 const scraps: List<Text> = ["", "1", "28", "321", "1,3", ",100", "xii", "A", "pp. 3", ";4", "5\n6"]
-const marks: List<Text> = [",", ",", ",", "-", "--", "‐", "‑", "‒", "–", "—", "―", "−"]
+const joints: List<Text> = dashes + [",", ",", ","]
 const gaps: List<Text> = ["", "", "\n", "\r", "\r\n", " \n", "\u{a0}\t\r\n  ", "\n\n"]
-
-fn pick(choices: [Text], choice: u8) -> Str { choices[Int(choice) % choices.size] }
 
 fn on_one_line(text: Str) -> Text { text.replace("\n", " ").replace("\r", " ") }
 
@@ -17,8 +16,8 @@ test "a line break after a dash or a comma is read as a space would be" (
   last: u8,
 ) {
   var wrapped = "", spaced = ""
-  for (first, second, mark, gap) in picks {
-    front = "{pick(scraps, first)}{pick(scraps, second)}{pick(marks, mark)}"
+  for (first, second, joint, gap) in picks {
+    front = "{pick(scraps, first)}{pick(scraps, second)}{pick(joints, joint)}"
     wrapped.add(front + pick(gaps, gap))
     spaced.add(front + on_one_line(pick(gaps, gap)))
   }
