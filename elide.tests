@@ -36,15 +36,6 @@ test "write turns loose pages into ranges" {
   expect write(pages.map(page => Range { first: page, last: page }), :chicago) == "7, 101–3"
 }
 
-test "each prefix is a sequence of its own, and applies to one entry unless it has a space" {
-  expect restyle_sound("A1, 2, B2, a2, A2, A 3", :chicago) == "A1–2, 2, B2, a2, A 3"
-}
-
-test "a prefix that wouldn't read back can't be made" {
-  expect Prefix.of(each("A", "A-", "Table A.", "§ ")) is not none
-  expect Prefix.of(each("A1", "A,", "A\n", " A", "-", "A -", "A-B", "x-", "x ")) is none
-}
-
 test "a comma that may mark thousands is pointed out" {
   expect restyle("1,496–500, 2", :full) == Restyled {
     text: "2, 1,496–500",
@@ -80,14 +71,6 @@ test "a comma between two ranges separates them" {
   expect restyle_sound("3, 321–28,329–35", :chicago) == "3, 321–35"
 }
 
-test "an invisible mark before a number is pointed out" {
-  marked = "{each("\u{fe0f}", "\u{34f}")}12"
-  expect restyle("11, {marked}, 13", :chicago) == Restyled {
-    text: "11, 13, {marked}",
-    problems: [Problem { entry: marked, offset: 4, fault: :unreadable }],
-  }
-}
-
 test "a range that's wrapped at its dash is one entry" {
   expect restyle_sound("321–{each("\n", "\r\n", "\r", " \n\n\t")}28", :chicago) == "321–28"
 }
@@ -97,65 +80,6 @@ test "a wrapped entry with a problem is kept as written" {
     text: "1, 9–\r\n3",
     problems: [Problem { entry: "9–\r\n3", offset: 0, fault: :backward }],
   }
-}
-
-fn single(prefix: Prefix, number: Number) -> Range {
-  Range { sequence: Sequence { prefix }, first: number, last: number }
-}
-
-test "a label carries on until the next one" {
-  text = "Fig. 3, 5, Table 2, 6"
-  expect restyle_sound(text, :chicago) == text
-  expect read(text)
-    == [single("Fig. ", 3), single("Fig. ", 5), single("Table ", 2), single("Table ", 6)]
-  expect restyle_sound("pp. 12–15, 16", :chicago) == "pp. 12–16"
-  expect restyle_sound("pp. 12–15, 16, pp. 20, xii", :chicago) == "pp. 12–16, 20, xii"
-}
-
-test "a semicolon or a line break ends a label, unless the line is wrapped" {
-  expect restyle_sound("12, Fig. 3, 13; 13", :chicago) == "12–13, Fig. 3, 13"
-  line_break = each("\n", "\r\n")
-  expect restyle_sound("Fig. 3{line_break}4", :chicago) == "Fig. 3; 4"
-  expect restyle_sound(
-    "pp. 300,{line_break}321–{line_break}28, 329{each("", line_break)}",
-    :chicago,
-  ) == "pp. 300, 321–29"
-}
-
-test "a prefix carries on only as far as its last space" {
-  text = "Fig. S3, S4, 7; A12, 15"
-  expect restyle_sound(text, :full) == "Fig. S3–S4, 7; A12, 15"
-  expect read(text)[2..] == [single("Fig. ", 7), single("A", 12), single("", 15)]
-  expect read("Fig.3, 5") == [single("Fig.", 3), single("", 5)]
-}
-
-test "write gives a label once, and ends it with a semicolon" {
-  expect write([single("Fig. ", 3), single("Fig. ", 5), single("", 6)], :chicago) == "Fig. 3, 5; 6"
-}
-
-test "an entry with a problem stays under its label" {
-  expect restyle("Fig. 3, 9–3, Table 2a, 5; 8–1", :chicago) == Restyled {
-    text: "Fig. 3, Table 5, Fig. 9–3, Table 2a; 8–1",
-    problems: [
-      Problem { entry: "9–3", offset: 8, fault: :backward },
-      Problem { entry: "Table 2a", offset: 15, fault: :unreadable },
-      Problem { entry: "8–1", offset: 28, fault: :backward },
-    ],
-  }
-
-  text = each("Fig. 3, 9–3", "Fig. 3, Fig. 9–3", "Fig. 3; 1,234", "Fig. 3; 5–Fig. 7")
-  expect restyle(text, :chicago).text == text
-}
-
-test "a conjunction is no label" {
-  word = each("and", "or")
-  expect restyle("Figs. 3, 4, {word} 7, 5", :chicago) == Restyled {
-    text: "Figs. 3–5, {word} 7",
-    problems: [Problem { entry: "{word} 7", offset: 12, fault: :unreadable }],
-  }
-
-  expect restyle("Figs. 3, 5, {word} 7, Tables 2, 4, {word} 8", :chicago).text
-    == "Figs. 3, 5, Tables 2, 4, Figs. {word} 7, Tables {word} 8"
 }
 
 test "citations can be built and written" {

@@ -3,21 +3,21 @@
 import elide { Problem, Restyled, Spacing }
 import ./helpers { pick }
 
-const mark = "\u{feff}"
+const byte_order_mark = "\u{feff}"
 
 test "a byte order mark doesn't spoil the first entry" {
-  expect elide.restyle("{mark}Fig. 3, 5; 4", :chicago)
+  expect elide.restyle("{byte_order_mark}Fig. 3, 5; 4", :chicago)
     == Restyled { text: "Fig. 3, 5; 4", problems: [] }
 }
 
 test "a byte order mark is dropped, but offsets count its bytes" {
-  expect elide.restyle("{mark}Fig. 3, 5; 4, 9–3", :chicago) == Restyled {
+  expect elide.restyle("{byte_order_mark}Fig. 3, 5; 4, 9–3", :chicago) == Restyled {
     text: "Fig. 3, 5; 4, 9–3",
     problems: [Problem { entry: "9–3", offset: 17, fault: :backward }],
   }
 
-  expect elide.restyle("3\n{mark}4", :chicago) == Restyled { text: "3–4", problems: [] }
-  expect elide.restyle(mark, :chicago) == Restyled { text: "", problems: [] }
+  expect elide.restyle("3\n{byte_order_mark}4", :chicago) == Restyled { text: "3–4", problems: [] }
+  expect elide.restyle(byte_order_mark, :chicago) == Restyled { text: "", problems: [] }
 }
 
 // This uses neither the model nor the claims' rule for white space.
@@ -25,13 +25,13 @@ fn expect_marks_act_as_tabs(tabbed: Str) {
   for spacing in Spacing.all {
     meant = elide.restyle(tabbed, :chicago, spacing: spacing)
     problems = meant.problems.map(problem => Problem {
-      entry: problem.entry.replace("\t", mark),
-      offset: tabbed[..problem.offset].replace("\t", mark).size,
+      entry: problem.entry.replace("\t", byte_order_mark),
+      offset: tabbed[..problem.offset].replace("\t", byte_order_mark).size,
       fault: problem.fault,
     })
 
-    expect elide.restyle(tabbed.replace("\t", mark), :chicago, spacing: spacing)
-      == Restyled { text: meant.text.replace("\t", mark), problems }
+    expect elide.restyle(tabbed.replace("\t", byte_order_mark), :chicago, spacing: spacing)
+      == Restyled { text: meant.text.replace("\t", byte_order_mark), problems }
   }
 }
 

@@ -1,6 +1,24 @@
-// Pages such as A-1 and C-1, whose letter may also be a Roman numeral.
+// Numbers with a prefix, such as A1, or the C-1 whose letter is also a Roman numeral.
 
 import elide { Dash, Prefix, Problem, Range, Restyled, Sequence, Style }
+import ./helpers { restyle_sound }
+
+test "each prefix is a sequence of its own, and applies to one entry unless it has a space" {
+  expect restyle_sound("A1, 2, B2, a2, A2, A 3", :chicago) == "A1–2, 2, B2, a2, A 3"
+}
+
+test "a prefix that wouldn't read back can't be made" {
+  expect Prefix.of(each("A", "A-", "Table A.", "§ ")) is not none
+  expect Prefix.of(each("A1", "A,", "A\n", " A", "-", "A -", "A-B", "x-", "x ")) is none
+}
+
+test "an invisible mark before a number is pointed out" {
+  marked = "{each("\u{fe0f}", "\u{34f}")}12"
+  expect elide.restyle("11, {marked}, 13", :chicago) == Restyled {
+    text: "11, 13, {marked}",
+    problems: [Problem { entry: marked, offset: 4, fault: :unreadable }],
+  }
+}
 
 test "appendix C has pages, as A and B do" {
   expect elide.restyle("A-1, B-1, C-1, C-2, E-1", :chicago)
