@@ -1,8 +1,45 @@
-// Builds lists in which the job of each comma is known. The model and the claims share the
-// package's rule for commas, so these tests use neither.
+// Which commas separate entries, and which may mark thousands.
 
-import elide { Range }
-import ./helpers { dashes, jumble, pick }
+import elide { Problem, Range, Restyled }
+import ./helpers { dashes, jumble, pick, restyle_sound }
+
+test "a comma that may mark thousands is pointed out" {
+  expect elide.restyle("1,496–500, 2", :full) == Restyled {
+    text: "2, 1,496–500",
+    problems: [Problem { entry: "1,496–500", offset: 0, fault: :ambiguous_comma }],
+  }
+}
+
+test "a stray comma doesn't make a number's own comma a separator" {
+  expect elide.read(each(",1,496–500", "1,496–500,,", "1,496–500,;")) fails Problem {
+    entry: "1,496–500",
+    fault: :ambiguous_comma,
+    ..,
+  }
+}
+
+test "a packed line doesn't make a separator of a comma on another line" {
+  expect elide.restyle(each("1,496–500\n1,502\n3,4", "3,4; 1,496–500; 1,502"), :full).text
+    == "3–4, 1,496–500, 1,502"
+}
+
+test "a packed line doesn't cut a number before a zero" {
+  expect elide.restyle("7,9-1,005", :full) == Restyled {
+    text: "7, 9-1,005",
+    problems: [Problem { entry: "9-1,005", offset: 2, fault: :ambiguous_comma }],
+  }
+
+  expect elide.restyle("7,1,005,1,200", :full).text == "7, 1,005, 1,200"
+}
+
+test "a comma between two ranges separates them" {
+  expect restyle_sound("1-5,100-120", :full) == "1–5, 100–120"
+  expect restyle_sound("101--105,107--109,200", :chicago) == "101–5, 107–9, 200"
+  expect restyle_sound("3, 321–28,329–35", :chicago) == "3, 321–35"
+}
+
+// The other tests build lists in which the job of each comma is known. The model and the claims
+// share the package's rule for commas, so these use neither.
 
 type Thousands = Int where 1 <= it <= 999
 type Units = Int where 0 <= it <= 999

@@ -1,8 +1,21 @@
-// Wraps lists as pasted text is wrapped, and compares them with the same lists on one line. So this
-// uses neither the model nor the claims' rule for where a line ends.
+// Lines that are wrapped after a dash or a comma.
 
-import elide
-import ./helpers { dashes, pick }
+import elide { Problem, Restyled }
+import ./helpers { dashes, pick, restyle_sound }
+
+test "a range that's wrapped at its dash is one entry" {
+  expect restyle_sound("321–{each("\n", "\r\n", "\r", " \n\n\t")}28", :chicago) == "321–28"
+}
+
+test "a wrapped entry with a problem is kept as written" {
+  expect elide.restyle("9–\r\n3\r\n1", :chicago) == Restyled {
+    text: "1, 9–\r\n3",
+    problems: [Problem { entry: "9–\r\n3", offset: 0, fault: :backward }],
+  }
+}
+
+// The last test wraps lists as pasted text is wrapped, and compares them with the same lists on one
+// line. So it uses neither the model nor the claims' rule for where a line ends.
 
 // These include the ends of lines, and what makes a comma doubtful or a line packed.
 const scraps: List<Text> = ["", "1", "28", "321", "1,3", ",100", "xii", "A", "pp. 3", ";4", "5\n6"]
