@@ -13,6 +13,10 @@ test "ranges that touch are merged, but only within a sequence" {
   expect restyle_sound("xii, 13, XIV, xi, 12, XIII", :full) == "xi–xii, 12–13, XIII–XIV"
 }
 
+test "an ending with fewer digits is shortened, even if it looks backward" {
+  expect restyle_sound("1000–999", :chicago) == "1000–1999"
+}
+
 test "an empty list stays empty" { expect restyle_sound(each("", " , "), :full) == "" }
 
 test "a doubtful entry is pointed out, kept as written and merged with nothing" {

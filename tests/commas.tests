@@ -1,6 +1,6 @@
 // Which commas separate entries, and which may mark thousands.
 
-import elide { Problem, Range, Restyled }
+import elide { Problem, Range, Restyled, Spacing }
 import ./helpers { dashes, jumble, pick, restyle_sound }
 
 test "a comma that may mark thousands is pointed out" {
@@ -30,6 +30,10 @@ test "a packed line doesn't cut a number before a zero" {
   }
 
   expect elide.restyle("7,1,005,1,200", :full).text == "7, 1,005, 1,200"
+}
+
+test "a packed line has no thousands" {
+  expect restyle_sound("1,496–500,1,502", :chicago, spacing: each(Spacing.all)) == "1, 496–500, 502"
 }
 
 test "a comma between two ranges separates them" {

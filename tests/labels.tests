@@ -64,6 +64,18 @@ test "a conjunction is no label" {
     == "Figs. 3, 5, Tables 2, 4, Figs. {word} 7, Tables {word} 8"
 }
 
+test "a label after a conjunction doesn't carry on" {
+  expect elide.restyle("Figs. 3, and Tables 2, 4", :chicago) == Restyled {
+    text: "Figs. 3–4, and Tables 2",
+    problems: [Problem { entry: "and Tables 2", offset: 9, fault: :unreadable }],
+  }
+}
+
+test "the label of a Roman page is sure, though no digit follows it" {
+  expect restyle_sound("Exhibit C, 4, 5", :chicago) == "Exhibit C, 4–5"
+  expect restyle_sound("Exhibit C, 4, 5", :chicago, spacing: :compact) == "Exhibit C,4–5"
+}
+
 test "a number isn't given a label that nobody wrote" {
   (text, entries) =
     each(("Exhibit B 1, 3, Exhibit C 1, 4", "Exhibit C 1|4"), ("12, et seq., 13", "et seq.|13"))
@@ -120,6 +132,19 @@ test "a label is sure if a digit follows it, or if it's only carried to a proble
   }
 }
 
+test "notes under a label in doubt are ambiguous as citations, and unreadable as ranges" {
+  text = "Table A, 46n3, 4; 5"
+  var problems: List<Problem> = [
+    Problem { entry: "Table A", offset: 0, fault: :unreadable },
+    Problem { entry: "46n3", offset: 9, fault: :ambiguous_label },
+    Problem { entry: "4", offset: 15, fault: :ambiguous_label },
+  ]
+  expect elide.restyle(text, :chicago) == Restyled { text: "5, Table A, 46n3, 4", problems }
+
+  problems[1].fault = :unreadable
+  expect elide.read_lossy(text).problems == problems
+}
+
 test "a label that's too long is refused, and so are the entries that it would reach" {
   longest = "{"a".repeat(199)} "
   expect elide.restyle("{longest}1, 2", :chicago) == Restyled { text: "{longest}1–2", problems: [] }
@@ -128,6 +153,19 @@ test "a label that's too long is refused, and so are the entries that it would r
     problems: [
       Problem { entry: "a{longest}1", offset: 0, fault: :unreadable },
       Problem { entry: "2", offset: 204, fault: :ambiguous_label },
+    ],
+  }
+}
+
+test "an ambiguous comma is reported before a label that's too long" {
+  long = "{"a".repeat(200)} 1,234"
+  (spacing, space) = each((Spacing.spaced, " "), (Spacing.compact, ""))
+  expect elide.restyle("{long}, 2; 9–3, 7", :chicago, spacing: spacing) == Restyled {
+    text: "7, {long}, 2;{space}9–3",
+    problems: [
+      Problem { entry: long, offset: 0, fault: :ambiguous_comma },
+      Problem { entry: "2", offset: 208, fault: :ambiguous_label },
+      Problem { entry: "9–3", offset: 211, fault: :backward },
     ],
   }
 }

@@ -26,6 +26,10 @@ test "notes take the list's style and dash" {
   expect restyle_sound(text, :minimal, :hyphen) == "169n119, 169nn121-3, 169-70n124, 170n125"
 }
 
+test "a range that starts at a note ends at a note, and not at a page" {
+  expect restyle_sound("46n3–47, 46n48", :chicago) == "46nn3–48"
+}
+
 test "a label carries on past notes, and the notes don't" {
   text = "pp. 46nn3–5, 8, xii; 46n6"
   restyled = "pp. 8, 46nn3–5, xii; 46n6"

@@ -7,6 +7,13 @@ test "a range that's wrapped at its dash is one entry" {
   expect restyle_sound("321–{each("\n", "\r\n", "\r", " \n\n\t")}28", :chicago) == "321–28"
 }
 
+test "Unicode's line separator doesn't end an entry" {
+  expect elide.restyle("3\u{2028}4, 5", :chicago) == Restyled {
+    text: "5, 3\u{2028}4",
+    problems: [Problem { entry: "3\u{2028}4", offset: 0, fault: :unreadable }],
+  }
+}
+
 test "a wrapped entry with a problem is kept as written" {
   expect elide.restyle("9–\r\n3\r\n1", :chicago) == Restyled {
     text: "1, 9–\r\n3",
