@@ -160,7 +160,7 @@ Some lists are read one way, with no problem reported, though their writer may h
 - To move a range, build a new one. Changing one end at a time panics if `first` passes `last`.
 
 ## What's proved, and what's tested
-The proofs go by a separate description of the format: `found_in` in src/list.stet, and `means` in src/entry.stet and src/suffix.stet. So they're about how this package reads a list. Its writer may have meant something else, as in the table above, and a print command or another program may read it differently.
+The proofs go by a separate description of the format: `found_in` in src/list.stet, and `means` in src/range_text.stet and src/citation_text.stet. So they're about how this package reads a list. Its writer may have meant something else, as in the table above, and a print command or another program may read it differently.
 
 Proved for every input, about writing:
 - `restyle` never changes which pages a list covers, plainly or under a tag, or which notes it cites. No number moves to another sequence, label, tag or page.

@@ -8,18 +8,18 @@ must only panic explicitly
 part src/proofs/elide
 
 import ./src/citation { merge, without_suffixes }
+import ./src/citation_text
 import ./src/ending
-import ./src/entry
 import ./src/fault
 import ./src/layout
 import ./src/list
 import ./src/prefix
 import ./src/range
+import ./src/range_text
 import ./src/sequence
-import ./src/suffix
 
 pub type Style = ending.Style
-pub type Dash = entry.Dash
+pub type Dash = range_text.Dash
 pub type Spacing = layout.Spacing
 pub type Number = ending.Number
 pub type Range = range.Range
@@ -225,7 +225,7 @@ fn read_entries(text: Str, form: Form) -> (CitationReading, List<layout.Entry>) 
 
 fn read_item(item: list.Item, form: Form) -> Citation fails Fault {
   claim succeeds == is_sound(item.found(), form)
-  claim if succeeds { suffix.means_only(item.found().in_full(), result) }
+  claim if succeeds { citation_text.means_only(item.found().in_full(), result) }
   claim if succeeds and form is :ranges { result.suffix is :plain }
 
   // Most entries have no label carried to them, and needn't be copied.
@@ -242,32 +242,35 @@ fn read_item(item: list.Item, form: Form) -> Citation fails Fault {
 
 fn read_as(form: Form, text: Str) -> Citation fails Fault {
   claim succeeds == has_meaning(text, form)
-  claim if succeeds { suffix.means_only(text, result) } by {
-    if form is :ranges { suffix.range_is_plain(text, result.pages) }
+  claim if succeeds { citation_text.means_only(text, result) } by {
+    if form is :ranges { citation_text.range_is_plain(text, result.pages) }
   }
 
   claim if succeeds and form is :ranges { result.suffix is :plain }
 
   match form {
-    :ranges => Citation { pages: entry.read(text) }
-    :citations => suffix.read(text)
+    :ranges => Citation { pages: range_text.read(text) }
+    :citations => citation_text.read(text)
   }
 }
 
 fn written_entries(citations: [Citation], style: Style, dash: Dash) -> List<layout.Entry> {
   claim layout.in_full(result) == in_style(merge(citations), style, dash)
-  claim every at, merged in merge(citations) { suffix.means_only(result[at].in_full(), merged) }
+  claim every at, merged in merge(citations) {
+    citation_text.means_only(result[at].in_full(), merged)
+  }
+
   claim every written in result {
     list.is_entry(written.carried, written.text) and prefix.label_of(written.text) == []
   }
 
   claim every written in result { not written.is_in_doubt }
 
-  merge(citations).map(merged => layout.Entry.lift_label(suffix.write(merged, style, dash)))
+  merge(citations).map(merged => layout.Entry.lift_label(citation_text.write(merged, style, dash)))
 }
 
 spec fn in_style(citations: [Citation], style: Style, dash: Dash) -> [[u8]] {
-  citations.map(each => suffix.written(each, style, dash))
+  citations.map(each => citation_text.written(each, style, dash))
 }
 
 // Whether some entry of a written list stands for this page or note, among others.
@@ -276,15 +279,15 @@ spec fn covers(text: [u8], target: Target) -> Bool {
 
   any found in list.found_in(text) {
     not found.is_in_doubt and any meant: Citation {
-      suffix.means(found.in_full(), meant) and meant.covers(target)
+      citation_text.means(found.in_full(), meant) and meant.covers(target)
     }
   }
 }
 
 spec fn has_meaning(text: [u8], form: Form) -> Bool {
   match form {
-    :ranges => any range: Range { entry.means(text, range) }
-    :citations => suffix.has_meaning(text)
+    :ranges => any range: Range { range_text.means(text, range) }
+    :citations => citation_text.has_meaning(text)
   }
 }
 
@@ -319,7 +322,7 @@ spec fn are_problems_of(text: Str, form: Form, problems: [Problem]) -> Bool {
 
 spec fn are_meant(entries: [[u8]], citations: [Citation]) -> Bool {
   entries.size == citations.size
-    and every at, meant in citations { suffix.means_only(entries[at], meant) }
+    and every at, meant in citations { citation_text.means_only(entries[at], meant) }
 }
 
 spec fn entries_of(problems: [Problem]) -> [[u8]] { problems.map(problem => problem.entry.bytes) }

@@ -1,4 +1,4 @@
-import ./suffix
+import ./citation_text
 
 fn plain(first: Number, last: Number) -> Range { Range { first, last } }
 
@@ -34,7 +34,7 @@ test "no ranges, and the widest range" {
   expect merged([plain(top, top), plain(0, top)]) == [plain(0, top)]
 }
 
-fn cited(list: Str) -> List<Citation> { list.words().map(word => suffix.read(word)) }
+fn cited(list: Str) -> List<Citation> { list.words().map(word => citation_text.read(word)) }
 
 test "pages merge only under the same tag" {
   expect merge(cited("3f 2 4t 1f 2f 3t 1 5n")) == cited("1–2 1–3f 3–4t 5n")

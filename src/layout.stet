@@ -1,8 +1,8 @@
 // Joins entries into a written list, so that each is read under its own label.
 
-import ./entry { is_bare }
 import ./list
 import ./prefix { label_of }
+import ./range_text { is_bare }
 
 // Whether a list has a space between one entry and the next.
 pub type Spacing = spaced | compact

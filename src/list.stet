@@ -3,11 +3,11 @@
 
 part proofs/list
 
-import ./entry { is_dash }
+import ./citation_text
 import ./layout
 import ./prefix { label_of }
+import ./range_text { is_dash }
 import ./scan { chars_of, is_white }
-import ./suffix
 
 // An entry without the space around it, and where it starts in the list, in bytes. `carried` is the
 // label that reaches it from an earlier entry, and is empty if it has one of its own.
@@ -92,11 +92,11 @@ spec fn last_labeled(list: [u8], start: Int) -> [u8] {
 spec fn casts_doubt(text: [u8]) -> Bool {
   opaque
 
-  claim if result { label_of(text) != [] and not suffix.has_meaning(text) }
+  claim if result { label_of(text) != [] and not citation_text.has_meaning(text) }
 
   label = label_of(text)
   label != []
-    and not suffix.has_meaning(text)
+    and not citation_text.has_meaning(text)
     and (label.size > prefix.max_label_size or not word_has_digit(text, label.size))
 }
 
@@ -363,7 +363,7 @@ fn is_label_in_doubt(text: Str, rest: Str) -> Bool {
   if not is_too_long and word.bytes.any(byte => byte.is_digit()) { return false }
 
   // No sound entry with a tag or notes gets this far, so the answer holds for reading ranges too.
-  _ = suffix.read(text) catch _ { return true }
+  _ = citation_text.read(text) catch _ { return true }
   false
 }
 

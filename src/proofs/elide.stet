@@ -13,7 +13,7 @@ proof fn joined_reads_back(
 
   require texts == written + doubtful
   require every each in entries { list.is_entry(each.carried, each.text) }
-  require every at, meant in citations { suffix.means_only(texts[at], meant) }
+  require every at, meant in citations { citation_text.means_only(texts[at], meant) }
   require every at in citations.size..entries.size { not is_sound(entries[at].found(), :citations) }
   require list.is_doubt_unbroken(layout.as_found(entries))
 
@@ -91,7 +91,7 @@ proof fn ranges_read_back(text: [u8], ranges: [Range], given: [Citation], merged
   }
 
   prove every at, found in list.entries(text) { has_meaning(found, :ranges) } by {
-    suffix.plain_is_range(found, merged[at])
+    citation_text.plain_is_range(found, merged[at])
   }
 
   filter_none(list.found_in(text), found => not is_sound(found, :ranges))

@@ -117,7 +117,7 @@ proof fn doubt_is_unbroken_before(list: [u8], end: Int) {
 // No entry is in doubt until there has been one with no meaning.
 pub proof fn doubt_needs_a_problem(all: [Found], end: Int) {
   require is_doubt_unbroken(all), 0 <= end <= all.size
-  require every at in 0..end { suffix.has_meaning(all[at].in_full()) }
+  require every at in 0..end { citation_text.has_meaning(all[at].in_full()) }
   decreases end
 
   claim every at in 0..end { not all[at].is_in_doubt }

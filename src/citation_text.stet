@@ -1,14 +1,15 @@
-// An entry whose pages may have a tag or notes after them, such as 112–14t or 46nn3–5.
+// Reads and writes a citation: a range of pages and then any tag or notes, as in 112–14t or
+// 46nn3–5.
 
-part proofs/suffix
+part proofs/citation_text
 
 import ./citation { Citation, Notes, Suffix, Tag }
 import ./ending { Style }
-import ./entry { Dash, is_bare }
 import ./fault { Fault }
 import ./locator
 import ./prefix
 import ./range { Range }
+import ./range_text { Dash, is_bare }
 import ./scan
 
 // Whether the text is a way to write this citation. It's the pages, and then the suffix. A tag may
@@ -17,7 +18,7 @@ pub spec fn means(text: [u8], cited: Citation) -> Bool {
   opaque
 
   (any at in 0..=text.size {
-    entry.means(text[..at], cited.pages) and spells(text[at..], cited.suffix)
+    range_text.means(text[..at], cited.pages) and spells(text[at..], cited.suffix)
   }) or (cited.suffix is :tag(tag) and is_tagged_twice(text, cited.pages, tag))
 }
 
@@ -36,9 +37,9 @@ spec fn spells(text: [u8], suffix: Suffix) -> Bool {
     :plain => text == []
     :tag(tag) => text == tag.letter
     :notes(notes) => if text.starts_with("nn") {
-      entry.means(text[2..], notes.numbers()) and text[2..] != decimal(notes.first)
+      range_text.means(text[2..], notes.numbers()) and text[2..] != decimal(notes.first)
     } else {
-      text.starts_with("n") and entry.means(text[1..], notes.numbers())
+      text.starts_with("n") and range_text.means(text[1..], notes.numbers())
     }
   }
 }
@@ -49,10 +50,10 @@ spec fn is_tagged_twice(text: [u8], pages: Range, tag: Tag) -> Bool {
   at + 1 < last
     and text[at..at + 1] == tag.letter
     and text[last..] == tag.letter
-    and entry.means(text[..at] + text[at + 1..last], pages)
+    and range_text.means(text[..at] + text[at + 1..last], pages)
 }
 
-// Reads an entry that has no space around it.
+// Reads a citation that has no white space around it.
 pub fn read(text: Str) -> Citation fails Fault {
   // Nothing is guessed at, and nothing is refused that has a meaning. So no text has two.
   claim if succeeds { means(text, result) } by { meaning_is_found(text, result) }
@@ -67,11 +68,11 @@ pub fn read(text: Str) -> Citation fails Fault {
   }
 
   at = find_letter_after_digit(text)
-  if at == text.size { return Citation { pages: entry.read(text) } }
+  if at == text.size { return Citation { pages: range_text.read(text) } }
   if text.has(',') { fail :ambiguous_comma }
   if start_tag(text[at..]) is some(tag) { return read_tagged(text[..at] + text[at + 1..], tag) }
   (front, back) = cut_before_suffix(text)
-  pages = entry.read(front)
+  pages = range_text.read(front)
   Citation { pages, suffix: read_suffix(back) }
 }
 
@@ -79,7 +80,7 @@ pub fn read(text: Str) -> Citation fails Fault {
 pub spec fn written(cited: Citation, style: Style, dash: Dash) -> [u8] {
   opaque
 
-  pages = entry.written(cited.pages, style, dash)
+  pages = range_text.written(cited.pages, style, dash)
   start = locator.spelling(cited.pages.sequence, cited.pages.first)
   back = written_suffix(cited.suffix, style, dash)
   is_repeated = cited.suffix is :tag(_) and style is :full and start.size < pages.size
@@ -93,7 +94,7 @@ spec fn written_suffix(suffix: Suffix, style: Style, dash: Dash) -> [u8] {
     :tag(:table) => ['t']
     :tag(:note) => ['n']
     :notes(notes) if notes.first == notes.last => ['n'] + decimal(notes.first)
-    :notes(notes) => ['n', 'n'] + entry.written(notes.numbers(), style, dash)
+    :notes(notes) => ['n', 'n'] + range_text.written(notes.numbers(), style, dash)
   }
 }
 
@@ -107,7 +108,7 @@ pub fn write(cited: Citation, style: Style, dash: Dash) -> Text {
   claim prefix.label_of(result).size <= prefix.max_label_size by { label_fits(result, cited) }
 
   Citation { pages, suffix } = cited
-  var text = entry.write(pages, style, dash)
+  var text = range_text.write(pages, style, dash)
   if suffix is :tag(tag) and style is :full and pages.first < pages.last {
     at = pages.sequence.prefix.size + "{pages.first}".size
     proof tag_can_go_twice(text, at, cited, tag)
@@ -129,7 +130,7 @@ fn write_suffix(suffix: Suffix, style: Style, dash: Dash) -> Text {
     :tag(tag) => tag.letter
     :notes(notes) => {
       letters = if notes.first == notes.last { "n" } else { "nn" }
-      numbers = entry.write(notes.numbers(), style, dash)
+      numbers = range_text.write(notes.numbers(), style, dash)
       proof notes_are_spelled(letters, numbers, notes)
       letters + numbers
     }
@@ -145,11 +146,11 @@ fn read_tagged(text: Str, tag: Tag) -> Citation fails Fault {
 
   (front, back) = cut_before_suffix(text)
   if back == tag.letter {
-    return Citation { pages: entry.read(front), suffix: :tag(tag) }
+    return Citation { pages: range_text.read(front), suffix: :tag(tag) }
   }
 
   // Each number may have a fault of its own, but those of two sequences can't be compared.
-  _ = entry.read(front) catch :backward | :ambiguous_ending {}
+  _ = range_text.read(front) catch :backward | :ambiguous_ending {}
   fail :mixed_sequences
 }
 
@@ -167,8 +168,8 @@ fn read_suffix(text: Str) -> Suffix fails Fault {
   if text.starts_with("nn") and ending.is_digits(numbers) { fail :unreadable }
 
   // Notes have no other sequences, so "46n3–n5" is just another spelling.
-  notes = entry.read(numbers) catch :mixed_sequences { fail :unreadable }
-  proof entry.digits_stand_out(numbers, notes)
+  notes = range_text.read(numbers) catch :mixed_sequences { fail :unreadable }
+  proof range_text.digits_stand_out(numbers, notes)
   :notes(Notes { first: notes.first, last: notes.last })
 }
 

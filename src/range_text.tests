@@ -2,7 +2,7 @@ import /tests/helpers { dashes }
 
 fn restyled(text: Str, style: Style) -> Text { write(read(text), style, :en_dash) }
 
-test "an entry is one number or a range" {
+test "a range is written as one number or two" {
   expect read("0") == Range { first: 0, last: 0 }
   expect read(each("321–8", "321–28", "321–328")) == Range { first: 321, last: 328 }
   expect read("98–102") == Range { first: 98, last: 102 }

@@ -1,4 +1,4 @@
-part of entry
+part of range_text
 
 // Whether the text is this number in full, and then nothing or a dash. A text with a digit in it
 // doesn't open with a Roman number, since the C of "C-3" is a prefix.
@@ -90,7 +90,7 @@ pub proof fn start_has_numeral(text: [u8], range: Range) {
     == locator.numeral_of(range.sequence.numerals, range.first)
 }
 
-// An entry's only digits are its Arabic numbers, and no letter follows one. So a suffix stands out.
+// A range's only digits are its Arabic numbers, and no letter follows one. So a suffix stands out.
 pub proof fn digits_stand_out(text: [u8], range: Range) {
   require means(text, range)
 

@@ -1,4 +1,4 @@
-part of suffix
+part of citation_text
 
 // Where a letter first follows a digit, or the text's size if none does.
 spec fn suffix_start(text: [u8]) -> Int {
@@ -25,7 +25,7 @@ spec fn is_like_suffix(text: [u8]) -> Bool {
 // Whether the citation's pages and suffix are the two sides of the cut that the reader makes.
 spec fn is_cut_as(text: [u8], cited: Citation) -> Bool {
   at = suffix_start(text)
-  entry.means(text[..at], cited.pages) and spells(text[at..], cited.suffix)
+  range_text.means(text[..at], cited.pages) and spells(text[at..], cited.suffix)
 }
 
 // The same as `means`, but it says where to look.
@@ -50,18 +50,18 @@ proof fn notes_stand_out(text: [u8], suffix: Suffix) {
   }
 
   if spells(text, suffix) and suffix is :notes(notes) {
-    entry.digits_stand_out(text[if text.starts_with("nn") { 2 } else { 1 }..], notes.numbers())
+    range_text.digits_stand_out(text[if text.starts_with("nn") { 2 } else { 1 }..], notes.numbers())
   }
 }
 
 proof fn cut_is_found(text: [u8], at: Int, cited: Citation) {
   require 0 <= at <= text.size,
-    entry.means(text[..at], cited.pages),
+    range_text.means(text[..at], cited.pages),
     spells(text[at..], cited.suffix)
 
   claim suffix_start(text) == at and is_found(text, cited) and not text.has(',')
 
-  entry.digits_stand_out(text[..at], cited.pages)
+  range_text.digits_stand_out(text[..at], cited.pages)
   notes_stand_out(text[at..], cited.suffix)
 }
 
@@ -72,7 +72,7 @@ proof fn start_tag_is_found(text: [u8], cited: Citation, tag: Tag) {
 
   spec at = locator.spelling(cited.pages.sequence, cited.pages.first).size
   spec pages = text[..at] + text[at + 1..text.size - 1]
-  entry.digits_stand_out(pages, cited.pages)
+  range_text.digits_stand_out(pages, cited.pages)
 }
 
 proof fn found_start_tag_is_meant(text: [u8], cited: Citation, tag: Tag) {
@@ -85,7 +85,7 @@ proof fn found_start_tag_is_meant(text: [u8], cited: Citation, tag: Tag) {
 
   spec once = text[..at] + text[at + 1..]
   spec pages = once[..suffix_start(once)]
-  entry.digits_stand_out(pages, cited.pages)
+  range_text.digits_stand_out(pages, cited.pages)
 }
 
 proof fn meaning_is_found(text: [u8], cited: Citation) {
@@ -96,7 +96,7 @@ proof fn meaning_is_found(text: [u8], cited: Citation) {
   }
 
   prove every at in 0..=text.size {
-    if entry.means(text[..at], cited.pages) and spells(text[at..], cited.suffix) {
+    if range_text.means(text[..at], cited.pages) and spells(text[at..], cited.suffix) {
       is_found(text, cited) and not text.has(',')
     }
   } by {
@@ -119,17 +119,17 @@ proof fn has_one_meaning(text: Str, cited: Citation) {
 
 proof fn notes_are_spelled(letters: Str, numbers: Str, notes: Notes) {
   require letters == if notes.first == notes.last { "n" } else { "nn" }
-  require entry.means(numbers, notes.numbers()), is_bare(numbers)
+  require range_text.means(numbers, notes.numbers()), is_bare(numbers)
 
   spec text = letters.bytes + numbers
   claim spells(text, :notes(notes)) and is_bare(text)
 
-  entry.digits_stand_out(numbers, notes.numbers())
+  range_text.digits_stand_out(numbers, notes.numbers())
   scan.join_keeps_chars(letters, numbers)
 }
 
 proof fn suffix_can_follow(pages: Str, back: Str, cited: Citation) {
-  require entry.means(pages, cited.pages), is_bare(pages)
+  require range_text.means(pages, cited.pages), is_bare(pages)
   require spells(back, cited.suffix), back == "" or is_bare(back)
 
   spec text = pages.bytes + back
@@ -142,7 +142,7 @@ proof fn suffix_can_follow(pages: Str, back: Str, cited: Citation) {
 proof fn tag_can_go_twice(pages: Str, at: Int, cited: Citation, tag: Tag) {
   spec start = locator.spelling(cited.pages.sequence, cited.pages.first)
 
-  require entry.means(pages, cited.pages), is_bare(pages), at == start.size
+  require range_text.means(pages, cited.pages), is_bare(pages), at == start.size
   require cited.suffix == :tag(tag), cited.pages.first < cited.pages.last
 
   claim at < pages.size and pages.is_boundary(at) and pages.bytes[..at] == start
@@ -150,7 +150,7 @@ proof fn tag_can_go_twice(pages: Str, at: Int, cited: Citation, tag: Tag) {
   spec text = start + tag.letter + pages.bytes[at..] + tag.letter
   claim means(text, cited) and is_bare(text)
 
-  entry.digits_stand_out(pages, cited.pages)
+  range_text.digits_stand_out(pages, cited.pages)
   spec rest = pages.bytes[at..]
   scan.cut_keeps_chars(pages, at)
   scan.join_keeps_chars(start, tag.letter)
@@ -162,7 +162,7 @@ proof fn tag_can_go_twice(pages: Str, at: Int, cited: Citation, tag: Tag) {
 
 // An entry that means a range means the same as a citation.
 pub proof fn range_is_plain(text: Str, pages: Range) {
-  require entry.means(text, pages)
+  require range_text.means(text, pages)
 
   claim means_only(text, Citation { pages })
 
@@ -170,7 +170,7 @@ pub proof fn range_is_plain(text: Str, pages: Range) {
 }
 
 pub proof fn plain_is_range(text: [u8], cited: Citation) {
-  claim if means(text, cited) and cited.suffix is :plain { entry.means(text, cited.pages) }
+  claim if means(text, cited) and cited.suffix is :plain { range_text.means(text, cited.pages) }
 }
 
 // An entry's label is a part of its prefix, since no word of a label has a numeral in it.
@@ -185,8 +185,8 @@ proof fn label_fits(text: [u8], cited: Citation) {
   spec once = if is_cut_as(text, cited) { text } else { text[..at] + text[at + 1..] }
   spec front = once[..suffix_start(once)]
   spec end = locator.spelling(pages.sequence, pages.first).size
-  entry.start_has_numeral(front, pages)
-  entry.digits_stand_out(front, pages)
+  range_text.start_has_numeral(front, pages)
+  range_text.digits_stand_out(front, pages)
 
   prefix.label_stops_at_numeral(text, pages.sequence.prefix, end, pages.first)
 }

@@ -1,6 +1,6 @@
-// One entry of a list: a number, or two with a dash between them.
+// Reads and writes a range: one number, or two with a dash between them.
 
-part proofs/entry
+part proofs/range_text
 
 import ./ending { Number, Style }
 import ./fault { Fault }
@@ -47,7 +47,7 @@ spec fn is_end(text: [u8], range: Range) -> Bool {
     or text == prefix.attached(sequence.prefix) + numeral
 }
 
-// Where the text goes on, if it has one or more dashes here, with any spaces around them.
+// Where the text goes on, if it has one or more dashes here, with any white space around them.
 spec fn past_dash(text: [u8], from: Int) -> Int? {
   require 0 <= from <= text.size
 
@@ -68,8 +68,8 @@ spec fn past_dashes(chars: [Char], from: Int) -> Int {
   if from < chars.size and is_dash(chars[from]) { past_dashes(chars, from + 1) } else { from }
 }
 
-// Whether there's some text, with no space around it and nothing in it that can separate entries.
-// Any spaces in it are of the kind that a prefix has.
+// Whether there's some text, with no white space around it and nothing in it that can separate
+// entries. Any white space in it is of the kind that a label has.
 pub spec fn is_bare(text: [u8]) -> Bool {
   text.size > 0
     and scan.is_trimmed(text)
@@ -77,7 +77,7 @@ pub spec fn is_bare(text: [u8]) -> Bool {
     and every c in chars_of(text) { not is_white(c) or prefix.is_space(c) }
 }
 
-// Reads an entry that has no space around it.
+// Reads a range that has no white space around it.
 pub fn read(text: Str) -> Range fails Fault {
   // Nothing is guessed at, and nothing is refused that has a meaning. So no text has two.
   claim if succeeds { means(text, result) }
