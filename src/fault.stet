@@ -1,4 +1,4 @@
-// Why an entry can't be read as one range. Each is a case where a guess could change its numbers.
+// Why an entry is a problem. In each case, a guess could change what the list covers.
 pub type Fault =
   | backward          // 328–321
   | ambiguous_ending  // 1998–02, which may end at 1902 or 2002.

@@ -4,11 +4,11 @@ import ./list
 import ./prefix { label_of }
 import ./range_text { is_bare }
 
-// Whether a list has a space between one entry and the next.
+// Whether the caller wants a space between one entry and the next.
 pub type Spacing = spaced | compact
 
-// Which of a list's separators have a space after them.
-pub type Spaces = everywhere | nowhere | where_in_doubt
+// Which separators get a space after them. A compact list takes one of the last two.
+pub type Padding = everywhere | nowhere | where_in_doubt
 
 // An entry's text, and the label that's carried to it. That's empty if the text has one of its own.
 // An entry that was reached by a label in doubt has to be written so that it still is.
@@ -62,7 +62,7 @@ pub spec fn joined(entries: [Entry], spacing: Spacing) -> [u8] {
   if is_read_as(tight, entries) { tight } else { joined_with(entries, :where_in_doubt) }
 }
 
-pub spec fn joined_with(entries: [Entry], spaces: Spaces) -> [u8] {
+pub spec fn joined_with(entries: [Entry], padding: Padding) -> [u8] {
   opaque
 
   decreases entries.size
@@ -73,10 +73,13 @@ pub spec fn joined_with(entries: [Entry], spaces: Spaces) -> [u8] {
   front = entries[..entries.size - 1]
   text = text_after(front, last)
   if front.size == 0 { return text }
-  joined_with(front, spaces) + mark_after(front, last) + space_after(front, last, spaces) + text
+  joined_with(front, padding)
+    + separator_after(front, last)
+    + space_after(front, last, padding)
+    + text
 }
 
-pub spec fn mark_after(front: [Entry], next: Entry) -> [u8] {
+pub spec fn separator_after(front: [Entry], next: Entry) -> [u8] {
   if front.last() is some(last) and last.is_under_label() and not next.is_under_label() {
     ";"
   } else {
@@ -84,15 +87,15 @@ pub spec fn mark_after(front: [Entry], next: Entry) -> [u8] {
   }
 }
 
-// What follows that mark.
-pub spec fn space_after(front: [Entry], next: Entry, spaces: Spaces) -> [u8] {
+// What follows that separator.
+pub spec fn space_after(front: [Entry], next: Entry, padding: Padding) -> [u8] {
   require front.size > 0
 
   left = front[front.size - 1].text.bytes
   right = text_after(front, next)
-  is_in_doubt = mark_after(front, next) == ","
+  is_in_doubt = separator_after(front, next) == ","
     and (left.has(',') or right.has(',') or list.is_doubtful(left + [','] + right, left.size))
-  if spaces is :everywhere or (spaces is :where_in_doubt and is_in_doubt) { " " } else { "" }
+  if padding is :everywhere or (padding is :where_in_doubt and is_in_doubt) { " " } else { "" }
 }
 
 pub spec fn text_after(front: [Entry], next: Entry) -> [u8] {
@@ -130,12 +133,12 @@ fn reads_back(text: Str, entries: [Entry]) -> Bool {
 
 // Writes a carried label only where it doesn't carry on from the entry before. It never reads the
 // text that it's adding to, which would take quadratic time in JavaScript.
-fn join_with(entries: [Entry], spaces: Spaces) -> Text {
-  claim result == joined_with(entries, spaces)
+fn join_with(entries: [Entry], padding: Padding) -> Text {
+  claim result == joined_with(entries, padding)
 
   var text = "", previous: Str = ""
   for at, next in entries {
-    invariant text == joined_with(entries[..at], spaces) and previous == last_label(entries[..at])
+    invariant text == joined_with(entries[..at], padding) and previous == last_label(entries[..at])
 
     label = if next.carried.is_empty() {
       prefix.cut_after_label(next.text).0
@@ -148,7 +151,7 @@ fn join_with(entries: [Entry], spaces: Spaces) -> Text {
       // After a comma, the previous label would carry on, and so would its doubt.
       follows_label = not previous.is_empty() or entries[at - 1].is_in_doubt
       ends_label = follows_label and label.is_empty() and not next.is_in_doubt
-      has_space = match spaces {
+      has_space = match padding {
         :everywhere => true
         :nowhere => false
         :where_in_doubt => not ends_label and needs_space(entries[at - 1].text, front + next.text)

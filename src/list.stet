@@ -137,11 +137,11 @@ spec fn piece_start(list: [u8], end: Int) -> Int {
 spec fn inked(list: [u8], start: Int, end: Int) -> [[u8]] {
   require 0 <= start <= end <= list.size
 
-  first = scan.past_spaces(chars_of(list), start)
+  first = scan.past_white_space(chars_of(list), start)
   if first >= end {
     []
   } else {
-    [list[first..max(scan.before_spaces(chars_of(list), end), first)]]
+    [list[first..max(scan.before_white_space(chars_of(list), end), first)]]
   }
 }
 
@@ -163,7 +163,7 @@ spec fn runs_on(list: [u8], at: Int) -> Bool {
 
   require 0 <= at <= list.size
 
-  last = scan.before_spaces(chars_of(list), at) - 1
+  last = scan.before_white_space(chars_of(list), at) - 1
   last >= 0 and (list[last] == ',' or is_dash(chars_of(list)[last]))
 }
 
@@ -180,7 +180,7 @@ spec fn line_start(list: [u8], at: Int) -> Int {
 spec fn is_packed_at(list: [u8], at: Int) -> Bool {
   require 0 <= at <= list.size
 
-  allows_packing(list) and has_bare_comma(list, line_start(list, at))
+  allows_packing(list) and has_packing_comma(list, line_start(list, at))
 }
 
 spec fn allows_packing(list: [u8]) -> Bool {
@@ -195,18 +195,18 @@ spec fn rules_out_packing(list: [u8], at: Int) -> Bool {
     and (is_white(chars_of(list)[at + 1]) or (is_in_thousands(list, at) and list[at + 1] == '0'))
 }
 
-spec fn has_bare_comma(list: [u8], start: Int) -> Bool {
+spec fn has_packing_comma(list: [u8], start: Int) -> Bool {
   opaque
 
   require 0 <= start <= list.size
 
   any at in start..list.size {
-    is_bare_comma(list, at) and every before in start..at { not ends_line(list, before) }
+    is_packing_comma(list, at) and every before in start..at { not ends_line(list, before) }
   }
 }
 
 // Whether there's a comma here that can't mark thousands, with an entry right against each side.
-spec fn is_bare_comma(list: [u8], at: Int) -> Bool {
+spec fn is_packing_comma(list: [u8], at: Int) -> Bool {
   0 < at < list.size - 1
     and list[at] == ','
     and not is_doubtful(list, at)
@@ -405,8 +405,8 @@ fn find_line_end(list: Str, start: Size) -> Size {
     if list[at] is not '\n' | '\r' { continue }
     proof scan.slice_keeps_chars(list, from, at)
     (text, _) = scan.split_suffix_where(list[from..at], is_white)
-    (_, marks) = scan.split_suffix_where(text, c => c == ',' or is_dash(c))
-    if not text.is_empty() { is_open = not marks.is_empty() }
+    (_, tail) = scan.split_suffix_where(text, c => c == ',' or is_dash(c))
+    if not text.is_empty() { is_open = not tail.is_empty() }
     prove is_open == runs_on(list, at)
     if not is_open { return at }
     from = at
@@ -460,7 +460,7 @@ fn is_packed_line(list: Str, start: Size, end: Size) -> Bool {
   require end <= list.size
   proved require is_rest_of_line(list, start, end)
 
-  claim result == has_bare_comma(list, start)
+  claim result == has_packing_comma(list, start)
 
   for at in start..end {
     if list[at] != ',' { continue }

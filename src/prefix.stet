@@ -62,7 +62,7 @@ pub fn cut_after_label(text: Str) -> (Str, Str) {
     // What's been passed is a label, with all of its last word's spaces.
     invariant is_label(label) and can_follow(label, rest)
 
-    (word, after) = scan.split_prefix_where(rest, c => not is_space(c))
+    (word, after) = scan.split_prefix_where(rest, c => not is_label_space(c))
 
     // Refusing an empty word here shows importers that the loop ends, with no claim to prove.
     if word.is_empty() or after.is_empty() or not can_be_in_label(word) {
@@ -70,7 +70,7 @@ pub fn cut_after_label(text: Str) -> (Str, Str) {
       break
     }
 
-    (gap, next) = scan.split_prefix_where(after, is_space)
+    (gap, next) = scan.split_prefix_where(after, is_label_space)
     proof one_more_word(label, word, gap)
     rest = next
   }
@@ -95,7 +95,7 @@ pub fn is_set_off(prefix: Str) -> Bool {
 
 // What follows the last space.
 pub spec fn attached(prefix: [u8]) -> [u8] {
-  prefix[(chars_of(prefix).find_last_where(c => is_space(c)) else -1) + 1..]
+  prefix[(chars_of(prefix).find_last_where(c => is_label_space(c)) else -1) + 1..]
 }
 
 // The words that a text begins with, each with the spaces after it.
@@ -106,7 +106,7 @@ pub spec fn label_of(text: [u8]) -> [u8] {
 
   claim result.size <= text.size
 
-  gap = chars_of(text).find_where(c => is_space(c)) else return []
+  gap = chars_of(text).find_where(c => is_label_space(c)) else return []
   if gap == 0 or not stands_alone(text[..gap]) { return [] }
   next = past_gap(chars_of(text), gap)
   text[..next] + label_of(text[next..])
@@ -116,13 +116,13 @@ pub spec fn label_of(text: [u8]) -> [u8] {
 pub spec fn is_label(text: [u8]) -> Bool {
   is_utf8(text)
     and label_of(text) == text
-    and (text.size == 0 or is_space(chars_of(text)[text.size - 1]))
-    and every at, c in chars_of(text) { is_inert(c) or (at > 0 and is_space(c)) }
+    and (text.size == 0 or is_label_space(chars_of(text)[text.size - 1]))
+    and every at, c in chars_of(text) { is_inert(c) or (at > 0 and is_label_space(c)) }
 }
 
 // Whether a text can be put after a label without adding to the label's spaces.
 pub spec fn can_follow(label: [u8], text: [u8]) -> Bool {
-  label.size == 0 or text.size == 0 or not is_space(chars_of(text)[0])
+  label.size == 0 or text.size == 0 or not is_label_space(chars_of(text)[0])
 }
 
 // A proof's bytes can be passed as a Str only if they're valid and not too many for one.
@@ -136,14 +136,16 @@ spec fn past_gap(chars: [Char], from: Int) -> Int {
   require 0 <= from <= chars.size
   decreases chars.size - from
 
-  claim from <= result <= chars.size and every at in from..result { is_space(chars[at]) }
-  claim result == chars.size or not is_space(chars[result])
+  claim from <= result <= chars.size and every at in from..result { is_label_space(chars[at]) }
+  claim result == chars.size or not is_label_space(chars[result])
 
-  if from < chars.size and is_space(chars[from]) { past_gap(chars, from + 1) } else { from }
+  if from < chars.size and is_label_space(chars[from]) { past_gap(chars, from + 1) } else { from }
 }
 
 pub spec fn sets_off(prefix: [u8]) -> Bool {
-  prefix.size == 0 or prefix[prefix.size - 1] == '.' or is_space(chars_of(prefix)[prefix.size - 1])
+  prefix.size == 0
+    or prefix[prefix.size - 1] == '.'
+    or is_label_space(chars_of(prefix)[prefix.size - 1])
 }
 
 // Whether nothing in the text could be taken for a digit, a range's dash, a separator or the space
@@ -152,7 +154,7 @@ pub spec fn is_harmless(text: [u8]) -> Bool {
   chars = chars_of(text)
   every at in 0..text.size {
     is_inert(chars[at])
-      or (at > 0 and is_space(chars[at]))
+      or (at > 0 and is_label_space(chars[at]))
       or (at > 0 and at == text.size - 1 and chars[at] == '-' and is_inert(chars[at - 1]))
   }
 }
@@ -169,18 +171,18 @@ pub spec fn ends_in_roman_and_hyphen(text: [u8]) -> Bool {
     any number in 1..=roman.largest {
       text[text.size - 1] == '-'
         and text[at..text.size - 1].lower_ascii() == roman.spelling(number)
-        and (at == 0 or text[at - 1] == '.' or is_space(chars_of(text)[at - 1]))
+        and (at == 0 or text[at - 1] == '.' or is_label_space(chars_of(text)[at - 1]))
     }
   }
 }
 
 fn cut_before_attached(prefix: Str) -> (Str, Str) {
   claim scan.is_cut(prefix, result.0, result.1) and result.1 == attached(prefix)
-  claim every at in result.0.size..prefix.size { not is_space(chars_of(prefix)[at]) }
+  claim every at in result.0.size..prefix.size { not is_label_space(chars_of(prefix)[at]) }
   claim if prefix.bytes.all(byte => byte.is_letter()) { result.0 == "" and result.1 == prefix }
-  claim result.0.size == 0 or is_space(chars_of(prefix)[result.0.size - 1])
+  claim result.0.size == 0 or is_label_space(chars_of(prefix)[result.0.size - 1])
 
-  scan.split_suffix_where(prefix, c => not is_space(c))
+  scan.split_suffix_where(prefix, c => not is_label_space(c))
 }
 
 fn can_attach(text: Str) -> Bool {
@@ -231,20 +233,20 @@ fn is_word(text: Str) -> Bool {
 
   // A mark with nothing before it may be invisible, and would make a sequence that nobody can see.
   first = text.chars.first() else return false
-  if first == '.' or is_mark(first) { return false }
+  if first == '.' or is_combining_mark(first) { return false }
   scan.split_prefix_where(text, is_in_word).1.is_empty()
 }
 
 fn is_in_word(c: Char) -> Bool {
   claim if result { is_inert(c) }
 
-  unicode.is_letter(c) or c is '.' | '§' | '¶' | '#' or is_mark(c)
+  unicode.is_letter(c) or c is '.' | '§' | '¶' | '#' or is_combining_mark(c)
 }
 
-fn is_mark(c: Char) -> Bool { unicode.category(c) is :nonspacing_mark | :spacing_mark }
+fn is_combining_mark(c: Char) -> Bool { unicode.category(c) is :nonspacing_mark | :spacing_mark }
 
-// Line breaks don't count, since they separate entries.
-pub fn is_space(c: Char) -> Bool {
+// The white space that can follow a label's words. Tabs and line breaks don't count.
+pub fn is_label_space(c: Char) -> Bool {
   claim if result { is_white(c) and c is not '\n' | '\r' }
 
   c.is_space() and unicode.category(c) is :space_separator

@@ -7,7 +7,7 @@ import ./fault { Fault }
 import ./locator { Locator }
 import ./prefix
 import ./range { Range }
-import ./scan { chars_of, is_white, past_spaces }
+import ./scan { chars_of, is_white, past_white_space }
 import ./sequence { Sequence }
 
 // The mark that's written between a range's numbers.
@@ -53,9 +53,9 @@ spec fn past_dash(text: [u8], from: Int) -> Int? {
 
   claim if result is some(at) { from < at <= text.size }
 
-  start = past_spaces(chars_of(text), from)
+  start = past_white_space(chars_of(text), from)
   end = past_dashes(chars_of(text), start)
-  if start < end { past_spaces(chars_of(text), end) } else { none }
+  if start < end { past_white_space(chars_of(text), end) } else { none }
 }
 
 spec fn past_dashes(chars: [Char], from: Int) -> Int {
@@ -74,7 +74,7 @@ pub spec fn is_bare(text: [u8]) -> Bool {
   text.size > 0
     and scan.is_trimmed(text)
     and (every byte in text { byte is not ',' | ';' | '\n' | '\r' })
-    and every c in chars_of(text) { not is_white(c) or prefix.is_space(c) }
+    and every c in chars_of(text) { not is_white(c) or prefix.is_label_space(c) }
 }
 
 // Reads a range that has no white space around it.
@@ -202,9 +202,9 @@ fn cut_at_dash(text: Str) -> (Str, Str?) {
   // TeX spells its dashes with several hyphens.
   (_, spaced) = scan.split_prefix_where(rest, is_dash)
   (_, after) = scan.split_prefix_where(spaced, is_white)
-  prove past_spaces(chars_of(text), before.size) == text.size - rest.size
+  prove past_white_space(chars_of(text), before.size) == text.size - rest.size
   prove past_dashes(chars_of(text), text.size - rest.size) == text.size - spaced.size
-  prove past_spaces(chars_of(text), text.size - spaced.size) == text.size - after.size
+  prove past_white_space(chars_of(text), text.size - spaced.size) == text.size - after.size
   (before, after)
 }
 

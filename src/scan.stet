@@ -25,31 +25,31 @@ pub spec fn chars_of(text: [u8]) -> [Char] {
 // White space is Unicode's, and the byte order mark that a file may begin with.
 pub fn is_white(c: Char) -> Bool { c.is_space() or c == '\u{feff}' }
 
-// Whether the text neither starts nor ends with a space.
+// Whether the text neither starts nor ends with white space.
 pub spec fn is_trimmed(text: [u8]) -> Bool {
   text.size == 0 or not (is_white(chars_of(text)[0]) or is_white(chars_of(text)[text.size - 1]))
 }
 
-// Where the spaces end that start here, if there are any.
-pub spec fn past_spaces(chars: [Char], from: Int) -> Int {
+// Where the white space ends that starts here, if there is any.
+pub spec fn past_white_space(chars: [Char], from: Int) -> Int {
   require 0 <= from <= chars.size
   decreases chars.size - from
 
   claim from <= result <= chars.size and every at in from..result { is_white(chars[at]) }
   claim result == chars.size or not is_white(chars[result])
 
-  if from < chars.size and is_white(chars[from]) { past_spaces(chars, from + 1) } else { from }
+  if from < chars.size and is_white(chars[from]) { past_white_space(chars, from + 1) } else { from }
 }
 
-// Where the spaces start that end here, if there are any.
-pub spec fn before_spaces(chars: [Char], to: Int) -> Int {
+// Where the white space starts that ends here, if there is any.
+pub spec fn before_white_space(chars: [Char], to: Int) -> Int {
   require 0 <= to <= chars.size
   decreases to
 
   claim 0 <= result <= to and every at in result..to { is_white(chars[at]) }
   claim result == 0 or not is_white(chars[result - 1])
 
-  if to > 0 and is_white(chars[to - 1]) { before_spaces(chars, to - 1) } else { to }
+  if to > 0 and is_white(chars[to - 1]) { before_white_space(chars, to - 1) } else { to }
 }
 
 // Splits a text after the characters that it starts with which all pass a test.

@@ -53,8 +53,8 @@ proof fn piece_stays_whole(list: [u8], start: Int, end: Int) {
     if is_utf8(text) { stays_whole(text) }
   }
 
-  spec first = scan.past_spaces(chars_of(list), start)
-  spec last = scan.before_spaces(chars_of(list), end)
+  spec first = scan.past_white_space(chars_of(list), start)
+  spec last = scan.before_white_space(chars_of(list), end)
   if first < end and is_utf8(list[first..max(last, first)]) {
     utf8_match(list, list[first..last], first)
     scan.slice_keeps_chars(list, first, last)
@@ -132,22 +132,22 @@ pub proof fn joined_entries_split_back(given: [layout.Entry], spacing: layout.Sp
   claim layout.is_read_as(layout.joined(given, spacing), given)
 
   // A list with no spaces is only chosen if it reads back, which leaves these two.
-  spec spaces = if spacing is :spaced {
-    layout.Spaces.everywhere
+  spec padding = if spacing is :spaced {
+    layout.Padding.everywhere
   } else {
-    layout.Spaces.where_in_doubt
+    layout.Padding.where_in_doubt
   }
 
   if given.size > 0 {
-    splits_back_before(layout.joined_with(given, spaces), given, spaces)
+    splits_back_before(layout.joined_with(given, padding), given, padding)
   }
 }
 
 // Whether the list is these entries, and then nothing or a separator.
-spec fn opens_with(list: [u8], given: [layout.Entry], spaces: layout.Spaces) -> Bool {
-  joined = layout.joined_with(given, spaces)
+spec fn opens_with(list: [u8], given: [layout.Entry], padding: layout.Padding) -> Bool {
+  joined = layout.joined_with(given, padding)
   given.size > 0
-    and spaces is not :nowhere
+    and padding is not :nowhere
     and (every each in given { is_entry(each.carried, each.text) })
     and list.starts_with(joined)
     and (list.size == joined.size or can_set_off(list, joined.size, given[given.size - 1].text))
@@ -163,7 +163,7 @@ spec fn can_set_off(list: [u8], at: Int, text: [u8]) -> Bool {
 }
 
 // Where the separator is before the entry that starts here.
-spec fn mark_before(list: [u8], first: Int) -> Int {
+spec fn separator_before(list: [u8], first: Int) -> Int {
   if 0 < first <= list.size and list[first - 1] == ' ' { first - 2 } else { first - 1 }
 }
 
@@ -173,44 +173,44 @@ spec fn is_placed(list: [u8], text: [u8], first: Int) -> Bool {
   stays_whole(text)
     and appears_at(list, text, first)
     and chars_of(list)[first..end] == chars_of(text)
-    and (first == 0 or can_set_off(list, mark_before(list, first), text))
+    and (first == 0 or can_set_off(list, separator_before(list, first), text))
     and (end == list.size or can_set_off(list, end, text))
 }
 
-proof fn last_is_placed(list: [u8], given: [layout.Entry], spaces: layout.Spaces) {
-  require opens_with(list, given, spaces)
+proof fn last_is_placed(list: [u8], given: [layout.Entry], padding: layout.Padding) {
+  require opens_with(list, given, padding)
 
   spec front = given[..given.size - 1]
   spec last = given[given.size - 1]
   spec text = layout.text_after(front, last)
-  spec joined = layout.joined_with(given, spaces)
+  spec joined = layout.joined_with(given, padding)
   spec first = joined.size - text.size
-  spec mark = layout.joined_with(front, spaces).size
+  spec separator = layout.joined_with(front, padding).size
   claim is_placed(list, text, first)
   claim if front.size == 0 {
     first == 0
   } else {
-    mark_before(list, first) == mark
-      and opens_with(list, front, spaces)
-      and list[mark] == layout.mark_after(front, last)[0]
+    separator_before(list, first) == separator
+      and opens_with(list, front, padding)
+      and list[separator] == layout.separator_after(front, last)[0]
   }
 
   label_can_go_in_front(last)
   scan.join_keeps_chars(joined[..first], text)
   scan.join_keeps_chars(joined, list[joined.size..])
   if front.size > 0 {
-    doubt_is_local(list, joined, 0, mark)
+    doubt_is_local(list, joined, 0, separator)
     spec left = front[front.size - 1].text.bytes
-    ends_with_last(front, spaces)
-    pair_shows_doubt(layout.joined_with(front, spaces)[..mark - left.size], left, text)
+    ends_with_last(front, padding)
+    pair_shows_doubt(layout.joined_with(front, padding)[..separator - left.size], left, text)
   }
 }
 
 // A list ends with its last entry's text, which follows a label, a separator or nothing.
-proof fn ends_with_last(given: [layout.Entry], spaces: layout.Spaces) {
+proof fn ends_with_last(given: [layout.Entry], padding: layout.Padding) {
   require given.size > 0, every each in given { is_entry(each.carried, each.text) }
 
-  spec joined = layout.joined_with(given, spaces)
+  spec joined = layout.joined_with(given, padding)
   spec text = given[given.size - 1].text.bytes
   spec first = joined.size - text.size
   claim first >= 0 and joined == joined[..first] + text and is_utf8(joined[..first])
@@ -227,11 +227,11 @@ proof fn pair_shows_doubt(before: [u8], left: [u8], right: [u8]) {
   scan.join_keeps_chars(before, pair)
 }
 
-proof fn splits_back_before(list: [u8], given: [layout.Entry], spaces: layout.Spaces) {
-  require opens_with(list, given, spaces), is_doubt_unbroken(layout.as_found(given))
+proof fn splits_back_before(list: [u8], given: [layout.Entry], padding: layout.Padding) {
+  require opens_with(list, given, padding), is_doubt_unbroken(layout.as_found(given))
   decreases given.size
 
-  spec end = layout.joined_with(given, spaces).size
+  spec end = layout.joined_with(given, padding).size
   claim layout.are_kept(found_before(list, end), given)
   claim if end < list.size and list[end] == ',' {
     as_carried(label_of(last_labeled(list, end + 1))) == as_carried(layout.last_label(given))
@@ -244,9 +244,9 @@ proof fn splits_back_before(list: [u8], given: [layout.Entry], spaces: layout.Sp
   spec front = given[..given.size - 1]
   spec last = given[given.size - 1]
   spec text = layout.text_after(front, last)
-  spec start = mark_before(list, end - text.size) + 1
-  last_is_placed(list, given, spaces)
-  if front.size > 0 { splits_back_before(list, front, spaces) }
+  spec start = separator_before(list, end - text.size) + 1
+  last_is_placed(list, given, padding)
+  if front.size > 0 { splits_back_before(list, front, padding) }
 
   is_a_piece(list, text, end - text.size)
   prove layout.are_kept(found_before(list, start - 1), front)
@@ -289,7 +289,7 @@ proof fn is_a_piece(list: [u8], text: [u8], first: Int) {
 
   require is_placed(list, text, first)
 
-  spec start = mark_before(list, first) + 1
+  spec start = separator_before(list, first) + 1
   claim piece_start(list, end) == start and inked(list, start, end) == [text]
 
   placed_stays_whole(list, text, first)

@@ -10,9 +10,9 @@ pub proof fn label_goes_on(label: [u8], text: [u8]) {
 
   spec whole = label + text
   scan.join_keeps_chars(label, text)
-  if chars_of(label).find_where(c => is_space(c)) is some(gap) {
+  if chars_of(label).find_where(c => is_label_space(c)) is some(gap) {
     spec next = past_gap(chars_of(label), gap)
-    prove chars_of(whole).find_where(c => is_space(c)) == gap
+    prove chars_of(whole).find_where(c => is_label_space(c)) == gap
     if next < label.size {
       scan.chars_change_at_boundaries(label, next)
       label_goes_on(label[next..], text)
@@ -23,14 +23,14 @@ pub proof fn label_goes_on(label: [u8], text: [u8]) {
 proof fn one_more_word(label: [u8], word: [u8], gap: [u8]) {
   require is_label(label), stands_alone(word), is_utf8(word), is_utf8(gap)
   require word.size > 0, every c in chars_of(word) { is_inert(c) }
-  require gap.size > 0, every c in chars_of(gap) { is_space(c) }
+  require gap.size > 0, every c in chars_of(gap) { is_label_space(c) }
 
   spec spaced = word + gap
   claim is_label(label + spaced)
 
   scan.join_keeps_chars(word, gap)
   scan.join_keeps_chars(label, spaced)
-  prove chars_of(spaced).find_where(c => is_space(c)) == word.size
+  prove chars_of(spaced).find_where(c => is_label_space(c)) == word.size
   prove past_gap(chars_of(spaced), word.size) == spaced.size
   prove spaced[..word.size] == word
   prove label_of(spaced) == spaced
@@ -66,18 +66,18 @@ pub proof fn label_stops_at_numeral(text: [u8], own: Prefix, end: Int, number: I
 
 proof fn numeral_is_no_label(text: [u8], from: Int, to: Int, number: Int) {
   require has_numeral(text, from, to, number),
-    every at in 0..to { not is_space(chars_of(text)[at]) }
+    every at in 0..to { not is_label_space(chars_of(text)[at]) }
 
   claim label_of(text) == []
 
-  if chars_of(text).find_where(c => is_space(c)) is some(gap) and stands_alone(text[..gap]) {
+  if chars_of(text).find_where(c => is_label_space(c)) is some(gap) and stands_alone(text[..gap]) {
     spec word = text[..gap]
     prove to <= gap
     prove is_utf8(word) and can_stand_alone(word)
     scan.join_keeps_chars(word, text[gap..])
     prove is_inert(chars_of(text)[from])
     prove word[from..].lower_ascii() == roman.spelling(number)
-    prove if from > 0 { not is_space(chars_of(text[..from])[from - 1]) } by {
+    prove if from > 0 { not is_label_space(chars_of(text[..from])[from - 1]) } by {
       scan.cut_keeps_chars(word, from)
     }
 

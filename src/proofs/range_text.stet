@@ -165,6 +165,6 @@ proof fn joined_by_dash(start: Str, dash: Dash, end: Str, range: Range) {
   scan.first_char(dash.mark)
   prove every c in chars_of(dash.mark) { is_dash(c) }
   prove chars_of(text) == chars_of(start) + chars_of(dash.mark) + chars_of(end)
-  prove past_spaces(chars_of(text), start.size) == start.size
+  prove past_white_space(chars_of(text), start.size) == start.size
   prove past_dash(text, start.size) == start.size + dash.mark.size
 }
