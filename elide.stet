@@ -61,21 +61,22 @@ pub fn restyle(
   // The new text covers just the same pages, plainly and under each tag, and the same notes.
   claim every target: Target { covers(result.text, target) == covers(text, target) }
 
-  // It's the merged citations in the style, and then each doubtful entry, which is still doubtful.
+  // It's the merged citations in the style, and then each problem's entry, which is still a
+  // problem.
   spec given = read_citations_lossy(text).citations
-  spec kept = doubtful_entries(text, :citations)
+  spec kept = problem_entries(text, :citations)
   claim are_meant(sound_entries(result.text, :citations), merge(given))
   claim list.entries(result.text) == in_style(merge(given), style, dash) + kept
-  claim doubtful_entries(result.text, :citations) == kept
+  claim problem_entries(result.text, :citations) == kept
   claim result.problems == read_citations_lossy(text).problems
   claim result.text == layout.joined(
     written_entries(given, style, dash) + read_entries(text, :citations).1,
     spacing,
   )
 
-  (CitationReading { citations, problems }, doubtful) = read_entries(text, :citations)
-  proof problems_keep_doubt(text, written_entries(citations, style, dash), doubtful)
-  entries = written_entries(citations, style, dash) + doubtful
+  (CitationReading { citations, problems }, rejected) = read_entries(text, :citations)
+  proof problems_keep_label_doubt(text, written_entries(citations, style, dash), rejected)
+  entries = written_entries(citations, style, dash) + rejected
   proof joined_reads_back(entries, merge(citations), style, dash, spacing, kept)
   proof covers_as_its_citations(text, citations)
   proof covers_as_its_citations(layout.joined(entries, spacing), merge(citations))
@@ -85,11 +86,9 @@ pub fn restyle(
 // Returns a range for each entry, in the order written. Fails on the first entry with a problem.
 // One with a tag or notes is unreadable here, and needs `read_citations`.
 pub fn read(text: Str) -> List<Range> fails Problem {
-  claim succeeds == (doubtful_entries(text, :ranges).size == 0)
+  claim succeeds == (problem_entries(text, :ranges).size == 0)
   claim if succeeds { are_meant(list.entries(text), without_suffixes(result)) }
-  claim if fails problem {
-    problem.entry == doubtful_texts(list.split(text), :ranges)[0]
-  }
+  claim if fails problem { problem.entry == problem_texts(list.split(text), :ranges)[0] }
 
   claim if fails problem { problem == read_lossy(text).problems[0] }
 
@@ -122,7 +121,7 @@ pub fn read_lossy(text: Str) -> Reading {
 
 // Reads as `read` does, and gives each entry's tag or notes along with its pages.
 pub fn read_citations(text: Str) -> List<Citation> fails Problem {
-  claim succeeds == (doubtful_entries(text, :citations).size == 0)
+  claim succeeds == (problem_entries(text, :citations).size == 0)
   claim if succeeds { are_meant(list.entries(text), result) }
   claim if fails problem { problem == read_citations_lossy(text).problems[0] }
 
@@ -195,24 +194,24 @@ fn read_entries(text: Str, form: Form) -> (CitationReading, List<layout.Entry>) 
   }
 
   claim are_problems_of(text, form, result.0.problems)
-  claim layout.as_found(result.1) == doubtful_in(list.found_in(text), form)
-  claim layout.in_full(result.1) == doubtful_entries(text, form)
+  claim layout.as_found(result.1) == problems_in(list.found_in(text), form)
+  claim layout.in_full(result.1) == problem_entries(text, form)
   claim texts_of(result.1) == entries_of(result.0.problems)
   claim every kept in result.1 { list.is_entry(kept.carried, kept.text) }
 
-  var citations = List<Citation>(), problems = List<Problem>(), doubtful = List<layout.Entry>()
+  var citations = List<Citation>(), problems = List<Problem>(), rejected = List<layout.Entry>()
   for at, item in list.split(text) {
     spec done = list.found_in(text)[..at]
 
     invariant are_meant(list.in_full(sound_in(done, form)), citations)
-    invariant layout.as_found(doubtful) == doubtful_in(done, form)
-    invariant texts_of(doubtful) == entries_of(problems)
-    invariant entries_of(problems) == doubtful_texts(list.split(text)[..at], form)
-    invariant offsets_of(problems) == doubtful_offsets(list.split(text)[..at], form)
+    invariant layout.as_found(rejected) == problems_in(done, form)
+    invariant texts_of(rejected) == entries_of(problems)
+    invariant entries_of(problems) == problem_texts(list.split(text)[..at], form)
+    invariant offsets_of(problems) == problem_offsets(list.split(text)[..at], form)
 
     citations.push(read_item(item, form)) catch reason {
       problems.push(Problem { entry: item.text, offset: item.offset, fault: reason })
-      doubtful.push(layout.Entry {
+      rejected.push(layout.Entry {
         carried: item.carried,
         text: item.text,
         is_in_doubt: item.is_in_doubt,
@@ -220,7 +219,7 @@ fn read_entries(text: Str, form: Form) -> (CitationReading, List<layout.Entry>) 
     }
   }
 
-  (CitationReading { citations, problems }, doubtful)
+  (CitationReading { citations, problems }, rejected)
 }
 
 fn read_item(item: list.Item, form: Form) -> Citation fails Fault {
@@ -299,7 +298,7 @@ spec fn sound_in(all: [list.Found], form: Form) -> [list.Found] {
   all.filter(found => is_sound(found, form))
 }
 
-spec fn doubtful_in(all: [list.Found], form: Form) -> [list.Found] {
+spec fn problems_in(all: [list.Found], form: Form) -> [list.Found] {
   all.filter(found => not is_sound(found, form))
 }
 
@@ -307,14 +306,14 @@ spec fn sound_entries(text: [u8], form: Form) -> [[u8]] {
   list.in_full(sound_in(list.found_in(text), form))
 }
 
-spec fn doubtful_entries(text: [u8], form: Form) -> [[u8]] {
-  list.in_full(doubtful_in(list.found_in(text), form))
+spec fn problem_entries(text: [u8], form: Form) -> [[u8]] {
+  list.in_full(problems_in(list.found_in(text), form))
 }
 
 // Whether the problems are the entries that aren't sound, each as it's written and where it is.
 spec fn are_problems_of(text: Str, form: Form, problems: [Problem]) -> Bool {
-  entries_of(problems) == doubtful_texts(list.split(text), form)
-    and offsets_of(problems) == doubtful_offsets(list.split(text), form)
+  entries_of(problems) == problem_texts(list.split(text), form)
+    and offsets_of(problems) == problem_offsets(list.split(text), form)
     and every problem in problems {
       appears_at(text, problem.entry, problem.offset) and list.stays_whole(problem.entry)
     }
@@ -331,10 +330,10 @@ spec fn texts_of(entries: [layout.Entry]) -> [[u8]] { entries.map(kept => kept.t
 
 spec fn offsets_of(problems: [Problem]) -> [Size] { problems.map(problem => problem.offset) }
 
-spec fn doubtful_texts(items: [list.Item], form: Form) -> [[u8]] {
+spec fn problem_texts(items: [list.Item], form: Form) -> [[u8]] {
   items.filter(item => not is_sound(item.found(), form)).map(item => item.text.bytes)
 }
 
-spec fn doubtful_offsets(items: [list.Item], form: Form) -> [Size] {
+spec fn problem_offsets(items: [list.Item], form: Form) -> [Size] {
   items.filter(item => not is_sound(item.found(), form)).map(item => item.offset)
 }

@@ -19,7 +19,7 @@ test "an ending with fewer digits is shortened, even if it looks backward" {
 
 test "an empty list stays empty" { expect restyle_sound(each("", " , "), :full) == "" }
 
-test "a doubtful entry is pointed out, kept as written and merged with nothing" {
+test "an entry with a problem is pointed out, kept as written and merged with nothing" {
   restyled = restyle("9-3, 4, 1998-02, 1997", :full)
   expect restyled.text == "4, 1997, 9-3, 1998-02"
   expect restyled.problems == [

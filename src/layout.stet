@@ -8,7 +8,7 @@ import ./range_text { is_bare }
 pub type Spacing = spaced | compact
 
 // Which separators get a space after them. A compact list takes one of the last two.
-pub type Padding = everywhere | nowhere | where_in_doubt
+pub type Padding = everywhere | nowhere | where_needed
 
 // An entry's text, and the label that's carried to it. That's empty if the text has one of its own.
 // An entry that was reached by a label in doubt has to be written so that it still is.
@@ -59,7 +59,7 @@ pub spec fn joined(entries: [Entry], spacing: Spacing) -> [u8] {
 
   if spacing is :spaced { return joined_with(entries, :everywhere) }
   tight = joined_with(entries, :nowhere)
-  if is_read_as(tight, entries) { tight } else { joined_with(entries, :where_in_doubt) }
+  if is_read_as(tight, entries) { tight } else { joined_with(entries, :where_needed) }
 }
 
 pub spec fn joined_with(entries: [Entry], padding: Padding) -> [u8] {
@@ -93,9 +93,11 @@ pub spec fn space_after(front: [Entry], next: Entry, padding: Padding) -> [u8] {
 
   left = front[front.size - 1].text.bytes
   right = text_after(front, next)
-  is_in_doubt = separator_after(front, next) == ","
-    and (left.has(',') or right.has(',') or list.is_doubtful(left + [','] + right, left.size))
-  if padding is :everywhere or (padding is :where_in_doubt and is_in_doubt) { " " } else { "" }
+  is_needed = separator_after(front, next) == ","
+    and (left.has(',')
+      or right.has(',')
+      or list.is_ambiguous_comma(left + [','] + right, left.size))
+  if padding is :everywhere or (padding is :where_needed and is_needed) { " " } else { "" }
 }
 
 pub spec fn text_after(front: [Entry], next: Entry) -> [u8] {
@@ -107,7 +109,7 @@ pub spec fn last_label(entries: [Entry]) -> [u8] {
 }
 
 // A compact list has no spaces between its entries, unless it would then be misread. "5,100" would
-// be one doubtful number, and "1,3,1,234" would make two pages of the doubtful "1,234".
+// have an ambiguous comma, and "1,3,1,234" would make two pages of the problem "1,234".
 pub fn join(entries: [Entry], spacing: Spacing) -> Text {
   claim result == joined(entries, spacing)
 
@@ -115,7 +117,7 @@ pub fn join(entries: [Entry], spacing: Spacing) -> Text {
 
   // How a comma is read depends on the whole list, so the reader decides.
   tight = join_with(entries, :nowhere)
-  if reads_back(tight, entries) { tight } else { join_with(entries, :where_in_doubt) }
+  if reads_back(tight, entries) { tight } else { join_with(entries, :where_needed) }
 }
 
 fn reads_back(text: Str, entries: [Entry]) -> Bool {
@@ -154,7 +156,7 @@ fn join_with(entries: [Entry], padding: Padding) -> Text {
       has_space = match padding {
         :everywhere => true
         :nowhere => false
-        :where_in_doubt => not ends_label and needs_space(entries[at - 1].text, front + next.text)
+        :where_needed => not ends_label and needs_space(entries[at - 1].text, front + next.text)
       }
 
       text.push(if ends_label { ';' } else { ',' })

@@ -29,7 +29,9 @@ pub spec fn Found.label(self) -> [u8] {
 }
 
 // Whether a label in doubt carries on from this entry.
-spec fn Found.leaves_doubt(self) -> Bool { @is_in_doubt or (@carried == [] and casts_doubt(@text)) }
+spec fn Found.leaves_label_in_doubt(self) -> Bool {
+  @is_in_doubt or (@carried == [] and has_label_in_doubt(@text))
+}
 
 pub spec fn in_full(all: [Found]) -> [[u8]] { all.map(found => found.in_full()) }
 
@@ -64,7 +66,8 @@ spec fn found_before(list: [u8], end: Int) -> [Found] {
   before = found_before(list, start - 1)
   text = inked(list, start, end).first() else return before
   owner = if label_of(text) == [] { last_labeled(list, start) } else { [] }
-  before + [Found { carried: as_carried(label_of(owner)), text, is_in_doubt: casts_doubt(owner) }]
+  before
+    + [Found { carried: as_carried(label_of(owner)), text, is_in_doubt: has_label_in_doubt(owner) }]
 }
 
 spec fn as_carried(label: [u8]) -> [u8] {
@@ -89,7 +92,7 @@ spec fn last_labeled(list: [u8], start: Int) -> [u8] {
 }
 
 // Whether an entry has a label of its own that's in doubt.
-spec fn casts_doubt(text: [u8]) -> Bool {
+spec fn has_label_in_doubt(text: [u8]) -> Bool {
   opaque
 
   claim if result { label_of(text) != [] and not citation_text.has_meaning(text) }
@@ -110,14 +113,14 @@ spec fn word_has_digit(text: [u8], start: Int) -> Bool {
 }
 
 // Whether each entry in doubt comes right after the one that leaves it so.
-pub spec fn is_doubt_unbroken(all: [Found]) -> Bool {
+pub spec fn is_label_doubt_unbroken(all: [Found]) -> Bool {
   every at, next in all {
-    if next.is_in_doubt { at > 0 and passes_doubt(all[at - 1], next) }
+    if next.is_in_doubt { at > 0 and passes_label_in_doubt(all[at - 1], next) }
   }
 }
 
-spec fn passes_doubt(previous: Found, next: Found) -> Bool {
-  previous.leaves_doubt()
+spec fn passes_label_in_doubt(previous: Found, next: Found) -> Bool {
+  previous.leaves_label_in_doubt()
     and next.carried == as_carried(previous.label())
     and label_of(next.text) == []
 }
@@ -148,7 +151,8 @@ spec fn inked(list: [u8], start: Int, end: Int) -> [[u8]] {
 pub spec fn separates(list: [u8], at: Int) -> Bool {
   require 0 <= at < list.size
 
-  ends_line(list, at) or (list[at] == ',' and (is_packed_at(list, at) or not is_doubtful(list, at)))
+  ends_line(list, at)
+    or (list[at] == ',' and (is_packed_at(list, at) or not is_ambiguous_comma(list, at)))
 }
 
 spec fn ends_line(list: [u8], at: Int) -> Bool {
@@ -209,13 +213,13 @@ spec fn has_packing_comma(list: [u8], start: Int) -> Bool {
 spec fn is_packing_comma(list: [u8], at: Int) -> Bool {
   0 < at < list.size - 1
     and list[at] == ','
-    and not is_doubtful(list, at)
+    and not is_ambiguous_comma(list, at)
     and (list[at - 1].is_digit() or list[at - 1].is_letter())
     and list[at + 1] is not ',' | ';' | '\n' | '\r'
 }
 
 // Whether a comma here may be part of a number.
-pub spec fn is_doubtful(list: [u8], at: Int) -> Bool {
+pub spec fn is_ambiguous_comma(list: [u8], at: Int) -> Bool {
   is_in_thousands(list, at)
     and (list[at + 1] == '0' or not (range_ends(list, at) and range_goes_on(list, at + 4)))
 }
@@ -261,7 +265,7 @@ spec fn has_digit(list: [u8], at: Int) -> Bool { 0 <= at < list.size and list[at
 // Whether the text stays one entry anywhere in a list that has ", " or "; " between its entries.
 pub spec fn stays_whole(text: [u8]) -> Bool {
   is_utf8(text) and text.size > 0 and scan.is_trimmed(text) and every at, byte in text {
-    not ends_line(text, at) and (byte != ',' or is_doubtful(text, at))
+    not ends_line(text, at) and (byte != ',' or is_ambiguous_comma(text, at))
   }
 }
 
@@ -314,7 +318,7 @@ pub fn split(list: Str) -> List<Item> {
     invariant if end <= list.size { is_rest_of_line(list, end, line_end) }
     invariant if end <= list.size { is_packed == is_packed_at(list, end) }
     invariant if end <= list.size { label == as_carried(label_of(last_labeled(list, start))) }
-    invariant if end <= list.size { is_in_doubt == casts_doubt(last_labeled(list, start)) }
+    invariant if end <= list.size { is_in_doubt == has_label_in_doubt(last_labeled(list, start)) }
     invariant label == "" or prefix.is_label(label)
     invariant are_texts_of(pieces_before(list, start - 1), items)
     invariant are_found_as(found_before(list, start - 1), items)
@@ -356,7 +360,7 @@ pub fn split(list: Str) -> List<Item> {
 fn is_label_in_doubt(text: Str, rest: Str) -> Bool {
   proved require label_of(text) != [] and scan.is_cut(text, label_of(text), rest)
 
-  claim result == casts_doubt(text)
+  claim result == has_label_in_doubt(text)
 
   (word, _) = scan.split_prefix_where(rest, c => not is_white(c))
   is_too_long = text.size - rest.size > prefix.max_label_size
@@ -475,7 +479,7 @@ fn is_packed_line(list: Str, start: Size, end: Size) -> Bool {
 // Whether there's a comma here, with one to three digits before it and exactly three after. That of
 // "1-5,100-120" doesn't count, since no entry has three numbers. But no range starts with a zero.
 pub fn may_mark_thousands(list: Str, at: Size) -> Bool {
-  claim result == (list.get(at) == ',' and is_doubtful(list, at))
+  claim result == (list.get(at) == ',' and is_ambiguous_comma(list, at))
 
   if list.get(at) != ',' or digits_beside(list, at, 1) != 3 { return false }
   digits = digits_beside(list, at, -1)

@@ -90,7 +90,7 @@ fn main() {
   check("compact", odd, odd.replace(" ", ""), 0, :compact)
   check("compact, with labels", labeled, labeled.replace(", ", ","), 0, :compact)
 
-  // One comma in doubt has each of the others looked at, whatever its entries are like.
+  // One ambiguous comma has each of the others looked at, whatever its entries are like.
   for (front, back) in [("", ""), ("", "nn3–5"), ("図", "f")] {
     pages = list_of(at => "{front}{at * 2 + 1000}{back}")
     check(

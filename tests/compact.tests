@@ -117,7 +117,7 @@ test "any three entries mean the same in a compact list, and keep a space only i
   }
 }
 
-// A longer list nearly always has a comma in doubt.
+// A longer list nearly always has an ambiguous comma.
 type Picks = List<(u8, Bool)> where it.size <= 20
 
 test "a compact list is the ordinary one, less the spaces between its entries" (

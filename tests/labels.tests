@@ -207,7 +207,7 @@ data Entry {
   label: u8,
   page: Page,
   is_supplement: Bool,
-  is_doubtful: Bool,
+  has_problem: Bool,
   repeats_label: Bool,
   starts_line: Bool,
   separator: u8,
@@ -222,7 +222,7 @@ fn Entry.range(self) -> Range {
   Range { sequence: Sequence { prefix }, first: @page, last: @page }
 }
 
-// A doubtful entry has a question mark after its number.
+// An entry with a problem has a question mark after its number.
 fn list_of(entries: [Entry]) -> Text {
   var text = "", current = ""
   for entry in entries {
@@ -230,7 +230,7 @@ fn list_of(entries: [Entry]) -> Text {
     starts_line = entry.starts_line or (label == "" and current != "")
     text.add(pick(if starts_line { line_ends } else { commas }, entry.separator))
     if starts_line or entry.repeats_label or label != current { text.add(label) }
-    text.add("{entry.attached()}{entry.page}{if entry.is_doubtful { "?" } else { "" }}")
+    text.add("{entry.attached()}{entry.page}{if entry.has_problem { "?" } else { "" }}")
     current = label
   }
 
@@ -253,7 +253,7 @@ test "each number stays under its label when a list is read, restyled or written
 ) {
   spacing = each(Spacing.all)
   text = list_of(entries)
-  ranges = entries.filter(entry => not entry.is_doubtful).map(entry => entry.range())
+  ranges = entries.filter(entry => not entry.has_problem).map(entry => entry.range())
   expect elide.read_lossy(text).ranges == ranges
   expect pages(elide.read_lossy(elide.restyle(text, style, dash, spacing).text).ranges)
     == pages(ranges)
@@ -264,10 +264,10 @@ test "a problem that's mended after restyling is under the label that it had bef
   entries: List<Entry>,
   style: Style,
 ) {
-  doubtful = entries.filter(entry => entry.is_doubtful).map(entry => entry.range())
+  mended = entries.filter(entry => entry.has_problem).map(entry => entry.range())
   restyled = elide.restyle(list_of(entries), style, spacing: each(Spacing.all)).text
-  expect elide.read_lossy(restyled).problems.size == doubtful.size
-  expect elide.read(restyled.replace("?", "")).last_items(doubtful.size) == doubtful
+  expect elide.read_lossy(restyled).problems.size == mended.size
+  expect elide.read(restyled.replace("?", "")).last_items(mended.size) == mended
 }
 
 // The last test builds lists in which it's known which labels are in doubt.

@@ -40,7 +40,7 @@ const separators: List<Text> = [
   ";;",
 ]
 
-const doubtful: List<(Text, Fault)> = [
+const faulty: List<(Text, Fault)> = [
   ("328–321", :backward),
   ("xiv - xii", :backward),
   ("A12–A5", :backward),
@@ -60,7 +60,7 @@ const doubtful: List<(Text, Fault)> = [
 type Step = Int where 0 <= it <= 12
 type Ending = whole | after_prefix | shortened(u8)
 data Sound { sequence: u8, base: u8, from: Step, length: Step, ending: Ending, dash: u8, space: u8 }
-type Entry = sound(Sound) | doubtful(u8)
+type Entry = sound(Sound) | problem(u8)
 
 fn Sound.range(self) -> Range {
   sequence = pick(sequences, @sequence)
@@ -104,8 +104,8 @@ test "a list means the same however it's spelled" (
         ranges.push(sound.range())
         text.add(sound.text())
       }
-      :doubtful(kind) => {
-        (written, fault) = pick(doubtful, kind)
+      :problem(kind) => {
+        (written, fault) = pick(faulty, kind)
         problems.push(elide.Problem { entry: written, offset: text.size, fault })
         text.add(written)
       }

@@ -355,7 +355,7 @@ fn list_of(all: [Found], spacing: Spacing) -> Text {
     separator = if at == 0 { "" } else if found.label == "" and before != "" { "; " } else { ", " }
     front: Str = if found.is_carried and found.label != before { found.label } else { "" }
     text = front + found.text
-    is_kept = separator == ", " and is_in_doubt(all[at - 1].text, text)
+    is_kept = separator == ", " and keeps_space(all[at - 1].text, text)
     spaced.add(separator + text)
     tight.add(separator.trim() + text)
     careful.add((if is_kept { separator } else { separator.trim() }) + text)
@@ -366,7 +366,7 @@ fn list_of(all: [Found], spacing: Spacing) -> Text {
   if is_misread { careful } else { tight }
 }
 
-fn is_in_doubt(left: Str, right: Str) -> Bool {
+fn keeps_space(left: Str, right: Str) -> Bool {
   pair = "{left},{right}"
   pair.count(",") > 1 or is_in_thousands(pair.char_list(), left.char_count())
 }

@@ -24,7 +24,7 @@ test "a wrapped entry with a problem is kept as written" {
 // The last test wraps lists as pasted text is wrapped, and compares them with the same lists on one
 // line. So it uses neither the model nor the claims' rule for where a line ends.
 
-// These include the ends of lines, and what makes a comma doubtful or a line packed.
+// These include the ends of lines, and what makes a comma ambiguous or a line packed.
 const scraps: List<Text> = ["", "1", "28", "321", "1,3", ",100", "xii", "A", "pp. 3", ";4", "5\n6"]
 const joints: List<Text> = dashes + [",", ",", ","]
 const gaps: List<Text> = ["", "", "\n", "\r", "\r\n", " \n", "\u{a0}\t\r\n  ", "\n\n"]

@@ -6,33 +6,33 @@ proof fn joined_reads_back(
   style: Style,
   dash: Dash,
   spacing: Spacing,
-  doubtful: [[u8]],
+  rejected: [[u8]],
 ) {
   spec written = in_style(citations, style, dash)
   spec texts = layout.in_full(entries)
 
-  require texts == written + doubtful
+  require texts == written + rejected
   require every each in entries { list.is_entry(each.carried, each.text) }
   require every at, meant in citations { citation_text.means_only(texts[at], meant) }
   require every at in citations.size..entries.size { not is_sound(entries[at].found(), :citations) }
-  require list.is_doubt_unbroken(layout.as_found(entries))
+  require list.is_label_doubt_unbroken(layout.as_found(entries))
 
   spec joined = layout.joined(entries, spacing)
   claim list.entries(joined) == texts and are_meant(written, citations)
   claim sound_entries(joined, :citations) == written
-    and doubtful_entries(joined, :citations) == doubtful
+    and problem_entries(joined, :citations) == rejected
 
   list.joined_entries_split_back(entries, spacing)
   spec all = list.found_in(joined)
-  list.doubt_is_unbroken(joined)
+  list.label_doubt_is_unbroken(joined)
 
   // The citations come before every problem, so no label in doubt can reach them.
-  list.doubt_needs_a_problem(all, citations.size)
+  list.label_doubt_needs_a_problem(all, citations.size)
 
   spec front = all[..citations.size]
   spec back = all[citations.size..]
   prove list.in_full(front) == written
-  prove list.in_full(back) == doubtful
+  prove list.in_full(back) == rejected
   filter_all(front, found => is_sound(found, :citations))
   filter_none(front, found => not is_sound(found, :citations))
   filter_all(back, found => not is_sound(found, :citations))
@@ -40,28 +40,28 @@ proof fn joined_reads_back(
 }
 
 // An entry that leaves doubt is a problem too, so it's moved to the end with those that it reaches.
-proof fn problems_keep_doubt(text: [u8], written: [layout.Entry], doubtful: [layout.Entry]) {
+proof fn problems_keep_label_doubt(text: [u8], written: [layout.Entry], rejected: [layout.Entry]) {
   require every each in written { not each.is_in_doubt }
-  require layout.as_found(doubtful) == doubtful_in(list.found_in(text), :citations)
+  require layout.as_found(rejected) == problems_in(list.found_in(text), :citations)
 
-  claim list.is_doubt_unbroken(layout.as_found(written + doubtful))
-  claim every each in doubtful { not is_sound(each.found(), :citations) }
+  claim list.is_label_doubt_unbroken(layout.as_found(written + rejected))
+  claim every each in rejected { not is_sound(each.found(), :citations) }
 
-  list.doubt_is_unbroken(text)
-  filter_keeps_doubt(list.found_in(text))
+  list.label_doubt_is_unbroken(text)
+  filter_keeps_label_doubt(list.found_in(text))
 }
 
-proof fn filter_keeps_doubt(all: [list.Found]) {
-  require list.is_doubt_unbroken(all)
+proof fn filter_keeps_label_doubt(all: [list.Found]) {
+  require list.is_label_doubt_unbroken(all)
   decreases all.size
 
-  spec kept = doubtful_in(all, :citations)
-  claim list.is_doubt_unbroken(kept)
+  spec kept = problems_in(all, :citations)
+  claim list.is_label_doubt_unbroken(kept)
   claim if all.last() is some(last) and not is_sound(last, :citations) { kept.last() == last }
 
   if all.last() is some(last) {
     spec front = all[..all.size - 1]
-    filter_keeps_doubt(front)
+    filter_keeps_label_doubt(front)
   }
 }
 
@@ -75,9 +75,9 @@ proof fn covers_as_its_citations(text: [u8], citations: [Citation]) {
 proof fn ranges_read_back(text: [u8], ranges: [Range], given: [Citation], merged: [Citation]) {
   require given.size == ranges.size, every at, pages in ranges { given[at] == Citation { pages } }
   require citation.cover_the_same(merged, given), are_meant(list.entries(text), merged)
-  require doubtful_entries(text, :citations).size == 0
+  require problem_entries(text, :citations).size == 0
 
-  claim doubtful_entries(text, :ranges).size == 0
+  claim problem_entries(text, :ranges).size == 0
   claim range.cover_the_same(merged.map(cited => cited.pages), ranges)
 
   prove every cited in merged { cited.suffix is :plain } by {

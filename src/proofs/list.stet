@@ -1,8 +1,8 @@
 part of list
 
-// A comma that's doubtful in a list is so in its entry alone, and stays so once that entry is
+// A comma that's ambiguous in a list is so in its entry alone, and stays so once that entry is
 // joined to others.
-proof fn doubt_is_local(list: [u8], text: [u8], first: Int, at: Int) {
+proof fn ambiguous_comma_is_local(list: [u8], text: [u8], first: Int, at: Int) {
   spec end = first + text.size
 
   require appears_at(list, text, first), first <= at < end
@@ -13,8 +13,8 @@ proof fn doubt_is_local(list: [u8], text: [u8], first: Int, at: Int) {
       or list[first - 1] is ',' | ';'
       or is_white(chars_of(list)[first - 1]))
     and (end == list.size or list[end] is ',' | ';')
-  claim if is_doubtful(list, at) { is_doubtful(text, at - first) }
-  claim if is_set_off and is_doubtful(text, at - first) { is_doubtful(list, at) }
+  claim if is_ambiguous_comma(list, at) { is_ambiguous_comma(text, at - first) }
+  claim if is_set_off and is_ambiguous_comma(text, at - first) { is_ambiguous_comma(list, at) }
 
   prove every i in first - 1..=end { has_digit(list, i) == has_digit(text, i - first) }
   prove is_in_thousands(list, at) == is_in_thousands(text, at - first)
@@ -59,9 +59,9 @@ proof fn piece_stays_whole(list: [u8], start: Int, end: Int) {
     utf8_match(list, list[first..last], first)
     scan.slice_keeps_chars(list, first, last)
     prove every at in first..last {
-      if list[at] == ',' { is_doubtful(list[first..last], at - first) }
+      if list[at] == ',' { is_ambiguous_comma(list[first..last], at - first) }
     } by {
-      doubt_is_local(list, list[first..last], first, at)
+      ambiguous_comma_is_local(list, list[first..last], first, at)
     }
 
     prove every at in 0..last - first { not ends_line(list[first..last], at) } by {
@@ -83,51 +83,53 @@ proof fn label_can_go_in_front(next: layout.Entry) {
     scan.join_keeps_chars(next.carried, next.text)
     prove every at in 0..first { text[at] is not ',' | ';' | '\n' | '\r' }
     prove every at in first..text.size {
-      not ends_line(text, at) and (text[at] != ',' or is_doubtful(text, at))
+      not ends_line(text, at) and (text[at] != ',' or is_ambiguous_comma(text, at))
     } by {
       wrapping_is_local(text, next.text, first, at)
-      doubt_is_local(text, next.text, first, at)
+      ambiguous_comma_is_local(text, next.text, first, at)
     }
   } else {
     prove text == next.text
   }
 }
 
-pub proof fn doubt_is_unbroken(list: [u8]) {
-  claim is_doubt_unbroken(found_in(list))
+pub proof fn label_doubt_is_unbroken(list: [u8]) {
+  claim is_label_doubt_unbroken(found_in(list))
 
-  doubt_is_unbroken_before(list, list.size)
+  label_doubt_is_unbroken_before(list, list.size)
 }
 
-proof fn doubt_is_unbroken_before(list: [u8], end: Int) {
+proof fn label_doubt_is_unbroken_before(list: [u8], end: Int) {
   require -1 <= end <= list.size
   decreases end + 1
 
   spec all = found_before(list, end)
-  claim is_doubt_unbroken(all)
-  claim if end < list.size and casts_doubt(last_labeled(list, end + 1)) {
+  claim is_label_doubt_unbroken(all)
+  claim if end < list.size and has_label_in_doubt(last_labeled(list, end + 1)) {
     all.last() is some(last)
-      and last.leaves_doubt()
+      and last.leaves_label_in_doubt()
       and as_carried(last.label()) == as_carried(label_of(last_labeled(list, end + 1)))
   }
 
-  if end >= 0 { doubt_is_unbroken_before(list, piece_start(list, end) - 1) }
+  if end >= 0 {
+    label_doubt_is_unbroken_before(list, piece_start(list, end) - 1)
+  }
 }
 
 // No entry is in doubt until there has been one with no meaning.
-pub proof fn doubt_needs_a_problem(all: [Found], end: Int) {
-  require is_doubt_unbroken(all), 0 <= end <= all.size
+pub proof fn label_doubt_needs_a_problem(all: [Found], end: Int) {
+  require is_label_doubt_unbroken(all), 0 <= end <= all.size
   require every at in 0..end { citation_text.has_meaning(all[at].in_full()) }
   decreases end
 
   claim every at in 0..end { not all[at].is_in_doubt }
 
-  if end > 0 { doubt_needs_a_problem(all, end - 1) }
+  if end > 0 { label_doubt_needs_a_problem(all, end - 1) }
 }
 
 pub proof fn joined_entries_split_back(given: [layout.Entry], spacing: layout.Spacing) {
   require every each in given { is_entry(each.carried, each.text) }
-  require is_doubt_unbroken(layout.as_found(given))
+  require is_label_doubt_unbroken(layout.as_found(given))
 
   claim layout.is_read_as(layout.joined(given, spacing), given)
 
@@ -135,7 +137,7 @@ pub proof fn joined_entries_split_back(given: [layout.Entry], spacing: layout.Sp
   spec padding = if spacing is :spaced {
     layout.Padding.everywhere
   } else {
-    layout.Padding.where_in_doubt
+    layout.Padding.where_needed
   }
 
   if given.size > 0 {
@@ -159,7 +161,7 @@ spec fn can_set_off(list: [u8], at: Int, text: [u8]) -> Bool {
   0 <= at < list.size - 1
     and (list[at] == ';'
       or (list[at] == ','
-        and (list[at + 1] == ' ' or not (is_doubtful(list, at) or text.has(',')))))
+        and (list[at + 1] == ' ' or not (is_ambiguous_comma(list, at) or text.has(',')))))
 }
 
 // Where the separator is before the entry that starts here.
@@ -199,10 +201,14 @@ proof fn last_is_placed(list: [u8], given: [layout.Entry], padding: layout.Paddi
   scan.join_keeps_chars(joined[..first], text)
   scan.join_keeps_chars(joined, list[joined.size..])
   if front.size > 0 {
-    doubt_is_local(list, joined, 0, separator)
+    ambiguous_comma_is_local(list, joined, 0, separator)
     spec left = front[front.size - 1].text.bytes
     ends_with_last(front, padding)
-    pair_shows_doubt(layout.joined_with(front, padding)[..separator - left.size], left, text)
+    pair_shows_ambiguous_comma(
+      layout.joined_with(front, padding)[..separator - left.size],
+      left,
+      text,
+    )
   }
 }
 
@@ -217,18 +223,20 @@ proof fn ends_with_last(given: [layout.Entry], padding: layout.Padding) {
   claim not has_digit(joined, first - 1)
 }
 
-// The two entries beside a comma are enough to tell that it's doubtful.
-proof fn pair_shows_doubt(before: [u8], left: [u8], right: [u8]) {
+// The two entries beside a comma are enough to tell that it's ambiguous.
+proof fn pair_shows_ambiguous_comma(before: [u8], left: [u8], right: [u8]) {
   require is_utf8(before), not has_digit(before, before.size - 1)
 
   spec pair = left + [','] + right
-  claim if is_doubtful(before + pair, before.size + left.size) { is_doubtful(pair, left.size) }
+  claim if is_ambiguous_comma(before + pair, before.size + left.size) {
+    is_ambiguous_comma(pair, left.size)
+  }
 
   scan.join_keeps_chars(before, pair)
 }
 
 proof fn splits_back_before(list: [u8], given: [layout.Entry], padding: layout.Padding) {
-  require opens_with(list, given, padding), is_doubt_unbroken(layout.as_found(given))
+  require opens_with(list, given, padding), is_label_doubt_unbroken(layout.as_found(given))
   decreases given.size
 
   spec end = layout.joined_with(given, padding).size
@@ -237,8 +245,10 @@ proof fn splits_back_before(list: [u8], given: [layout.Entry], padding: layout.P
     as_carried(label_of(last_labeled(list, end + 1))) == as_carried(layout.last_label(given))
   }
 
-  claim if end < list.size and list[end] == ',' and given[given.size - 1].found().leaves_doubt() {
-    casts_doubt(last_labeled(list, end + 1))
+  claim if end < list.size
+      and list[end] == ','
+      and given[given.size - 1].found().leaves_label_in_doubt() {
+    has_label_in_doubt(last_labeled(list, end + 1))
   }
 
   spec front = given[..given.size - 1]
@@ -255,20 +265,22 @@ proof fn splits_back_before(list: [u8], given: [layout.Entry], padding: layout.P
   // Before an entry with no label, a semicolon has ended any that was carrying on.
   prove carried == if last.label() == [] { [] } else { as_carried(layout.last_label(front)) }
   prove if last.is_in_doubt {
-    front.size > 0 and passes_doubt(front[front.size - 1].found(), last.found())
+    front.size > 0 and passes_label_in_doubt(front[front.size - 1].found(), last.found())
   }
 
-  prove if last.is_in_doubt { text == last.text and casts_doubt(last_labeled(list, start)) }
+  prove if last.is_in_doubt {
+    text == last.text and has_label_in_doubt(last_labeled(list, start))
+  }
 }
 
 proof fn placed_stays_whole(list: [u8], text: [u8], first: Int) {
   require is_placed(list, text, first)
 
   claim every at in first..first + text.size {
-    not ends_line(list, at) and (list[at] != ',' or is_doubtful(list, at))
+    not ends_line(list, at) and (list[at] != ',' or is_ambiguous_comma(list, at))
   } by {
     wrapping_is_local(list, text, first, at)
-    doubt_is_local(list, text, first, at)
+    ambiguous_comma_is_local(list, text, first, at)
   }
 }
 
