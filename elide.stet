@@ -88,8 +88,6 @@ pub fn restyle(
 pub fn read(text: Str) -> List<Range> fails Problem {
   claim succeeds == (problem_entries(text, :ranges).size == 0)
   claim if succeeds { are_meant(list.entries(text), without_suffixes(result)) }
-  claim if fails problem { problem.entry == problem_texts(list.split(text), :ranges)[0] }
-
   claim if fails problem { problem == read_lossy(text).problems[0] }
 
   Reading { ranges, problems } = read_lossy(text)

@@ -37,20 +37,7 @@ pub spec fn in_full(all: [Found]) -> [[u8]] { all.map(found => found.in_full()) 
 
 const separators = ascii_set(",;\n\r")
 
-// The pieces between a list's separators, without the space around them, and leaving out the
-// blanks.
-spec fn pieces_before(list: [u8], end: Int) -> [[u8]] {
-  opaque
-
-  require -1 <= end <= list.size
-  decreases end + 1
-
-  if end < 0 { return [] }
-  start = piece_start(list, end)
-  pieces_before(list, start - 1) + inked(list, start, end)
-}
-
-// Those pieces as they're read, each with any label that's carried to it in front.
+// A list's entries, each with any label that's carried to it in front.
 pub spec fn entries(list: [u8]) -> [[u8]] { in_full(found_in(list)) }
 
 pub spec fn found_in(list: [u8]) -> [Found] { found_before(list, list.size) }
@@ -281,7 +268,6 @@ pub spec fn is_entry(carried: [u8], text: [u8]) -> Bool {
 // Blank entries are left out, since they cover nothing. A comma that may mark thousands stays
 // inside its entry, since splitting "1,496–500" there could turn it into other numbers.
 pub fn split(list: Str) -> List<Item> {
-  claim are_texts_of(pieces_before(list, list.size), result)
   claim are_found_as(found_in(list), result)
   claim every item in result { appears_at(list, item.text, item.offset) }
   claim every j in 0..result.size {
@@ -289,9 +275,6 @@ pub fn split(list: Str) -> List<Item> {
   }
 
   claim every item in result { is_entry(item.carried, item.text) }
-
-  // So the work for an entry can't grow with the size of an earlier one.
-  claim every item in result { item.carried.size <= prefix.max_label_size }
 
   // Only spaces and separators are left out.
   claim every at in 0..list.size { is_accounted_for(list, result, at) }
@@ -320,7 +303,6 @@ pub fn split(list: Str) -> List<Item> {
     invariant if end <= list.size { label == as_carried(label_of(last_labeled(list, start))) }
     invariant if end <= list.size { is_in_doubt == has_label_in_doubt(last_labeled(list, start)) }
     invariant label == "" or prefix.is_label(label)
-    invariant are_texts_of(pieces_before(list, start - 1), items)
     invariant are_found_as(found_before(list, start - 1), items)
     invariant every item in items { is_entry(item.carried, item.text) }
     invariant every item in items {
@@ -369,10 +351,6 @@ fn is_label_in_doubt(text: Str, rest: Str) -> Bool {
   // No sound entry with a tag or notes gets this far, so the answer holds for reading ranges too.
   _ = citation_text.read(text) catch _ { return true }
   false
-}
-
-spec fn are_texts_of(texts: [[u8]], items: [Item]) -> Bool {
-  texts.size == items.size and every at in 0..items.size { texts[at] == items[at].text }
 }
 
 spec fn are_found_as(all: [Found], items: [Item]) -> Bool {

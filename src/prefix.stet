@@ -17,23 +17,20 @@ pub type Prefix = Text where is_valid(it)
 // and no Roman numeral that's set off, or "12 15" and "xii-15" would each pass for one number. But
 // any one capital can come before the hyphen, since "C-3" is a page of an appendix.
 pub fn is_valid(text: Str) -> Bool {
+  // It's a label, and then a part that can be attached. This claim spells the limit out, so that a
+  // slip in `max_label_size` would break it.
+  spec label = text.bytes[..text.size - attached(text).size]
+  claim result == (is_label(label) and label.size <= 200 and can_attach(attached_part(text)))
+
+  // Nothing in it could be read as a part of a number, a range or a list.
   claim if result { is_harmless(text) }
-  claim if result { text.size - attached(text).size <= 200 }
-  claim if result { is_label(text.bytes[..text.size - attached(text).size]) }
   claim if result and ends_in_roman_and_hyphen(text) { is_capital_and_hyphen(attached(text)) }
 
   // The claims about reading are about valid prefixes, so they'd say little if none were valid.
   claim if text.bytes.all(byte => byte.is_letter()) { result }
-  claim if is_capital_and_hyphen(attached(text)) and is_label(text.bytes[..text.size - 2]) {
-    result == (text.size - 2 <= 200)
+  claim if is_capital_and_hyphen(attached(text)) and is_label(label) {
+    result == (label.size <= max_label_size)
   }
-
-  // So a range's end can repeat just the attached part.
-  claim if result { can_attach(attached_part(text)) }
-  claim if attached(text) == text { result == can_attach(text) }
-
-  // A label is a valid prefix that ends in a space, unless it's too long.
-  claim (is_label(text) and text.size <= max_label_size) == (result and attached(text).size == 0)
 
   (spaced, last) = cut_before_attached(text)
   spaced.size <= max_label_size and cut_after_label(spaced).1.is_empty() and can_attach(last)
