@@ -1,5 +1,6 @@
 // Joins entries into a written list, so that each is read under its own label.
 
+import ./comma
 import ./list
 import ./prefix { label_of }
 import ./range_text { is_bare }
@@ -96,7 +97,7 @@ pub spec fn space_after(front: [Entry], next: Entry, padding: Padding) -> [u8] {
   is_needed = separator_after(front, next) == ","
     and (left.has(',')
       or right.has(',')
-      or list.is_ambiguous_comma(left + [','] + right, left.size))
+      or comma.is_ambiguous_comma(left + [','] + right, left.size))
   if padding is :everywhere or (padding is :where_needed and is_needed) { " " } else { "" }
 }
 
@@ -174,5 +175,5 @@ fn join_with(entries: [Entry], padding: Padding) -> Text {
 // Without its space, a comma between two entries could pass for part of a number. Or it could make
 // its line look like a print dialog's, where an entry's own comma would separate too.
 fn needs_space(left: Str, right: Str) -> Bool {
-  left.has(',') or right.has(',') or list.may_mark_thousands("{left},{right}", left.size)
+  left.has(',') or right.has(',') or comma.may_mark_thousands("{left},{right}", left.size)
 }

@@ -1,12 +1,12 @@
-// Splits a written list into its entries. Here a semicolon ends a line, as a line break does, and a
-// line that's wrapped after a dash or a comma is still one line.
+// Splits a written list into its entries.
 
 part proofs/list
 
 import ./citation_text
+import ./comma { has_digit, is_ambiguous_comma, is_packed_at }
 import ./layout
+import ./line { ends_line, find_line_end, is_rest_of_line }
 import ./prefix { label_of }
-import ./range_text { is_dash }
 import ./scan { chars_of, is_white }
 
 // An entry without the space around it, and where it starts in the list, in bytes. `carried` is the
@@ -34,8 +34,6 @@ spec fn Found.leaves_label_in_doubt(self) -> Bool {
 }
 
 pub spec fn in_full(all: [Found]) -> [[u8]] { all.map(found => found.in_full()) }
-
-const separators = ascii_set(",;\n\r")
 
 // A list's entries, each with any label that's carried to it in front.
 pub spec fn entries(list: [u8]) -> [[u8]] { in_full(found_in(list)) }
@@ -142,113 +140,6 @@ pub spec fn separates(list: [u8], at: Int) -> Bool {
     or (list[at] == ',' and (is_packed_at(list, at) or not is_ambiguous_comma(list, at)))
 }
 
-spec fn ends_line(list: [u8], at: Int) -> Bool {
-  require 0 <= at < list.size
-
-  list[at] == ';' or (list[at] is '\n' | '\r' and not runs_on(list, at))
-}
-
-// Whether a dash or a comma comes before this position, with only white space between.
-spec fn runs_on(list: [u8], at: Int) -> Bool {
-  opaque
-
-  require 0 <= at <= list.size
-
-  last = scan.before_white_space(chars_of(list), at) - 1
-  last >= 0 and (list[last] == ',' or is_dash(chars_of(list)[last]))
-}
-
-spec fn line_start(list: [u8], at: Int) -> Int {
-  require 0 <= at <= list.size
-  decreases at
-
-  claim 0 <= result <= at
-
-  if at == 0 or ends_line(list, at - 1) { at } else { line_start(list, at - 1) }
-}
-
-// Whether the line here is written as in a print dialog, where no comma marks thousands.
-spec fn is_packed_at(list: [u8], at: Int) -> Bool {
-  require 0 <= at <= list.size
-
-  allows_packing(list) and has_packing_comma(list, line_start(list, at))
-}
-
-spec fn allows_packing(list: [u8]) -> Bool {
-  opaque
-
-  every at in 0..list.size { not rules_out_packing(list, at) }
-}
-
-spec fn rules_out_packing(list: [u8], at: Int) -> Bool {
-  0 <= at < list.size - 1
-    and list[at] == ','
-    and (is_white(chars_of(list)[at + 1]) or (is_in_thousands(list, at) and list[at + 1] == '0'))
-}
-
-spec fn has_packing_comma(list: [u8], start: Int) -> Bool {
-  opaque
-
-  require 0 <= start <= list.size
-
-  any at in start..list.size {
-    is_packing_comma(list, at) and every before in start..at { not ends_line(list, before) }
-  }
-}
-
-// Whether there's a comma here that can't mark thousands, with an entry right against each side.
-spec fn is_packing_comma(list: [u8], at: Int) -> Bool {
-  0 < at < list.size - 1
-    and list[at] == ','
-    and not is_ambiguous_comma(list, at)
-    and (list[at - 1].is_digit() or list[at - 1].is_letter())
-    and list[at + 1] is not ',' | ';' | '\n' | '\r'
-}
-
-// Whether a comma here may be part of a number.
-pub spec fn is_ambiguous_comma(list: [u8], at: Int) -> Bool {
-  is_in_thousands(list, at)
-    and (list[at + 1] == '0' or not (range_ends(list, at) and range_goes_on(list, at + 4)))
-}
-
-// Whether a digit, dashes and one to three digits come just before this position.
-spec fn range_ends(list: [u8], at: Int) -> Bool {
-  any from in 0..list.size { joins_digits(list, from, group_start(list, at)) }
-}
-
-spec fn group_start(list: [u8], at: Int) -> Int {
-  if not has_digit(list, at - 2) {
-    at - 1
-  } else if not has_digit(list, at - 3) {
-    at - 2
-  } else {
-    at - 3
-  }
-}
-
-spec fn range_goes_on(list: [u8], at: Int) -> Bool {
-  any to in 0..list.size { joins_digits(list, at, to) }
-}
-
-// Whether this stretch is dashes, with a digit on each side.
-spec fn joins_digits(list: [u8], from: Int, to: Int) -> Bool {
-  from < to
-    and has_digit(list, from - 1)
-    and has_digit(list, to)
-    and every at in from..to { is_dash(chars_of(list)[at]) }
-}
-
-spec fn is_in_thousands(list: [u8], at: Int) -> Bool {
-  has_digit(list, at - 1)
-    and not (has_digit(list, at - 2) and has_digit(list, at - 3) and has_digit(list, at - 4))
-    and has_digit(list, at + 1)
-    and has_digit(list, at + 2)
-    and has_digit(list, at + 3)
-    and not has_digit(list, at + 4)
-}
-
-spec fn has_digit(list: [u8], at: Int) -> Bool { 0 <= at < list.size and list[at].is_digit() }
-
 // Whether the text stays one entry anywhere in a list that has ", " or "; " between its entries.
 pub spec fn stays_whole(text: [u8]) -> Bool {
   is_utf8(text) and text.size > 0 and scan.is_trimmed(text) and every at, byte in text {
@@ -281,14 +172,14 @@ pub fn split(list: Str) -> List<Item> {
 
   // No page starts with a zero, so a number such as 1,005 is never cut in two.
   claim every at in 0..list.size {
-    if list[at] == ',' and is_in_thousands(list, at) and list[at + 1] == '0' {
+    if list[at] == ',' and comma.is_in_thousands(list, at) and list[at + 1] == '0' {
       any item in result { item.offset <= at < item.offset + item.text.size }
     }
   }
 
-  can_pack = may_have_packed_lines(list)
+  can_pack = comma.may_have_packed_lines(list)
   var line_end = find_line_end(list, 0)
-  var is_packed = can_pack and is_packed_line(list, 0, line_end)
+  var is_packed = can_pack and comma.is_packed_line(list, 0, line_end)
   var items = List<Item>(), start = 0, label: Str = "", is_in_doubt = false
   for end in 0..list.size + 1 {
     invariant 0 <= start <= end and (start == 0 or start > list.size or separates(list, start - 1))
@@ -312,7 +203,7 @@ pub fn split(list: Str) -> List<Item> {
     invariant every at in 0..min(start, list.size) { is_accounted_for(list, items, at) }
 
     if end < line_end and list[end] != ',' { continue }
-    if not is_packed and may_mark_thousands(list, end) { continue }
+    if not is_packed and comma.may_mark_thousands(list, end) { continue }
     proof piece_stays_whole(list, start, end)
     if trimmed(list, start, end) is some(item) {
       (own, rest) = prefix.cut_after_label(item.text)
@@ -330,7 +221,7 @@ pub fn split(list: Str) -> List<Item> {
       label = ""
       is_in_doubt = false
       line_end = find_line_end(list, start)
-      is_packed = can_pack and is_packed_line(list, start, line_end)
+      is_packed = can_pack and comma.is_packed_line(list, start, line_end)
     }
   }
 
@@ -365,38 +256,6 @@ spec fn is_accounted_for(list: [u8], items: [Item], at: Int) -> Bool {
     or any item in items { item.offset <= at < item.offset + item.text.size }
 }
 
-spec fn is_rest_of_line(list: [u8], from: Int, end: Int) -> Bool {
-  0 <= from <= end <= list.size
-    and (end == list.size or ends_line(list, end))
-    and every at in from..end { not ends_line(list, at) }
-}
-
-// Returns where the line ends that starts here.
-fn find_line_end(list: Str, start: Size) -> Size {
-  require list.is_boundary(start)
-  proved require start == 0 or ends_line(list, start - 1)
-
-  claim is_rest_of_line(list, start, result)
-
-  // A line break looks back only as far as the last one, or blank lines would take quadratic time.
-  var from = start, is_open = false
-  for at in start..list.size {
-    invariant start <= from <= at and list.is_boundary(from) and is_open == runs_on(list, from)
-
-    if list[at] == ';' { return at }
-    if list[at] is not '\n' | '\r' { continue }
-    proof scan.slice_keeps_chars(list, from, at)
-    (text, _) = scan.split_suffix_where(list[from..at], is_white)
-    (_, tail) = scan.split_suffix_where(text, c => c == ',' or is_dash(c))
-    if not text.is_empty() { is_open = not tail.is_empty() }
-    prove is_open == runs_on(list, at)
-    if not is_open { return at }
-    from = at
-  }
-
-  list.size
-}
-
 // Returns a piece of the list without the space around it, or none if it's blank.
 fn trimmed(list: Str, start: Size, end: Size) -> Item? {
   require start <= end <= list.size and list.is_boundary(start) and list.is_boundary(end)
@@ -416,84 +275,4 @@ fn trimmed(list: Str, start: Size, end: Size) -> Item? {
   if rest.is_empty() { return none }
   (text, _) = scan.split_suffix_where(rest, is_white)
   Item { text, offset: start + space.size, carried: "" }
-}
-
-// A writer who puts a space after some commas may mean something else by the others, and one who
-// writes 1,005 is likely to mark thousands elsewhere too.
-fn may_have_packed_lines(list: Str) -> Bool {
-  claim result == allows_packing(list)
-
-  for at, byte in list.bytes {
-    invariant every before in 0..at { not rules_out_packing(list, before) }
-
-    if byte != ',' { continue }
-    if may_mark_thousands(list, at) and list.get(at + 1) == '0' { return false }
-    proof scan.cut_keeps_chars(list, at + 1)
-    proof scan.first_char(list.bytes[at + 1..])
-    if list[at + 1..].chars.first() is some(next) and is_white(next) { return false }
-  }
-
-  true
-}
-
-// Whether a line is like "1,3,100-120", whose first comma can only be there to separate two
-// entries. A stray comma shows nothing, and nor does one on another line.
-fn is_packed_line(list: Str, start: Size, end: Size) -> Bool {
-  require end <= list.size
-  proved require is_rest_of_line(list, start, end)
-
-  claim result == has_packing_comma(list, start)
-
-  for at in start..end {
-    if list[at] != ',' { continue }
-    follows_entry = list.get(at - 1) is some(last) and (last.is_digit() or last.is_letter())
-    precedes_entry = list.get(at + 1) is some(next) and not separators.has(next)
-    if follows_entry and precedes_entry and not may_mark_thousands(list, at) { return true }
-  }
-
-  false
-}
-
-// Whether there's a comma here, with one to three digits before it and exactly three after. That of
-// "1-5,100-120" doesn't count, since no entry has three numbers. But no range starts with a zero.
-pub fn may_mark_thousands(list: Str, at: Size) -> Bool {
-  claim result == (list.get(at) == ',' and is_ambiguous_comma(list, at))
-
-  if list.get(at) != ',' or digits_beside(list, at, 1) != 3 { return false }
-  digits = digits_beside(list, at, -1)
-  if digits is not 1..=3 { return false }
-  list[at + 1] == '0' or not (is_range_end(list, at - digits) and is_range_start(list, at + 4))
-}
-
-// Whether the number that starts here comes after a digit and a dash.
-fn is_range_end(list: Str, start: Int) -> Bool {
-  proved require has_digit(list, start)
-
-  claim result == any from in 0..list.size { joins_digits(list, from, start) }
-
-  proof scan.cut_keeps_chars(list, start)
-  (before, dash) = scan.split_suffix_where(list[..start], is_dash)
-  not dash.is_empty() and before.bytes.last() is some('0'..='9')
-}
-
-// Whether the number that ends here comes before a dash and a digit.
-fn is_range_start(list: Str, end: Int) -> Bool {
-  proved require has_digit(list, end - 1)
-
-  claim result == any to in 0..list.size { joins_digits(list, end, to) }
-
-  proof scan.cut_keeps_chars(list, end)
-  (dash, after) = scan.split_prefix_where(list[end..], is_dash)
-  not dash.is_empty() and after.get(0) is some('0'..='9')
-}
-
-// Counts the digits in a row to one side of a position, as far as four.
-fn digits_beside(list: [u8], at: Size, step: Int) -> Int {
-  require step == 1 or step == -1
-
-  for count in 0..4 {
-    if list.get(at + step * (count + 1)) is not some('0'..='9') { return count }
-  }
-
-  4
 }

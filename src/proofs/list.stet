@@ -1,48 +1,5 @@
 part of list
 
-// A comma that's ambiguous in a list is so in its entry alone, and stays so once that entry is
-// joined to others.
-proof fn ambiguous_comma_is_local(list: [u8], text: [u8], first: Int, at: Int) {
-  spec end = first + text.size
-
-  require appears_at(list, text, first), first <= at < end
-  require chars_of(list)[first..end] == chars_of(text)
-  require not has_digit(list, first - 1), not has_digit(list, end)
-
-  spec is_set_off = (first == 0
-      or list[first - 1] is ',' | ';'
-      or is_white(chars_of(list)[first - 1]))
-    and (end == list.size or list[end] is ',' | ';')
-  claim if is_ambiguous_comma(list, at) { is_ambiguous_comma(text, at - first) }
-  claim if is_set_off and is_ambiguous_comma(text, at - first) { is_ambiguous_comma(list, at) }
-
-  prove every i in first - 1..=end { has_digit(list, i) == has_digit(text, i - first) }
-  prove is_in_thousands(list, at) == is_in_thousands(text, at - first)
-  if is_in_thousands(list, at) {
-    spec start = group_start(list, at)
-    prove group_start(text, at - first) == start - first
-    prove every from in 0..text.size {
-      if joins_digits(text, from, start - first) { joins_digits(list, from + first, start) }
-    }
-
-    if is_set_off {
-      prove every to in 0..list.size {
-        if joins_digits(list, at + 4, to) { joins_digits(text, at - first + 4, to - first) }
-      }
-    }
-  }
-}
-
-// A line break inside an entry looks back no further than that entry's first character.
-proof fn wrapping_is_local(list: [u8], text: [u8], first: Int, at: Int) {
-  spec end = first + text.size
-
-  require appears_at(list, text, first), first <= at < end
-  require chars_of(list)[first..end] == chars_of(text), scan.is_trimmed(text)
-
-  claim ends_line(list, at) == ends_line(text, at - first)
-}
-
 // The digits around a comma are in its own piece, so it marks thousands there too.
 proof fn piece_stays_whole(list: [u8], start: Int, end: Int) {
   require is_utf8(list), 0 <= start <= end <= list.size
@@ -61,11 +18,11 @@ proof fn piece_stays_whole(list: [u8], start: Int, end: Int) {
     prove every at in first..last {
       if list[at] == ',' { is_ambiguous_comma(list[first..last], at - first) }
     } by {
-      ambiguous_comma_is_local(list, list[first..last], first, at)
+      comma.ambiguous_comma_is_local(list, list[first..last], first, at)
     }
 
     prove every at in 0..last - first { not ends_line(list[first..last], at) } by {
-      wrapping_is_local(list, list[first..last], first, first + at)
+      line.wrapping_is_local(list, list[first..last], first, first + at)
     }
   }
 }
@@ -85,8 +42,8 @@ proof fn label_can_go_in_front(next: layout.Entry) {
     prove every at in first..text.size {
       not ends_line(text, at) and (text[at] != ',' or is_ambiguous_comma(text, at))
     } by {
-      wrapping_is_local(text, next.text, first, at)
-      ambiguous_comma_is_local(text, next.text, first, at)
+      line.wrapping_is_local(text, next.text, first, at)
+      comma.ambiguous_comma_is_local(text, next.text, first, at)
     }
   } else {
     prove text == next.text
@@ -201,10 +158,10 @@ proof fn last_is_placed(list: [u8], given: [layout.Entry], padding: layout.Paddi
   scan.join_keeps_chars(joined[..first], text)
   scan.join_keeps_chars(joined, list[joined.size..])
   if front.size > 0 {
-    ambiguous_comma_is_local(list, joined, 0, separator)
+    comma.ambiguous_comma_is_local(list, joined, 0, separator)
     spec left = front[front.size - 1].text.bytes
     ends_with_last(front, padding)
-    pair_shows_ambiguous_comma(
+    comma.pair_shows_ambiguous_comma(
       layout.joined_with(front, padding)[..separator - left.size],
       left,
       text,
@@ -221,18 +178,6 @@ proof fn ends_with_last(given: [layout.Entry], padding: layout.Padding) {
   spec first = joined.size - text.size
   claim first >= 0 and joined == joined[..first] + text and is_utf8(joined[..first])
   claim not has_digit(joined, first - 1)
-}
-
-// The two entries beside a comma are enough to tell that it's ambiguous.
-proof fn pair_shows_ambiguous_comma(before: [u8], left: [u8], right: [u8]) {
-  require is_utf8(before), not has_digit(before, before.size - 1)
-
-  spec pair = left + [','] + right
-  claim if is_ambiguous_comma(before + pair, before.size + left.size) {
-    is_ambiguous_comma(pair, left.size)
-  }
-
-  scan.join_keeps_chars(before, pair)
 }
 
 proof fn splits_back_before(list: [u8], given: [layout.Entry], padding: layout.Padding) {
@@ -279,8 +224,8 @@ proof fn placed_stays_whole(list: [u8], text: [u8], first: Int) {
   claim every at in first..first + text.size {
     not ends_line(list, at) and (list[at] != ',' or is_ambiguous_comma(list, at))
   } by {
-    wrapping_is_local(list, text, first, at)
-    ambiguous_comma_is_local(list, text, first, at)
+    line.wrapping_is_local(list, text, first, at)
+    comma.ambiguous_comma_is_local(list, text, first, at)
   }
 }
 
