@@ -13,6 +13,7 @@ import ./src/ending
 import ./src/fault
 import ./src/layout
 import ./src/list
+import ./src/piece
 import ./src/prefix
 import ./src/range
 import ./src/range_text
@@ -313,7 +314,7 @@ spec fn are_problems_of(text: Str, form: Form, problems: [Problem]) -> Bool {
   entries_of(problems) == problem_texts(list.split(text), form)
     and offsets_of(problems) == problem_offsets(list.split(text), form)
     and every problem in problems {
-      appears_at(text, problem.entry, problem.offset) and list.stays_whole(problem.entry)
+      appears_at(text, problem.entry, problem.offset) and piece.stays_whole(problem.entry)
     }
 }
 

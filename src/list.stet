@@ -5,7 +5,8 @@ part proofs/list
 import ./citation_text
 import ./comma { has_digit, is_ambiguous_comma, is_packed_at }
 import ./layout
-import ./line { ends_line, find_line_end, is_rest_of_line }
+import ./line { ends_line }
+import ./piece { Piece, inked, piece_start, separates, stays_whole }
 import ./prefix { label_of }
 import ./scan { chars_of, is_white }
 
@@ -50,9 +51,13 @@ spec fn found_before(list: [u8], end: Int) -> [Found] {
   start = piece_start(list, end)
   before = found_before(list, start - 1)
   text = inked(list, start, end).first() else return before
-  owner = if label_of(text) == [] { last_labeled(list, start) } else { [] }
-  before
-    + [Found { carried: as_carried(label_of(owner)), text, is_in_doubt: has_label_in_doubt(owner) }]
+  before + [found_after(last_labeled(list, start), text)]
+}
+
+// An entry, given the last one before it on its line that has a label of its own.
+spec fn found_after(owner: [u8], text: [u8]) -> Found {
+  if label_of(text) != [] { return Found { carried: [], text, is_in_doubt: false } }
+  Found { carried: as_carried(label_of(owner)), text, is_in_doubt: has_label_in_doubt(owner) }
 }
 
 spec fn as_carried(label: [u8]) -> [u8] {
@@ -110,43 +115,6 @@ spec fn passes_label_in_doubt(previous: Found, next: Found) -> Bool {
     and label_of(next.text) == []
 }
 
-// Where the piece starts that's going on at `end`.
-spec fn piece_start(list: [u8], end: Int) -> Int {
-  require 0 <= end <= list.size
-  decreases end
-
-  claim 0 <= result <= end and every at in result..end { not separates(list, at) }
-  claim result == 0 or separates(list, result - 1)
-
-  if end == 0 or separates(list, end - 1) { end } else { piece_start(list, end - 1) }
-}
-
-// A piece without the space around it, or nothing if it's blank.
-spec fn inked(list: [u8], start: Int, end: Int) -> [[u8]] {
-  require 0 <= start <= end <= list.size
-
-  first = scan.past_white_space(chars_of(list), start)
-  if first >= end {
-    []
-  } else {
-    [list[first..max(scan.before_white_space(chars_of(list), end), first)]]
-  }
-}
-
-pub spec fn separates(list: [u8], at: Int) -> Bool {
-  require 0 <= at < list.size
-
-  ends_line(list, at)
-    or (list[at] == ',' and (is_packed_at(list, at) or not is_ambiguous_comma(list, at)))
-}
-
-// Whether the text stays one entry anywhere in a list that has ", " or "; " between its entries.
-pub spec fn stays_whole(text: [u8]) -> Bool {
-  is_utf8(text) and text.size > 0 and scan.is_trimmed(text) and every at, byte in text {
-    not ends_line(text, at) and (byte != ',' or is_ambiguous_comma(text, at))
-  }
-}
-
 // Whether a list can have this text as an entry, with this label carried to it.
 pub spec fn is_entry(carried: [u8], text: [u8]) -> Bool {
   opaque
@@ -156,72 +124,35 @@ pub spec fn is_entry(carried: [u8], text: [u8]) -> Bool {
     and (carried == [] or (prefix.is_label(carried) and label_of(text) == []))
 }
 
-// Blank entries are left out, since they cover nothing. A comma that may mark thousands stays
-// inside its entry, since splitting "1,496–500" there could turn it into other numbers.
+// Gives each piece of a list the label that reaches it.
 pub fn split(list: Str) -> List<Item> {
   claim are_found_as(found_in(list), result)
   claim every item in result { appears_at(list, item.text, item.offset) }
-  claim every j in 0..result.size {
-    every i in 0..j { result[i].offset + result[i].text.size < result[j].offset }
-  }
-
   claim every item in result { is_entry(item.carried, item.text) }
 
-  // Only spaces and separators are left out.
-  claim every at in 0..list.size { is_accounted_for(list, result, at) }
+  pieces = piece.split(list)
+  proof pieces_are_found(list, list.size, pieces)
+  var items = List<Item>(), label: Str = "", is_in_doubt = false
+  for at, next in pieces {
+    spec owner = label_owner(pieces[..at])
 
-  // No page starts with a zero, so a number such as 1,005 is never cut in two.
-  claim every at in 0..list.size {
-    if list[at] == ',' and comma.is_in_thousands(list, at) and list[at + 1] == '0' {
-      any item in result { item.offset <= at < item.offset + item.text.size }
-    }
-  }
-
-  can_pack = comma.may_have_packed_lines(list)
-  var line_end = find_line_end(list, 0)
-  var is_packed = can_pack and comma.is_packed_line(list, 0, line_end)
-  var items = List<Item>(), start = 0, label: Str = "", is_in_doubt = false
-  for end in 0..list.size + 1 {
-    invariant 0 <= start <= end and (start == 0 or start > list.size or separates(list, start - 1))
-    invariant if end > list.size {
-      start == end
-    } else {
-      every at in start..end { not separates(list, at) }
-    }
-
-    invariant if end <= list.size { is_rest_of_line(list, end, line_end) }
-    invariant if end <= list.size { is_packed == is_packed_at(list, end) }
-    invariant if end <= list.size { label == as_carried(label_of(last_labeled(list, start))) }
-    invariant if end <= list.size { is_in_doubt == has_label_in_doubt(last_labeled(list, start)) }
+    invariant label == as_carried(label_of(owner)) and is_in_doubt == has_label_in_doubt(owner)
     invariant label == "" or prefix.is_label(label)
-    invariant are_found_as(found_before(list, start - 1), items)
-    invariant every item in items { is_entry(item.carried, item.text) }
-    invariant every item in items {
-      appears_at(list, item.text, item.offset) and item.offset + item.text.size < start
-    }
+    invariant are_found_as(found_in(list)[..at], items)
 
-    invariant every at in 0..min(start, list.size) { is_accounted_for(list, items, at) }
-
-    if end < line_end and list[end] != ',' { continue }
-    if not is_packed and comma.may_mark_thousands(list, end) { continue }
-    proof piece_stays_whole(list, start, end)
-    if trimmed(list, start, end) is some(item) {
-      (own, rest) = prefix.cut_after_label(item.text)
-      if own.is_empty() {
-        items.push(Item { ..item, carried: label, is_in_doubt })
-      } else {
-        items.push(item)
-        label = if own.size > prefix.max_label_size { "" } else { own }
-        is_in_doubt = is_label_in_doubt(item.text, rest)
-      }
-    }
-
-    start = end + 1
-    if end == line_end and end < list.size {
+    if next.starts_line {
       label = ""
       is_in_doubt = false
-      line_end = find_line_end(list, start)
-      is_packed = can_pack and comma.is_packed_line(list, start, line_end)
+    }
+
+    Piece { text, offset, .. } = next
+    (own, rest) = prefix.cut_after_label(text)
+    if own.is_empty() {
+      items.push(Item { text, offset, carried: label, is_in_doubt })
+    } else {
+      items.push(Item { text, offset, carried: "" })
+      label = if own.size > prefix.max_label_size { "" } else { own }
+      is_in_doubt = is_label_in_doubt(text, rest)
     }
   }
 
@@ -246,33 +177,4 @@ fn is_label_in_doubt(text: Str, rest: Str) -> Bool {
 
 spec fn are_found_as(all: [Found], items: [Item]) -> Bool {
   all.size == items.size and every at in 0..items.size { all[at] == items[at].found() }
-}
-
-spec fn is_accounted_for(list: [u8], items: [Item], at: Int) -> Bool {
-  require 0 <= at < list.size
-
-  separates(list, at)
-    or is_white(chars_of(list)[at])
-    or any item in items { item.offset <= at < item.offset + item.text.size }
-}
-
-// Returns a piece of the list without the space around it, or none if it's blank.
-fn trimmed(list: Str, start: Size, end: Size) -> Item? {
-  require start <= end <= list.size and list.is_boundary(start) and list.is_boundary(end)
-
-  claim inked(list, start, end) == if result is some(item) { [item.text.bytes] } else { [] }
-  claim if result is some(item) {
-    start <= item.offset <= end - item.text.size and appears_at(list, item.text, item.offset)
-  }
-
-  claim every at in start..end {
-    is_white(chars_of(list)[at])
-      or (result is some(item) and item.offset <= at < item.offset + item.text.size)
-  }
-
-  proof scan.slice_keeps_chars(list, start, end)
-  (space, rest) = scan.split_prefix_where(list[start..end], is_white)
-  if rest.is_empty() { return none }
-  (text, _) = scan.split_suffix_where(rest, is_white)
-  Item { text, offset: start + space.size, carried: "" }
 }

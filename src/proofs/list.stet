@@ -1,32 +1,5 @@
 part of list
 
-// The digits around a comma are in its own piece, so it marks thousands there too.
-proof fn piece_stays_whole(list: [u8], start: Int, end: Int) {
-  require is_utf8(list), 0 <= start <= end <= list.size
-  require start == 0 or separates(list, start - 1), end == list.size or separates(list, end)
-  require every at in start..end { not separates(list, at) }
-
-  claim every text in inked(list, start, end) {
-    if is_utf8(text) { stays_whole(text) }
-  }
-
-  spec first = scan.past_white_space(chars_of(list), start)
-  spec last = scan.before_white_space(chars_of(list), end)
-  if first < end and is_utf8(list[first..max(last, first)]) {
-    utf8_match(list, list[first..last], first)
-    scan.slice_keeps_chars(list, first, last)
-    prove every at in first..last {
-      if list[at] == ',' { is_ambiguous_comma(list[first..last], at - first) }
-    } by {
-      comma.ambiguous_comma_is_local(list, list[first..last], first, at)
-    }
-
-    prove every at in 0..last - first { not ends_line(list[first..last], at) } by {
-      line.wrapping_is_local(list, list[first..last], first, first + at)
-    }
-  }
-}
-
 // An entry is still whole with its carried label in front, and that's then its own label.
 proof fn label_can_go_in_front(next: layout.Entry) {
   require is_entry(next.carried, next.text)
@@ -47,6 +20,38 @@ proof fn label_can_go_in_front(next: layout.Entry) {
     }
   } else {
     prove text == next.text
+  }
+}
+
+// What `last_labeled` gives for a piece that follows these on the same line.
+spec fn label_owner(pieces: [Piece]) -> [u8] {
+  opaque
+
+  decreases pieces.size
+
+  last = pieces.last() else return []
+  if label_of(last.text) != [] { return last.text.bytes }
+  if last.starts_line { [] } else { label_owner(pieces[..pieces.size - 1]) }
+}
+
+// A list's pieces are enough to tell which label reaches each entry.
+proof fn pieces_are_found(list: [u8], end: Int, pieces: [Piece]) {
+  require -1 <= end <= list.size, piece.are_pieces_before(list, end, pieces)
+  decreases end + 1
+
+  spec all = found_before(list, end)
+  claim all.size == pieces.size and every at, next in pieces {
+    all[at] == found_after(if next.starts_line { [] } else { label_owner(pieces[..at]) }, next.text)
+  }
+
+  claim if end < list.size {
+    last_labeled(list, end + 1)
+      == if piece.is_first_on_line(list, end + 1) { [] } else { label_owner(pieces) }
+  }
+
+  if end >= 0 {
+    spec start = piece_start(list, end)
+    pieces_are_found(list, start - 1, pieces[..pieces.size - inked(list, start, end).size])
   }
 }
 

@@ -1,4 +1,4 @@
-fn pieces(list: Str) -> Text { split(list).map(item => item.text).join("|") }
+fn pieces(list: Str) -> Text { split(list).map(piece => piece.text).join("|") }
 
 test "commas, semicolons and line breaks separate entries" {
   expect pieces("1, 2–3;4\r\n5\r6,7") == "1|2–3|4|5|6|7"
@@ -10,7 +10,7 @@ test "blank entries are left out" {
 }
 
 test "an offset counts the bytes before the entry's first character" {
-  expect split(" 1–2,\u{a0}x ").map(item => item.offset) == [1, 9]
+  expect split(" 1–2,\u{a0}x ").map(piece => piece.offset) == [1, 9]
 }
 
 test "a comma that may mark thousands doesn't split an entry" {
