@@ -1,9 +1,17 @@
 // Joins entries into a written list, so that each is read under its own label.
 
-import ./comma
-import ./list
+part proofs/layout
+
+import ./comma { has_digit, is_ambiguous_comma, is_packed_at }
+import ./line { ends_line }
+import ./list as lists {
+  as_carried, found_before, has_label_in_doubt, is_entry, is_label_doubt_unbroken, last_labeled,
+  passes_label_in_doubt,
+}
+import ./piece { inked, piece_start, separates, stays_whole }
 import ./prefix { label_of }
 import ./range_text { is_bare }
+import ./scan { chars_of }
 
 // Whether the caller wants a space between one entry and the next.
 pub type Spacing = spaced | compact
@@ -20,14 +28,14 @@ pub fn Entry.lift_label(text: Str) -> Entry {
   proved require is_bare(text), label_of(text).size <= prefix.max_label_size
 
   claim result.in_full() == text and label_of(result.text) == []
-  claim list.is_entry(result.carried, result.text) and not result.is_in_doubt
+  claim lists.is_entry(result.carried, result.text) and not result.is_in_doubt
 
   (label, rest) = prefix.cut_after_label(text)
   Entry { carried: label, text: rest }
 }
 
-pub spec fn Entry.found(self) -> list.Found {
-  list.Found { carried: @carried.bytes, text: @text.bytes, is_in_doubt: @is_in_doubt }
+pub spec fn Entry.found(self) -> lists.Found {
+  lists.Found { carried: @carried.bytes, text: @text.bytes, is_in_doubt: @is_in_doubt }
 }
 
 pub spec fn Entry.in_full(self) -> [u8] { @carried.bytes + @text }
@@ -37,16 +45,16 @@ pub spec fn Entry.label(self) -> [u8] { @found().label() }
 // A label that's too long isn't carried, but the entries that it leaves in doubt are under it.
 pub spec fn Entry.is_under_label(self) -> Bool { @label() != [] or @is_in_doubt }
 
-pub spec fn as_found(entries: [Entry]) -> [list.Found] { entries.map(each => each.found()) }
+pub spec fn as_found(entries: [Entry]) -> [lists.Found] { entries.map(each => each.found()) }
 
 pub spec fn in_full(entries: [Entry]) -> [[u8]] { entries.map(each => each.in_full()) }
 
 // Whether a list is read as these entries, and each that's in doubt still is.
 pub spec fn is_read_as(text: [u8], entries: [Entry]) -> Bool {
-  are_kept(list.found_in(text), entries)
+  are_kept(lists.found_in(text), entries)
 }
 
-pub spec fn are_kept(all: [list.Found], entries: [Entry]) -> Bool {
+pub spec fn are_kept(all: [lists.Found], entries: [Entry]) -> Bool {
   all.size == entries.size and every at, each in entries {
     all[at].in_full() == each.in_full() and (all[at].is_in_doubt or not each.is_in_doubt)
   }
@@ -124,7 +132,7 @@ pub fn join(entries: [Entry], spacing: Spacing) -> Text {
 fn reads_back(text: Str, entries: [Entry]) -> Bool {
   claim result == is_read_as(text, entries)
 
-  items = list.split(text)
+  items = lists.split(text)
   if items.size != entries.size { return false }
   for at, item in items {
     if item.carried + item.text != entries[at].carried + entries[at].text { return false }

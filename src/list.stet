@@ -3,10 +3,8 @@
 part proofs/list
 
 import ./citation_text
-import ./comma { has_digit, is_ambiguous_comma, is_packed_at }
-import ./layout
 import ./line { ends_line }
-import ./piece { Piece, inked, piece_start, separates, stays_whole }
+import ./piece { Piece, inked, piece_start, stays_whole }
 import ./prefix { label_of }
 import ./scan { chars_of, is_white }
 
@@ -30,7 +28,7 @@ pub spec fn Found.label(self) -> [u8] {
 }
 
 // Whether a label in doubt carries on from this entry.
-spec fn Found.leaves_label_in_doubt(self) -> Bool {
+pub spec fn Found.leaves_label_in_doubt(self) -> Bool {
   @is_in_doubt or (@carried == [] and has_label_in_doubt(@text))
 }
 
@@ -41,7 +39,7 @@ pub spec fn entries(list: [u8]) -> [[u8]] { in_full(found_in(list)) }
 
 pub spec fn found_in(list: [u8]) -> [Found] { found_before(list, list.size) }
 
-spec fn found_before(list: [u8], end: Int) -> [Found] {
+pub spec fn found_before(list: [u8], end: Int) -> [Found] {
   opaque
 
   require -1 <= end <= list.size
@@ -60,13 +58,13 @@ spec fn found_after(owner: [u8], text: [u8]) -> Found {
   Found { carried: as_carried(label_of(owner)), text, is_in_doubt: has_label_in_doubt(owner) }
 }
 
-spec fn as_carried(label: [u8]) -> [u8] {
+pub spec fn as_carried(label: [u8]) -> [u8] {
   if label.size > prefix.max_label_size { [] } else { label }
 }
 
 // The last piece on this line that has its own label, before the one that starts here, or nothing
 // if there's none.
-spec fn last_labeled(list: [u8], start: Int) -> [u8] {
+pub spec fn last_labeled(list: [u8], start: Int) -> [u8] {
   opaque
 
   require 0 <= start <= list.size
@@ -82,7 +80,7 @@ spec fn last_labeled(list: [u8], start: Int) -> [u8] {
 }
 
 // Whether an entry has a label of its own that's in doubt.
-spec fn has_label_in_doubt(text: [u8]) -> Bool {
+pub spec fn has_label_in_doubt(text: [u8]) -> Bool {
   opaque
 
   claim if result { label_of(text) != [] and not citation_text.has_meaning(text) }
@@ -109,7 +107,7 @@ pub spec fn is_label_doubt_unbroken(all: [Found]) -> Bool {
   }
 }
 
-spec fn passes_label_in_doubt(previous: Found, next: Found) -> Bool {
+pub spec fn passes_label_in_doubt(previous: Found, next: Found) -> Bool {
   previous.leaves_label_in_doubt()
     and next.carried == as_carried(previous.label())
     and label_of(next.text) == []

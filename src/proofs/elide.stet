@@ -22,7 +22,7 @@ proof fn joined_reads_back(
   claim sound_entries(joined, :citations) == written
     and problem_entries(joined, :citations) == rejected
 
-  list.joined_entries_split_back(entries, spacing)
+  layout.joined_entries_split_back(entries, spacing)
   spec all = list.found_in(joined)
   list.label_doubt_is_unbroken(joined)
 
