@@ -10,13 +10,15 @@ part src/proofs/elide
 import ./src/citation { merge, without_suffixes }
 import ./src/citation_text
 import ./src/ending
+import ./src/entry { Entry, Label, as_found }
 import ./src/fault
 import ./src/layout
-import ./src/list
+import ./src/list { Found, in_full }
 import ./src/piece
 import ./src/prefix
 import ./src/range
 import ./src/range_text
+import ./src/scan
 import ./src/sequence
 
 pub type Style = ending.Style
@@ -71,17 +73,22 @@ pub fn restyle(
   claim problem_entries(result.text, :citations) == kept
   claim result.problems == read_citations_lossy(text).problems
   claim result.text == layout.joined(
-    written_entries(given, style, dash) + read_entries(text, :citations).1,
+    written_entries(merge(given), style, dash) + problems_in(list.found_in(text), :citations),
     spacing,
   )
 
   (CitationReading { citations, problems }, rejected) = read_entries(text, :citations)
-  proof problems_keep_label_doubt(text, written_entries(citations, style, dash), rejected)
-  entries = written_entries(citations, style, dash) + rejected
-  proof joined_reads_back(entries, merge(citations), style, dash, spacing, kept)
+  texts = write_merged(citations, style, dash)
+  proof problems_keep_label_doubt(
+    text,
+    written_entries(merge(citations), style, dash),
+    as_found(rejected),
+  )
+  entries = entry.lift_labels(texts) + rejected
+  proof joined_reads_back(as_found(entries), merge(citations), style, dash, spacing, kept)
   proof covers_as_its_citations(text, citations)
-  proof covers_as_its_citations(layout.joined(entries, spacing), merge(citations))
-  Restyled { text: layout.join(entries, spacing), problems }
+  proof covers_as_its_citations(layout.joined(as_found(entries), spacing), merge(citations))
+  Restyled { text: layout.join(entries, texts.size, spacing), problems }
 }
 
 // Returns a range for each entry, in the order written. Fails on the first entry with a problem.
@@ -155,7 +162,7 @@ pub fn write(
   spec given = without_suffixes(ranges)
   claim without_suffixes(read(result)) == merge(given)
   claim list.entries(result) == in_style(merge(given), style, dash)
-  claim result == layout.joined(written_entries(given, style, dash), spacing)
+  claim result == layout.joined(written_entries(merge(given), style, dash), spacing)
 
   text = write_citations(without_suffixes(ranges), style, dash, spacing)
   proof ranges_read_back(text, ranges, given, merge(given))
@@ -177,15 +184,16 @@ pub fn write_citations(
   claim read_citations(result) == merge(citations)
   claim are_meant(list.entries(result), merge(citations))
   claim list.entries(result) == in_style(merge(citations), style, dash)
-  claim result == layout.joined(written_entries(citations, style, dash), spacing)
+  claim result == layout.joined(written_entries(merge(citations), style, dash), spacing)
 
-  entries = written_entries(citations, style, dash)
-  proof joined_reads_back(entries, merge(citations), style, dash, spacing, [])
-  layout.join(entries, spacing)
+  texts = write_merged(citations, style, dash)
+  entries = entry.lift_labels(texts)
+  proof joined_reads_back(as_found(entries), merge(citations), style, dash, spacing, [])
+  layout.join(entries, texts.size, spacing)
 }
 
-// Also returns the entry of each problem, with the label that's carried to it.
-fn read_entries(text: Str, form: Form) -> (CitationReading, List<layout.Entry>) {
+// Also returns the entry of each problem.
+fn read_entries(text: Str, form: Form) -> (CitationReading, List<Entry>) {
   claim result.0.citations.size + result.0.problems.size == list.entries(text).size
   claim are_meant(sound_entries(text, form), result.0.citations)
   claim if form is :ranges {
@@ -193,48 +201,53 @@ fn read_entries(text: Str, form: Form) -> (CitationReading, List<layout.Entry>) 
   }
 
   claim are_problems_of(text, form, result.0.problems)
-  claim layout.as_found(result.1) == problems_in(list.found_in(text), form)
-  claim layout.in_full(result.1) == problem_entries(text, form)
-  claim texts_of(result.1) == entries_of(result.0.problems)
-  claim every kept in result.1 { list.is_entry(kept.carried, kept.text) }
+  claim as_found(result.1) == problems_in(list.found_in(text), form)
+  claim every kept in result.1 { kept.is_valid() }
 
-  var citations = List<Citation>(), problems = List<Problem>(), rejected = List<layout.Entry>()
-  for at, item in list.split(text) {
+  pieces = piece.split(text)
+  proof list.pieces_are_found(text, text.size, pieces)
+  var citations = List<Citation>(), problems = List<Problem>(), rejected = List<Entry>()
+  var label = Label.absent
+  for at, source in pieces {
     spec done = list.found_in(text)[..at]
 
-    invariant are_meant(list.in_full(sound_in(done, form)), citations)
-    invariant layout.as_found(rejected) == problems_in(done, form)
-    invariant texts_of(rejected) == entries_of(problems)
-    invariant entries_of(problems) == problem_texts(list.split(text)[..at], form)
-    invariant offsets_of(problems) == problem_offsets(list.split(text)[..at], form)
-
-    citations.push(read_item(item, form)) catch reason {
-      problems.push(Problem { entry: item.text, offset: item.offset, fault: reason })
-      rejected.push(layout.Entry {
-        carried: item.carried,
-        text: item.text,
-        is_in_doubt: item.is_in_doubt,
-      })
+    invariant label.comes_from(list.label_owner(pieces[..at]))
+    invariant are_meant(in_full(sound_in(done, form)), citations)
+    invariant as_found(rejected) == problems_in(done, form)
+    invariant problems.size == rejected.size and every i, problem in problems {
+      is_entry_at(text, problem_places(done, form)[i], problem.entry, problem.offset)
     }
+
+    next = Entry.of_piece(source, label)
+    prove next.found() == list.found_in(text)[at]
+    var has_problem = false
+    citations.push(read_entry(next, form)) catch reason {
+      problems.push(Problem { entry: next.text, offset: source.offset, fault: reason })
+      rejected.push(next)
+      has_problem = true
+    }
+
+    proof label_doubt_is_the_same_in_each_form(next.text, form)
+    label = next.label_after(has_problem)
   }
 
   (CitationReading { citations, problems }, rejected)
 }
 
-fn read_item(item: list.Item, form: Form) -> Citation fails Fault {
-  claim succeeds == is_sound(item.found(), form)
-  claim if succeeds { citation_text.means_only(item.found().in_full(), result) }
+fn read_entry(next: Entry, form: Form) -> Citation fails Fault {
+  claim succeeds == is_sound(next.found(), form)
+  claim if succeeds { citation_text.means_only(next.found().in_full(), result) }
   claim if succeeds and form is :ranges { result.suffix is :plain }
 
   // Most entries have no label carried to them, and needn't be copied.
-  cited = if item.carried.is_empty() {
-    read_as(form, item.text)
+  cited = if next.carried().is_empty() {
+    read_as(form, next.text)
   } else {
-    read_as(form, item.carried + item.text)
+    read_as(form, next.carried() + next.text)
   }
 
   // This comes last, so that an entry keeps any fault of its own.
-  if item.is_in_doubt { fail :ambiguous_label }
+  if next.label.is_in_doubt() { fail :ambiguous_label }
   cited
 }
 
@@ -252,19 +265,18 @@ fn read_as(form: Form, text: Str) -> Citation fails Fault {
   }
 }
 
-fn written_entries(citations: [Citation], style: Style, dash: Dash) -> List<layout.Entry> {
-  claim layout.in_full(result) == in_style(merge(citations), style, dash)
-  claim every at, merged in merge(citations) {
-    citation_text.means_only(result[at].in_full(), merged)
+fn write_merged(citations: [Citation], style: Style, dash: Dash) -> List<Text> {
+  claim result.map(text => text.bytes) == in_style(merge(citations), style, dash)
+  claim every at, merged in merge(citations) { citation_text.means_only(result[at], merged) }
+  claim every text in result {
+    range_text.is_bare(text) and prefix.label_of(text).size <= prefix.max_label_size
   }
 
-  claim every written in result {
-    list.is_entry(written.carried, written.text) and prefix.label_of(written.text) == []
-  }
+  merge(citations).map(merged => citation_text.write(merged, style, dash))
+}
 
-  claim every written in result { not written.is_in_doubt }
-
-  merge(citations).map(merged => layout.Entry.lift_label(citation_text.write(merged, style, dash)))
+spec fn written_entries(citations: [Citation], style: Style, dash: Dash) -> [Found] {
+  in_style(citations, style, dash).map(text => list.lifted(text))
 }
 
 spec fn in_style(citations: [Citation], style: Style, dash: Dash) -> [[u8]] {
@@ -289,50 +301,55 @@ spec fn has_meaning(text: [u8], form: Form) -> Bool {
   }
 }
 
-spec fn is_sound(found: list.Found, form: Form) -> Bool {
+spec fn is_sound(found: Found, form: Form) -> Bool {
   has_meaning(found.in_full(), form) and not found.is_in_doubt
 }
 
-spec fn sound_in(all: [list.Found], form: Form) -> [list.Found] {
-  all.filter(found => is_sound(found, form))
-}
+spec fn sound_in(all: [Found], form: Form) -> [Found] { all.filter(found => is_sound(found, form)) }
 
-spec fn problems_in(all: [list.Found], form: Form) -> [list.Found] {
+spec fn problems_in(all: [Found], form: Form) -> [Found] {
   all.filter(found => not is_sound(found, form))
 }
 
 spec fn sound_entries(text: [u8], form: Form) -> [[u8]] {
-  list.in_full(sound_in(list.found_in(text), form))
+  in_full(sound_in(list.found_in(text), form))
 }
 
 spec fn problem_entries(text: [u8], form: Form) -> [[u8]] {
-  list.in_full(problems_in(list.found_in(text), form))
+  in_full(problems_in(list.found_in(text), form))
+}
+
+// Where each entry that isn't sound comes among them all.
+spec fn problem_places(all: [Found], form: Form) -> [Int] {
+  decreases all.size
+
+  claim result.size == problems_in(all, form).size
+    and every place in result { 0 <= place < all.size }
+
+  last = all.last() else return []
+  before = problem_places(all[..all.size - 1], form)
+  if is_sound(last, form) { before } else { before + [all.size - 1] }
 }
 
 // Whether the problems are the entries that aren't sound, each as it's written and where it is.
 spec fn are_problems_of(text: Str, form: Form, problems: [Problem]) -> Bool {
-  entries_of(problems) == problem_texts(list.split(text), form)
-    and offsets_of(problems) == problem_offsets(list.split(text), form)
-    and every problem in problems {
-      appears_at(text, problem.entry, problem.offset) and piece.stays_whole(problem.entry)
-    }
+  places = problem_places(list.found_in(text), form)
+  problems.size == places.size and every at, problem in problems {
+    is_entry_at(text, places[at], problem.entry, problem.offset)
+  }
+}
+
+// Whether the entry that has this place among a list's entries has this text and offset.
+spec fn is_entry_at(text: Str, place: Int, written: [u8], offset: Int) -> Bool {
+  list.found_in(text).get(place) is some(found)
+    and found.text == written
+    and piece.split(text).get(place) is some(own)
+    and own.offset == offset
+    and appears_at(text, written, offset)
+    and piece.stays_whole(written)
 }
 
 spec fn are_meant(entries: [[u8]], citations: [Citation]) -> Bool {
   entries.size == citations.size
     and every at, meant in citations { citation_text.means_only(entries[at], meant) }
-}
-
-spec fn entries_of(problems: [Problem]) -> [[u8]] { problems.map(problem => problem.entry.bytes) }
-
-spec fn texts_of(entries: [layout.Entry]) -> [[u8]] { entries.map(kept => kept.text.bytes) }
-
-spec fn offsets_of(problems: [Problem]) -> [Size] { problems.map(problem => problem.offset) }
-
-spec fn problem_texts(items: [list.Item], form: Form) -> [[u8]] {
-  items.filter(item => not is_sound(item.found(), form)).map(item => item.text.bytes)
-}
-
-spec fn problem_offsets(items: [list.Item], form: Form) -> [Size] {
-  items.filter(item => not is_sound(item.found(), form)).map(item => item.offset)
 }

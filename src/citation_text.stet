@@ -64,7 +64,7 @@ pub fn read(text: Str) -> Citation fails Fault {
   }
 
   claim if succeeds { prefix.label_of(text).size <= prefix.max_label_size } by {
-    label_fits(text, result)
+    label_is_in_prefix(text, result)
   }
 
   at = find_letter_after_digit(text)
@@ -105,7 +105,9 @@ pub fn write(cited: Citation, style: Style, dash: Dash) -> Text {
   claim means_only(result, cited) by { has_one_meaning(result, cited) }
   claim read(result) == cited
   claim is_bare(result)
-  claim prefix.label_of(result).size <= prefix.max_label_size by { label_fits(result, cited) }
+  claim prefix.label_of(result).size <= prefix.max_label_size by {
+    label_is_in_prefix(result, cited)
+  }
 
   Citation { pages, suffix } = cited
   var text = range_text.write(pages, style, dash)

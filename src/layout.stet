@@ -2,15 +2,16 @@
 
 part proofs/layout
 
+import ./citation_text
 import ./comma { has_digit, is_ambiguous_comma, is_packed_at }
+import ./entry { Entry, Label, as_found }
 import ./line { ends_line }
 import ./list as lists {
-  as_carried, found_before, has_label_in_doubt, is_entry, is_label_doubt_unbroken, last_labeled,
-  passes_label_in_doubt,
+  Found, as_carried, found_before, found_in, has_label_in_doubt, is_label_doubt_unbroken,
+  label_owner, last_labeled, passes_label_in_doubt, pieces_are_found,
 }
 import ./piece { inked, piece_start, separates, stays_whole }
 import ./prefix { label_of }
-import ./range_text { is_bare }
 import ./scan { chars_of }
 
 // Whether the caller wants a space between one entry and the next.
@@ -19,64 +20,38 @@ pub type Spacing = spaced | compact
 // Which separators get a space after them. A compact list takes one of the last two.
 pub type Padding = everywhere | nowhere | where_needed
 
-// An entry's text, and the label that's carried to it. That's empty if the text has one of its own.
-// An entry that was reached by a label in doubt has to be written so that it still is.
-pub data Entry { carried: Text, text: Text, is_in_doubt: Bool = false }
-
-// Takes the label off an entry, so that it's only written where it's needed.
-pub fn Entry.lift_label(text: Str) -> Entry {
-  proved require is_bare(text), label_of(text).size <= prefix.max_label_size
-
-  claim result.in_full() == text and label_of(result.text) == []
-  claim lists.is_entry(result.carried, result.text) and not result.is_in_doubt
-
-  (label, rest) = prefix.cut_after_label(text)
-  Entry { carried: label, text: rest }
-}
-
-pub spec fn Entry.found(self) -> lists.Found {
-  lists.Found { carried: @carried.bytes, text: @text.bytes, is_in_doubt: @is_in_doubt }
-}
-
-pub spec fn Entry.in_full(self) -> [u8] { @carried.bytes + @text }
-
-pub spec fn Entry.label(self) -> [u8] { @found().label() }
-
-// A label that's too long isn't carried, but the entries that it leaves in doubt are under it.
-pub spec fn Entry.is_under_label(self) -> Bool { @label() != [] or @is_in_doubt }
-
-pub spec fn as_found(entries: [Entry]) -> [lists.Found] { entries.map(each => each.found()) }
-
-pub spec fn in_full(entries: [Entry]) -> [[u8]] { entries.map(each => each.in_full()) }
-
 // Whether a list is read as these entries, and each that's in doubt still is.
-pub spec fn is_read_as(text: [u8], entries: [Entry]) -> Bool {
-  are_kept(lists.found_in(text), entries)
+pub spec fn is_read_as(text: [u8], entries: [Found]) -> Bool { are_kept(found_in(text), entries) }
+
+spec fn are_sound_until(entries: [Found], end: Int) -> Bool {
+  every at, each in entries {
+    (citation_text.has_meaning(each.in_full()) and not each.is_in_doubt) == (at < end)
+  }
 }
 
-pub spec fn are_kept(all: [lists.Found], entries: [Entry]) -> Bool {
+pub spec fn are_kept(all: [Found], entries: [Found]) -> Bool {
   all.size == entries.size and every at, each in entries {
     all[at].in_full() == each.in_full() and (all[at].is_in_doubt or not each.is_in_doubt)
   }
 }
 
 // The one way that these entries are written as a list.
-pub spec fn joined(entries: [Entry], spacing: Spacing) -> [u8] {
+pub spec fn joined(entries: [Found], spacing: Spacing) -> [u8] {
   opaque
 
-  claim is_utf8(result)
+  claim if are_utf8(entries) { is_utf8(result) }
 
   if spacing is :spaced { return joined_with(entries, :everywhere) }
   tight = joined_with(entries, :nowhere)
   if is_read_as(tight, entries) { tight } else { joined_with(entries, :where_needed) }
 }
 
-pub spec fn joined_with(entries: [Entry], padding: Padding) -> [u8] {
+pub spec fn joined_with(entries: [Found], padding: Padding) -> [u8] {
   opaque
 
   decreases entries.size
 
-  claim is_utf8(result)
+  claim if are_utf8(entries) { is_utf8(result) }
 
   last = entries.last() else return []
   front = entries[..entries.size - 1]
@@ -88,7 +63,11 @@ pub spec fn joined_with(entries: [Entry], padding: Padding) -> [u8] {
     + text
 }
 
-pub spec fn separator_after(front: [Entry], next: Entry) -> [u8] {
+spec fn are_utf8(entries: [Found]) -> Bool {
+  every each in entries { is_utf8(each.carried) and is_utf8(each.text) }
+}
+
+pub spec fn separator_after(front: [Found], next: Found) -> [u8] {
   if front.last() is some(last) and last.is_under_label() and not next.is_under_label() {
     ";"
   } else {
@@ -97,10 +76,10 @@ pub spec fn separator_after(front: [Entry], next: Entry) -> [u8] {
 }
 
 // What follows that separator.
-pub spec fn space_after(front: [Entry], next: Entry, padding: Padding) -> [u8] {
+pub spec fn space_after(front: [Found], next: Found, padding: Padding) -> [u8] {
   require front.size > 0
 
-  left = front[front.size - 1].text.bytes
+  left = front[front.size - 1].text
   right = text_after(front, next)
   is_needed = separator_after(front, next) == ","
     and (left.has(',')
@@ -109,34 +88,50 @@ pub spec fn space_after(front: [Entry], next: Entry, padding: Padding) -> [u8] {
   if padding is :everywhere or (padding is :where_needed and is_needed) { " " } else { "" }
 }
 
-pub spec fn text_after(front: [Entry], next: Entry) -> [u8] {
-  if next.label() == last_label(front) { next.text.bytes } else { next.in_full() }
+pub spec fn text_after(front: [Found], next: Found) -> [u8] {
+  if next.label() == last_label(front) { next.text } else { next.in_full() }
 }
 
-pub spec fn last_label(entries: [Entry]) -> [u8] {
+pub spec fn last_label(entries: [Found]) -> [u8] {
   if entries.last() is some(last) { last.label() } else { [] }
 }
 
 // A compact list has no spaces between its entries, unless it would then be misread. "5,100" would
-// have an ambiguous comma, and "1,3,1,234" would make two pages of the problem "1,234".
-pub fn join(entries: [Entry], spacing: Spacing) -> Text {
-  claim result == joined(entries, spacing)
+// have an ambiguous comma, and "1,3,1,234" would make two pages of the problem "1,234". The entries
+// after the first `sound_count` have problems.
+pub fn join(entries: [Entry], sound_count: Size, spacing: Spacing) -> Text {
+  proved require every each in entries { each.is_valid() }
+  proved require are_sound_until(as_found(entries), sound_count)
+
+  claim result == joined(as_found(entries), spacing)
 
   if spacing is :spaced { return join_with(entries, :everywhere) }
 
   // How a comma is read depends on the whole list, so the reader decides.
   tight = join_with(entries, :nowhere)
-  if reads_back(tight, entries) { tight } else { join_with(entries, :where_needed) }
+  if reads_back(tight, entries, sound_count) { tight } else { join_with(entries, :where_needed) }
 }
 
-fn reads_back(text: Str, entries: [Entry]) -> Bool {
-  claim result == is_read_as(text, entries)
+fn reads_back(text: Str, entries: [Entry], sound_count: Size) -> Bool {
+  proved require are_sound_until(as_found(entries), sound_count)
 
-  items = lists.split(text)
-  if items.size != entries.size { return false }
-  for at, item in items {
-    if item.carried + item.text != entries[at].carried + entries[at].text { return false }
-    if entries[at].is_in_doubt and not item.is_in_doubt { return false }
+  claim result == is_read_as(text, as_found(entries))
+
+  pieces = piece.split(text)
+  proof pieces_are_found(text, text.size, pieces)
+  if pieces.size != entries.size { return false }
+  var label = Label.absent
+  for at, meant in entries {
+    invariant label.comes_from(label_owner(pieces[..at]))
+    invariant are_kept(found_in(text)[..at], as_found(entries)[..at])
+
+    next = Entry.of_piece(pieces[at], label)
+    prove next.found() == found_in(text)[at]
+    if next.carried() + next.text != meant.carried() + meant.text { return false }
+    if meant.label.is_in_doubt() and not next.label.is_in_doubt() { return false }
+
+    // It's the entry that was written, so there's no need to read it to see if it has a problem.
+    label = next.label_after(has_problem: at >= sound_count)
   }
 
   true
@@ -145,36 +140,30 @@ fn reads_back(text: Str, entries: [Entry]) -> Bool {
 // Writes a carried label only where it doesn't carry on from the entry before. It never reads the
 // text that it's adding to, which would take quadratic time in JavaScript.
 fn join_with(entries: [Entry], padding: Padding) -> Text {
-  claim result == joined_with(entries, padding)
+  proved require every each in entries { each.is_valid() }
 
-  var text = "", previous: Str = ""
-  for at, next in entries {
-    invariant text == joined_with(entries[..at], padding) and previous == last_label(entries[..at])
+  claim result == joined_with(as_found(entries), padding)
 
-    label = if next.carried.is_empty() {
-      prefix.cut_after_label(next.text).0
-    } else {
-      next.carried[..]
+  first = entries.first() else return ""
+  var text = first.carried() + first.text
+  for at in 1..entries.size {
+    invariant text == joined_with(as_found(entries)[..at], padding)
+
+    (previous, next) = (entries[at - 1], entries[at])
+    front: Str = if next.carried() == previous.label.text() { "" } else { next.carried() }
+
+    // After a comma, the previous label would carry on.
+    ends_label = previous.label is not :absent and next.label is :absent
+    has_space = match padding {
+      :everywhere => true
+      :nowhere => false
+      :where_needed => not ends_label and needs_space(previous.text, front + next.text)
     }
 
-    front: Str = if label == previous { "" } else { next.carried }
-    if at > 0 {
-      // After a comma, the previous label would carry on, and so would its doubt.
-      follows_label = not previous.is_empty() or entries[at - 1].is_in_doubt
-      ends_label = follows_label and label.is_empty() and not next.is_in_doubt
-      has_space = match padding {
-        :everywhere => true
-        :nowhere => false
-        :where_needed => not ends_label and needs_space(entries[at - 1].text, front + next.text)
-      }
-
-      text.push(if ends_label { ';' } else { ',' })
-      if has_space { text.push(' ') }
-    }
-
+    text.push(if ends_label { ';' } else { ',' })
+    if has_space { text.push(' ') }
     text.add(front)
     text.add(next.text)
-    previous = label
   }
 
   text

@@ -52,6 +52,15 @@ pub spec fn before_white_space(chars: [Char], to: Int) -> Int {
   if to > 0 and is_white(chars[to - 1]) { before_white_space(chars, to - 1) } else { to }
 }
 
+// Whether a digit comes before any white space, from this position on.
+pub spec fn word_has_digit(text: [u8], start: Int) -> Bool {
+  require 0 <= start
+
+  any at in start..text.size {
+    text[at].is_digit() and every before in start..at { not is_white(chars_of(text)[before]) }
+  }
+}
+
 // Splits a text after the characters that it starts with which all pass a test.
 pub inline fn split_prefix_where(text: Str, passes: fn(Char) -> Bool) -> (Str, Str) {
   claim is_cut(text, result.0, result.1)

@@ -174,10 +174,11 @@ pub proof fn plain_is_range(text: [u8], cited: Citation) {
 }
 
 // An entry's label is a part of its prefix, since no word of a label has a numeral in it.
-proof fn label_fits(text: [u8], cited: Citation) {
+pub proof fn label_is_in_prefix(text: [u8], cited: Citation) {
   require means(text, cited)
 
   claim prefix.label_of(text).size <= prefix.max_label_size
+  claim cited.suffix is :plain or scan.word_has_digit(text, prefix.label_of(text).size)
 
   spec pages = cited.pages
   meaning_is_found(text, cited)

@@ -1,7 +1,7 @@
 part of elide
 
 proof fn joined_reads_back(
-  entries: [layout.Entry],
+  entries: [Found],
   citations: [Citation],
   style: Style,
   dash: Dash,
@@ -9,13 +9,13 @@ proof fn joined_reads_back(
   rejected: [[u8]],
 ) {
   spec written = in_style(citations, style, dash)
-  spec texts = layout.in_full(entries)
+  spec texts = in_full(entries)
 
   require texts == written + rejected
-  require every each in entries { list.is_entry(each.carried, each.text) }
+  require every each in entries { each.is_valid() }
   require every at, meant in citations { citation_text.means_only(texts[at], meant) }
-  require every at in citations.size..entries.size { not is_sound(entries[at].found(), :citations) }
-  require list.is_label_doubt_unbroken(layout.as_found(entries))
+  require every at in citations.size..entries.size { not is_sound(entries[at], :citations) }
+  require list.is_label_doubt_unbroken(entries)
 
   spec joined = layout.joined(entries, spacing)
   claim list.entries(joined) == texts and are_meant(written, citations)
@@ -31,8 +31,8 @@ proof fn joined_reads_back(
 
   spec front = all[..citations.size]
   spec back = all[citations.size..]
-  prove list.in_full(front) == written
-  prove list.in_full(back) == rejected
+  prove in_full(front) == written
+  prove in_full(back) == rejected
   filter_all(front, found => is_sound(found, :citations))
   filter_none(front, found => not is_sound(found, :citations))
   filter_all(back, found => not is_sound(found, :citations))
@@ -40,18 +40,18 @@ proof fn joined_reads_back(
 }
 
 // An entry that leaves doubt is a problem too, so it's moved to the end with those that it reaches.
-proof fn problems_keep_label_doubt(text: [u8], written: [layout.Entry], rejected: [layout.Entry]) {
+proof fn problems_keep_label_doubt(text: [u8], written: [Found], rejected: [Found]) {
   require every each in written { not each.is_in_doubt }
-  require layout.as_found(rejected) == problems_in(list.found_in(text), :citations)
+  require rejected == problems_in(list.found_in(text), :citations)
 
-  claim list.is_label_doubt_unbroken(layout.as_found(written + rejected))
-  claim every each in rejected { not is_sound(each.found(), :citations) }
+  claim list.is_label_doubt_unbroken(written + rejected)
+  claim every each in rejected { not is_sound(each, :citations) }
 
   list.label_doubt_is_unbroken(text)
   filter_keeps_label_doubt(list.found_in(text))
 }
 
-proof fn filter_keeps_label_doubt(all: [list.Found]) {
+proof fn filter_keeps_label_doubt(all: [Found]) {
   require list.is_label_doubt_unbroken(all)
   decreases all.size
 
@@ -107,5 +107,22 @@ proof fn plain_covers_its_pages(citations: [Citation], ranges: [Range]) {
     every page: Int {
       range.covers(ranges, sequence, page) == citation.covers(citations, :page(sequence, page))
     }
+  }
+}
+
+// An entry with a tag or notes is a problem among ranges, but a digit follows its label.
+proof fn label_doubt_is_the_same_in_each_form(text: [u8], form: Form) {
+  spec has_digit = scan.word_has_digit(text, prefix.label_of(text).size)
+  claim has_digit or has_meaning(text, form) == citation_text.has_meaning(text)
+
+  prove every cited: Citation {
+    if citation_text.means(text, cited) { has_digit or range_text.means(text, cited.pages) }
+  } by {
+    if citation_text.means(text, cited) { citation_text.label_is_in_prefix(text, cited) }
+    citation_text.plain_is_range(text, cited)
+  }
+
+  prove every pages: Range {
+    if range_text.means(text, pages) { citation_text.means(text, Citation { pages }) }
   }
 }

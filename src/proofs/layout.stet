@@ -1,8 +1,8 @@
 part of layout
 
-pub proof fn joined_entries_split_back(given: [Entry], spacing: Spacing) {
-  require every each in given { is_entry(each.carried, each.text) }
-  require is_label_doubt_unbroken(as_found(given))
+pub proof fn joined_entries_split_back(given: [Found], spacing: Spacing) {
+  require every each in given { each.is_valid() }
+  require is_label_doubt_unbroken(given)
 
   claim is_read_as(joined(given, spacing), given)
 
@@ -15,8 +15,8 @@ pub proof fn joined_entries_split_back(given: [Entry], spacing: Spacing) {
 }
 
 // An entry is still whole with its carried label in front, and that's then its own label.
-proof fn label_can_go_in_front(next: Entry) {
-  require is_entry(next.carried, next.text)
+proof fn label_can_go_in_front(next: Found) {
+  require next.is_valid()
 
   spec text = next.in_full()
   claim stays_whole(text) and label_of(text) == next.label()
@@ -38,11 +38,11 @@ proof fn label_can_go_in_front(next: Entry) {
 }
 
 // Whether the list is these entries, and then nothing or a separator.
-spec fn opens_with(list: [u8], given: [Entry], padding: Padding) -> Bool {
+spec fn opens_with(list: [u8], given: [Found], padding: Padding) -> Bool {
   joined = joined_with(given, padding)
   given.size > 0
     and padding is not :nowhere
-    and (every each in given { is_entry(each.carried, each.text) })
+    and (every each in given { each.is_valid() })
     and list.starts_with(joined)
     and (list.size == joined.size or can_set_off(list, joined.size, given[given.size - 1].text))
 }
@@ -71,7 +71,7 @@ spec fn is_placed(list: [u8], text: [u8], first: Int) -> Bool {
     and (end == list.size or can_set_off(list, end, text))
 }
 
-proof fn last_is_placed(list: [u8], given: [Entry], padding: Padding) {
+proof fn last_is_placed(list: [u8], given: [Found], padding: Padding) {
   require opens_with(list, given, padding)
 
   spec front = given[..given.size - 1]
@@ -94,7 +94,7 @@ proof fn last_is_placed(list: [u8], given: [Entry], padding: Padding) {
   scan.join_keeps_chars(joined, list[joined.size..])
   if front.size > 0 {
     comma.ambiguous_comma_is_local(list, joined, 0, separator)
-    spec left = front[front.size - 1].text.bytes
+    spec left = front[front.size - 1].text
     ends_with_last(front, padding)
     comma.pair_shows_ambiguous_comma(
       joined_with(front, padding)[..separator - left.size],
@@ -105,18 +105,18 @@ proof fn last_is_placed(list: [u8], given: [Entry], padding: Padding) {
 }
 
 // A list ends with its last entry's text, which follows a label, a separator or nothing.
-proof fn ends_with_last(given: [Entry], padding: Padding) {
-  require given.size > 0, every each in given { is_entry(each.carried, each.text) }
+proof fn ends_with_last(given: [Found], padding: Padding) {
+  require given.size > 0, every each in given { each.is_valid() }
 
   spec joined = joined_with(given, padding)
-  spec text = given[given.size - 1].text.bytes
+  spec text = given[given.size - 1].text
   spec first = joined.size - text.size
   claim first >= 0 and joined == joined[..first] + text and is_utf8(joined[..first])
   claim not has_digit(joined, first - 1)
 }
 
-proof fn splits_back_before(list: [u8], given: [Entry], padding: Padding) {
-  require opens_with(list, given, padding), is_label_doubt_unbroken(as_found(given))
+proof fn splits_back_before(list: [u8], given: [Found], padding: Padding) {
+  require opens_with(list, given, padding), is_label_doubt_unbroken(given)
   decreases given.size
 
   spec end = joined_with(given, padding).size
@@ -125,9 +125,7 @@ proof fn splits_back_before(list: [u8], given: [Entry], padding: Padding) {
     as_carried(label_of(last_labeled(list, end + 1))) == as_carried(last_label(given))
   }
 
-  claim if end < list.size
-      and list[end] == ','
-      and given[given.size - 1].found().leaves_label_in_doubt() {
+  claim if end < list.size and list[end] == ',' and given[given.size - 1].leaves_label_in_doubt() {
     has_label_in_doubt(last_labeled(list, end + 1))
   }
 
@@ -145,7 +143,7 @@ proof fn splits_back_before(list: [u8], given: [Entry], padding: Padding) {
   // Before an entry with no label, a semicolon has ended any that was carrying on.
   prove carried == if last.label() == [] { [] } else { as_carried(last_label(front)) }
   prove if last.is_in_doubt {
-    front.size > 0 and passes_label_in_doubt(front[front.size - 1].found(), last.found())
+    front.size > 0 and passes_label_in_doubt(front[front.size - 1], last)
   }
 
   prove if last.is_in_doubt {

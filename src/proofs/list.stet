@@ -1,7 +1,7 @@
 part of list
 
 // What `last_labeled` gives for a piece that follows these on the same line.
-spec fn label_owner(pieces: [Piece]) -> [u8] {
+pub spec fn label_owner(pieces: [Piece]) -> [u8] {
   opaque
 
   decreases pieces.size
@@ -12,7 +12,7 @@ spec fn label_owner(pieces: [Piece]) -> [u8] {
 }
 
 // A list's pieces are enough to tell which label reaches each entry.
-proof fn pieces_are_found(list: [u8], end: Int, pieces: [Piece]) {
+pub proof fn pieces_are_found(list: [u8], end: Int, pieces: [Piece]) {
   require -1 <= end <= list.size, piece.are_pieces_before(list, end, pieces)
   decreases end + 1
 
@@ -64,4 +64,14 @@ pub proof fn label_doubt_needs_a_problem(all: [Found], end: Int) {
   claim every at in 0..end { not all[at].is_in_doubt }
 
   if end > 0 { label_doubt_needs_a_problem(all, end - 1) }
+}
+
+pub proof fn long_label_is_in_doubt(text: [u8]) {
+  claim if label_of(text).size > max_label_size { has_label_in_doubt(text) }
+
+  prove every cited: citation.Citation {
+    if citation_text.means(text, cited) { label_of(text).size <= max_label_size }
+  } by {
+    if citation_text.means(text, cited) { citation_text.label_is_in_prefix(text, cited) }
+  }
 }

@@ -52,6 +52,7 @@ pub proof fn label_stops_at_numeral(text: [u8], own: Prefix, end: Int, number: I
   require text.starts_with(own), has_numeral(text, own.size, end, number)
 
   claim label_of(text).size <= max_label_size
+  claim if text[own.size].is_digit() { scan.word_has_digit(text, label_of(text).size) }
 
   spec cut = own.size - attached(own).size
   spec label = own.bytes[..cut]
