@@ -10,15 +10,16 @@ part src/proofs/elide
 import ./src/citation { merge, without_suffixes }
 import ./src/citation_text
 import ./src/ending
-import ./src/entry { Entry, Label, as_found }
+import ./src/entry { as_found }
 import ./src/fault
 import ./src/layout
 import ./src/list { Found, in_full }
-import ./src/piece
 import ./src/prefix
 import ./src/range
 import ./src/range_text
-import ./src/scan
+import ./src/reader {
+  Contents, Form, Rejected, are_meant, is_sound, problem_entries, problems_in, sound_entries,
+}
 import ./src/sequence
 
 pub type Style = ending.Style
@@ -47,10 +48,6 @@ pub data Restyled { text: Text, problems: List<Problem> }
 pub data Reading { ranges: List<Range>, problems: List<Problem> }
 pub data CitationReading { citations: List<Citation>, problems: List<Problem> }
 
-// What a list's entries are read as. A Range has no place for a tag or notes, so there an entry
-// that has them is unreadable, and isn't taken for plain pages.
-type Form = ranges | citations
-
 // Rewrites a list in a style, merging its entries as `write_citations` does. An entry that has a
 // problem is reported, and kept as it was written at the end of the list, under the same label.
 pub fn restyle(
@@ -72,23 +69,20 @@ pub fn restyle(
   claim list.entries(result.text) == in_style(merge(given), style, dash) + kept
   claim problem_entries(result.text, :citations) == kept
   claim result.problems == read_citations_lossy(text).problems
-  claim result.text == layout.joined(
-    written_entries(merge(given), style, dash) + problems_in(list.found_in(text), :citations),
-    spacing,
-  )
 
-  (CitationReading { citations, problems }, rejected) = read_entries(text, :citations)
+  spec written = written_entries(merge(given), style, dash)
+  spec unsound = problems_in(list.found_in(text), :citations)
+  claim result.text == layout.joined(written + unsound, spacing)
+
+  Contents { citations, rejected } = reader.read(text, :citations)
   texts = write_merged(citations, style, dash)
-  proof problems_keep_label_doubt(
-    text,
-    written_entries(merge(citations), style, dash),
-    as_found(rejected),
-  )
-  entries = entry.lift_labels(texts) + rejected
+  entries = entry.lift_labels(texts) + rejected.map(each => each.entry)
+  prove as_found(entries) == written + unsound
+  proof problems_keep_label_doubt(text, written, unsound)
   proof joined_reads_back(as_found(entries), merge(citations), style, dash, spacing, kept)
   proof covers_as_its_citations(text, citations)
   proof covers_as_its_citations(layout.joined(as_found(entries), spacing), merge(citations))
-  Restyled { text: layout.join(entries, texts.size, spacing), problems }
+  Restyled { text: layout.join(entries, texts.size, spacing), problems: rejected.map(as_problem) }
 }
 
 // Returns a range for each entry, in the order written. Fails on the first entry with a problem.
@@ -112,7 +106,7 @@ pub fn read_lossy(text: Str) -> Reading {
   claim are_meant(sound_entries(text, :ranges), without_suffixes(result.ranges))
   claim are_problems_of(text, :ranges, result.problems)
 
-  (CitationReading { citations, problems }, _) = read_entries(text, :ranges)
+  Contents { citations, rejected } = reader.read(text, :ranges)
   var ranges = List<Range>()
   ranges.reserve(citations.size)
   spec given = citations
@@ -122,7 +116,7 @@ pub fn read_lossy(text: Str) -> Reading {
     ranges.push(cited.pages)
   }
 
-  Reading { ranges, problems }
+  Reading { ranges, problems: rejected.map(as_problem) }
 }
 
 // Reads as `read` does, and gives each entry's tag or notes along with its pages.
@@ -142,7 +136,8 @@ pub fn read_citations_lossy(text: Str) -> CitationReading {
   claim are_meant(sound_entries(text, :citations), result.citations)
   claim are_problems_of(text, :citations, result.problems)
 
-  read_entries(text, :citations).0
+  Contents { citations, rejected } = reader.read(text, :citations)
+  CitationReading { citations, problems: rejected.map(as_problem) }
 }
 
 // Writes ranges as a list. Those of each sequence are sorted, and merged where they touch or
@@ -192,77 +187,8 @@ pub fn write_citations(
   layout.join(entries, texts.size, spacing)
 }
 
-// Also returns the entry of each problem.
-fn read_entries(text: Str, form: Form) -> (CitationReading, List<Entry>) {
-  claim result.0.citations.size + result.0.problems.size == list.entries(text).size
-  claim are_meant(sound_entries(text, form), result.0.citations)
-  claim if form is :ranges {
-    every cited in result.0.citations { cited.suffix is :plain }
-  }
-
-  claim are_problems_of(text, form, result.0.problems)
-  claim as_found(result.1) == problems_in(list.found_in(text), form)
-  claim every kept in result.1 { kept.is_valid() }
-
-  pieces = piece.split(text)
-  proof list.pieces_are_found(text, text.size, pieces)
-  var citations = List<Citation>(), problems = List<Problem>(), rejected = List<Entry>()
-  var label = Label.absent
-  for at, source in pieces {
-    spec done = list.found_in(text)[..at]
-
-    invariant label.comes_from(list.label_owner(pieces[..at]))
-    invariant are_meant(in_full(sound_in(done, form)), citations)
-    invariant as_found(rejected) == problems_in(done, form)
-    invariant problems.size == rejected.size and every i, problem in problems {
-      is_entry_at(text, problem_places(done, form)[i], problem.entry, problem.offset)
-    }
-
-    next = Entry.of_piece(source, label)
-    prove next.found() == list.found_in(text)[at]
-    var has_problem = false
-    citations.push(read_entry(next, form)) catch reason {
-      problems.push(Problem { entry: next.text, offset: source.offset, fault: reason })
-      rejected.push(next)
-      has_problem = true
-    }
-
-    proof label_doubt_is_the_same_in_each_form(next.text, form)
-    label = next.label_after(has_problem)
-  }
-
-  (CitationReading { citations, problems }, rejected)
-}
-
-fn read_entry(next: Entry, form: Form) -> Citation fails Fault {
-  claim succeeds == is_sound(next.found(), form)
-  claim if succeeds { citation_text.means_only(next.found().in_full(), result) }
-  claim if succeeds and form is :ranges { result.suffix is :plain }
-
-  // Most entries have no label carried to them, and needn't be copied.
-  cited = if next.carried().is_empty() {
-    read_as(form, next.text)
-  } else {
-    read_as(form, next.carried() + next.text)
-  }
-
-  // This comes last, so that an entry keeps any fault of its own.
-  if next.label.is_in_doubt() { fail :ambiguous_label }
-  cited
-}
-
-fn read_as(form: Form, text: Str) -> Citation fails Fault {
-  claim succeeds == has_meaning(text, form)
-  claim if succeeds { citation_text.means_only(text, result) } by {
-    if form is :ranges { citation_text.range_is_plain(text, result.pages) }
-  }
-
-  claim if succeeds and form is :ranges { result.suffix is :plain }
-
-  match form {
-    :ranges => Citation { pages: range_text.read(text) }
-    :citations => citation_text.read(text)
-  }
+fn as_problem(rejected: Rejected) -> Problem {
+  Problem { entry: rejected.entry.text, offset: rejected.offset, fault: rejected.fault }
 }
 
 fn write_merged(citations: [Citation], style: Style, dash: Dash) -> List<Text> {
@@ -294,62 +220,10 @@ spec fn covers(text: [u8], target: Target) -> Bool {
   }
 }
 
-spec fn has_meaning(text: [u8], form: Form) -> Bool {
-  match form {
-    :ranges => any range: Range { range_text.means(text, range) }
-    :citations => citation_text.has_meaning(text)
-  }
-}
-
-spec fn is_sound(found: Found, form: Form) -> Bool {
-  has_meaning(found.in_full(), form) and not found.is_in_doubt
-}
-
-spec fn sound_in(all: [Found], form: Form) -> [Found] { all.filter(found => is_sound(found, form)) }
-
-spec fn problems_in(all: [Found], form: Form) -> [Found] {
-  all.filter(found => not is_sound(found, form))
-}
-
-spec fn sound_entries(text: [u8], form: Form) -> [[u8]] {
-  in_full(sound_in(list.found_in(text), form))
-}
-
-spec fn problem_entries(text: [u8], form: Form) -> [[u8]] {
-  in_full(problems_in(list.found_in(text), form))
-}
-
-// Where each entry that isn't sound comes among them all.
-spec fn problem_places(all: [Found], form: Form) -> [Int] {
-  decreases all.size
-
-  claim result.size == problems_in(all, form).size
-    and every place in result { 0 <= place < all.size }
-
-  last = all.last() else return []
-  before = problem_places(all[..all.size - 1], form)
-  if is_sound(last, form) { before } else { before + [all.size - 1] }
-}
-
 // Whether the problems are the entries that aren't sound, each as it's written and where it is.
 spec fn are_problems_of(text: Str, form: Form, problems: [Problem]) -> Bool {
-  places = problem_places(list.found_in(text), form)
+  places = reader.problem_places(list.found_in(text), form)
   problems.size == places.size and every at, problem in problems {
-    is_entry_at(text, places[at], problem.entry, problem.offset)
+    reader.is_entry_at(text, places[at], problem.entry, problem.offset)
   }
-}
-
-// Whether the entry that has this place among a list's entries has this text and offset.
-spec fn is_entry_at(text: Str, place: Int, written: [u8], offset: Int) -> Bool {
-  list.found_in(text).get(place) is some(found)
-    and found.text == written
-    and piece.split(text).get(place) is some(own)
-    and own.offset == offset
-    and appears_at(text, written, offset)
-    and piece.stays_whole(written)
-}
-
-spec fn are_meant(entries: [[u8]], citations: [Citation]) -> Bool {
-  entries.size == citations.size
-    and every at, meant in citations { citation_text.means_only(entries[at], meant) }
 }

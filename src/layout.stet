@@ -2,7 +2,6 @@
 
 part proofs/layout
 
-import ./citation_text
 import ./comma { has_digit, is_ambiguous_comma, is_packed_at }
 import ./entry { Entry, Label, as_found }
 import ./line { ends_line }
@@ -12,6 +11,7 @@ import ./list as lists {
 }
 import ./piece { inked, piece_start, separates, stays_whole }
 import ./prefix { label_of }
+import ./reader
 import ./scan { chars_of }
 
 // Whether the caller wants a space between one entry and the next.
@@ -24,9 +24,7 @@ pub type Padding = everywhere | nowhere | where_needed
 pub spec fn is_read_as(text: [u8], entries: [Found]) -> Bool { are_kept(found_in(text), entries) }
 
 spec fn are_sound_until(entries: [Found], end: Int) -> Bool {
-  every at, each in entries {
-    (citation_text.has_meaning(each.in_full()) and not each.is_in_doubt) == (at < end)
-  }
+  every at, each in entries { reader.is_sound(each, :citations) == (at < end) }
 }
 
 pub spec fn are_kept(all: [Found], entries: [Found]) -> Bool {
