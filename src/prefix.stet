@@ -49,6 +49,9 @@ pub fn cut_after_label(text: Str) -> (Str, Str) {
     label_goes_on(text.bytes[..end], text.bytes[end..])
   }
 
+  // Most entries are plain numbers, and needn't be searched for a space.
+  if text.get(0) is some('0'..='9') { return ("", text) }
+
   var rest = text
   loop {
     decreases rest.size
