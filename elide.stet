@@ -12,8 +12,8 @@ import ./src/citation_text
 import ./src/ending
 import ./src/entry { as_found }
 import ./src/fault
+import ./src/format { Found, in_full }
 import ./src/layout
-import ./src/list { Found, in_full }
 import ./src/prefix
 import ./src/range
 import ./src/range_text
@@ -66,12 +66,12 @@ pub fn restyle(
   spec given = read_citations_lossy(text).citations
   spec kept = problem_entries(text, :citations)
   claim are_meant(sound_entries(result.text, :citations), merge(given))
-  claim list.entries(result.text) == in_style(merge(given), style, dash) + kept
+  claim format.entries(result.text) == in_style(merge(given), style, dash) + kept
   claim problem_entries(result.text, :citations) == kept
   claim result.problems == read_citations_lossy(text).problems
 
   spec written = written_entries(merge(given), style, dash)
-  spec unsound = problems_in(list.found_in(text), :citations)
+  spec unsound = problems_in(format.found_in(text), :citations)
   claim result.text == layout.joined(written + unsound, spacing)
 
   Contents { citations, rejected } = reader.read(text, :citations)
@@ -89,7 +89,7 @@ pub fn restyle(
 // One with a tag or notes is unreadable here, and needs `read_citations`.
 pub fn read(text: Str) -> List<Range> fails Problem {
   claim succeeds == (problem_entries(text, :ranges).size == 0)
-  claim if succeeds { are_meant(list.entries(text), without_suffixes(result)) }
+  claim if succeeds { are_meant(format.entries(text), without_suffixes(result)) }
   claim if fails problem { problem == read_lossy(text).problems[0] }
 
   Reading { ranges, problems } = read_lossy(text)
@@ -100,7 +100,7 @@ pub fn read(text: Str) -> List<Range> fails Problem {
 // Reads as `read` does, but carries on past problems. The ranges leave those entries out.
 pub fn read_lossy(text: Str) -> Reading {
   // No entry goes missing.
-  claim result.ranges.size + result.problems.size == list.entries(text).size
+  claim result.ranges.size + result.problems.size == format.entries(text).size
 
   // Each sound one gives its range, and each other one is pointed out where it is.
   claim are_meant(sound_entries(text, :ranges), without_suffixes(result.ranges))
@@ -122,7 +122,7 @@ pub fn read_lossy(text: Str) -> Reading {
 // Reads as `read` does, and gives each entry's tag or notes along with its pages.
 pub fn read_citations(text: Str) -> List<Citation> fails Problem {
   claim succeeds == (problem_entries(text, :citations).size == 0)
-  claim if succeeds { are_meant(list.entries(text), result) }
+  claim if succeeds { are_meant(format.entries(text), result) }
   claim if fails problem { problem == read_citations_lossy(text).problems[0] }
 
   CitationReading { citations, problems } = read_citations_lossy(text)
@@ -132,7 +132,7 @@ pub fn read_citations(text: Str) -> List<Citation> fails Problem {
 
 // Reads as `read_citations` does, but carries on past problems, and leaves those entries out.
 pub fn read_citations_lossy(text: Str) -> CitationReading {
-  claim result.citations.size + result.problems.size == list.entries(text).size
+  claim result.citations.size + result.problems.size == format.entries(text).size
   claim are_meant(sound_entries(text, :citations), result.citations)
   claim are_problems_of(text, :citations, result.problems)
 
@@ -156,7 +156,7 @@ pub fn write(
   // It's the merged ranges in the style.
   spec given = without_suffixes(ranges)
   claim without_suffixes(read(result)) == merge(given)
-  claim list.entries(result) == in_style(merge(given), style, dash)
+  claim format.entries(result) == in_style(merge(given), style, dash)
   claim result == layout.joined(written_entries(merge(given), style, dash), spacing)
 
   text = write_citations(without_suffixes(ranges), style, dash, spacing)
@@ -177,8 +177,8 @@ pub fn write_citations(
 
   // It's the merged citations in the style.
   claim read_citations(result) == merge(citations)
-  claim are_meant(list.entries(result), merge(citations))
-  claim list.entries(result) == in_style(merge(citations), style, dash)
+  claim are_meant(format.entries(result), merge(citations))
+  claim format.entries(result) == in_style(merge(citations), style, dash)
   claim result == layout.joined(written_entries(merge(citations), style, dash), spacing)
 
   texts = write_merged(citations, style, dash)
@@ -202,7 +202,7 @@ fn write_merged(citations: [Citation], style: Style, dash: Dash) -> List<Text> {
 }
 
 spec fn written_entries(citations: [Citation], style: Style, dash: Dash) -> [Found] {
-  in_style(citations, style, dash).map(text => list.lifted(text))
+  in_style(citations, style, dash).map(text => format.lifted(text))
 }
 
 spec fn in_style(citations: [Citation], style: Style, dash: Dash) -> [[u8]] {
@@ -213,7 +213,7 @@ spec fn in_style(citations: [Citation], style: Style, dash: Dash) -> [[u8]] {
 spec fn covers(text: [u8], target: Target) -> Bool {
   opaque
 
-  any found in list.found_in(text) {
+  any found in format.found_in(text) {
     not found.is_in_doubt and any meant: Citation {
       citation_text.means(found.in_full(), meant) and meant.covers(target)
     }
@@ -222,7 +222,7 @@ spec fn covers(text: [u8], target: Target) -> Bool {
 
 // Whether the problems are the entries that aren't sound, each as it's written and where it is.
 spec fn are_problems_of(text: Str, form: Form, problems: [Problem]) -> Bool {
-  places = reader.problem_places(list.found_in(text), form)
+  places = reader.problem_places(format.found_in(text), form)
   problems.size == places.size and every at, problem in problems {
     reader.is_entry_at(text, places[at], problem.entry, problem.offset)
   }

@@ -1,7 +1,7 @@
 // One entry of a list, and how a label carries on from one entry to the next.
 
 import ./citation_text
-import ./list { Found, as_carried, has_label_in_doubt, lifted }
+import ./format { Found, as_carried, has_label_in_doubt, lifted }
 import ./piece { Piece, stays_whole }
 import ./prefix { label_of, max_label_size }
 import ./range_text { is_bare }
@@ -43,6 +43,7 @@ fn Entry.lift_label(text: Str) -> Entry {
   Entry { text: rest, label: if own.is_empty() { :absent } else { :carried(own) } }
 }
 
+// Makes an entry of each written citation.
 pub fn lift_labels(texts: [Text]) -> List<Entry> {
   proved require every text in texts { is_bare(text) and label_of(text).size <= max_label_size }
 
@@ -64,7 +65,7 @@ pub fn Entry.label_after(self, has_problem: Bool) -> Label {
   claim if @label is :own(_) { result.comes_from(@text) } else { result == @label }
 
   :own(own) = @label else return @label
-  proof list.long_label_is_in_doubt(@text)
+  proof format.long_label_is_in_doubt(@text)
   if own.size > max_label_size { return :too_long }
   if not has_problem { return :carried(own) }
   proof scan.cut_keeps_chars(@text, own.size)

@@ -6,7 +6,7 @@ import ./citation { Citation }
 import ./citation_text
 import ./entry { Entry, Label }
 import ./fault { Fault }
-import ./list { Found, in_full }
+import ./format { Found, in_full }
 import ./piece
 import ./prefix
 import ./range { Range }
@@ -24,13 +24,13 @@ pub data Contents { citations: List<Citation>, rejected: List<Rejected> }
 pub data Rejected { entry: Entry, offset: Size, fault: Fault }
 
 pub fn read(text: Str, form: Form) -> Contents {
-  claim result.citations.size + result.rejected.size == list.entries(text).size
+  claim result.citations.size + result.rejected.size == format.entries(text).size
   claim are_meant(sound_entries(text, form), result.citations)
   claim if form is :ranges {
     every cited in result.citations { cited.suffix is :plain }
   }
 
-  spec all = list.found_in(text)
+  spec all = format.found_in(text)
   claim result.rejected.map(each => each.entry.found()) == problems_in(all, form)
   claim every at, each in result.rejected {
     each.entry.is_valid()
@@ -38,10 +38,10 @@ pub fn read(text: Str, form: Form) -> Contents {
   }
 
   pieces = piece.split(text)
-  proof list.pieces_are_found(text, text.size, pieces)
+  proof format.pieces_are_found(text, text.size, pieces)
   var citations = List<Citation>(), rejected = List<Rejected>(), label = Label.absent
   for at, source in pieces {
-    invariant label.comes_from(list.label_owner(pieces[..at]))
+    invariant label.comes_from(format.label_owner(pieces[..at]))
     invariant are_meant(in_full(sound_in(all[..at], form)), citations)
     invariant rejected.map(each => each.entry.found()) == problems_in(all[..at], form)
     invariant every i, each in rejected {
@@ -113,11 +113,11 @@ pub spec fn problems_in(all: [Found], form: Form) -> [Found] {
 }
 
 pub spec fn sound_entries(text: [u8], form: Form) -> [[u8]] {
-  in_full(sound_in(list.found_in(text), form))
+  in_full(sound_in(format.found_in(text), form))
 }
 
 pub spec fn problem_entries(text: [u8], form: Form) -> [[u8]] {
-  in_full(problems_in(list.found_in(text), form))
+  in_full(problems_in(format.found_in(text), form))
 }
 
 // Where each entry that isn't sound comes among them all.
@@ -134,7 +134,7 @@ pub spec fn problem_places(all: [Found], form: Form) -> [Int] {
 
 // Whether the entry that has this place among a list's entries has this text and offset.
 pub spec fn is_entry_at(text: Str, place: Int, written: [u8], offset: Int) -> Bool {
-  list.found_in(text).get(place) is some(found)
+  format.found_in(text).get(place) is some(found)
     and found.text == written
     and piece.split(text).get(place) is some(own)
     and own.offset == offset

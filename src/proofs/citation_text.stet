@@ -173,7 +173,8 @@ pub proof fn plain_is_range(text: [u8], cited: Citation) {
   claim if means(text, cited) and cited.suffix is :plain { range_text.means(text, cited.pages) }
 }
 
-// An entry's label is a part of its prefix, since no word of a label has a numeral in it.
+// An entry's label is a part of its prefix, since no word of a label has a numeral in it. So it's
+// within the limit, and the word after it holds the first page.
 pub proof fn label_is_in_prefix(text: [u8], cited: Citation) {
   require means(text, cited)
 

@@ -15,19 +15,19 @@ proof fn joined_reads_back(
   require every each in entries { each.is_valid() }
   require every at, meant in citations { citation_text.means_only(texts[at], meant) }
   require every at in citations.size..entries.size { not is_sound(entries[at], :citations) }
-  require list.is_label_doubt_unbroken(entries)
+  require format.is_label_doubt_unbroken(entries)
 
   spec joined = layout.joined(entries, spacing)
-  claim list.entries(joined) == texts and are_meant(written, citations)
+  claim format.entries(joined) == texts and are_meant(written, citations)
   claim sound_entries(joined, :citations) == written
     and problem_entries(joined, :citations) == rejected
 
   layout.joined_entries_split_back(entries, spacing)
-  spec all = list.found_in(joined)
-  list.label_doubt_is_unbroken(joined)
+  spec all = format.found_in(joined)
+  format.label_doubt_is_unbroken(joined)
 
   // The citations come before every problem, so no label in doubt can reach them.
-  list.label_doubt_needs_a_problem(all, citations.size)
+  format.label_doubt_needs_a_problem(all, citations.size)
 
   spec front = all[..citations.size]
   spec back = all[citations.size..]
@@ -42,21 +42,21 @@ proof fn joined_reads_back(
 // An entry that leaves doubt is a problem too, so it's moved to the end with those that it reaches.
 proof fn problems_keep_label_doubt(text: [u8], written: [Found], rejected: [Found]) {
   require every each in written { not each.is_in_doubt }
-  require rejected == problems_in(list.found_in(text), :citations)
+  require rejected == problems_in(format.found_in(text), :citations)
 
-  claim list.is_label_doubt_unbroken(written + rejected)
+  claim format.is_label_doubt_unbroken(written + rejected)
   claim every each in rejected { not is_sound(each, :citations) }
 
-  list.label_doubt_is_unbroken(text)
-  filter_keeps_label_doubt(list.found_in(text))
+  format.label_doubt_is_unbroken(text)
+  filter_keeps_label_doubt(format.found_in(text))
 }
 
 proof fn filter_keeps_label_doubt(all: [Found]) {
-  require list.is_label_doubt_unbroken(all)
+  require format.is_label_doubt_unbroken(all)
   decreases all.size
 
   spec kept = problems_in(all, :citations)
-  claim list.is_label_doubt_unbroken(kept)
+  claim format.is_label_doubt_unbroken(kept)
   claim if all.last() is some(last) and not is_sound(last, :citations) { kept.last() == last }
 
   if all.last() is some(last) {
@@ -74,7 +74,7 @@ proof fn covers_as_its_citations(text: [u8], citations: [Citation]) {
 // Merging adds no suffix, so what's written for ranges can be read as ranges.
 proof fn ranges_read_back(text: [u8], ranges: [Range], given: [Citation], merged: [Citation]) {
   require given.size == ranges.size, every at, pages in ranges { given[at] == Citation { pages } }
-  require citation.cover_the_same(merged, given), are_meant(list.entries(text), merged)
+  require citation.cover_the_same(merged, given), are_meant(format.entries(text), merged)
   require problem_entries(text, :citations).size == 0
 
   claim problem_entries(text, :ranges).size == 0
@@ -90,11 +90,11 @@ proof fn ranges_read_back(text: [u8], ranges: [Range], given: [Citation], merged
     prove citation.covers(merged, target)
   }
 
-  prove every at, found in list.entries(text) { reader.has_meaning(found, :ranges) } by {
+  prove every at, found in format.entries(text) { reader.has_meaning(found, :ranges) } by {
     citation_text.plain_is_range(found, merged[at])
   }
 
-  filter_none(list.found_in(text), found => not is_sound(found, :ranges))
+  filter_none(format.found_in(text), found => not is_sound(found, :ranges))
   plain_covers_its_pages(given, ranges)
   plain_covers_its_pages(merged, merged.map(cited => cited.pages))
 }

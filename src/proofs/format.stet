@@ -1,4 +1,4 @@
-part of list
+part of format
 
 // What `last_labeled` gives for a piece that follows these on the same line.
 pub spec fn label_owner(pieces: [Piece]) -> [u8] {

@@ -1,7 +1,7 @@
 // Describes a list's entries and their labels, for the claims. None of it runs, and it has to stay
 // apart from the code that it checks.
 
-part proofs/list
+part proofs/format
 
 import ./citation
 import ./citation_text
