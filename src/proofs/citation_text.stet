@@ -111,8 +111,9 @@ proof fn meaning_is_found(text: [u8], cited: Citation) {
   }
 }
 
+// This relies on the claims of `read`, so the text has to be one that code could hold.
 proof fn has_one_meaning(text: Str, cited: Citation) {
-  require means(text, cited)
+  require means(text, cited), text.size <= Size.max_items()
   claim means_only(text, cited)
   prove read(text) == cited
 }
@@ -162,7 +163,7 @@ proof fn tag_can_go_twice(pages: Str, at: Int, cited: Citation, tag: Tag) {
 
 // An entry that means a range means the same as a citation.
 pub proof fn range_is_plain(text: Str, pages: Range) {
-  require range_text.means(text, pages)
+  require range_text.means(text, pages), text.size <= Size.max_items()
 
   claim means_only(text, Citation { pages })
 
