@@ -47,10 +47,11 @@ fn reads_back(text: Str, entries: [Entry], sound_count: Size) -> Bool {
   var label = Label.absent
   for at, meant in entries {
     invariant label.comes_from(label_owner(pieces[..at]))
+
+    // Each entry so far has been read as it was meant.
     invariant are_kept(found_in(text)[..at], as_found(entries)[..at])
 
     next = Entry.of_piece(pieces[at], label)
-    prove next.found() == found_in(text)[at]
     if next.carried() + next.text != meant.carried() + meant.text { return false }
     if meant.label.is_in_doubt() and not next.label.is_in_doubt() { return false }
 

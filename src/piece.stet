@@ -34,8 +34,10 @@ pub fn split(list: Str) -> List<Piece> {
   var pieces = List<Piece>(), start = 0
   while start <= list.size {
     decreases list.size + 1 - start
-    invariant is_split_before(list, start, pieces)
     invariant start == 0 or start > list.size or ends_line(list, start - 1)
+
+    // The claims hold for the lines so far.
+    invariant is_split_before(list, start, pieces)
 
     end = find_line_end(list, start)
     is_packed = can_pack and comma.is_packed_line(list, start, end)

@@ -221,7 +221,6 @@ fn after_prefix_hyphen(text: Str) -> Str {
     }
   } by {
     opening_chars(text, sequence, number)
-    opening_is_no_prefix(text, sequence, number, text.find_or_end('-') + 1)
   }
 
   (before, after) = text.cut('-')

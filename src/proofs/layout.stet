@@ -32,8 +32,6 @@ proof fn label_can_go_in_front(next: Found) {
       line.wrapping_is_local(text, next.text, first, at)
       comma.ambiguous_comma_is_local(text, next.text, first, at)
     }
-  } else {
-    prove text == next.text
   }
 }
 
@@ -137,7 +135,6 @@ proof fn splits_back_before(list: [u8], given: [Found], padding: Padding) {
   if front.size > 0 { splits_back_before(list, front, padding) }
 
   is_a_piece(list, text, end - text.size)
-  prove are_kept(found_before(list, start - 1), front)
   spec carried = as_carried(label_of(last_labeled(list, start)))
 
   // Before an entry with no label, a semicolon has ended any that was carrying on.

@@ -37,17 +37,6 @@ proof fn opening_chars(text: [u8], sequence: Sequence, number: Number) {
   }
 }
 
-// An Arabic first number, up to a hyphen that follows it, can't pass for a prefix.
-proof fn opening_is_no_prefix(text: Str, sequence: Sequence, number: Number, end: Int) {
-  spec size = locator.spelling(sequence, number).size
-  spec is_past_digits =
-    sequence.numerals is :arabic and opens_with(text, sequence, number) and size < end <= text.size
-  claim if is_past_digits { not prefix.is_harmless(text.bytes[..end]) }
-
-  // A prefix has no digits.
-  prove if is_past_digits { text.bytes[..end][size - 1].is_digit() }
-}
-
 // Each way to write an end in full is the spelling of a number in some sequence.
 proof fn end_is_a_locator(sequence: Sequence, number: Number) {
   spec numeral = locator.numeral_of(sequence.numerals, number)
@@ -84,10 +73,6 @@ pub proof fn start_has_numeral(text: [u8], range: Range) {
   spec start = locator.spelling(range.sequence, range.first)
   claim text.starts_with(range.sequence.prefix)
   claim prefix.has_numeral(text, range.sequence.prefix.size, start.size, range.first)
-
-  prove text[..range.sequence.prefix.size] == range.sequence.prefix
-  prove text[range.sequence.prefix.size..start.size]
-    == locator.numeral_of(range.sequence.numerals, range.first)
 }
 
 // A range's only digits are its Arabic numbers, and no letter follows one. So a suffix stands out.

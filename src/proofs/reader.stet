@@ -9,7 +9,6 @@ proof fn label_doubt_is_the_same_in_each_form(text: [u8], form: Form) {
     if citation_text.means(text, cited) { has_digit or range_text.means(text, cited.pages) }
   } by {
     if citation_text.means(text, cited) { citation_text.label_is_in_prefix(text, cited) }
-    citation_text.plain_is_range(text, cited)
   }
 
   prove every pages: Range {
