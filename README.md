@@ -1,39 +1,40 @@
 # elide
-A Stet package that compresses and expands written references such as "321–28, 330, xii–xiv". It expands shortened endings, merges ranges that touch, keeps Roman, plain and prefixed sequences apart, and points out entries that are backward or ambiguous. It also handles an index's figures, tables and notes, as in "46nn3–5, 112f, 113t".
+This Stet package tidies lists of page numbers and other references, such as "321–28, 330, xii–xiv". Indexes, citations and print dialogs each shorten a range in their own way. You pass in a list and a style, and get back the same numbers in that style, sorted and merged. An entry that's backward, ambiguous or unreadable is reported and kept as it was written.
 
-Add it to a project with `stet add DIR local/elide`, where DIR is this folder.
+## Getting started
+In your project, run `stet add DIR local/elide`, where DIR is this folder. Then save this as example.stet, and run `stet run example.stet`.
 
 ```stet
-import local/elide { Range }
+import local/elide
 
 fn main() {
   restyled = elide.restyle("321-328, 329, xii–xiv, S101–S108, 9–3", :chicago)
-  Console.print(restyled.text)  // 321–29, xii–xiv, S101–8, 9–3
-  for problem in restyled.problems {
-    Console.print("{problem}")  // "9–3": it ends before it starts
-  }
-
-  pages = [Range { first: 42, last: 44 }, Range { first: 45, last: 45 }]
-  Console.print(elide.write(pages, :oxford, :hyphen))  // 42-5
+  Console.print(restyled.text)
+  for problem in restyled.problems { Console.print("{problem}") }
 }
 ```
 
-The demo shows a list in every style: `stet run demo/main.stet -- "1496-1500, 114-118"`.
+It prints the new list, and then its one problem:
+
+```text
+321–29, xii–xiv, S101–8, 9–3
+"9–3": it ends before it starts
+```
+
+To see a list in every style, run `stet run demo/main.stet -- "1496-1500, 114-118"` in this folder.
 
 | Call | What it does |
 |-|-|
-| `restyle(text, style, dash, spacing)` | Returns the new `text` and its `problems`. An entry with a problem is kept as written, at the end and under the same label. |
+| `restyle(text, style, dash, spacing)` | Returns the new `text` and its `problems`. |
 | `read(text)` | Returns a `Range` for each entry, with its `sequence`, `first` and `last`. Fails on the first problem. |
 | `read_lossy(text)` | Returns the `ranges` that could be read, and the `problems`. |
 | `write(ranges, style, dash, spacing)` | Merges ranges and writes them. |
-| `read_citations(text)` | Returns a `Citation` for each entry, with its `pages` and its tag or notes. Fails on the first problem. |
-| `read_citations_lossy(text)` | Returns the `citations` that could be read, and the `problems`. |
-| `write_citations(citations, style, dash, spacing)` | Merges citations and writes them. |
+| `read_citations`, `read_citations_lossy`, `write_citations` | Do the same with a `Citation` for each entry, which can have a tag or notes. |
 
-Each sequence's ranges come out in ascending order, and the sequences in the order that they first appear. `dash` is `:en_dash`, unless you pass `:hyphen`. `spacing` is `:spaced`, unless you pass `:compact`.
+`dash` is `:en_dash` unless you pass `:hyphen`, and `spacing` is `:spaced` unless you pass `:compact`.
 
 ## Styles
-A list in any style, or a mix of them, can be read without saying which.
+A style says how many digits the second number of a range keeps. A list in any style, or a mix of them, can be read without saying which.
 
 | `:full` | `:two_digits` (MLA) | `:chicago` | `:oxford` | `:minimal` |
 |-|-|-|-|-|
@@ -44,36 +45,31 @@ A list in any style, or a mix of them, can be read without saying which.
 | S321–S328 | S321–28 | S321–28 | S321–8 | S321–8 |
 | xii–xiv | xii–xiv | xii–xiv | xii–xiv | xii–xiv |
 
-## Compact lists
-For superscript citations or a print command's pages, pass `:compact` to `restyle`, `write` or `write_citations`. It works with every style and either dash.
+## Lists
+An *entry* is a number, or a range with a hyphen or a dash in it. Commas, semicolons and line breaks separate entries. A line break after a dash or a comma counts as a space, so pasted text may wrap there.
 
-```stet
-import local/elide { Range }
+A number may have a *prefix*, as in "A12", "A-12", "§ 12" or "pp. xii". Its prefix and its kind of numerals make its *sequence*, so 12, xii, XII and A12 are four different pages. Prefixes are compared exactly. Within a sequence, ranges are sorted, and merged where they touch, so "5, 4" becomes "4–5". Sequences keep the order in which they first appear.
 
-fn main() {
-  Console.print(elide.restyle("7, 1, 5-6, 3, 12", :full, :hyphen, :compact).text)  // 1,3,5-7,12
+A *label* is the part of a prefix up to its last space, such as the "Fig. " of "Fig. S3". It carries on to later entries until the next label, a semicolon or a line break. So "Fig. 3, 5, Table 2, 6; 9" is two figures, two tables and plain page 9.
 
-  restyled = elide.restyle("Fig. 5, 3, Table 2, 6; 9", :chicago, spacing: :compact)
-  Console.print(restyled.text)  // Fig. 3,5,Table 2,6;9
+A list is written the same way. A label is left out where it carries on from the entry before. Entries have ", " between them, or "; " where one with no label follows one with a label.
 
-  pages = [Range { first: 42, last: 45 }, Range { first: 50, last: 50 }]
-  Console.print(elide.write(pages, :oxford, :hyphen, :compact))  // 42-5,50
-}
-```
+## Problems
+A *problem* is an entry that has no one sure meaning. `restyle` keeps it as written, at the end of the list and under the same label. A `Problem` has that `entry`, its byte `offset` in the text that you passed, and a `fault`:
 
-Only the spaces between entries go. Those in a label, or inside an entry with a problem, stay. The problems and their offsets are the same as without the option.
-
-**A list that would be misread with no spaces keeps some.** In such a list, a comma between two entries keeps its space if it could mark thousands, or if either entry has a comma of its own. So quote the text if you put it in a shell command.
-
-| Ordinary | Compact | Why |
+| Fault | Example | Why |
 |-|-|-|
-| 5, 100 | 5, 100 | "5,100" may be one number, so it would be read as a problem and not as pages. |
-| 101, 105, 230 | 101, 105, 230 | The same goes for "101,105,230". |
-| 1, 3, 100 | 1,3,100 | The first comma can't mark thousands, so the line is read as a print dialog's. |
-| 1, 3, 1,234 | 1,3, 1,234 | In "1,3,1,234", the problem "1,234" would be read as two pages. |
+| `:backward` | 328–321 | It ends before it starts. |
+| `:ambiguous_ending` | 1998–02 | It may end at 1902 or 2002. |
+| `:ambiguous_comma` | 1,234 | It may be one number or two. A space after the comma makes it two. |
+| `:ambiguous_label` | The 4 of "Exhibit C 1, 4" | Its label is in doubt, since it may be "Exhibit " or "Exhibit C ". |
+| `:leading_zero` | 007 | The zeros may matter, and restyling would lose them. |
+| `:mixed_sequences` | xii–15, 9t–12 or 9t–12f | It doesn't say where the Roman pages or the tables stop. |
+| `:too_large` | 9223372036854775808 | It doesn't fit in an Int. |
+| `:unreadable` | 12ff. | It isn't a number or a range. |
 
 ## Figures, tables and notes
-An Arabic page or range may have one tag, or else numbered notes, right after its last digit. A `Citation` has those `pages`, as a `Range`, and a `suffix`:
+In an index, an Arabic page or range may have one tag, or else numbered notes, right after its last digit. A `Citation` has those `pages`, as a `Range`, and a `suffix`:
 
 | Entry | What it is | `suffix` |
 |-|-|-|
@@ -95,49 +91,33 @@ fn main() {
 }
 ```
 
+- Pages merge only if they have the same tag or none, and notes only if they're on exactly the same pages. So "45, 46n3, 47" stays as it is.
+- Entries go by first page. On the same one, the order is plain, "f", "t", "n", and then numbered notes, by last page and then by first note.
 - The full style writes a tag on both ends of a range, and the others only on the end. One note is written with "n", and a range of them with "nn".
-- Note numbers have the dashes, endings, styles and faults of plain numbers. If the pages have a fault too, theirs is reported.
-- Pages merge only if they have the same sequence, and the same tag or none. Notes merge only if they're on exactly the same pages. So "45, 46n3, 47" stays as it is.
-- A sequence's entries go by first page. On the same one, the order is plain, "f", "t", "n", and then numbered notes, by last page and then by first note.
+- Note numbers have the dashes, endings, styles and faults of plain numbers.
 
-The limits are these:
-- Tags and notes never carry on, so the 8 of "46nn3–5, 8" is a page.
-- "112f" is a figure, and never "112 and the next page".
-- Roman pages take neither, so "xiif" is unreadable, and "xiin3" has the prefix "xiin".
-- Other spellings are unreadable, such as "200ff.", "112f.", "112T", "46 n. 3", "46nn3" and "46n3–47n4".
-- A `Range` has no place for a tag or notes, so `read` and `read_lossy` call an entry that has them unreadable. `restyle` has the problems of `read_citations_lossy`.
+## Compact lists
+For superscript citations or a print command's pages, pass `spacing: :compact`, with any style and either dash. It turns "Fig. 5, 3, Table 2, 6; 9" into "Fig. 3,5,Table 2,6;9". Only the spaces between entries go, and the problems and their offsets are the same.
 
-## Lists and their problems
-Commas, semicolons and line breaks separate entries, and a hyphen or a dash makes a range. A number may have a prefix, as in `A12`, `A-12`, `§ 12`, `Fig. S3` or `pp. xii`.
+A list that would be misread with no spaces keeps some. In such a list, a comma between two entries keeps its space if it could mark thousands, or if either entry has a comma of its own. A semicolon never does.
 
-One capital letter and a hyphen, alone or after a label, is always a prefix for an Arabic number, so `C-3` and `I-5` are pages. The digits have to follow one plain hyphen directly. Any other dash after a Roman numeral makes a range, so `I-V` is one, and `i-5`, `XII-15`, `C–3`, `C- 3` and `App.C-3` mix sequences.
-
-A line break that follows a dash or a comma, with only white space between, counts as a space. So pasted text may wrap there.
-
-A byte order mark, U+FEFF, is white space wherever a tab is, and offsets count its three bytes. Like a tab, it makes an entry unreadable if it's inside a number or a prefix.
-
-An entry's *label* is the longest run of a prefix's words that it begins with and that ends in a space, such as the "Fig. " of `Fig. S3`. A label carries on until the next label, a semicolon or a line break, so `Fig. 3, 5, Table 2, 6` is two figures and two tables. Labels are compared exactly. The lower-case words "and" and "or" can't stand before a space in a prefix, so `and 7` is unreadable, and the label before it carries on. A label after one of those words, as in `and Tables 2`, doesn't carry on.
-
-A label is *in doubt* if it's the own label of an entry with a problem, and the word after it, up to any white space, holds no digit. It may be cut short, as in `Exhibit C 1`, or be no label at all, as in `et seq.`. Each entry that it reaches is a problem too, with the fault `:ambiguous_label` unless it has another. The doubt ends where the label does. The 4 is still a figure in both `Fig. 2a, 4` and `Fig. 3, passim, 4`. `Exhibit C, 4` has no problem at all, since C is a Roman numeral.
-
-A label has at most 200 bytes of UTF-8, with its spaces. That goes for your own ranges too, so `Prefix.of` refuses a longer one. In a list, an entry with a longer label is unreadable, and that label is in doubt whatever follows it. The part of a prefix after its last space has no limit.
-
-A list is written the same way. A range has its label in front only if the entry before it doesn't have that label, and the same goes for a label that was carried to an entry with a problem. An entry with no label gets "; " before it if it follows one with a label, and all others get ", ". A compact list leaves out those spaces.
-
-A `Problem` has the `entry` as it was written, its byte `offset` in the text that you passed, and a `fault`:
-
-| Fault | Example | Why |
+| Spaced | Compact | Why |
 |-|-|-|
-| `:backward` | 328–321 | It ends before it starts. |
-| `:ambiguous_ending` | 1998–02 | It may end at 1902 or 2002. |
-| `:ambiguous_comma` | 1,234 | It may be one number or two. A space after the comma makes it two. |
-| `:ambiguous_label` | The 4 of "Exhibit C 1, 4" | The label that reaches it is in doubt. |
-| `:leading_zero` | 007 | The zeros may matter, and restyling would lose them. |
-| `:mixed_sequences` | xii–15, 9t–12 or 9t–12f | It doesn't say where the Roman pages or the tables stop. |
-| `:too_large` | 9223372036854775808 | It doesn't fit in an Int. |
-| `:unreadable` | 12ff. | It isn't a number or a range. |
+| 5, 100 | 5, 100 | "5,100" may be one number, so it would be read as a problem. |
+| 1, 3, 100 | 1,3,100 | The first comma can't mark thousands, so the line is read as a print dialog's. |
+| 1, 3, 1,234 | 1,3, 1,234 | In "1,3,1,234", the problem "1,234" would be read as two pages. |
 
-Some lists are read one way, with no problem reported, though their writer may have meant another. These readings are intended, and the proofs below take them as right. NOTES.md has the rules.
+## Rarer rules
+- **An entry with a problem can have a label too.** That's the longest run of a prefix's words that it begins with and that ends in a space. So the 4 of "Fig. 2a, 4" is a figure, as is that of "Fig. 3, passim, 4".
+- **Such a label is *in doubt* if the word after it has no digit.** It may be cut short, as in "Exhibit C 1", or be no label at all, as in "et seq.". Each entry that it reaches is a problem too, with the fault `:ambiguous_label` unless it has another.
+- **The lower-case words "and" and "or" can't be in a label.** So "and 7" is unreadable, and the label before it carries on.
+- **One capital and a hyphen before digits is a prefix,** alone or after a label. So "C-3" and "I-5" are pages, though "I-V" is a range.
+- **A byte order mark, U+FEFF, acts as a tab does.** It's white space, but makes an entry unreadable if it's inside a number or a prefix. Offsets count its three bytes.
+
+NOTES.md has the finer points, such as just which commas are ambiguous and which words can be a prefix.
+
+## Limits
+Some lists are read one way, with no problem reported, though their writer may have meant another. These readings are intended.
 
 | List | It's read as | And not as |
 |-|-|-|
@@ -145,52 +125,59 @@ Some lists are read one way, with no problem reported, though their writer may h
 | 1,496–500,1,502 | A print dialog's 1, 496–500, 1 and 502 | 1496–1500 and 1502 |
 | Fig. 3, 5 | Two figures | Figure 3 and plain page 5, which needs "Fig. 3; 5" |
 | Fig.3, 5 | Fig.3 and plain 5, since a prefix with no space carries nothing on | Two figures |
+| Fig. 3-4 | Figures 3 to 4 | Figure 4 of chapter 3 |
+| vol. 1, 23 | Two volumes | Page 23 of volume 1 |
 | 3, see 5, 9 | Plain 3, and then 5 and 9 under the label "see " | Three plain pages |
-| Figs. 3, and Tables 2, 4 | Figures 3 and 4. Only "and Tables 2" is reported, as unreadable | Table 4 |
-| 46n3–47 | Notes 3 to 47 on page 46 | From note 3 on to page 47 |
-| 5– on one line, and 9 on the next | 5 to 9, since a line that ends in a dash always runs on, even past blank lines | An unfinished range, and 9 |
+| Exhibit C, 4 | Exhibits 100, in Roman numerals, and 4 | A letter and a page |
 | App. L–M | Appendixes 50 to 1000 | Two letters |
+| 112f | A figure | 112 and the next page |
+| 46nn3–5, 8 | Three notes and page 8, since tags and notes never carry on | Four notes |
+| 46n3–47 | Notes 3 to 47 on page 46 | From note 3 on to page 47 |
+| 5– on one line, and 9 on the next | 5 to 9, even with blank lines between | An unfinished range, and 9 |
 
-## Other limits
+Some text can't be read as it was meant:
 - Take out headings and HTML entities first. "World War I, 45" is read as two pages under the label "World War ", and "321&ndash;28" is cut at its semicolon.
-- Numbers in two parts are read as ranges or lists. "Fig. 3-4" is figures 3 to 4, and "vol. 1, 23" is two volumes.
-- A label isn't seen if it's in brackets, or if the line is wrapped before its number. So the 4 of "Fig. 3, (Table 2), 4" is a figure, and isn't reported.
-- A no-break space makes a different label from a plain space, and a non-breaking hyphen can't end a prefix.
+- A label isn't seen if it's in brackets, if it follows "and" or "or", or if the line is wrapped before its number. So in "Fig. 3, (Table 2), 4" and "Figs. 3, and Tables 2, 4", the 4 is a figure, and only the entry before it is reported.
+- A no-break space or an invisible letter makes a different label, and a non-breaking hyphen can't end a prefix.
+- Roman pages take no tags or notes, so "xiif" is unreadable, and "xiin3" has the prefix "xiin".
+- Other spellings of tags and notes are unreadable, such as "200ff.", "112f.", "112T", "46 n. 3", "46nn3" and "46n3–47n4".
+- A label has at most 200 bytes of UTF-8, with its spaces. An entry with a longer one is unreadable, and that label is in doubt whatever follows it. `Prefix.of` refuses one too. The rest of a prefix has no limit.
+
+Your program has to allow for these:
+- A `Range` has no place for a tag or notes, so `read` and `read_lossy` call an entry that has them unreadable.
+- A compact list often keeps spaces, as "101, 105, 230" does, and nothing reports that. Quote it in a shell command.
 - A result may read differently inside a longer text. One that ends in "9–" runs on to the next line, and the compact "1,3,100" is ambiguous once any comma in the text has a space after it.
 - To move a range, build a new one. Changing one end at a time panics if `first` passes `last`.
+- Each range has its own copy of its label, so an entry of two bytes can take several hundred. Limit the size of a list that comes from someone you don't trust.
+- The styles' rules were written without the publishers' manuals at hand, and nothing checks them against those.
 
 ## What's proved, and what's tested
-The proofs go by a separate description of the format: `found_in` in src/list.stet, and `means` in src/range_text.stet and src/citation_text.stet. So they're about how this package reads a list. Its writer may have meant something else, as in the table above, and a print command or another program may read it differently.
+The proofs go by a separate description of the format: `found_in` in src/format.stet, and `means` in src/range_text.stet and src/citation_text.stet. So they're about how this package reads a list, and take the readings above as right. Another program may read it differently.
 
-Proved for every input, about writing:
-- `restyle` never changes which pages a list covers, plainly or under a tag, or which notes it cites. No number moves to another sequence, label, tag or page.
-- The text from `write` or `write_citations` reads back, and covers just what you gave it.
-- Each entry that's written reads back the same, in every style. So digits are dropped only when they can be recovered.
+These are proved for every input:
+- `restyle` never changes which pages a list covers or which notes it cites. No number moves to another sequence, label, tag or page.
+- The text from `write` or `write_citations` reads back, and covers just what you gave it. So digits are dropped only when they can be recovered.
 - An ending keeps the digits that changed, and only as many more as its style asks for. Roman numerals have their standard spelling.
-- Entries and sequences come out in the order that this page gives, with nothing left that could merge. Labels, tags, "n", "nn", commas and semicolons are written just where it says.
-- `restyle` reports the same problems as `read_citations_lossy`. It keeps each of those entries as written, at the end, where it's still a problem, and has the same label if that's within the limit. That includes each entry that a label in doubt reaches.
-- All of that holds for a compact list too, which has the same entries, in the same order, as the ordinary one. It keeps spaces between entries only if the list would be misread with none.
-
-Proved for every input, about reading:
-- Splitting a list leaves out nothing but spaces and separators. It never cuts a number such as 1,005, which has a zero after its comma.
-- A line break after a dash or a comma ends neither a range nor a label. No valid prefix that an entry begins with, and that ends in a space, is longer than its own label.
-- No `Prefix` has a label of over 200 bytes. An entry with such a label is a problem, and the label is carried to no other entry.
-- An entry has at most one meaning. `read_citations_lossy` gives that meaning for each entry, or a problem if it has none or a label in doubt reaches it, in the order written. A problem's offset is where its entry starts.
-- `read_citations` fails just when there's a problem, and with the first one.
+- Entries come out in the order that this page gives, with nothing left that could merge. Labels, tags, notes and separators are written just where it says.
+- `restyle` reports the same problems as `read_citations_lossy`. It keeps each as written, at the end, where it's still a problem, and has the same label if that's within the limit.
+- All of that holds for a compact list too, which has the same entries in the same order. It keeps spaces between them only if it would be misread with none.
+- Splitting a list leaves out only white space and separators, and never cuts a number such as 1,005. A line break after a dash or a comma ends neither a range nor a label.
+- An entry's own label is the longest that it begins with. One of over 200 bytes makes it a problem, is carried to no other entry, and is in no `Prefix`.
+- An entry has at most one meaning. `read_citations_lossy` gives each entry's meaning in the order written, or a problem at its offset if it has none or a label in doubt reaches it. `read_citations` fails just when there's a problem, and with the first one.
 - `read_lossy` and `read` do the same, except that an entry with a tag or notes is a problem too.
+- `restyle` never loops forever, and no text puts an index or a sum out of range in the package's own code.
 
-It's also proved that `restyle` never loops forever, and that no text puts an index or a sum out of range in the package's own code. The other proofs are about calls that return. All assume the claims of Stet's standard library, and none covers time or memory.
+Apart from the last, those are about calls that return. All assume the claims of Stet's standard library, and none covers time or memory.
 
-Only tested:
-- **Which texts are valid prefixes,** and so which words can be a label, and that "and" and "or" can't. The proofs take that rule from the code. They show only that any run of ASCII letters is valid, as is one ASCII capital and a hyphen, alone or after a label, that no prefix holds an ASCII digit, a separator, or a dash other than one last hyphen, and that "xii-" and its like aren't prefixes. A test shows that no word begins with a combining mark.
-- **Which characters are white space.** The proofs take that from the code too. Tests show that a byte order mark acts as a tab does.
-- **That an entry stays under a label that's too long** when the list is restyled.
-- **That you get the dash that you asked for.** The proofs show that a range reads back, whichever dash it has.
+These are only tested:
+- **Which texts are valid prefixes or labels, and which characters are white space.** The proofs take those rules from the code. They show only that ASCII letters, or one ASCII capital and a hyphen, make a prefix, that "xii-" and its like don't, and that no prefix holds an ASCII digit, a separator, or a dash other than one last hyphen.
 - **Which fault a problem gets,** and its message.
-- **That the rule for commas is a good one.** The description has the same rule as the code. Tests that use neither show that a number such as 1,234 is pointed out whole if it has a line to itself, and that a list of ranges needs no spaces.
-- **That the description is the format that this page gives.** The tests compare the package with a slow reader and writer that share no code with it (tests/model.tests), on jumbled lists, on short entries of digits, tags and dashes, and on each character up to U+30FF. They also build lists whose meaning is known, with every kind of dash, ending and separator, and with numbers up to the largest Int. Others check that each number and problem keeps a known label, that just the entries under a label in doubt are reported for it, that an index keeps its pages and notes, that a wrapped list reads as it does on one line, and that a compact list is the ordinary one with spaces left out.
-- **Speed,** on lists of 200,000 entries, as native code and as JavaScript (if node is installed). Time and memory grow in step with a list's size, though memory was only measured by hand. Each range has its own copy of its label, so an entry of two bytes can take several hundred. Limit the size of a list that comes from someone you don't trust.
+- **That you get the dash that you asked for.**
+- **That an entry stays under a label that's too long** when the list is restyled.
+- **That the rule for commas is a good one.** The description has the same rule as the code, so tests/commas.tests uses neither.
+- **That the description is the format that this page gives.** The tests compare the package with a slow reader and writer that share no code with it (tests/model.tests). They also build lists whose meaning is known.
+- **Speed,** on lists of 200,000 entries, as native code and as JavaScript (if node is installed). Time and memory grow in step with a list's size, though memory was only measured by hand.
 
-The styles' rules were written without the publishers' manuals at hand, and nothing checks them against those.
+Your own values are checked at run time. Building a `Citation`, `Notes`, `Range`, `Sequence` or `Prefix` that isn't valid, such as a range from 9 to 3, panics.
 
-Checked at run time: building a `Citation`, `Notes`, `Range`, `Sequence` or `Prefix` that isn't valid, such as a range from 9 to 3, panics. So one that couldn't be written never reaches `write`.
+To check a change, run `stet prove --thorough`, and then `stet test --thorough --scripts`.
