@@ -11,6 +11,9 @@ pub fn find_line_end(list: Str, start: Size) -> Size {
 
   claim is_rest_of_line(list, start, result)
 
+  // This repeats a part of that claim, so that an importer's check can see that `piece.split` ends.
+  claim start <= result
+
   // A line break looks back only as far as the last one, or blank lines would take quadratic time.
   var from = start, is_open = false
   for at in start..list.size {
